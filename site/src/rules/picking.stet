@@ -1,0 +1,51 @@
+// How the children take turns: each always takes their favorite of what remains.
+import ./cast { Child, Toy, Trio }
+
+// One child's toys, from their favorite down.
+pub type Ranking = List<Toy>
+
+pub type Rankings = Trio<Ranking>
+
+// Whether `ranking` lists each of `toys` exactly once, and nothing else.
+pub fn is_ranking_of(ranking: [Toy], toys: [Toy]) -> Bool {
+  ranking.size == toys.size
+    and ranking.all(toy => toys.has(toy))
+    and toys.all(toy => ranking.count(other => other == toy) == 1)
+}
+
+// The toy that a child with this ranking takes, once the toys in `taken` have gone.
+pub fn favorite(ranking: [Toy], taken: [Toy]) -> Toy? {
+  claim (result is none) == every toy in ranking { taken.has(toy) }
+  claim if result is some(choice) {
+    not taken.has(choice) and any rank, toy in ranking {
+      toy == choice and every better in ranking[..rank] { taken.has(better) }
+    }
+  }
+
+  for toy in ranking {
+    if not taken.has(toy) { return toy }
+  }
+
+  none
+}
+
+// Whether each of `picks` is the favorite of the child whose turn it is. There may be turns left.
+pub spec fn are_favorites(picks: [Toy], rankings: Rankings, turns: [Child]) -> Bool {
+  picks.size <= turns.size and every turn, toy in picks {
+    favorite(rankings.of(turns[turn]), picks[..turn]) == some(toy)
+  }
+}
+
+// The toys in the order that they're taken. It ends early only if a child has none left to want.
+pub fn play(rankings: Rankings, turns: [Child]) -> List<Toy> {
+  claim are_favorites(result, rankings, turns)
+  claim result.size == turns.size or favorite(rankings.of(turns[result.size]), result) is none
+
+  // No toy is taken twice.
+  claim every later, toy in result { not result[..later].has(toy) }
+
+  var picks = List<Toy>()
+  for child in turns { picks.push(favorite(rankings.of(child), picks) else break) }
+
+  picks
+}
