@@ -1,0 +1,83 @@
+// What's known about the rankings, as the toys that each rank could still hold.
+import ./cast { Child, Toy, Trio, for_each_child }
+import ./picking { Ranking, Rankings }
+
+// The toys that are allowed in each place of an order, from the first place on.
+pub type Column = List<List<Toy>>
+
+pub type Grid = Trio<Column>
+
+// The rankings that each child could have.
+pub type Candidates = Trio<List<Ranking>>
+
+pub fn blank_grid(toys: [Toy]) -> Grid { for_each_child(_ => List.filled(toys.size, toys.list())) }
+
+// Whether `order` has an allowed toy in each place, and no toy twice.
+pub fn fits(order: [Toy], column: [List<Toy>]) -> Bool {
+  order.size == column.size
+    and every place, toy in order { column[place].has(toy) and not order[..place].has(toy) }
+}
+
+pub fn all_fit(rankings: Rankings, grid: Grid) -> Bool {
+  Child.all.all(child => fits(rankings.of(child), grid.of(child)))
+}
+
+// There are at most 5,040 orders of seven toys, which is few enough to list.
+pub fn orders_that_fit(column: [List<Toy>]) -> List<List<Toy>> {
+  claim every order in result { fits(order, column) }
+  claim every order: List<Toy> {
+    if fits(order, column) { result.has(order) }
+  }
+
+  last = column.last() else return [[]]
+  starts = orders_that_fit(column[..column.size - 1])
+  orders = starts.flat_map(start => with_one_more(start, last))
+
+  // An order that fits is a shorter one that fits, with one more toy.
+  prove every order: List<Toy> {
+    if fits(order, column) { orders.has(order) }
+  } by {
+    spec start = order[..order.size - 1]
+    prove fits(start, column[..column.size - 1])
+    prove starts.has(start)
+    prove order == start + [order[order.size - 1]]
+  }
+
+  orders
+}
+
+fn with_one_more(start: [Toy], allowed: [Toy]) -> List<List<Toy>> {
+  allowed.filter(toy => not start.has(toy)).map(toy => start + [toy])
+}
+
+pub fn candidates(grid: Grid) -> Candidates {
+  claim every child: Child {
+    every ranking: Ranking {
+      result.of(child).has(ranking) == fits(ranking, grid.of(child))
+    }
+  }
+
+  for_each_child(child => orders_that_fit(grid.of(child)))
+}
+
+// Keeps a toy in a place only if one of `orders` has it there.
+pub fn narrowed_to(column: [List<Toy>], orders: [List<Toy>]) -> Column {
+  claim result.size == column.size
+  claim every order in orders {
+    if fits(order, column) { fits(order, result) }
+  }
+
+  List.filled_by(column.size, place => {
+    column[place].filter(toy => orders.any(order => order.get(place) == toy))
+  })
+}
+
+test "a blank column fits every order once" {
+  orders = orders_that_fit(blank_grid([:bear, :car, :duck, :frog]).ada)
+  expect orders.size == 24 and Set.of(orders).size == 24
+}
+
+test "two toys that share two places are ruled out of the others" {
+  column: Column = [[:bear, :car], [:bear, :car, :duck], [:bear, :car]]
+  expect narrowed_to(column, orders_that_fit(column)) == [[:bear, :car], [:duck], [:bear, :car]]
+}

@@ -1,0 +1,45 @@
+// Replays a division as far as the player's notes determine it. It never looks at the piles or at
+// the answer, so it can't give either away.
+import ./cast { Child, Toy }
+import ./grid { Candidates }
+import ./picking { Ranking, Rankings, are_favorites, favorite }
+
+// Whether a child takes `toy` next, whichever of these rankings is theirs.
+fn is_settled(toy: Toy, rankings: [Ranking], taken: [Toy]) -> Bool {
+  rankings.size > 0 and rankings.all(ranking => favorite(ranking, taken) == some(toy))
+}
+
+fn settled_pick(rankings: [Ranking], taken: [Toy]) -> Toy? {
+  toy = try favorite(try rankings.first(), taken)
+  if rankings.all(ranking => favorite(ranking, taken) == toy) { toy } else { none }
+}
+
+// The picks up to the first one that isn't settled.
+pub fn replay(candidates: Candidates, turns: [Child]) -> List<Toy> {
+  claim result.size <= turns.size
+  claim every turn, toy in result { is_settled(toy, candidates.of(turns[turn]), result[..turn]) }
+  claim if result.size < turns.size {
+    every toy: Toy {
+      not is_settled(toy, candidates.of(turns[result.size]), result)
+    }
+  }
+
+  // A player whose notes are right so far is never shown a pick that didn't happen.
+  claim every truth: Rankings {
+    if every child: Child { candidates.of(child).has(truth.of(child)) } {
+      are_favorites(result, truth, turns)
+    }
+  }
+
+  var picks = List<Toy>()
+  for child in turns {
+    picks.push(settled_pick(candidates.of(child), picks) else break)
+  }
+
+  picks
+}
+
+// The toys that a child might take next, if one of these rankings is theirs.
+pub fn possible_picks(rankings: [Ranking], taken: [Toy]) -> List<Toy> {
+  Toy.all.filter(toy => rankings.any(ranking => favorite(ranking, taken) == toy))
+}
