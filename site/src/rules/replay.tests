@@ -1,15 +1,11 @@
-import ./grid { Column, Grid, blank_grid, candidates }
+import ./grid { blank_grid, candidates, orders_that_fit }
+import ./helpers { column_of, grid_of }
 
 const toys: List<Toy> = [:bear, :car, :duck, :frog]
 const turns: List<Child> = [:ada, :milo, :zoe, :ada]
 
-// Makes a column from the initials of the toys that each rank allows, where ? allows them all.
-fn column(notes: Str) -> Column {
-  notes.words().list().map(word => toys.filter(toy => word == "?" or word.contains(toy.initial)))
-}
-
 fn replayed(ada: Str, milo: Str, zoe: Str) -> List<Toy> {
-  replay(candidates(Grid { ada: column(ada), milo: column(milo), zoe: column(zoe) }), turns)
+  replay(candidates(grid_of(toys, ada, milo, zoe)), turns)
 }
 
 test "with no notes, a replay stops before the first pick" {
@@ -39,7 +35,7 @@ test "a pick can be settled though its rank isn't" {
 
 test "a blank rank above a noted toy leaves the pick open" {
   expect replayed("? b ? ?", "c ? ? ?", "d ? ? ?") == []
-  expect possible_picks(grid.orders_that_fit(column("? b ? ?")), []) == [:car, :duck, :frog]
+  expect possible_picks(orders_that_fit(column_of(toys, "? b ? ?")), []) == [:car, :duck, :frog]
 }
 
 test "notes that no ranking fits settle nothing" {

@@ -1,0 +1,19 @@
+// Short ways to write toys and notes in tests.
+import ./cast { Toy }
+import ./grid { Column, Grid }
+
+// Reads toys from their initials, as in "kbd".
+pub fn toys_of(initials: Str) -> List<Toy> {
+  List.filled_by(initials.size, at => {
+    Toy.all.first_where(toy => toy.initial == initials[at..at + 1]) else panic("no such toy")
+  })
+}
+
+// Reads the toys that each rank allows, as in "b cd ? ?", where ? allows all of `toys`.
+pub fn column_of(toys: [Toy], notes: Str) -> Column {
+  notes.words().list().map(word => if word == "?" { toys.list() } else { toys_of(word) })
+}
+
+pub fn grid_of(toys: [Toy], ada: Str, milo: Str, zoe: Str) -> Grid {
+  Grid { ada: column_of(toys, ada), milo: column_of(toys, milo), zoe: column_of(toys, zoe) }
+}
