@@ -9,8 +9,12 @@ pub type Rankings = Trio<Ranking>
 // Whether `ranking` lists each of `toys` exactly once, and nothing else.
 pub fn is_ranking_of(ranking: [Toy], toys: [Toy]) -> Bool {
   ranking.size == toys.size
-    and ranking.all(toy => toys.has(toy))
-    and toys.all(toy => ranking.count(other => other == toy) == 1)
+    and toys.all(toy => ranking.has(toy))
+    and every rank, toy in ranking { toys.has(toy) and not ranking[..rank].has(toy) }
+}
+
+pub fn are_rankings_of(rankings: Rankings, toys: [Toy]) -> Bool {
+  Child.all.all(child => is_ranking_of(rankings.of(child), toys))
 }
 
 // The toy that a child with this ranking takes, once the toys in `taken` have gone.
