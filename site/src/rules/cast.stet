@@ -10,7 +10,7 @@ pub table Toy | label: Str | initial: Str {
   plane       | "Plane"    | "p"
   robot       | "Robot"    | "r"
   ship        | "Ship"     | "s"
-  top         | "Top"      | "t"
+  train       | "Train"    | "t"
 }
 
 pub table Child | label: Str | their: Str {

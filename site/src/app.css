@@ -1,0 +1,46 @@
+.page {
+  max-width: 80rem;
+  margin: 0 auto;
+  padding: 1rem 1.5rem 1.5rem;
+}
+
+.masthead {
+  display: flex;
+  align-items: center;
+  gap: 1rem;
+  margin-bottom: 1rem;
+}
+
+.siblings { display: flex }
+
+.siblings :global(.face) {
+  width: 3.4rem;
+  margin-right: -0.5rem;
+  outline: 3px solid var(--paper);
+}
+
+.siblings :global(.face:first-child) { rotate: -8deg }
+.siblings :global(.face:last-child) { rotate: 8deg }
+
+hgroup { flex: 1; margin-left: 0.5rem }
+
+h1 {
+  margin: 0;
+  font-size: 1.7rem;
+  line-height: 1.15;
+}
+
+hgroup p {
+  max-width: 38rem;
+  margin: 0.15rem 0 0;
+  color: var(--faint-ink);
+  font-size: 0.92rem;
+  line-height: 1.35;
+}
+
+main {
+  display: grid;
+  grid-template-columns: minmax(0, 1fr) clamp(22rem, 36%, 28rem);
+  gap: 1.25rem;
+  align-items: start;
+}

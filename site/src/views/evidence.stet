@@ -1,0 +1,68 @@
+// What the player has to go on: a card for each division, and one for the remarks.
+import ../game
+import ../rules/cast { Child, Toy }
+import ../rules/clue { Remark }
+import ../rules/division { Division }
+import ../rules/words
+import ./child_art { Face }
+import ./toy_art { ToyIcon }
+
+pub view Evidence() {
+  <section class="evidence" aria-label="Evidence">
+    for index, division in game.puzzle.divisions key index {
+      <DivisionCard index={index} division={division}/>
+    }
+    <article class="clue remarks" aria-label="Overheard">
+      <header><h2>"Overheard " <small>"They never fib"</small></h2></header>
+      <ul>
+        for index, remark in game.puzzle.remarks key index { <Speech remark={remark}/> }
+      </ul>
+    </article>
+  </section>
+}
+
+view DivisionCard(index: Int, division: Division) {
+  <article class="clue division" id="division-{index}" aria-label={words.day(index)}>
+    <header>
+      <h2>"{words.day(index)} " <small>{division.scheme.title}</small></h2>
+    </header>
+    <ol class="turns" aria-label="Turns">
+      for turn, child in division.turns key turn {
+        <li data-child={child.name}>
+          <Face child={child}/>
+          <span class="sr-only">{child.label}</span>
+        </li>
+      }
+    </ol>
+    <ul class="piles" aria-label="Piles">
+      for child in Child.all { <Pile child={child} toys={division.piles.of(child)}/> }
+    </ul>
+  </article>
+}
+
+view Pile(child: Child, toys: [Toy]) {
+  <li class="pile" data-child={child.name}>
+    <div class="heap">
+      for toy in toys { <ToyIcon toy={toy} data-tip={toy.label}/> }
+    </div>
+    <div class="crate">
+      {child.label}
+      <span class="sr-only">" got {words.the_toys(toys, "and")}"</span>
+    </div>
+  </li>
+}
+
+view Speech(remark: Remark) {
+  <li class="speech" data-child={remark.speaker.name}>
+    <Face child={remark.speaker}/>
+    <p>
+      <b>"{remark.speaker.label}: "</b>
+      for index, piece in words.say(remark.opinion, game.puzzle.toys.size) key index {
+        match piece {
+          :words(text) => "{text}"
+          :toy(toy) => <span class="named"><ToyIcon toy={toy}/>{toy.name}</span>
+        }
+      }
+    </p>
+  </li>
+}
