@@ -11,6 +11,7 @@
 
   --paper: light-dark(#faf0dc, #221c1f);
   --sheet: light-dark(#fffcf5, #332b2e);
+  --tile: light-dark(#ffffff, #51464a);
   --line: light-dark(#e8d6b5, #4e4245);
   --ink: light-dark(#3a2a26, #f6ecdd);
   --faint-ink: light-dark(#74604f, #c4b3a3);
@@ -18,11 +19,12 @@
   --right: light-dark(#27753a, #86dc98);
   --wrong: light-dark(#c0262d, #ff9a94);
   --marker: light-dark(#f5b301, #ffcf4d);
+  --slash: linear-gradient(-45deg, transparent 45%, var(--wrong) 46% 54%, transparent 55%);
 }
 
 :root:has(:modal) { overflow: hidden }
 
-body {
+html, body {
   background: var(--paper);
   color: var(--ink);
 }
@@ -70,4 +72,8 @@ h1, h2, h3 { font-weight: 700 }
     animation: none !important;
     transition: none !important;
   }
+}
+
+@keyframes drop-in {
+  from { scale: 1.4; opacity: 0 }
 }

@@ -5,6 +5,7 @@ import ./rules/cast { Child }
 import ./rules/words
 import ./views/child_art { Face }
 import ./views/evidence { Evidence }
+import ./views/notebook { Notebook }
 import ./views/toy_art { ToyDrawings }
 
 view Page() {
@@ -13,6 +14,7 @@ view Page() {
     <Masthead/>
     <main>
       <Evidence/>
+      <Notebook/>
     </main>
     <tooltips.Tooltips/>
   </div>

@@ -1,7 +1,3 @@
-// These tests play the first gentle puzzle. Its answer is:
-//   Ada:  plane, kite, robot, bear
-//   Milo: plane, bear, kite, robot
-//   Zoe:  plane, robot, bear, kite
 import test_tabs { css, open_tab }
 
 with test_tabs

@@ -1,6 +1,7 @@
 // How the page puts things into English.
 import ./cast { Toy }
 import ./clue { Opinion }
+import ./notes { Mark, Spot }
 
 const days = ["Monday", "Tuesday", "Wednesday", "Thursday", "Friday", "Saturday"]
 const numbers = ["no", "one", "two", "three", "four", "five", "six", "seven"]
@@ -12,6 +13,11 @@ pub fn day(division: Int) -> Str { days[division] }
 pub fn number(count: Int) -> Str { numbers[count] }
 
 pub fn ordinal(rank: Int) -> Str { ordinals[rank] }
+
+pub fn rank_name(rank: Int, toy_count: Size) -> Text {
+  if rank == 0 { return "favorite" }
+  if rank == toy_count - 1 { "least favorite" } else { "{ordinal(rank)} favorite" }
+}
 
 // Gives "a", "a or b", or "a, b or c".
 pub fn series(items: [Text], conjunction: Str) -> Text {
@@ -36,9 +42,7 @@ pub fn say(opinion: Opinion, toy_count: Size) -> List<Piece> {
       :toy(worse),
       :words("."),
     ]
-    :ranks(toy, 0) => about(toy, "is my favorite")
-    :ranks(toy, rank) if rank == toy_count - 1 => about(toy, "is my least favorite")
-    :ranks(toy, rank) => about(toy, "is my {ordinal(rank)} favorite")
+    :ranks(toy, rank) => about(toy, "is my {rank_name(rank, toy_count)}")
     :in_top(toy, count) => about(toy, "is in my top {number(count)}")
     :in_bottom(toy, count) => about(toy, "is in my bottom {number(count)}")
   }
@@ -46,4 +50,17 @@ pub fn say(opinion: Opinion, toy_count: Size) -> List<Piece> {
 
 fn about(toy: Toy, verdict: Str) -> List<Piece> {
   [:words("The "), :toy(toy), :words(" {verdict}.")]
+}
+
+// Gives "Ada's 2nd".
+pub fn spot_name(spot: Spot) -> Text { "{spot.child.label}'s {ordinal(spot.rank)}" }
+
+pub fn describe(mark: Mark) -> Text {
+  match mark {
+    :blank => "blank"
+    :placed(toy) => "the {toy.name}"
+    :inferred(toy) => "the {toy.name}, by elimination"
+    :one_of(toys) if toys.is_empty() => "no toy is left"
+    :one_of(toys) => the_toys(toys, "or")
+  }
 }

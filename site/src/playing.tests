@@ -1,0 +1,32 @@
+// Steps that the page's tests share. Most play the first gentle puzzle, whose answer is:
+//   Ada:  plane, kite, robot, bear
+//   Milo: plane, bear, kite, robot
+//   Zoe:  plane, robot, bear, kite
+import test_tabs { BrowserTab, css }
+
+// `rank` counts from 1, as it does on the page.
+pub fn select(tab: BrowserTab, child: Str, rank: Int) { tab.click(css("#cell-{child}-{rank - 1}")) }
+
+pub fn put(tab: BrowserTab, child: Str, rank: Int, toy: Str) {
+  select(tab, child, rank)
+  tab.click(toy)
+}
+
+// Fills a child's column from the top, from a list such as "Plane Kite".
+pub fn fill(tab: BrowserTab, child: Str, toys: Str) {
+  for at, toy in toys.words().list() { put(tab, child, at + 1, toy) }
+}
+
+// The toys that are drawn inside an element, as in "bear kite".
+pub fn drawn(tab: BrowserTab, selector: Str) -> Text {
+  toys = ["bear", "car", "duck", "frog", "kite", "plane", "robot", "ship", "train"]
+  toys
+    .filter(toy => tab.count(css("{selector} use[href='#toy-{toy}']")) > 0)
+    .map(toy => Text(toy))
+    .join(" ")
+}
+
+// What's drawn in each cell of a child's column.
+pub fn column(tab: BrowserTab, child: Str) -> List<Text> {
+  List.filled_by(tab.count(css("tbody tr")), rank => drawn(tab, "#cell-{child}-{rank}"))
+}

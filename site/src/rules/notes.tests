@@ -1,0 +1,44 @@
+import ./helpers { column_of, toys_of }
+
+const toys: List<Toy> = [:bear, :car, :duck, :frog]
+const first = Spot { child: :milo, rank: 0 }
+const second = Spot { child: :milo, rank: 1 }
+
+fn expect_milo(notes: Notes, written: Str) {
+  expect notes.grid(toys).milo == column_of(toys, written)
+}
+
+test "a toy that's placed again moves, but only in that child's ranking" {
+  var notes = Notes.blank(4)
+  notes.place(Spot { child: :ada, rank: 0 }, :car)
+  notes.place(first, :car)
+  notes.place(second, :car)
+  expect_milo(notes, "? c ? ?")
+  expect notes.grid(toys).ada == column_of(toys, "c ? ? ?")
+}
+
+test "erasing lifts the toy first, and the crossings-out under it next" {
+  var notes = Notes.blank(4)
+  notes.toggle(first, :bear, toys)
+  notes.place(first, :car)
+  notes.erase(first)
+  expect_milo(notes, "cdf ? ? ?")
+  notes.erase(first)
+  expect notes == Notes.blank(4)
+}
+
+test "a placed toy can be joined by another, or crossed out" {
+  var notes = Notes.blank(4)
+  notes.place(first, :car)
+  notes.toggle(first, :frog, toys)
+  notes.place(second, :duck)
+  notes.toggle(second, :duck, toys)
+  expect_milo(notes, "cf bcf ? ?")
+}
+
+test "a cell's marks leave out a toy that's placed at another rank" {
+  var notes = Notes.blank(4)
+  notes.toggle(first, :bear, toys)
+  notes.place(second, :car)
+  expect notes.mark(first, toys, toys_of("df")) == :one_of(toys_of("df"))
+}

@@ -1,0 +1,31 @@
+.notebook {
+  position: sticky;
+  top: 0.75rem;
+  display: flex;
+  flex-direction: column;
+  gap: 0.6rem;
+  padding: 0.75rem 0.875rem 0.6rem;
+  border: 2px solid var(--outline);
+  border-radius: 1rem;
+  background: var(--sheet);
+  box-shadow: 0 4px 0 var(--outline);
+}
+
+[role="status"]:empty { margin-top: -0.6rem }
+
+.problem {
+  margin: 0;
+  color: var(--wrong);
+  font-size: 0.9rem;
+  text-align: center;
+}
+
+.tools {
+  display: flex;
+  flex-wrap: wrap;
+  align-items: center;
+  padding-top: 0.5rem;
+  border-top: 2px dotted var(--line);
+}
+
+.tools .ghost:not(.icon) { padding-inline: 0.55rem }

@@ -1,0 +1,54 @@
+// Where the player works: the grid, the tray of toys and the tools.
+import icons { Icon }
+import ../cursor
+import ../game
+import ../rules/cast { Child }
+import ../rules/notes { Cell }
+import ./rankings { RankingGrid }
+import ./tray { Tray }
+
+pub view Notebook() {
+  <section class="notebook" aria-label="Your notes">
+    <RankingGrid/>
+    <Tray/>
+    <div role="status">
+      for child in Child.all if game.is_impossible(child) {
+        <p class="problem">
+          "No ranking fits your notes on {child.label}. Each toy needs a place of its own."
+        </p>
+      }
+    </div>
+    <Tools/>
+  </section>
+}
+
+view Tools() {
+  <div class="tools">
+    <button
+      class="ghost icon"
+      aria-label="Undo"
+      data-tip="Undo"
+      disabled={not game.can_undo}
+      on.click={game.undo_change()}
+    >
+      <Icon name={icons.undo_2}/>
+    </button>
+    <button
+      class="ghost icon"
+      aria-label="Redo"
+      data-tip="Redo"
+      disabled={not game.can_redo}
+      on.click={game.redo_change()}
+    >
+      <Icon name={icons.redo_2}/>
+    </button>
+    <button
+      class="ghost"
+      disabled={game.written.at(cursor.spot) == Cell {}}
+      on.click={game.erase(cursor.spot)}
+    >
+      <Icon name={icons.eraser}/>"Erase"
+    </button>
+    <button class="ghost" disabled={game.is_blank} on.click={game.start_over()}>"Clear all"</button>
+  </div>
+}

@@ -1,0 +1,62 @@
+import test_tabs { css, open_tab }
+import ../playing { column, fill, put, select }
+
+with test_tabs
+
+test "a toy goes in the cell that's selected, and moves if it's placed again" {
+  tab = open_tab("/")
+  put(tab, "milo", 2, "Kite")
+  expect tab.texts(css("#tray-title")) == ["Milo's 2nd favorite is the…"]
+  expect column(tab, "milo") == ["", "kite", "", ""]
+  put(tab, "milo", 4, "Kite")
+  expect column(tab, "milo") == ["", "", "", "kite"]
+  expect column(tab, "ada") == ["", "", "", ""]
+  tab.click("Kite")
+  expect column(tab, "milo") == ["", "", "", ""]
+}
+
+test "Not and Or leave a cell with several toys" {
+  tab = open_tab("/")
+  tab.click("Not the bear")
+  put(tab, "ada", 2, "Kite")
+  expect column(tab, "ada") == ["plane robot", "kite", "", ""]
+  tab.click("Or the robot")
+  expect column(tab, "ada") == ["kite plane robot", "kite robot", "", ""]
+  expect tab.is_visible("Ada's 2nd: the kite or robot")
+}
+
+test "the last toy fills itself in, and goes if the others change" {
+  tab = open_tab("/")
+  fill(tab, "zoe", "Kite Bear Plane")
+  expect tab.is_visible("Zoe's 4th: the robot, by elimination")
+  tab.click("Erase")
+  expect column(tab, "zoe") == ["kite", "bear", "", ""]
+}
+
+test "the page says when no ranking fits a child's notes" {
+  tab = open_tab("/")
+  for rank in 1..=4 {
+    expect tab.count(css(".problem")) == 0
+    select(tab, "zoe", rank)
+    tab.click("Not the bear")
+  }
+
+  expect tab.texts(css(".problem"))
+    == ["No ranking fits your notes on Zoe. Each toy needs a place of its own."]
+}
+
+test "Undo and Redo go through each change, including Clear all" {
+  tab = open_tab("/")
+  expect tab.is_disabled("Undo") and tab.is_disabled("Clear all") and tab.is_disabled("Erase")
+  fill(tab, "ada", "Kite Bear")
+  tab.click("Clear all")
+  expect column(tab, "ada") == ["", "", "", ""]
+  tab.click("Undo")
+  expect column(tab, "ada") == ["kite", "bear", "", ""]
+  tab.click("Undo")
+  expect column(tab, "ada") == ["kite", "", "", ""]
+  tab.click("Redo")
+  expect column(tab, "ada") == ["kite", "bear", "", ""]
+  tab.click("Robot")
+  expect tab.is_disabled("Redo")
+}

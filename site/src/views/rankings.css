@@ -1,0 +1,94 @@
+table {
+  --cell-height: 4.25rem;
+  --maybe-columns: 4;
+  --maybe-size: 1.45rem;
+
+  width: calc(100% + 0.5rem);
+  margin: -0.25rem;
+  border: 0;
+  border-collapse: separate;
+  border-spacing: 0.25rem;
+  table-layout: fixed;
+}
+
+table[data-toys="4"] { --maybe-columns: 2; --maybe-size: 1.85rem }
+table[data-toys="5"] { --cell-height: 4rem; --maybe-columns: 3; --maybe-size: 1.7rem }
+table[data-toys="6"] { --cell-height: 3.6rem; --maybe-columns: 3; --maybe-size: 1.55rem }
+table[data-toys="7"] { --cell-height: 3.25rem }
+
+tr, th, td {
+  height: auto;
+  padding: 0;
+  border: 0;
+  background: none;
+  text-align: center;
+  vertical-align: middle;
+}
+
+.rank {
+  width: 2.1rem;
+  color: var(--faint-ink);
+  font-size: 0.85rem;
+  font-weight: 700;
+}
+
+.rank :global(svg) {
+  display: block;
+  margin: 0 auto;
+  color: #e5463b;
+  fill: currentColor;
+}
+
+.child {
+  display: flex;
+  justify-content: center;
+  align-items: center;
+  gap: 0.4rem;
+  color: var(--child-ink);
+  font-size: 1rem;
+  font-weight: 700;
+}
+
+.child :global(.face) { width: 2.4rem }
+
+.cell {
+  display: grid;
+  place-items: center;
+  width: 100%;
+  height: var(--cell-height);
+  padding: 0;
+  border: 2px solid transparent;
+  border-radius: 0.7rem;
+  background: var(--child-wash);
+  scroll-margin: 1rem;
+  transition: border-color 0.1s, box-shadow 0.1s;
+}
+
+.cell:hover { border-color: color-mix(in oklab, var(--child) 45%, transparent) }
+
+.cell[aria-pressed="true"] {
+  border-color: var(--child-ink);
+  box-shadow: 0 0 0 1.5px var(--child-ink);
+}
+
+.cell.impossible {
+  background-image: repeating-linear-gradient(-45deg, transparent 0 8px, color-mix(in srgb, var(--wrong) 16%, transparent) 0 14px);
+}
+
+.unknown {
+  color: var(--child-ink);
+  font: 700 1.3rem var(--font-heading);
+  opacity: 0.35;
+}
+
+.placed, .inferred { width: calc(var(--cell-height) - 0.6rem) }
+.placed { animation: drop-in 0.22s ease-out }
+.inferred { opacity: 0.5 }
+
+.maybes {
+  display: grid;
+  grid-template-columns: repeat(var(--maybe-columns), minmax(0, var(--maybe-size)));
+  grid-auto-rows: var(--maybe-size);
+  column-gap: 0.1rem;
+  align-items: center;
+}

@@ -1,0 +1,75 @@
+// The grid of children against ranks.
+import icons { Icon }
+import ../cursor
+import ../game
+import ../rules/cast { Child, Toy }
+import ../rules/notes { Spot }
+import ../rules/words
+import ./child_art { Face }
+import ./toy_art { ToyIcon }
+
+pub view RankingGrid() {
+  <table role="grid" aria-label="Rankings" data-toys={game.toys.size}>
+    <thead>
+      <tr>
+        <th class="rank"><span class="sr-only">"Rank"</span></th>
+        for child in Child.all { <ChildHeading child={child}/> }
+      </tr>
+    </thead>
+    <tbody>
+      for rank in 0..game.toys.size {
+        <tr>
+          <th class="rank" scope="row">
+            if rank == 0 { <Icon name={icons.heart}/> }
+            {words.ordinal(rank)}
+          </th>
+          for child in Child.all {
+            <td data-child={child.name}><GridCell spot={Spot { child, rank }}/></td>
+          }
+        </tr>
+      }
+    </tbody>
+  </table>
+}
+
+view ChildHeading(child: Child) {
+  <th scope="col" data-child={child.name}>
+    <div class="child">
+      <Face child={child} mood={if game.is_impossible(child) { :cross } else { :glad }}/>
+      {child.label}
+    </div>
+  </th>
+}
+
+view GridCell(spot: Spot) {
+  live mark = game.mark(spot)
+  live is_selected = spot == cursor.spot
+
+  <button
+    id={cursor.element_id(spot)}
+    class="cell plain"
+    class.impossible={game.is_impossible(spot.child)}
+    aria-label="{words.spot_name(spot)}: {words.describe(@mark)}"
+    aria-pressed={@is_selected}
+    tabindex={if @is_selected { 0 } else { -1 }}
+    on.click={cursor.select(spot)}
+  >
+    match @mark {
+      :blank => <span class="unknown">"?"</span>
+      :placed(toy) => <ToyIcon key={toy} toy={toy} class="placed"/>
+      :inferred(toy) => <ToyIcon toy={toy} class="inferred"/>
+      :one_of(toys) => <Maybes toys={toys}/>
+    }
+  </button>
+}
+
+// Each toy keeps its own corner, so that the eye can run down a column to see where it could go.
+view Maybes(toys: [Toy]) {
+  <span class="maybes">
+    for toy in game.toys {
+      <span>
+        if toys.has(toy) { <ToyIcon toy={toy}/> }
+      </span>
+    }
+  </span>
+}
