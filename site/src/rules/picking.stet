@@ -53,3 +53,15 @@ pub fn play(rankings: Rankings, turns: [Child]) -> List<Toy> {
 
   picks
 }
+
+// The rankings and the turns leave no choice, so any run of favorites is the start of any longer
+// one.
+pub proof fn favorites_agree(short: [Toy], long: [Toy], rankings: Rankings, turns: [Child]) {
+  require are_favorites(short, rankings, turns) and are_favorites(long, rankings, turns)
+  require short.size <= long.size
+  claim short == long[..short.size]
+
+  if short.size > 0 {
+    favorites_agree(short[..short.size - 1], long, rankings, turns)
+  }
+}

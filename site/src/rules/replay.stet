@@ -2,7 +2,7 @@
 // the answer, so it can't give either away.
 import ./cast { Child, Toy }
 import ./grid { Candidates }
-import ./picking { Ranking, Rankings, are_favorites, favorite }
+import ./picking { Ranking, Rankings, are_favorites, favorite, favorites_agree, play }
 
 // Whether a child takes `toy` next, whichever of these rankings is theirs.
 fn is_settled(toy: Toy, rankings: [Ranking], taken: [Toy]) -> Bool {
@@ -27,13 +27,28 @@ pub fn replay(candidates: Candidates, turns: [Child]) -> List<Toy> {
   // A player whose notes are right so far is never shown a pick that didn't happen.
   claim every truth: Rankings {
     if every child: Child { candidates.of(child).has(truth.of(child)) } {
-      are_favorites(result, truth, turns)
+      play(truth, turns).starts_with(result)
     }
   }
 
   var picks = List<Toy>()
   for child in turns {
     picks.push(settled_pick(candidates.of(child), picks) else break)
+  }
+
+  // Both the replay and the real division are runs of favorites.
+  prove every truth: Rankings {
+    if every child: Child { candidates.of(child).has(truth.of(child)) } {
+      play(truth, turns).starts_with(picks)
+    }
+  } by {
+    spec real = play(truth, turns)
+    prove are_favorites(picks, truth, turns)
+    if picks.size <= real.size {
+      favorites_agree(picks, real, truth, turns)
+    } else {
+      favorites_agree(real, picks, truth, turns)
+    }
   }
 
   picks

@@ -36,39 +36,11 @@ h2 small {
   white-space: nowrap;
 }
 
-ol, ul {
+ul {
   margin: 0;
   padding: 0;
   list-style: none;
 }
-
-/* The turns are beads on a string. */
-.turns {
-  display: flex;
-  justify-content: center;
-}
-
-.turns li {
-  position: relative;
-  display: grid;
-  flex: 0 1 3.5rem;
-  justify-items: center;
-  gap: 0.2rem;
-}
-
-.turns li + li::before {
-  content: "";
-  position: absolute;
-  top: 0.8rem;
-  left: -0.25rem;
-  width: 0.36rem;
-  height: 0.36rem;
-  border: solid var(--faint-ink);
-  border-width: 2px 2px 0 0;
-  rotate: 45deg;
-}
-
-.turns :global(.face) { width: 2rem }
 
 .piles {
   display: grid;
@@ -143,4 +115,31 @@ ol, ul {
   width: 1.5rem;
   margin-right: 0.15rem;
   vertical-align: middle;
+}
+
+.clue[data-verdict="clashes"] { border-color: var(--wrong) }
+.speech[data-verdict="clashes"] p { box-shadow: 0 0 0 2px var(--wrong) }
+
+.verdict {
+  display: grid;
+  flex: none;
+  place-items: center;
+  width: 1.4rem;
+  height: 1.4rem;
+  border-radius: 50%;
+  color: var(--sheet);
+  font-size: 0.85rem;
+  animation: drop-in 0.25s ease-out;
+}
+
+.verdict :global(svg) { stroke-width: 3.5 }
+.verdict.agrees { background: var(--right) }
+.verdict.clashes { background: var(--wrong) }
+
+/* On a remark, the verdict is pinned to the speaker, so that the words don't move when it comes. */
+.speech .verdict {
+  position: absolute;
+  top: 50%;
+  left: -0.45rem;
+  scale: 0.85;
 }

@@ -1,11 +1,15 @@
 // What the player has to go on: a card for each division, and one for the remarks.
+import icons { Icon }
 import ../game
 import ../rules/cast { Child, Toy }
 import ../rules/clue { Remark }
 import ../rules/division { Division }
+import ../rules/replay { replay }
+import ../rules/verdict { Verdict, judge_division, judge_remark }
 import ../rules/words
 import ./child_art { Face }
 import ./toy_art { ToyIcon }
+import ./turns { Turns }
 
 pub view Evidence() {
   <section class="evidence" aria-label="Evidence">
@@ -22,18 +26,19 @@ pub view Evidence() {
 }
 
 view DivisionCard(index: Int, division: Division) {
-  <article class="clue division" id="division-{index}" aria-label={words.day(index)}>
+  live verdict = judge_division(division, game.candidates)
+
+  <article
+    class="clue division"
+    id="division-{index}"
+    aria-label={words.day(index)}
+    data-verdict={@verdict.name}
+  >
     <header>
       <h2>"{words.day(index)} " <small>{division.scheme.title}</small></h2>
+      <VerdictBadge verdict={@verdict}/>
     </header>
-    <ol class="turns" aria-label="Turns">
-      for turn, child in division.turns key turn {
-        <li data-child={child.name}>
-          <Face child={child}/>
-          <span class="sr-only">{child.label}</span>
-        </li>
-      }
-    </ol>
+    <Turns division={division} picks={replay(game.candidates, division.turns)} is_stopped={true}/>
     <ul class="piles" aria-label="Piles">
       for child in Child.all { <Pile child={child} toys={division.piles.of(child)}/> }
     </ul>
@@ -53,7 +58,9 @@ view Pile(child: Child, toys: [Toy]) {
 }
 
 view Speech(remark: Remark) {
-  <li class="speech" data-child={remark.speaker.name}>
+  live verdict = judge_remark(remark, game.candidates)
+
+  <li class="speech" data-child={remark.speaker.name} data-verdict={@verdict.name}>
     <Face child={remark.speaker}/>
     <p>
       <b>"{remark.speaker.label}: "</b>
@@ -64,5 +71,22 @@ view Speech(remark: Remark) {
         }
       }
     </p>
+    <VerdictBadge verdict={@verdict}/>
   </li>
+}
+
+view VerdictBadge(verdict: Verdict) {
+  if verdict != :open {
+    label = if verdict == :agrees { "Your notes agree" } else { "Your notes disagree" }
+    <span
+      class="verdict"
+      class.agrees={verdict == :agrees}
+      class.clashes={verdict == :clashes}
+      role="img"
+      aria-label={label}
+      data-tip={label}
+    >
+      <Icon name={if verdict == :agrees { icons.check } else { icons.x }}/>
+    </span>
+  }
 }

@@ -1,0 +1,63 @@
+import test_tabs { BrowserTab, css, open_tab }
+import ../playing { drawn, fill, put }
+
+with test_tabs
+
+test "the page shows each day's turns and piles, and the remarks" {
+  tab = open_tab("/")
+  expect tab.texts(css(".division h2"))
+    == ["Monday Round and round", "Tuesday Back and forth", "Wednesday One, then twos"]
+  expect tab.texts(css("#division-1 .turns li")) == ["Ada ?", "Milo", "Zoe", "Zoe"]
+  expect tab.texts(css(".pile")) == [
+    "Ada got the kite", "Milo got the bear and plane", "Zoe got the robot",
+    "Ada got the plane", "Milo got the bear", "Zoe got the kite and robot",
+    "Ada got the robot", "Milo got the bear and kite", "Zoe got the plane",
+  ]
+  expect tab.count(css("#division-0 .pile[data-child=milo] .toy")) == 2
+  expect tab.attribute(css("#division-0 .pile[data-child=zoe] use"), "href") == "#toy-robot"
+  expect tab.texts(css(".speech")) == [
+    "Ada: I like the kite more than the robot.",
+    "Ada: The bear is my least favorite.",
+    "Zoe: The kite is my least favorite.",
+  ]
+}
+
+fn turns(tab: BrowserTab, day: Int) -> List<Text> { tab.texts(css("#division-{day} .turns li")) }
+
+fn verdicts(tab: BrowserTab, selector: Str, count: Int) -> List<Text> {
+  List.filled_by(
+    count,
+    at => tab.attribute(css("{selector}:nth-child({at + 1})"), "data-verdict") else "",
+  )
+}
+
+test "each card replays its day as far as the notes go" {
+  tab = open_tab("/")
+  put(tab, "ada", 1, "Plane")
+  put(tab, "zoe", 1, "Plane")
+  expect turns(tab, 0) == ["Milo ?", "Zoe", "Ada", "Milo"]
+  expect turns(tab, 1) == ["Ada takes the plane", "Milo ?", "Zoe", "Zoe"]
+  fill(tab, "milo", "Plane Bear")
+  expect turns(tab, 0) == ["Milo takes the plane", "Zoe ?", "Ada", "Milo"]
+  expect turns(tab, 2) == ["Zoe takes the plane", "Milo takes the bear", "Milo ?", "Ada"]
+  expect drawn(tab, "#division-2 .turns li:nth-child(2)") == "bear"
+  expect verdicts(tab, ".division", 3) == ["open", "open", "open"]
+}
+
+test "a day is ticked when it replays to its piles, and crossed when a pick strays" {
+  tab = open_tab("/")
+  fill(tab, "zoe", "Plane Kite")
+  fill(tab, "milo", "Plane Bear Kite")
+  expect turns(tab, 0) == ["Milo takes the plane", "Zoe takes the kite, wrongly", "Ada ?", "Milo"]
+  expect verdicts(tab, ".division", 3) == ["clashes", "open", "agrees"]
+  expect tab.attribute(css("#division-0 .verdict"), "aria-label") == "Your notes disagree"
+  expect tab.attribute(css("#division-2 .verdict"), "aria-label") == "Your notes agree"
+}
+
+test "a remark is ticked or crossed once the notes decide it" {
+  tab = open_tab("/")
+  expect verdicts(tab, ".speech", 3) == ["open", "open", "open"]
+  put(tab, "ada", 1, "Kite")
+  put(tab, "zoe", 2, "Kite")
+  expect verdicts(tab, ".speech", 3) == ["agrees", "open", "clashes"]
+}
