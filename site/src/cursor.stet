@@ -1,6 +1,5 @@
 // Which cell of the grid the player is writing in.
 import ./game
-import ./rules/cast { Child }
 import ./rules/notes { Spot }
 
 var chosen = Spot { child: :ada, rank: 0 }
@@ -10,14 +9,13 @@ pub live spot = Spot { ..@chosen, rank: min(@chosen.rank, game.toys.size - 1) }
 
 pub fn select(to: Spot) { @chosen = to }
 
-// Moves the focus too, and stops at the grid's edges.
-pub fn move(across: Int, down: Int) {
-  @chosen = Spot {
-    child: Child.all[(Int(@spot.child) + across).clamp(0, Child.all.size - 1)],
-    rank: (@spot.rank + down).clamp(0, game.toys.size - 1),
-  }
+// It waits a moment, since a dialog that's closing puts the focus back where it was.
+pub action focus(to: Spot) {
+  restart if running
 
-  Window.focus(element_id(@chosen))
+  @chosen = to
+  await next_draw()
+  Window.focus(element_id(to))
 }
 
 pub fn element_id(of: Spot) -> HtmlName { "cell-{of.child.name}-{of.rank}" }

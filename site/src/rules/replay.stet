@@ -58,3 +58,8 @@ pub fn replay(candidates: Candidates, turns: [Child]) -> List<Toy> {
 pub fn possible_picks(rankings: [Ranking], taken: [Toy]) -> List<Toy> {
   Toy.all.filter(toy => rankings.any(ranking => favorite(ranking, taken) == toy))
 }
+
+// The highest rank that could hold the child's next pick, and doesn't yet have just one toy.
+pub fn rank_in_doubt(column: [List<Toy>], taken: [Toy]) -> Int? {
+  column.find_where(toys => toys.size > 1 and toys.any(toy => not taken.has(toy)))
+}

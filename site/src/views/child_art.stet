@@ -33,7 +33,7 @@ view Ada() {
   <circle cx="37.5" cy="13" r="7" fill="#42291f"/>
   <circle cx="24" cy="26.5" r="15" fill="#dba06f"/>
   <path d="M9 26a15 15 0 0 1 30 0q-11-1-15-8-4 7-15 8z" fill="#42291f"/>
-  <path d="M11.5 17l5-4.5M36.5 17l-5-4.5" stroke="#ff7d63" stroke-width="3"/>
+  <path d="M12.5 15.5h.1M15.5 13h.1M35.5 15.5h.1M32.5 13h.1" stroke="#ffc94d" stroke-width="3.6"/>
 }
 
 view Milo() {

@@ -143,3 +143,8 @@ ul {
   left: -0.45rem;
   scale: 0.85;
 }
+
+.replay {
+  flex: none;
+  border-radius: 2rem;
+}

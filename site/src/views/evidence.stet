@@ -8,6 +8,7 @@ import ../rules/replay { replay }
 import ../rules/verdict { Verdict, judge_division, judge_remark }
 import ../rules/words
 import ./child_art { Face }
+import ./replay_dialog { ReplayDialog }
 import ./toy_art { ToyIcon }
 import ./turns { Turns }
 
@@ -26,6 +27,7 @@ pub view Evidence() {
 }
 
 view DivisionCard(index: Int, division: Division) {
+  var is_replaying = false
   live verdict = judge_division(division, game.candidates)
 
   <article
@@ -37,11 +39,21 @@ view DivisionCard(index: Int, division: Division) {
     <header>
       <h2>"{words.day(index)} " <small>{division.scheme.title}</small></h2>
       <VerdictBadge verdict={@verdict}/>
+      <button
+        class="small replay"
+        aria-label="Replay {words.day(index)}"
+        on.click={@is_replaying = true}
+      >
+        <Icon name={icons.play}/>"Replay"
+      </button>
     </header>
     <Turns division={division} picks={replay(game.candidates, division.turns)} is_stopped={true}/>
     <ul class="piles" aria-label="Piles">
       for child in Child.all { <Pile child={child} toys={division.piles.of(child)}/> }
     </ul>
+    if @is_replaying {
+      <ReplayDialog day={words.day(index)} division={division} on.close={@is_replaying = false}/>
+    }
   </article>
 }
 

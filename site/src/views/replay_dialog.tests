@@ -1,0 +1,95 @@
+import test_tabs { BrowserTab, css, open_tab, wait }
+import ../playing { drawn, fill, put, select }
+
+with test_tabs
+
+fn caption(tab: BrowserTab) -> List<Text> { tab.texts(css(".caption p")) }
+
+// The toys on the rug, and then in Ada's, Milo's and Zoe's crates.
+fn stage(tab: BrowserTab) -> List<Text> {
+  ["rug", "ada", "milo", "zoe"].map(holder => drawn(tab, ".piece[data-holder={holder}]"))
+}
+
+test "a replay plays by itself, and stops at the first pick that isn't settled" {
+  tab = open_tab("/")
+  fill(tab, "milo", "Plane")
+  fill(tab, "zoe", "Plane Robot")
+  tab.click("Replay Monday")
+  expect caption(tab) == ["Milo goes first."]
+  expect stage(tab) == ["bear kite plane robot", "", "", ""]
+  wait(1300ms)
+  expect caption(tab) == ["Milo takes the plane."]
+  wait(1m)
+  expect caption(tab) == [
+    "Zoe takes the robot.",
+    "The replay stops here. Your notes don't say whether Ada takes the bear or kite.",
+  ]
+  expect stage(tab) == ["bear kite", "", "plane", "robot"]
+  expect drawn(tab, ".piece.choice") == "bear kite"
+  expect tab.attribute(css("[data-mood=puzzled]"), "data-child") == "ada"
+  expect tab.is_disabled("Next pick")
+}
+
+test "with no notes, a replay gives nothing away" {
+  tab = open_tab("/")
+  tab.click("Replay Tuesday")
+  wait(1m)
+  expect stage(tab) == ["bear kite plane robot", "", "", ""]
+  expect drawn(tab, ".piece.choice") == "bear kite plane robot"
+}
+
+test "a replay can be paused, stepped both ways and played again" {
+  tab = open_tab("/")
+  fill(tab, "zoe", "Plane")
+  fill(tab, "milo", "Plane Bear Kite")
+  tab.click("Replay Wednesday")
+  tab.click("Pause")
+  wait(1m)
+  expect tab.is_disabled("Previous pick")
+  for _ in 0..4 { tab.click("Next pick") }
+  expect caption(tab)
+    == ["Ada gets the robot, the last toy left.", "Those are Wednesday's piles exactly."]
+  expect stage(tab) == ["", "robot", "bear kite", "plane"]
+  tab.click("Previous pick")
+  wait(1m)
+  expect caption(tab) == ["Milo takes the kite."]
+  tab.click("Play")
+  wait(2s)
+  tab.click("Again")
+  expect stage(tab) == ["bear kite plane robot", "", "", ""]
+}
+
+test "a replay follows wrong notes, and says where they stray" {
+  tab = open_tab("/")
+  fill(tab, "zoe", "Bear")
+  fill(tab, "milo", "Plane Bear Kite")
+  tab.click("Replay Wednesday")
+  tab.click("Next pick")
+  expect caption(tab) == ["By your notes, Zoe takes the bear. But on Wednesday it went to Milo!"]
+  expect tab.attribute(css("[data-mood=cross]"), "data-child") == "milo"
+  tab.click("Play")
+  wait(1m)
+  expect stage(tab) == ["", "robot", "kite plane", "bear"]
+  expect tab.count(css(".piece .cross")) == 2
+  expect caption(tab)[1] == "Those aren't Wednesday's piles, so something in your notes is wrong."
+}
+
+test "a replay stops at a child whose notes are impossible" {
+  tab = open_tab("/")
+  for toy in ["bear", "kite", "plane", "robot"] { tab.click("Not the {toy}") }
+  tab.click("Replay Tuesday")
+  expect caption(tab)[1] == "The replay stops here, since no ranking fits your notes on Ada."
+}
+
+test "a replay that stops leads to the cell that would move it on" {
+  tab = open_tab("/")
+  put(tab, "milo", 1, "Plane")
+  put(tab, "zoe", 1, "Plane")
+  select(tab, "ada", 4)
+  tab.click("Replay Monday")
+  wait(2s)
+  tab.click("Work on Zoe")
+  expect not tab.is_visible(css("dialog"))
+  expect tab.is_focused("Zoe's 2nd: blank")
+  expect tab.texts(css("#tray-title")) == ["Zoe's 2nd favorite is the…"]
+}

@@ -1,0 +1,26 @@
+.sheet {
+  width: min(42rem, 100vw - 1rem);
+  max-width: none;
+  padding: 1rem clamp(0.75rem, 3vw, 1.5rem) 1.25rem;
+  border: 2px solid var(--outline);
+  border-radius: 1.25rem;
+  background: var(--sheet);
+  color: var(--ink);
+}
+
+.contents {
+  display: grid;
+  grid-template-columns: minmax(0, 1fr);
+  gap: 0.75rem;
+}
+
+header {
+  display: flex;
+  justify-content: space-between;
+  align-items: center;
+}
+
+h2 {
+  margin: 0;
+  font: 700 1.45rem var(--font-heading);
+}
