@@ -44,3 +44,16 @@ main {
   gap: 1.25rem;
   align-items: start;
 }
+
+nav {
+  display: flex;
+  gap: 0.5rem;
+}
+
+nav button {
+  border: 2px solid var(--line);
+  background: var(--sheet);
+  font-weight: 700;
+}
+
+nav button:hover { border-color: var(--faint-ink) }

@@ -1,4 +1,6 @@
 // Everyone Took Their Favorite: work out three children's rankings of their toys.
+import icons { Icon }
+import site
 import widgets/tooltips
 import ./game
 import ./rules/cast { Child }
@@ -6,13 +8,18 @@ import ./rules/words
 import ./views/child_art { Face }
 import ./views/evidence { Evidence }
 import ./views/notebook { Notebook }
+import ./views/shelf_dialog { ShelfDialog }
 import ./views/toy_art { ToyDrawings }
+
+// The page works in any folder of a site.
+const config = site.Config { base: "./" }
 
 view Page() {
   <div class="page">
+    <title>"{game.id.title()} · Everyone Took Their Favorite"</title>
     <ToyDrawings/>
     <Masthead/>
-    <main>
+    <main key={game.id}>
       <Evidence/>
       <Notebook/>
     </main>
@@ -21,6 +28,7 @@ view Page() {
 }
 
 view Masthead() {
+  var is_choosing = false
   live toys = words.number(game.puzzle.toys.size)
   live days = words.number(game.puzzle.divisions.size)
 
@@ -35,5 +43,11 @@ view Masthead() {
         "Each always took their favorite of what was left. How does each of them rank the toys?"
       </p>
     </hgroup>
+    <nav>
+      <button aria-label="{game.id.title()}, choose another puzzle" on.click={@is_choosing = true}>
+        <Icon name={icons.layout_grid}/>{game.id.title()}
+      </button>
+    </nav>
+    if @is_choosing { <ShelfDialog on.close={@is_choosing = false}/> }
   </header>
 }

@@ -1,14 +1,26 @@
 // The puzzle that's open, and the player's notes on it.
+import router
 import extra/undo
+import ./progress
 import ./rules/cast { Child, Toy, for_each_child }
 import ./rules/grid
 import ./rules/notes { Mark, Notes, Spot }
 import ./rules/setter { set_puzzle }
 import ./rules/shelf { PuzzleId }
 
-pub var id = PuzzleId { level: :gentle, number: 1 }
-pub var written = Notes.blank(4)
+const first_puzzle = PuzzleId { level: :gentle, number: 1 }
+
+// This is read only once, so that opening a puzzle in another tab doesn't change this one's.
+var resumed = progress.last_opened() else first_puzzle
+
+// The address names the puzzle, so that Back works and a link can be shared.
+pub live id = PuzzleId.from_slug(router.query("puzzle") else "") else @resumed
+pub live written = progress.notes_on(@id)
+
+// The history is of use only while the notes are as this tab last left them.
 var history = undo.History<Notes>.new()
+var last_written: (PuzzleId, Notes)? = none
+live has_history = @last_written == (@id, @written)
 
 pub live puzzle = set_puzzle(@id)
 pub live toys = @puzzle.toys
@@ -22,8 +34,16 @@ pub live possible =
   for_each_child(child => grid.narrowed_to(@noted.of(child), @candidates.of(child)))
 
 pub live is_blank = @written == Notes.blank(@toys.size)
-pub live can_undo = @history.can_undo()
-pub live can_redo = @history.can_redo()
+pub live can_undo = @has_history and @history.can_undo()
+pub live can_redo = @has_history and @history.can_redo()
+
+task remember_puzzle {
+  restart on @id
+
+  progress.remember_opened(@id)
+}
+
+pub fn link_to(puzzle_id: PuzzleId) -> Href { "?puzzle={puzzle_id.slug()}" }
 
 pub fn mark(spot: Spot) -> Mark {
   @written.mark(spot, @toys, @possible.of(spot.child)[spot.rank])
@@ -42,14 +62,24 @@ pub fn erase(spot: Spot) { change(it => it.erase(spot)) }
 
 pub fn start_over() { change(it => it = Notes.blank(@toys.size)) }
 
-pub fn undo_change() { @history.undo(edit @written) }
+pub fn undo_change() {
+  var notes = copy @written
+  if @can_undo and @history.undo(edit notes) { save(notes) }
+}
 
-pub fn redo_change() { @history.redo(edit @written) }
+pub fn redo_change() {
+  var notes = copy @written
+  if @can_redo and @history.redo(edit notes) { save(notes) }
+}
 
 fn change(make_change: fn(edit Notes)) {
-  var changed = copy @written
-  make_change(edit changed)
-  if changed == @written { return }
-  @history.record(@written)
-  @written = changed
+  if not @has_history { @history.clear() }
+  var notes = copy @written
+  @history.change(edit notes, make_change)
+  save(notes)
+}
+
+fn save(notes: Notes) {
+  progress.save_notes(@id, notes)
+  @last_written = (@id, notes)
 }

@@ -1,4 +1,5 @@
 // What the player has written in the grid of children against ranks.
+import json { Json }
 import ./cast { Child, Toy, Trio, for_each_child }
 import ./grid { Grid }
 
@@ -13,7 +14,9 @@ pub fn Cell.allows(self, toy: Toy) -> Bool {
 
 pub type Notes { pub readonly cells: Trio<List<Cell>> }
   // No toy is placed twice in one child's ranking.
-  claim every child: Child { has_no_repeats(@cells.of(child)) }
+  claim has_no_repeats(@cells.ada) and has_no_repeats(@cells.milo) and has_no_repeats(@cells.zoe)
+
+pub Notes is Json
 
 fn has_no_repeats(cells: [Cell]) -> Bool {
   every later in 0..cells.size {
@@ -25,6 +28,10 @@ fn has_no_repeats(cells: [Cell]) -> Bool {
 
 pub fn Notes.blank(toy_count: Size) -> Notes {
   Notes { cells: for_each_child(_ => List.filled(toy_count, Cell {})) }
+}
+
+pub fn Notes.has_ranks(self, count: Size) -> Bool {
+  Child.all.all(child => @cells.of(child).size == count)
 }
 
 pub fn Notes.at(self, spot: Spot) -> Cell { @cells.of(spot.child)[spot.rank] }

@@ -22,3 +22,28 @@ pub fn Level.puzzles(self) -> List<PuzzleId> {
 }
 
 pub fn all_puzzles() -> List<PuzzleId> { Level.all.flat_map(level => level.puzzles()) }
+
+// After a level's last puzzle comes the next level's first. The very last has none.
+pub fn PuzzleId.next(self) -> PuzzleId? {
+  all = all_puzzles()
+  all.get((try all.find(self)) + 1).map(id => id)
+}
+
+// The puzzle's name in a link and in storage, such as "tricky-3".
+pub fn PuzzleId.slug(self) -> Text { "{@level.name}-{@number}" }
+
+pub fn PuzzleId.from_slug(slug: Str) -> PuzzleId? {
+  all_puzzles().first_where(id => id.slug() == slug).map(id => id)
+}
+
+pub fn PuzzleId.title(self) -> Text { "{@level.label} {@number}" }
+
+test "every puzzle has a slug of its own" (id: PuzzleId) {
+  expect PuzzleId.from_slug(id.slug()) == id
+}
+
+test "the puzzles run on from one level to the next" {
+  expect PuzzleId { level: :gentle, number: 23 }.next() == PuzzleId { level: :gentle, number: 24 }
+  expect PuzzleId { level: :gentle, number: 24 }.next() == PuzzleId { level: :curious, number: 1 }
+  expect PuzzleId { level: :fiendish, number: 24 }.next() is none
+}

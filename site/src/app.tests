@@ -1,0 +1,84 @@
+import test_tabs { BrowserTab, css, open_tab }
+import ./playing { column, fill, put, select }
+
+with test_tabs
+
+const storage_key = "everyone-took-their-favorite"
+
+fn choose(tab: BrowserTab, puzzle: Str) {
+  tab.click(css("nav button[aria-label*=choose]"))
+  tab.click(css("dialog a[aria-label^='{puzzle},']"))
+}
+
+fn open_puzzle(tab: BrowserTab) -> Text {
+  tab.texts(css("nav button[aria-label*=choose]")).join("")
+}
+
+test "each puzzle has its own address and notes, and Back returns to the one before" {
+  tab = open_tab("/")
+  put(tab, "ada", 1, "Kite")
+  choose(tab, "Curious 2")
+  expect tab.address().ends_with("?puzzle=curious-2") and not tab.is_visible(css("dialog"))
+  expect column(tab, "ada") == ["", "", "", "", ""]
+  expect tab.is_disabled("Undo")
+  tab.back()
+  expect open_puzzle(tab) == "Gentle 1"
+  expect column(tab, "ada") == ["kite", "", "", ""]
+}
+
+test "the page comes back to the last puzzle, with its notes" {
+  tab = open_tab("/?puzzle=tricky-5")
+  tab.click(css(".tray li:first-child .put"))
+  before = column(tab, "ada")
+  expect before[0] != ""
+  tab.visit("/")
+  expect open_puzzle(tab) == "Tricky 5" and column(tab, "ada") == before
+  tab.click("Tricky 5, choose another puzzle")
+  expect tab.is_visible("Tricky 5, started") and tab.is_visible("Tricky 6, untouched")
+}
+
+test "an address that names no puzzle opens the first" {
+  expect open_puzzle(open_tab("/?puzzle={each("gentle-0", "tricky-25", "odd", "")}")) == "Gentle 1"
+}
+
+test "a smaller puzzle can follow one where the last rank was selected" {
+  tab = open_tab("/?puzzle=curious-1")
+  select(tab, "zoe", 5)
+  choose(tab, "Gentle 1")
+  tab.click("Kite")
+  expect column(tab, "zoe") == ["", "", "", "kite"]
+}
+
+test "two tabs share notes, and Undo in one never erases the other's" {
+  (one, other) = (open_tab("/"), open_tab("/"))
+  put(one, "ada", 1, "Plane")
+  put(other, "ada", 2, "Kite")
+  expect column(one, "ada") == ["plane", "kite", "", ""]
+  expect one.is_disabled("Undo")
+  put(one, "zoe", 1, "Bear")
+  one.click("Undo")
+  expect one.is_disabled("Undo") and column(other, "ada") == ["plane", "kite", "", ""]
+  choose(other, "Gentle 2")
+  expect open_puzzle(one) == "Gentle 1"
+}
+
+test "saved notes that are damaged leave a blank grid" {
+  tab = open_tab("/")
+  fill(tab, "ada", "Plane Kite")
+  saved = tab.stored(:local, storage_key) else panic("nothing was saved")
+  tab.store(
+    :local,
+    storage_key,
+    each("\{", saved.replace("kite", "plane"), saved.replace("gentle", "curious")),
+  )
+  tab.visit("/?puzzle={each("gentle", "curious")}-1")
+  expect column(tab, "ada").all(cell => cell == "") and tab.count(css(".cell")) >= 12
+}
+
+test "play goes on when the browser can't save" {
+  tab = open_tab("/")
+  tab.set_storage_full(true)
+  fill(tab, "ada", "Plane Kite")
+  tab.click("Undo")
+  expect column(tab, "ada") == ["plane", "", "", ""]
+}

@@ -1,0 +1,35 @@
+// What the browser remembers: the notes on each puzzle, and which one was open last.
+import json { Json }
+import storage
+import ./rules/notes { Notes }
+import ./rules/shelf { PuzzleId }
+
+data Attempt { notes: Notes? = none }
+
+// Puzzles go by their slugs.
+data Saved { last_opened: Text = "", attempts: Map<Text, Attempt> = Map() }
+Saved is Json
+
+live store = storage.slot("everyone-took-their-favorite", Saved {})
+
+pub fn last_opened() -> PuzzleId? { PuzzleId.from_slug(@store.value.last_opened) }
+
+pub fn remember_opened(id: PuzzleId) { @store.change(it => it.last_opened = id.slug()) }
+
+// Notes of the wrong shape can only have been edited by hand, and are ignored.
+pub fn notes_on(id: PuzzleId) -> Notes {
+  size = id.level.toy_count
+  if attempt(id).notes is some(notes) and notes.has_ranks(size) { notes } else { Notes.blank(size) }
+}
+
+pub fn save_notes(id: PuzzleId, notes: Notes) {
+  @store.change(it => it.attempts.get_or_insert(id.slug(), Attempt {}).notes = copy notes)
+}
+
+pub type Standing = untouched | started
+
+pub fn standing(id: PuzzleId) -> Standing {
+  if notes_on(id) == Notes.blank(id.level.toy_count) { :untouched } else { :started }
+}
+
+fn attempt(id: PuzzleId) -> Attempt { @store.value.attempts.get(id.slug()) else Attempt {} }
