@@ -77,3 +77,7 @@ h1, h2, h3 { font-weight: 700 }
 @keyframes drop-in {
   from { scale: 1.4; opacity: 0 }
 }
+
+@keyframes rise-in {
+  from { translate: 0 0.5rem; opacity: 0 }
+}

@@ -33,6 +33,8 @@ pub live candidates = grid.candidates(@noted)
 pub live possible =
   for_each_child(child => grid.narrowed_to(@noted.of(child), @candidates.of(child)))
 
+pub live is_filled = Child.all.all(child => @candidates.of(child).size == 1)
+pub live is_solved = @puzzle.is_solved_by(@candidates)
 pub live is_blank = @written == Notes.blank(@toys.size)
 pub live can_undo = @has_history and @history.can_undo()
 pub live can_redo = @has_history and @history.can_redo()
@@ -82,4 +84,5 @@ fn change(make_change: fn(edit Notes)) {
 fn save(notes: Notes) {
   progress.save_notes(@id, notes)
   @last_written = (@id, notes)
+  if @is_solved { progress.record_solved(@id) }
 }

@@ -30,3 +30,9 @@ pub fn drawn(tab: BrowserTab, selector: Str) -> Text {
 pub fn column(tab: BrowserTab, child: Str) -> List<Text> {
   List.filled_by(tab.count(css("tbody tr")), rank => drawn(tab, "#cell-{child}-{rank}"))
 }
+
+pub fn solve(tab: BrowserTab) {
+  fill(tab, "ada", "Plane Kite Robot")
+  fill(tab, "milo", "Plane Bear Kite")
+  fill(tab, "zoe", "Plane Robot Bear")
+}

@@ -4,7 +4,7 @@ import storage
 import ./rules/notes { Notes }
 import ./rules/shelf { PuzzleId }
 
-data Attempt { notes: Notes? = none }
+data Attempt { notes: Notes? = none, was_solved: Bool = false }
 
 // Puzzles go by their slugs.
 data Saved { last_opened: Text = "", attempts: Map<Text, Attempt> = Map() }
@@ -26,9 +26,15 @@ pub fn save_notes(id: PuzzleId, notes: Notes) {
   @store.change(it => it.attempts.get_or_insert(id.slug(), Attempt {}).notes = copy notes)
 }
 
-pub type Standing = untouched | started
+// A puzzle stays solved on the shelf, even if its notes are cleared to play it again.
+pub fn record_solved(id: PuzzleId) {
+  @store.change(it => it.attempts.get_or_insert(id.slug(), Attempt {}).was_solved = true)
+}
+
+pub type Standing = untouched | started | solved
 
 pub fn standing(id: PuzzleId) -> Standing {
+  if attempt(id).was_solved { return :solved }
   if notes_on(id) == Notes.blank(id.level.toy_count) { :untouched } else { :started }
 }
 

@@ -3,7 +3,7 @@ import ./cast { Child, Toy, for_each_child }
 import ./clue { Clue, Remark }
 import ./deduction { deduce }
 import ./division { Division, divide }
-import ./grid { Grid, all_fit, blank_grid }
+import ./grid { Candidates, Grid, all_fit, blank_grid }
 import ./picking { Rankings, are_rankings_of }
 
 pub type Puzzle {
@@ -55,6 +55,11 @@ pub fn Puzzle.checked(
   if not remarks.all(remark => rivals.any(rival => not remark.is_true_of(rival))) { return none }
   if not leads_only_to(answer, toys, divisions, remarks) { return none }
   Puzzle { toys, divisions, remarks, answer }
+}
+
+// Whether the answer is all that the player's notes leave.
+pub fn Puzzle.is_solved_by(self, open: Candidates) -> Bool {
+  Child.all.all(child => open.of(child) == [@answer.of(child)])
 }
 
 pub fn Puzzle.clues(self) -> List<Clue> { clues_of(@divisions, @remarks) }

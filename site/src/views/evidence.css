@@ -148,3 +148,5 @@ ul {
   flex: none;
   border-radius: 2rem;
 }
+
+.points { font-weight: 400 }

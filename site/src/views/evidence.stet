@@ -1,9 +1,10 @@
 // What the player has to go on: a card for each division, and one for the remarks.
 import icons { Icon }
 import ../game
-import ../rules/cast { Child, Toy }
+import ../rules/cast { Child }
 import ../rules/clue { Remark }
 import ../rules/division { Division }
+import ../rules/fairness { points }
 import ../rules/replay { replay }
 import ../rules/verdict { Verdict, judge_division, judge_remark }
 import ../rules/words
@@ -49,7 +50,7 @@ view DivisionCard(index: Int, division: Division) {
     </header>
     <Turns division={division} picks={replay(game.candidates, division.turns)} is_stopped={true}/>
     <ul class="piles" aria-label="Piles">
-      for child in Child.all { <Pile child={child} toys={division.piles.of(child)}/> }
+      for child in Child.all { <Pile child={child} division={division}/> }
     </ul>
     if @is_replaying {
       <ReplayDialog day={words.day(index)} division={division} on.close={@is_replaying = false}/>
@@ -57,14 +58,21 @@ view DivisionCard(index: Int, division: Division) {
   </article>
 }
 
-view Pile(child: Child, toys: [Toy]) {
+view Pile(child: Child, division: Division) {
+  live toys = division.piles.of(child)
+
   <li class="pile" data-child={child.name}>
     <div class="heap">
-      for toy in toys { <ToyIcon toy={toy} data-tip={toy.label}/> }
+      for toy in @toys { <ToyIcon toy={toy} data-tip={toy.label}/> }
     </div>
     <div class="crate">
       {child.label}
-      <span class="sr-only">" got {words.the_toys(toys, "and")}"</span>
+      <span class="sr-only">" got {words.the_toys(@toys, "and")}"</span>
+      if game.is_solved {
+        <span class="points">
+          " {points(division, game.puzzle.answer, child).with_noun("pt", "pts")}"
+        </span>
+      }
     </div>
   </li>
 }

@@ -4,14 +4,22 @@ import ../cursor
 import ../game
 import ../rules/cast { Child }
 import ../rules/notes { Cell }
+import ./finish { Finish }
 import ./rankings { RankingGrid }
 import ./tray { Tray }
 
 pub view Notebook() {
   <section class="notebook" aria-label="Your notes">
     <RankingGrid/>
-    <Tray/>
+    if not game.is_solved { <Tray/> }
     <div role="status">
+      if game.is_solved {
+        <Finish/>
+      } else if game.is_filled {
+        <p class="problem">
+          "Every rank is filled, but not rightly. Look for the clues with a red cross."
+        </p>
+      }
       for child in Child.all if game.is_impossible(child) {
         <p class="problem">
           "No ranking fits your notes on {child.label}. Each toy needs a place of its own."
@@ -44,7 +52,7 @@ view Tools() {
     </button>
     <button
       class="ghost"
-      disabled={game.written.at(cursor.spot) == Cell {}}
+      disabled={game.is_solved or game.written.at(cursor.spot) == Cell {}}
       on.click={game.erase(cursor.spot)}
     >
       <Icon name={icons.eraser}/>"Erase"

@@ -92,3 +92,14 @@ tr, th, td {
   column-gap: 0.1rem;
   align-items: center;
 }
+
+/* When the puzzle is solved, the toys hop in a wave. */
+.solved .cell { border-color: transparent; box-shadow: none }
+.solved .inferred { opacity: 1 }
+
+.solved .placed, .solved .inferred { animation: hop 0.7s calc(var(--wave) * 90ms) 2 }
+
+@keyframes hop {
+  30% { translate: 0 -0.7rem; rotate: -8deg }
+  60% { translate: 0 0; rotate: 4deg }
+}

@@ -9,7 +9,7 @@ import ./child_art { Face }
 import ./toy_art { ToyIcon }
 
 pub view RankingGrid() {
-  <table role="grid" aria-label="Rankings" data-toys={game.toys.size}>
+  <table role="grid" aria-label="Rankings" data-toys={game.toys.size} class.solved={game.is_solved}>
     <thead>
       <tr>
         <th class="rank"><span class="sr-only">"Rank"</span></th>
@@ -24,7 +24,9 @@ pub view RankingGrid() {
             {words.ordinal(rank)}
           </th>
           for child in Child.all {
-            <td data-child={child.name}><GridCell spot={Spot { child, rank }}/></td>
+            <td data-child={child.name} style.--wave={rank + Int(child)}>
+              <GridCell spot={Spot { child, rank }}/>
+            </td>
           }
         </tr>
       }

@@ -37,6 +37,7 @@ a {
 
 a:hover { border-color: var(--faint-ink) }
 a[data-standing="started"] { background: linear-gradient(transparent 50%, var(--line) 0) }
+a[data-standing="solved"] { border-color: var(--right); background: var(--right); color: var(--sheet) }
 a[aria-current] { border-color: var(--ink); box-shadow: 0 0 0 1px var(--ink) }
 
 @media (max-width: 36rem) {

@@ -1,0 +1,47 @@
+import test_tabs { css, open_tab }
+import ../playing { column, fill, put, solve }
+
+with test_tabs
+
+test "the right rankings finish the puzzle, and show how fair each day was" {
+  tab = open_tab("/")
+  expect tab.count(css(".points")) == 0
+  solve(tab)
+  expect tab.count(css(".verdict.agrees")) == 6
+
+  // The gaps are 4 on Monday, 1 on Tuesday and 3 on Wednesday.
+  expect tab.texts(css(".points"))
+    == ["3 pts", "7 pts", "3 pts", "4 pts", "3 pts", "4 pts", "2 pts", "5 pts", "4 pts"]
+  expect tab.texts(css(".finish p")) == [
+    "Count 4 points for a favorite, down to 1 for a least favorite, and the fairest day was Tuesday.",
+  ]
+  tab.click("On to Gentle 2")
+  expect column(tab, "ada") == ["", "", "", ""] and not tab.is_visible(css(".finish"))
+}
+
+test "rankings that give every pile but deny a remark don't finish it" {
+  tab = open_tab("/")
+  fill(tab, "ada", "Plane Robot Kite")
+  fill(tab, "milo", "Plane Bear Kite")
+  fill(tab, "zoe", "Plane Robot Bear")
+  expect not tab.is_visible(css(".finish"))
+  expect tab.texts(css(".problem"))
+    == ["Every rank is filled, but not rightly. Look for the clues with a red cross."]
+  expect tab.count(css(".division .verdict.agrees")) == 3
+  expect tab.texts(css(".speech[data-verdict=clashes] p"))
+    == ["Ada: I like the kite more than the robot."]
+  put(tab, "ada", 2, "Kite")
+  put(tab, "ada", 3, "Robot")
+  expect tab.is_visible(css(".finish")) and not tab.is_visible(css(".problem"))
+}
+
+test "a solved puzzle can be played again, and stays solved on the shelf" {
+  tab = open_tab("/")
+  solve(tab)
+  tab.reload()
+  expect tab.is_visible(css(".finish"))
+  tab.click("Clear all")
+  expect not tab.is_visible(css(".finish"))
+  tab.click("Gentle 1, choose another puzzle")
+  expect tab.texts(css("a[data-standing=solved]")) == ["1"]
+}
