@@ -72,6 +72,15 @@ pub fn narrowed_to(column: [List<Toy>], orders: [List<Toy>]) -> Column {
   })
 }
 
+// Rules out what follows just from each toy having one place.
+pub fn tightened(column: [List<Toy>]) -> Column {
+  claim every order: List<Toy> {
+    if fits(order, column) { fits(order, result) }
+  }
+
+  narrowed_to(column, orders_that_fit(column))
+}
+
 test "a blank column fits every order once" {
   orders = orders_that_fit(blank_grid([:bear, :car, :duck, :frog]).ada)
   expect orders.size == 24 and Set.of(orders).size == 24
@@ -79,5 +88,5 @@ test "a blank column fits every order once" {
 
 test "two toys that share two places are ruled out of the others" {
   column: Column = [[:bear, :car], [:bear, :car, :duck], [:bear, :car]]
-  expect narrowed_to(column, orders_that_fit(column)) == [[:bear, :car], [:duck], [:bear, :car]]
+  expect tightened(column) == [[:bear, :car], [:duck], [:bear, :car]]
 }

@@ -78,6 +78,15 @@ pub fn Notes.toggle(edit self, spot: Spot, toy: Toy, toys: [Toy]) {
   @pencil(spot, crossed)
 }
 
+// Leaves a cell with just these of the toys.
+pub fn Notes.keep_only(edit self, spot: Spot, kept: [Toy], toys: [Toy]) {
+  if kept is [toy] {
+    @place(spot, toy)
+  } else {
+    @pencil(spot, toys.filter(toy => not kept.has(toy)))
+  }
+}
+
 fn Notes.pencil(edit self, spot: Spot, take crossed: List<Toy>) {
   @cells.of(spot.child)[spot.rank] = Cell { placed: none, crossed }
 }

@@ -26,14 +26,14 @@ pub fn all_puzzles() -> List<PuzzleId> { Level.all.flat_map(level => level.puzzl
 // After a level's last puzzle comes the next level's first. The very last has none.
 pub fn PuzzleId.next(self) -> PuzzleId? {
   all = all_puzzles()
-  all.get((try all.find(self)) + 1).map(id => id)
+  all.get((try all.find(self)) + 1)
 }
 
 // The puzzle's name in a link and in storage, such as "tricky-3".
 pub fn PuzzleId.slug(self) -> Text { "{@level.name}-{@number}" }
 
 pub fn PuzzleId.from_slug(slug: Str) -> PuzzleId? {
-  all_puzzles().first_where(id => id.slug() == slug).map(id => id)
+  all_puzzles().first_where(id => id.slug() == slug)
 }
 
 pub fn PuzzleId.title(self) -> Text { "{@level.label} {@number}" }

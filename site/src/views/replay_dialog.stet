@@ -21,7 +21,7 @@ pub view ReplayDialog(day: Str, division: Division, on.close) {
   live settled = replay(game.candidates, division.turns)
   live picks = @settled.first_items(@step).list()
   live is_over = @picks.size == @settled.size
-  live stuck = if @is_over { division.turns.get(@picks.size).map(child => child) } else { none }
+  live stuck = if @is_over { division.turns.get(@picks.size) } else { none }
   live choices = if @stuck is some(child) {
     possible_picks(game.candidates.of(child), @picks)
   } else {

@@ -1,0 +1,36 @@
+import ./grid { blank_grid, candidates }
+import ./helpers { grid_of, toys_of }
+import ./notes { Notes }
+import ./setter { set_puzzle }
+import ./shelf { Level, PuzzleId }
+
+fn first_puzzle() -> Puzzle { set_puzzle(PuzzleId { level: :gentle, number: 1 }) }
+
+test "hints alone solve every puzzle" {
+  set_time_limit(120s)
+  for id in each(Level.all).puzzles() {
+    puzzle = set_puzzle(id)
+    var written = Notes.blank(puzzle.toys.size)
+    while next_hint(puzzle, written.grid(puzzle.toys)) is some(hint) {
+      :step(step) = hint else panic("a hint led to a mistake")
+      expect 1 <= step.findings.size <= 3 and step.findings.all(finding => finding.dropped.size > 0)
+      for finding in step.findings {
+        written.keep_only(Spot { child: step.child, rank: finding.rank }, finding.kept, puzzle.toys)
+      }
+    }
+
+    expect puzzle.is_solved_by(candidates(written.grid(puzzle.toys)))
+  }
+}
+
+test "a wrong note comes before any other hint, even if it's only a crossing-out" {
+  puzzle = first_puzzle()
+  noted = grid_of(puzzle.toys, "p ? ? ?", "? ? bpr ?", "? ? ? ?")
+  expect next_hint(puzzle, noted) == Hint.mistake(Spot { child: :milo, rank: 2 })
+}
+
+test "a hint doesn't spell out what its own first finding implies" {
+  before = blank_grid(toys_of("bcd")).ada
+  expect findings(before, [[:car], [:bear, :duck], [:bear, :duck]])
+    == [Finding { rank: 0, kept: [:car], dropped: [:bear, :duck] }]
+}
