@@ -25,7 +25,7 @@ live has_history = @last_written == (@id, @written)
 pub live puzzle = set_puzzle(@id)
 pub live toys = @puzzle.toys
 
-live noted = @written.grid(@toys)
+pub live noted = @written.grid(@toys)
 
 // The rankings that fit each child's notes, and the toys that those leave for each cell.
 pub live candidates = grid.candidates(@noted)
@@ -74,7 +74,8 @@ pub fn redo_change() {
   if @can_redo and @history.redo(edit notes) { save(notes) }
 }
 
-fn change(make_change: fn(edit Notes)) {
+// Makes a change as one step for Undo.
+pub fn change(make_change: fn(edit Notes)) {
   if not @has_history { @history.clear() }
   var notes = copy @written
   @history.change(edit notes, make_change)

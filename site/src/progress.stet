@@ -4,7 +4,7 @@ import storage
 import ./rules/notes { Notes }
 import ./rules/shelf { PuzzleId }
 
-data Attempt { notes: Notes? = none, was_solved: Bool = false }
+data Attempt { notes: Notes? = none, was_solved: Bool = false, had_hints: Bool = false }
 
 // Puzzles go by their slugs.
 data Saved { last_opened: Text = "", attempts: Map<Text, Attempt> = Map() }
@@ -31,10 +31,24 @@ pub fn record_solved(id: PuzzleId) {
   @store.change(it => it.attempts.get_or_insert(id.slug(), Attempt {}).was_solved = true)
 }
 
-pub type Standing = untouched | started | solved
+// Hints on a puzzle that's already been solved don't take away its star.
+pub fn record_hint(id: PuzzleId) {
+  if attempt(id).was_solved { return }
+  @store.change(it => it.attempts.get_or_insert(id.slug(), Attempt {}).had_hints = true)
+}
+
+pub table Standing | label: Str {
+  untouched        | "untouched"
+  started          | "started"
+  solved           | "solved"
+  starred          | "solved without hints"
+}
 
 pub fn standing(id: PuzzleId) -> Standing {
-  if attempt(id).was_solved { return :solved }
+  if attempt(id).was_solved {
+    return if attempt(id).had_hints { :solved } else { :starred }
+  }
+
   if notes_on(id) == Notes.blank(id.level.toy_count) { :untouched } else { :started }
 }
 

@@ -3,7 +3,8 @@ import ./cast { Child, Toy, for_each_child }
 import ./clue { Clue }
 import ./deduction { narrow }
 import ./grid { Column, Grid, all_fit, fits, tightened }
-import ./notes { Spot }
+import ./notes { Notes, Spot }
+import ./picking { Rankings }
 import ./puzzle { Puzzle }
 
 // More than this would be hard to follow, and the rest can wait for another hint.
@@ -15,6 +16,22 @@ pub data Finding { rank: Size, kept: List<Toy>, dropped: List<Toy> }
 pub data Step { clue: Clue, child: Child, findings: List<Finding> }
 
 pub type Hint = mistake(Spot) | step(Step)
+
+pub fn Hint.spots(self) -> List<Spot> {
+  match self {
+    :mistake(spot) => [spot]
+    :step(step) => step.findings.map(finding => Spot { child: step.child, rank: finding.rank })
+  }
+}
+
+pub fn Hint.write_in(self, edit notes: Notes, toys: [Toy]) {
+  match self {
+    :mistake(spot) => notes.keep_only(spot, toys, toys)
+    :step(step) => for finding in step.findings {
+      notes.keep_only(Spot { child: step.child, rank: finding.rank }, finding.kept, toys)
+    }
+  }
+}
 
 // It's none once the notes leave only the answer.
 pub fn next_hint(puzzle: Puzzle, noted: Grid) -> Hint? {
@@ -62,11 +79,18 @@ fn best_lead(puzzle: Puzzle, known: Grid) -> Lead? {
     fits(puzzle.answer.of(lead.child), lead.column)
   }
 
+  prove every clue in puzzle.clues() { clue.is_true_of(puzzle.answer) }
   leads = puzzle.clues().flat_map(clue => leads_from(clue, known))
   leads[try leads.find_min_by(lead => fewest_left(known.of(lead.child), lead.column))]
 }
 
 fn leads_from(clue: Clue, known: Grid) -> List<Lead> {
+  claim every truth: Rankings {
+    if all_fit(truth, known) and clue.is_true_of(truth) {
+      every lead in result { fits(truth.of(lead.child), lead.column) }
+    }
+  }
+
   after = narrow(known, clue)
   changed = Child.all.filter(child => after.of(child) != known.of(child))
   changed.map(child => Lead { clue, child, column: after.of(child) })

@@ -1,6 +1,5 @@
 import ./grid { blank_grid, candidates }
 import ./helpers { grid_of, toys_of }
-import ./notes { Notes }
 import ./setter { set_puzzle }
 import ./shelf { Level, PuzzleId }
 
@@ -14,9 +13,7 @@ test "hints alone solve every puzzle" {
     while next_hint(puzzle, written.grid(puzzle.toys)) is some(hint) {
       :step(step) = hint else panic("a hint led to a mistake")
       expect 1 <= step.findings.size <= 3 and step.findings.all(finding => finding.dropped.size > 0)
-      for finding in step.findings {
-        written.keep_only(Spot { child: step.child, rank: finding.rank }, finding.kept, puzzle.toys)
-      }
+      hint.write_in(edit written, puzzle.toys)
     }
 
     expect puzzle.is_solved_by(candidates(written.grid(puzzle.toys)))

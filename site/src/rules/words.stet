@@ -48,6 +48,18 @@ pub fn say(opinion: Opinion, toy_count: Size) -> List<Piece> {
   }
 }
 
+pub fn plain(pieces: [Piece]) -> Text {
+  var sentence = ""
+  for piece in pieces {
+    match piece {
+      :words(text) => sentence.add(text)
+      :toy(toy) => sentence.add(toy.name)
+    }
+  }
+
+  sentence
+}
+
 fn about(toy: Toy, verdict: Str) -> List<Piece> {
   [:words("The "), :toy(toy), :words(" {verdict}.")]
 }

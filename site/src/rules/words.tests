@@ -1,11 +1,4 @@
-fn said(opinion: Opinion) -> Text {
-  say(opinion, 5)
-    .map(piece => match piece {
-      :words(text) => text
-      :toy(toy) => Text(toy.name)
-    })
-    .join("")
-}
+fn said(opinion: Opinion) -> Text { plain(say(opinion, 5)) }
 
 test "each opinion is put in words that mean the same" {
   expect said(:prefers(:kite, :car)) == "I like the kite more than the car."

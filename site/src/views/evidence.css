@@ -77,8 +77,11 @@ ul {
   text-align: center;
 }
 
-/* The remarks take a whole row, unless there's half of one left over. */
-.remarks:nth-child(odd) { grid-column: 1 / -1 }
+/* Unless half a row is left over for them, the remarks go on top, where they can't be missed. */
+.remarks:nth-child(odd) {
+  grid-column: 1 / -1;
+  order: -1;
+}
 
 .remarks ul {
   display: grid;
@@ -119,6 +122,9 @@ ul {
 
 .clue[data-verdict="clashes"] { border-color: var(--wrong) }
 .speech[data-verdict="clashes"] p { box-shadow: 0 0 0 2px var(--wrong) }
+
+.clue.hinted { border-color: var(--marker) }
+.clue.hinted, .speech.hinted p { box-shadow: 0 0 0 3px var(--marker) }
 
 .verdict {
   display: grid;

@@ -1,6 +1,7 @@
 // What the player has to go on: a card for each division, and one for the remarks.
 import icons { Icon }
 import ../game
+import ../hints
 import ../rules/cast { Child }
 import ../rules/clue { Remark }
 import ../rules/division { Division }
@@ -33,6 +34,7 @@ view DivisionCard(index: Int, division: Division) {
 
   <article
     class="clue division"
+    class.hinted={hints.points_at(:division(division))}
     id="division-{index}"
     aria-label={words.day(index)}
     data-verdict={@verdict.name}
@@ -80,7 +82,12 @@ view Pile(child: Child, division: Division) {
 view Speech(remark: Remark) {
   live verdict = judge_remark(remark, game.candidates)
 
-  <li class="speech" data-child={remark.speaker.name} data-verdict={@verdict.name}>
+  <li
+    class="speech"
+    class.hinted={hints.points_at(:remark(remark))}
+    data-child={remark.speaker.name}
+    data-verdict={@verdict.name}
+  >
     <Face child={remark.speaker}/>
     <p>
       <b>"{remark.speaker.label}: "</b>

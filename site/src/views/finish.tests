@@ -43,5 +43,5 @@ test "a solved puzzle can be played again, and stays solved on the shelf" {
   tab.click("Clear all")
   expect not tab.is_visible(css(".finish"))
   tab.click("Gentle 1, choose another puzzle")
-  expect tab.texts(css("a[data-standing=solved]")) == ["1"]
+  expect tab.texts(css("a[data-standing=starred]")) == ["1"]
 }

@@ -29,3 +29,9 @@
 }
 
 .tools .ghost:not(.icon) { padding-inline: 0.55rem }
+
+.ask {
+  margin-left: auto;
+  background: color-mix(in srgb, var(--marker) 35%, transparent);
+  font-weight: 700;
+}

@@ -2,19 +2,23 @@
 import icons { Icon }
 import ../cursor
 import ../game
+import ../hints
 import ../rules/cast { Child }
 import ../rules/notes { Cell }
 import ./finish { Finish }
+import ./hint_panel { HintPanel }
 import ./rankings { RankingGrid }
 import ./tray { Tray }
 
 pub view Notebook() {
   <section class="notebook" aria-label="Your notes">
     <RankingGrid/>
-    if not game.is_solved { <Tray/> }
+    if not game.is_solved and not hints.is_explained { <Tray/> }
     <div role="status">
       if game.is_solved {
         <Finish/>
+      } else if hints.shown is some(hint) {
+        <HintPanel hint={hint}/>
       } else if game.is_filled {
         <p class="problem">
           "Every rank is filled, but not rightly. Look for the clues with a red cross."
@@ -58,5 +62,9 @@ view Tools() {
       <Icon name={icons.eraser}/>"Erase"
     </button>
     <button class="ghost" disabled={game.is_blank} on.click={game.start_over()}>"Clear all"</button>
+    <button class="ask" disabled={game.is_solved or hints.is_explained} on.click={hints.ask()}>
+      <Icon name={icons.lightbulb}/>
+      if hints.shown is none { "Hint" } else { "Explain" }
+    </button>
   </div>
 }

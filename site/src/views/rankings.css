@@ -71,6 +71,8 @@ tr, th, td {
   box-shadow: 0 0 0 1.5px var(--child-ink);
 }
 
+.cell.hinted { box-shadow: 0 0 0 3px var(--marker) }
+
 .cell.impossible {
   background-image: repeating-linear-gradient(-45deg, transparent 0 8px, color-mix(in srgb, var(--wrong) 16%, transparent) 0 14px);
 }

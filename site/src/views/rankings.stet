@@ -2,6 +2,7 @@
 import icons { Icon }
 import ../cursor
 import ../game
+import ../hints
 import ../rules/cast { Child, Toy }
 import ../rules/notes { Spot }
 import ../rules/words
@@ -47,14 +48,21 @@ view GridCell(spot: Spot) {
   live mark = game.mark(spot)
   live is_selected = spot == cursor.spot
 
+  // An explanation covers the tray, so it makes way when a cell is chosen.
+  fn select() {
+    cursor.select(spot)
+    if hints.is_explained { hints.dismiss() }
+  }
+
   <button
     id={cursor.element_id(spot)}
     class="cell plain"
+    class.hinted={hints.spots.has(spot)}
     class.impossible={game.is_impossible(spot.child)}
     aria-label="{words.spot_name(spot)}: {words.describe(@mark)}"
     aria-pressed={@is_selected}
     tabindex={if @is_selected { 0 } else { -1 }}
-    on.click={cursor.select(spot)}
+    on.click={select()}
   >
     match @mark {
       :blank => <span class="unknown">"?"</span>

@@ -37,8 +37,24 @@ a {
 
 a:hover { border-color: var(--faint-ink) }
 a[data-standing="started"] { background: linear-gradient(transparent 50%, var(--line) 0) }
-a[data-standing="solved"] { border-color: var(--right); background: var(--right); color: var(--sheet) }
+a[data-standing="solved"], a[data-standing="starred"] { border-color: var(--right); background: var(--right); color: var(--sheet) }
 a[aria-current] { border-color: var(--ink); box-shadow: 0 0 0 1px var(--ink) }
+
+a :global(svg) {
+  position: absolute;
+  top: -0.45rem;
+  right: -0.4rem;
+  width: 1.15rem;
+  height: 1.15rem;
+  color: var(--outline);
+  fill: var(--marker);
+}
+
+.legend {
+  margin: 0;
+  color: var(--faint-ink);
+  font-size: 0.85rem;
+}
 
 @media (max-width: 36rem) {
   ol { grid-template-columns: repeat(8, minmax(0, 1fr)) }

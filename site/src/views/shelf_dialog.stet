@@ -1,4 +1,5 @@
 // Every puzzle, by level, with how far the player has got in it.
+import icons { Icon }
 import ../game
 import ../progress
 import ../rules/shelf { Level, PuzzleId }
@@ -20,6 +21,9 @@ pub view ShelfDialog(on.close) {
         </ol>
       </section>
     }
+    <p class="legend">
+      "A puzzle turns green when it's solved, and earns a star if you took no hints."
+    </p>
   </Sheet>
 }
 
@@ -29,12 +33,13 @@ view Tile(id: PuzzleId, on.click) {
   <li>
     <a
       href={game.link_to(id)}
-      aria-label="{id.title()}, {@standing.name}"
+      aria-label="{id.title()}, {@standing.label}"
       aria-current={if id == game.id { "page" }}
       data-standing={@standing.name}
       on.click={on.click()}
     >
       "{id.number}"
+      if @standing == :starred { <Icon name={icons.star}/> }
     </a>
   </li>
 }

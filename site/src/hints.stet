@@ -1,0 +1,54 @@
+// The hint that the player has asked for. It goes as soon as the notes or the puzzle change.
+import ./cursor
+import ./game
+import ./progress
+import ./rules/clue { Clue }
+import ./rules/hint { Hint, next_hint }
+import ./rules/notes { Notes, Spot }
+import ./rules/shelf { PuzzleId }
+
+// A hint first only says where to look, and explains itself if it's asked again.
+data Request { id: PuzzleId, notes: Notes, hint: Hint, is_explained: Bool = false }
+
+var request: Request? = none
+
+live current = if @request is some(asked) and asked.id == game.id and asked.notes == game.written {
+  asked
+} else {
+  none
+}
+
+pub live shown = @current?.hint
+pub live is_explained = @current?.is_explained else false
+
+// Without this, the hint would come back if the change that ended it were undone.
+task forget_old_hint {
+  run while @request is not none and @current is none
+
+  dismiss()
+}
+
+pub fn ask() {
+  if @shown is not none { return explain() }
+  hint = next_hint(game.puzzle, game.noted) else return
+  @request = Request { id: game.id, notes: game.written, hint }
+  progress.record_hint(game.id)
+}
+
+fn explain() {
+  if edit @request is some(asked) { asked.is_explained = true }
+  if @spots.first() is some(spot) { cursor.select(spot) }
+}
+
+pub fn dismiss() { @request = none }
+
+// Makes the change that the hint calls for, as one step for Undo.
+pub fn follow() {
+  hint = @shown else return
+  game.change(notes => hint.write_in(edit notes, game.toys))
+}
+
+pub fn points_at(clue: Clue) -> Bool { @shown is some(:step(step)) and step.clue == clue }
+
+// The cells that the explanation is about.
+pub live spots: List<Spot> = if @shown is some(hint) and @is_explained { hint.spots() } else { [] }

@@ -1,0 +1,49 @@
+// Shows a hint: first a nudge, and then the reasoning.
+import icons { Icon }
+import ../cursor
+import ../game
+import ../hints
+import ../rules/hint { Hint, Step }
+import ../rules/hint_words
+import ../rules/words
+
+pub view HintPanel(hint: Hint) {
+  fn follow() {
+    hints.follow()
+    cursor.focus(cursor.spot)
+  }
+
+  <div class="hint">
+    <header>
+      <Icon name={icons.lightbulb}/>
+      <p>
+        match hint {
+          :mistake(spot) if hints.is_explained => "Your note on {words.spot_name(spot)} is wrong."
+          :mistake(spot) => "One of your notes on {spot.child.label} is wrong."
+          :step(step) => "{hint_words.nudge(step, game.puzzle)}"
+        }
+      </p>
+      <button class="ghost icon small" aria-label="Dismiss the hint" on.click={hints.dismiss()}>
+        <Icon name={icons.x}/>
+      </button>
+    </header>
+    if hints.is_explained {
+      if hint is :step(step) { <Reasoning step={step}/> }
+      <button class="primary small" autofocus on.click={follow()}>
+        if hint is :step(_) { "Write it in" } else { "Rub it out" }
+      </button>
+    }
+  </div>
+}
+
+view Reasoning(step: Step) {
+  live reasons = hint_words.reasons(step, game.toys, game.candidates)
+  live conclusions =
+    step.findings.map(finding => hint_words.conclusion(finding, step.child, game.toys.size))
+
+  <p class="reasons">{@reasons.join(" ")}</p>
+  <p class="conclusions">
+    if not game.is_blank { "Put that with your notes: " }
+    <b>{@conclusions.join(" ")}</b>
+  </p>
+}

@@ -1,0 +1,77 @@
+import test_tabs { BrowserTab, css, open_tab }
+import ../playing { column, fill, put, select, solve }
+
+with test_tabs
+
+fn hint(tab: BrowserTab) -> List<Text> { tab.texts(css(".hint p")) }
+
+test "a hint points at a clue, then explains it, and then can be written in" {
+  tab = open_tab("/")
+  fill(tab, "ada", "Plane Kite Robot")
+  fill(tab, "zoe", "Plane Robot Bear")
+  put(tab, "milo", 1, "Plane")
+  tab.click("Hint")
+  expect hint(tab) == ["Look at Tuesday, and think about Milo."]
+  expect tab.attribute(css(".clue.hinted"), "id") == "division-1"
+  expect tab.count(css(".cell.hinted")) == 0
+  tab.click("Explain")
+  expect hint(tab)[1..] == [
+    "With three toys to choose from, Milo must have taken the bear, over the kite and robot.",
+    "Put that with your notes: Milo's 2nd favorite is the bear.",
+  ]
+  expect tab.attribute(css(".cell.hinted"), "id") == "cell-milo-1"
+  tab.click("Write it in")
+  expect column(tab, "milo") == ["plane", "bear", "", ""] and hint(tab) == []
+  tab.click("Undo")
+  expect column(tab, "milo") == ["plane", "", "", ""] and hint(tab) == []
+}
+
+test "a hint can point at a remark" {
+  tab = open_tab("/")
+  tab.click("Hint")
+  expect tab.texts(css(".speech.hinted")) == ["Ada: The bear is my least favorite."]
+}
+
+test "a hint finds a wrong note, and rubs out only that" {
+  tab = open_tab("/")
+  fill(tab, "milo", "Plane Kite")
+  tab.click("Hint")
+  expect hint(tab) == ["One of your notes on Milo is wrong."]
+  tab.click("Explain")
+  expect hint(tab) == ["Your note on Milo's 2nd is wrong."]
+  tab.click("Rub it out")
+  expect column(tab, "milo") == ["plane", "", "", ""]
+}
+
+test "an explanation gives way to the tray when a cell is chosen" {
+  tab = open_tab("/")
+  tab.click("Hint")
+  select(tab, "zoe", 1)
+  expect hint(tab).size == 1 and tab.is_visible("Kite")
+  tab.click("Explain")
+  expect not tab.is_visible("Kite")
+  select(tab, "zoe", 2)
+  expect hint(tab) == [] and tab.is_visible("Kite")
+}
+
+test "a hint doesn't follow the player to another puzzle" {
+  tab = open_tab("/")
+  tab.click("Hint")
+  tab.click("Explain")
+  tab.click("Gentle 1, choose another puzzle")
+  tab.click("Gentle 2, untouched")
+  expect hint(tab) == [] and tab.count(css(".hinted")) == 0
+}
+
+test "a hint costs the puzzle its star, unless it's already been solved" {
+  tab = open_tab("/")
+  is_early = each(true, false)
+  if is_early { tab.click("Hint") }
+  solve(tab)
+  tab.click("Clear all")
+  tab.click("Hint")
+  tab.click("Gentle 1, choose another puzzle")
+  expect tab.is_visible(
+    if is_early { "Gentle 1, solved" } else { "Gentle 1, solved without hints" }
+  )
+}
