@@ -41,6 +41,7 @@ hgroup p {
 main {
   display: grid;
   grid-template-columns: minmax(0, 1fr) clamp(22rem, 36%, 28rem);
+  grid-template-rows: auto 1fr;
   gap: 1.25rem;
   align-items: start;
 }

@@ -3,10 +3,12 @@ import icons { Icon }
 import site
 import widgets/tooltips
 import ./game
+import ./keys
 import ./rules/cast { Child }
 import ./rules/words
 import ./views/child_art { Face }
 import ./views/evidence { Evidence }
+import ./views/guide { Guide }
 import ./views/notebook { Notebook }
 import ./views/shelf_dialog { ShelfDialog }
 import ./views/toy_art { ToyDrawings }
@@ -15,13 +17,14 @@ import ./views/toy_art { ToyDrawings }
 const config = site.Config { base: "./" }
 
 view Page() {
-  <div class="page">
+  <div class="page" on.keydown={keys.press(event)}>
     <title>"{game.id.title()} · Everyone Took Their Favorite"</title>
     <ToyDrawings/>
     <Masthead/>
     <main key={game.id}>
       <Evidence/>
       <Notebook/>
+      <Guide/>
     </main>
     <tooltips.Tooltips/>
   </div>

@@ -1,5 +1,6 @@
 // Which cell of the grid the player is writing in.
 import ./game
+import ./rules/cast { Child }
 import ./rules/notes { Spot }
 
 var chosen = Spot { child: :ada, rank: 0 }
@@ -16,6 +17,12 @@ pub action focus(to: Spot) {
   @chosen = to
   await next_draw()
   Window.focus(element_id(to))
+}
+
+// Stops at the grid's edges.
+pub fn move(across: Int, down: Int) {
+  child = Child.all[(Int(@spot.child) + across).clamp(0, Child.all.size - 1)]
+  focus(Spot { child, rank: (@spot.rank + down).clamp(0, game.toys.size - 1) })
 }
 
 pub fn element_id(of: Spot) -> HtmlName { "cell-{of.child.name}-{of.rank}" }

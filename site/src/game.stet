@@ -58,7 +58,10 @@ pub fn place(spot: Spot, toy: Toy) {
   if @written.at(spot).placed == toy { erase(spot) } else { change(it => it.place(spot, toy)) }
 }
 
-pub fn toggle(spot: Spot, toy: Toy) { change(it => it.toggle(spot, toy, @toys)) }
+// A toy that's placed at another rank isn't shown in this cell, so a mark on it would go unseen.
+pub fn toggle(spot: Spot, toy: Toy) {
+  if not @written.has_elsewhere(spot, toy) { change(it => it.toggle(spot, toy, @toys)) }
+}
 
 pub fn erase(spot: Spot) { change(it => it.erase(spot)) }
 

@@ -1,4 +1,5 @@
 .notebook {
+  grid-row: span 2;
   position: sticky;
   top: 0.75rem;
   display: flex;

@@ -3,6 +3,7 @@ import icons { Icon }
 import ../cursor
 import ../game
 import ../hints
+import ../keys
 import ../rules/cast { Child }
 import ../rules/notes { Cell }
 import ./finish { Finish }
@@ -11,7 +12,7 @@ import ./rankings { RankingGrid }
 import ./tray { Tray }
 
 pub view Notebook() {
-  <section class="notebook" aria-label="Your notes">
+  <section class="notebook" aria-label="Your notes" on.keydown={keys.press_arrow(event)}>
     <RankingGrid/>
     if not game.is_solved and not hints.is_explained { <Tray/> }
     <div role="status">

@@ -1,0 +1,45 @@
+import test_tabs { BrowserTab, css, open_tab }
+import ./playing { column, select, solve }
+
+with test_tabs
+
+fn press_all(tab: BrowserTab, presses: Str) {
+  for key in presses.words() { tab.press(key) }
+}
+
+test "a puzzle can be solved by the keyboard alone" {
+  tab = open_tab("/")
+  tab.focus("Ada's 1st: blank")
+  press_all(tab, "left up p down k down r right k up b up p right right p down r")
+  expect tab.is_focused("Zoe's 2nd: the robot") and not tab.is_visible(css(".finish"))
+  press_all(tab, "down b")
+  expect tab.is_visible(css(".finish"))
+}
+
+test "the keys cross out, erase, undo, redo and ask for a hint" {
+  tab = open_tab("/")
+  press_all(tab, "shift+b k backspace")
+  expect column(tab, "ada")[0] == "kite plane robot"
+  tab.press("ctrl+z")
+  expect column(tab, "ada")[0] == "kite"
+  tab.press("ctrl+shift+z")
+  expect column(tab, "ada")[0] == "kite plane robot"
+  tab.press("h")
+  expect tab.is_visible(css(".hint"))
+}
+
+test "a key does nothing for a toy that isn't in the puzzle, or from inside a replay" {
+  tab = open_tab("/")
+  tab.press("d")
+  tab.click("Replay Monday")
+  press_all(tab, "k escape")
+  expect tab.is_disabled("Undo") and not tab.is_visible(css("dialog"))
+}
+
+test "a stray key doesn't spoil a solved grid" {
+  tab = open_tab("/")
+  solve(tab)
+  select(tab, "ada", 1)
+  press_all(tab, "k shift+p backspace h")
+  expect tab.is_visible(css(".finish"))
+}

@@ -1,0 +1,35 @@
+// How to play. It stays on the page, under the evidence, to be glanced at along the way.
+import icons { Icon }
+import widgets/shortcuts
+import ../keys
+
+pub view Guide() {
+  <section class="guide" id="guide" aria-label="How to play">
+    <div>
+      <h2><Icon name={icons.search}/>"Read the piles"</h2>
+      <p>
+        "Each card has the order of turns, and the piles that came of it. A pile doesn't say which "
+        "toy was picked first. Tastes never change, so start with whoever had the first pick."
+      </p>
+    </div>
+    <div>
+      <h2><Icon name={icons.pencil}/>"Fill the grid"</h2>
+      <p>
+        "Choose a cell, and then a toy. Use " <b>"Not"</b> " to cross a toy out, and " <b>"Or"</b>
+        " to let another in. There's just one answer, and you never need to guess."
+      </p>
+    </div>
+    <div>
+      <h2><Icon name={icons.play}/>"Replay a day"</h2>
+      <p>
+        "The boxes under the faces follow your notes, and stop at the first pick that you haven't "
+        "settled. A red slash means that the toy really went to someone else."
+      </p>
+    </div>
+    <details>
+      <summary>"Keyboard"</summary>
+      <p>"In the grid, the arrow keys move from cell to cell. Each toy's key is its initial."</p>
+      <shortcuts.Sheet commands={keys.examples}/>
+    </details>
+  </section>
+}
