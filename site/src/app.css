@@ -1,7 +1,9 @@
 .page {
+  --gutter: 1.5rem;
+
   max-width: 80rem;
   margin: 0 auto;
-  padding: 1rem 1.5rem 1.5rem;
+  padding: 1rem var(--gutter) 1.5rem;
 }
 
 .masthead {
@@ -58,3 +60,17 @@ nav button {
 }
 
 nav button:hover { border-color: var(--faint-ink) }
+
+@media (max-width: 64rem) {
+  .siblings :global(.face) { width: 2.6rem }
+}
+
+@media (max-width: 46rem) {
+  .page { --gutter: 0.6rem; padding-top: 0.6rem }
+  .masthead { flex-wrap: wrap; gap: 0.3rem 0.5rem; margin-bottom: 0.6rem }
+  .siblings { display: none }
+  hgroup { display: contents }
+  h1 { flex: 1; font-size: 1.25rem }
+  hgroup p { order: 1; width: 100%; font-size: 0.85rem }
+  main { grid-template-columns: minmax(0, 1fr); gap: 0.4rem }
+}

@@ -82,3 +82,13 @@ test "play goes on when the browser can't save" {
   tab.click("Undo")
   expect column(tab, "ada") == ["plane", "", "", ""]
 }
+
+test "the largest puzzle fits a small phone, a tablet and a laptop" {
+  tab = open_tab("/?puzzle=fiendish-1")
+  for width in [340, 768, 1040] {
+    tab.resize(width, 700)
+    expect not tab.overflows_horizontally(css("html"))
+    expect not tab.overflows_horizontally(css(".notebook"))
+    expect not tab.overflows_horizontally(css("#division-2"))
+  }
+}

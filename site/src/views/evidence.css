@@ -5,6 +5,8 @@
   align-content: start;
 }
 
+.days { display: contents }
+
 .clue {
   position: relative;
   display: flex;
@@ -27,13 +29,14 @@ h2 {
   margin: 0 auto 0 0;
   font-size: 1.1rem;
   line-height: 1.1;
+  word-spacing: 0.2rem;
 }
 
 h2 small {
-  margin-left: 0.25rem;
+  display: inline-block;
   color: var(--faint-ink);
   font: 400 0.85rem var(--font-sans);
-  white-space: nowrap;
+  word-spacing: normal;
 }
 
 ul {
@@ -78,15 +81,15 @@ ul {
 }
 
 /* Unless half a row is left over for them, the remarks go on top, where they can't be missed. */
-.remarks:nth-child(odd) {
+.whole-row {
   grid-column: 1 / -1;
   order: -1;
 }
 
 .remarks ul {
   display: grid;
-  grid-template-columns: repeat(auto-fill, minmax(min(19rem, 100%), 1fr));
-  gap: 0.4rem 1.25rem;
+  grid-template-columns: repeat(auto-fill, minmax(min(18rem, 100%), 1fr));
+  gap: 0.3rem 1rem;
 }
 
 .speech {
@@ -103,10 +106,8 @@ ul {
   padding: 0.25rem 0.7rem;
   border-radius: 1rem 1rem 1rem 0.2rem;
   background: var(--child-wash);
-  font-size: 0.92rem;
+  font-size: 0.9rem;
 }
-
-.speech b { color: var(--child-ink) }
 
 .named {
   font-weight: 700;
@@ -153,6 +154,39 @@ ul {
 .replay {
   flex: none;
   border-radius: 2rem;
+  background: var(--paper);
 }
 
+.replay:hover { background: var(--line) }
+
 .points { font-weight: 400 }
+
+@media (max-width: 64rem) {
+  .evidence { grid-template-columns: minmax(0, 1fr) }
+  .remarks { order: -1 }
+}
+
+/* On a phone the days slide sideways, so that one is always in sight above the grid. */
+@media (max-width: 46rem) {
+  .evidence { gap: 0.4rem }
+
+  .days {
+    display: flex;
+    gap: 0.5rem;
+    margin-inline: calc(-1 * var(--gutter));
+    padding: 0.25rem var(--gutter);
+    overflow-x: auto;
+    scroll-padding-inline: var(--gutter);
+    scroll-snap-type: x mandatory;
+  }
+
+  .division {
+    flex: 0 0 min(21rem, 90%);
+    scroll-snap-align: center;
+  }
+
+  .clue { gap: 0.25rem; padding: 0.4rem 0.6rem 0.6rem }
+  .remarks ul { gap: 0.25rem }
+  .speech :global(.face) { width: 1.9rem }
+  .speech p { padding: 0.15rem 0.55rem; font-size: 0.85rem }
+}

@@ -15,11 +15,25 @@ import ./toy_art { ToyIcon }
 import ./turns { Turns }
 
 pub view Evidence() {
+  // On a small screen, the card that a hint points at may be out of sight.
+  task reveal_hinted_day {
+    restart on hints.shown
+
+    day = game.puzzle.divisions.find_where(division => hints.points_at(:division(division)))
+    if day is some(index) { Window.scroll_into_view("division-{index}") }
+  }
+
   <section class="evidence" aria-label="Evidence">
-    for index, division in game.puzzle.divisions key index {
-      <DivisionCard index={index} division={division}/>
-    }
-    <article class="clue remarks" aria-label="Overheard">
+    <div class="days">
+      for index, division in game.puzzle.divisions key index {
+        <DivisionCard index={index} division={division}/>
+      }
+    </div>
+    <article
+      class="clue remarks"
+      class.whole-row={game.puzzle.divisions.size % 2 == 0}
+      aria-label="Overheard"
+    >
       <header><h2>"Overheard " <small>"They never fib"</small></h2></header>
       <ul>
         for index, remark in game.puzzle.remarks key index { <Speech remark={remark}/> }
@@ -88,9 +102,9 @@ view Speech(remark: Remark) {
     data-child={remark.speaker.name}
     data-verdict={@verdict.name}
   >
-    <Face child={remark.speaker}/>
+    <Face child={remark.speaker} data-tip={remark.speaker.label}/>
     <p>
-      <b>"{remark.speaker.label}: "</b>
+      <span class="sr-only">"{remark.speaker.label}: "</span>
       for index, piece in words.say(remark.opinion, game.puzzle.toys.size) key index {
         match piece {
           :words(text) => "{text}"

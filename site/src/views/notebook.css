@@ -2,17 +2,26 @@
   grid-row: span 2;
   position: sticky;
   top: 0.75rem;
-  display: flex;
-  flex-direction: column;
-  gap: 0.6rem;
-  padding: 0.75rem 0.875rem 0.6rem;
+  padding: 0.75rem 0.875rem 0.1rem;
   border: 2px solid var(--outline);
   border-radius: 1rem;
   background: var(--sheet);
   box-shadow: 0 4px 0 var(--outline);
 }
 
-[role="status"]:empty { margin-top: -0.6rem }
+/* If the window is too short for the notebook, its controls stay in sight over the grid. */
+.dock {
+  position: sticky;
+  bottom: 0;
+  display: flex;
+  flex-direction: column;
+  gap: 0.5rem;
+  margin: 0.2rem -0.25rem 0;
+  padding: 0.4rem 0.25rem 0.5rem;
+  background: var(--sheet);
+}
+
+[role="status"]:empty { margin-top: -0.5rem }
 
 .problem {
   margin: 0;
@@ -35,4 +44,13 @@
   margin-left: auto;
   background: color-mix(in srgb, var(--marker) 35%, transparent);
   font-weight: 700;
+}
+
+@media (max-width: 46rem) {
+  .notebook {
+    position: static;
+    grid-row: auto;
+    margin-bottom: 1rem;
+    padding: 0.5rem 0.5rem 0.1rem;
+  }
 }

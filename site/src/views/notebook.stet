@@ -14,25 +14,28 @@ import ./tray { Tray }
 pub view Notebook() {
   <section class="notebook" aria-label="Your notes" on.keydown={keys.press_arrow(event)}>
     <RankingGrid/>
-    if not game.is_solved and not hints.is_explained { <Tray/> }
-    <div role="status">
-      if game.is_solved {
-        <Finish/>
-      } else if hints.shown is some(hint) {
-        <HintPanel hint={hint}/>
-      } else if game.is_filled {
-        <p class="problem">
-          "Every rank is filled, but not rightly. Look for the clues with a red cross."
-        </p>
-      }
-      for child in Child.all if game.is_impossible(child) {
-        <p class="problem">
-          "No ranking fits your notes on {child.label}. Each toy needs a place of its own."
-        </p>
-      }
+    <div class="dock">
+      if not game.is_solved and not hints.is_explained { <Tray/> }
+      <div role="status"><News/></div>
+      <Tools/>
     </div>
-    <Tools/>
   </section>
+}
+
+view News() {
+  if game.is_solved {
+    <Finish/>
+  } else if hints.shown is some(hint) {
+    <HintPanel hint={hint}/>
+  } else if game.is_filled {
+    <p class="problem">
+      "Every rank is filled, but not rightly. Look for the clues with a red cross."
+    </p>
+  } else if Child.all.first_where(child => game.is_impossible(child)) is some(child) {
+    <p class="problem">
+      "No ranking fits your notes on {child.label}. Each toy needs a place of its own."
+    </p>
+  }
 }
 
 view Tools() {

@@ -1,7 +1,5 @@
 table {
   --cell-height: 4.25rem;
-  --maybe-columns: 4;
-  --maybe-size: 1.45rem;
 
   width: calc(100% + 0.5rem);
   margin: -0.25rem;
@@ -11,9 +9,8 @@ table {
   table-layout: fixed;
 }
 
-table[data-toys="4"] { --maybe-columns: 2; --maybe-size: 1.85rem }
-table[data-toys="5"] { --cell-height: 4rem; --maybe-columns: 3; --maybe-size: 1.7rem }
-table[data-toys="6"] { --cell-height: 3.6rem; --maybe-columns: 3; --maybe-size: 1.55rem }
+table[data-toys="5"] { --cell-height: 4rem }
+table[data-toys="6"] { --cell-height: 3.6rem }
 table[data-toys="7"] { --cell-height: 3.25rem }
 
 tr, th, td {
@@ -60,7 +57,7 @@ tr, th, td {
   border: 2px solid transparent;
   border-radius: 0.7rem;
   background: var(--child-wash);
-  scroll-margin: 1rem;
+  scroll-margin: 1rem 0 12rem;
   transition: border-color 0.1s, box-shadow 0.1s;
 }
 
@@ -88,12 +85,17 @@ tr, th, td {
 .inferred { opacity: 0.5 }
 
 .maybes {
-  display: grid;
-  grid-template-columns: repeat(var(--maybe-columns), minmax(0, var(--maybe-size)));
-  grid-auto-rows: var(--maybe-size);
-  column-gap: 0.1rem;
+  display: flex;
+  justify-content: center;
   align-items: center;
+  gap: 0 0.2rem;
+  padding-inline: 0.2rem;
 }
+
+.maybes :global(.toy) { width: 1.9rem; min-width: 0 }
+
+.maybes.many { display: grid; grid-template-columns: repeat(3, auto) }
+.maybes.many :global(.toy) { width: calc(var(--cell-height) / 2 - 0.25rem) }
 
 /* When the puzzle is solved, the toys hop in a wave. */
 .solved .cell { border-color: transparent; box-shadow: none }
@@ -104,4 +106,10 @@ tr, th, td {
 @keyframes hop {
   30% { translate: 0 -0.7rem; rotate: -8deg }
   60% { translate: 0 0; rotate: 4deg }
+}
+
+@media (max-width: 46rem) {
+  table[data-toys] { --cell-height: 3rem }
+  .child :global(.face) { width: 1.9rem }
+  .rank { width: 1.7rem }
 }

@@ -73,13 +73,8 @@ view GridCell(spot: Spot) {
   </button>
 }
 
-// Each toy keeps its own corner, so that the eye can run down a column to see where it could go.
 view Maybes(toys: [Toy]) {
-  <span class="maybes">
-    for toy in game.toys {
-      <span>
-        if toys.has(toy) { <ToyIcon toy={toy}/> }
-      </span>
-    }
+  <span class="maybes" class.many={toys.size > 3}>
+    for toy in toys { <ToyIcon toy={toy}/> }
   </span>
 }
