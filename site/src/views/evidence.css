@@ -63,7 +63,10 @@ ul {
 .heap :global(.toy) {
   flex: 0 1 2.75rem;
   min-width: 0;
+  transition: opacity 0.2s 0.15s;
 }
+
+.dimmed { opacity: 0.25 }
 
 .heap :global(.toy:nth-child(odd)) { rotate: -5deg }
 .heap :global(.toy:nth-child(even)) { rotate: 6deg }

@@ -2,7 +2,7 @@
 import icons { Icon }
 import ../game
 import ../hints
-import ../rules/cast { Child }
+import ../rules/cast { Child, Toy }
 import ../rules/clue { Remark }
 import ../rules/division { Division }
 import ../rules/fairness { points }
@@ -14,7 +14,13 @@ import ./replay_dialog { ReplayDialog }
 import ./toy_art { ToyIcon }
 import ./turns { Turns }
 
+// Pointing at a toy in one pile picks it out in all of them, to show where it went on other days.
+var spotlit: Toy? = none
+
 pub view Evidence() {
+  // A toy that's removed from under the pointer never hears it leave.
+  task clear_spotlight { @spotlit = none }
+
   // On a small screen, the card that a hint points at may be out of sight.
   task reveal_hinted_day {
     restart on hints.shown
@@ -79,7 +85,14 @@ view Pile(child: Child, division: Division) {
 
   <li class="pile" data-child={child.name}>
     <div class="heap">
-      for toy in @toys { <ToyIcon toy={toy} data-tip={toy.label}/> }
+      for toy in @toys {
+        <ToyIcon
+          toy={toy}
+          class.dimmed={@spotlit is some(other) and other != toy}
+          on.pointerenter={@spotlit = toy}
+          on.pointerleave={@spotlit = none}
+        />
+      }
     </div>
     <div class="crate">
       {child.label}

@@ -61,3 +61,11 @@ test "a remark is ticked or crossed once the notes decide it" {
   put(tab, "zoe", 2, "Kite")
   expect verdicts(tab, ".speech", 3) == ["agrees", "open", "clashes"]
 }
+
+test "pointing at a toy picks it out in every pile" {
+  tab = open_tab("/")
+  tab.hover(css("#division-0 .pile [data-toy=kite]"))
+  expect drawn(tab, ".pile .toy:not(.dimmed)") == "kite" and tab.count(css(".dimmed")) == 9
+  tab.hover(css("h1"))
+  expect tab.count(css(".dimmed")) == 0
+}
