@@ -35,7 +35,7 @@ pub fn ask() {
   progress.record_hint(game.id)
 }
 
-fn explain() {
+pub fn explain() {
   if edit @request is some(asked) { asked.is_explained = true }
   if @spots.first() is some(spot) { cursor.select(spot) }
 }

@@ -10,8 +10,8 @@ pub view Finish() {
   <div class="finish">
     <h2>"You know them by heart!"</h2>
     <p>
-      "Count {game.toys.size} points for a favorite, down to 1 for a least favorite, and the "
-      if @days.size == 1 { "fairest day was " } else { "fairest days were " }
+      "Count {game.toys.size} points for a favorite, down to 1 for a least favorite, and the piles came "
+      "out most even on "
       <b>{words.series(@days, "and")}</b>"."
     </p>
     if game.id.next() is some(next) {

@@ -13,7 +13,7 @@ test "the right rankings finish the puzzle, and show how fair each day was" {
   expect tab.texts(css(".points"))
     == ["3 pts", "7 pts", "3 pts", "4 pts", "3 pts", "4 pts", "2 pts", "5 pts", "4 pts"]
   expect tab.texts(css(".finish p")) == [
-    "Count 4 points for a favorite, down to 1 for a least favorite, and the fairest day was Tuesday.",
+    "Count 4 points for a favorite, down to 1 for a least favorite, and the piles came out most even on Tuesday.",
   ]
   tab.click("On to Gentle 2")
   expect column(tab, "ada") == ["", "", "", ""] and not tab.is_visible(css(".finish"))

@@ -4,7 +4,7 @@ import widgets/shortcuts
 import ../keys
 
 pub view Guide() {
-  <section class="guide" id="guide" aria-label="How to play">
+  <section class="guide" aria-label="How to play">
     <div>
       <h2><Icon name={icons.search}/>"Read the piles"</h2>
       <p>

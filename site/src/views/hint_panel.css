@@ -18,7 +18,7 @@ header {
 
 p { flex: 1; margin: 0 }
 
-.primary {
+.follow {
   justify-self: end;
   margin: 0 0.25rem 0.3rem;
 }

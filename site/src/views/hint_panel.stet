@@ -23,13 +23,17 @@ pub view HintPanel(hint: Hint) {
           :step(step) => "{hint_words.nudge(step, game.puzzle)}"
         }
       </p>
-      <button class="ghost icon small" aria-label="Dismiss the hint" on.click={hints.dismiss()}>
-        <Icon name={icons.x}/>
-      </button>
+      if hints.is_explained {
+        <button class="ghost icon small" aria-label="Dismiss the hint" on.click={hints.dismiss()}>
+          <Icon name={icons.x}/>
+        </button>
+      } else {
+        <button class="primary small" on.click={hints.explain()}>"Explain"</button>
+      }
     </header>
     if hints.is_explained {
       if hint is :step(step) { <Reasoning step={step}/> }
-      <button class="primary small" autofocus on.click={follow()}>
+      <button class="primary small follow" autofocus on.click={follow()}>
         if hint is :step(_) { "Write it in" } else { "Rub it out" }
       </button>
     }

@@ -75,3 +75,12 @@ test "a hint costs the puzzle its star, unless it's already been solved" {
     if is_early { "Gentle 1, solved" } else { "Gentle 1, solved without hints" }
   )
 }
+
+test "asking twice explains the same hint, and dismissing it changes no notes" {
+  tab = open_tab("/")
+  tab.click("Hint")
+  tab.click("Hint")
+  expect hint(tab).last() == "Ada's least favorite is the bear." and tab.is_focused("Write it in")
+  tab.click("Dismiss the hint")
+  expect hint(tab) == [] and tab.is_disabled("Undo")
+}

@@ -9,14 +9,18 @@
   box-shadow: 0 4px 0 var(--outline);
 }
 
-/* If the window is too short for the notebook, its controls stay in sight over the grid. */
+/* If the window is too short for the notebook, its controls stay in sight over the grid. The two
+   margins cancel out, and only stop the controls from rising over the grid's first rows. */
+.rankings { display: flow-root; margin-bottom: -9rem }
+
 .dock {
   position: sticky;
   bottom: 0;
   display: flex;
   flex-direction: column;
   gap: 0.5rem;
-  margin: 0.2rem -0.25rem 0;
+  margin: 9.2rem -0.25rem 0;
+  border-radius: 0 0 0.7rem 0.7rem;
   padding: 0.4rem 0.25rem 0.5rem;
   background: var(--sheet);
 }

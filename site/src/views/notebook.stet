@@ -13,7 +13,7 @@ import ./tray { Tray }
 
 pub view Notebook() {
   <section class="notebook" aria-label="Your notes" on.keydown={keys.press_arrow(event)}>
-    <RankingGrid/>
+    <div class="rankings"><RankingGrid/></div>
     <div class="dock">
       if not game.is_solved and not hints.is_explained { <Tray/> }
       <div role="status"><News/></div>
@@ -67,8 +67,7 @@ view Tools() {
     </button>
     <button class="ghost" disabled={game.is_blank} on.click={game.start_over()}>"Clear all"</button>
     <button class="ask" disabled={game.is_solved or hints.is_explained} on.click={hints.ask()}>
-      <Icon name={icons.lightbulb}/>
-      if hints.shown is none { "Hint" } else { "Explain" }
+      <Icon name={icons.lightbulb}/>"Hint"
     </button>
   </div>
 }
