@@ -28,7 +28,7 @@ fn attempt(level: Level, edit rng: Rng) -> Puzzle? {
   // Two divisions with the same piles would look like a misprint.
   if Set.of(divisions.map(division => division.piles)).size < divisions.size { return none }
 
-  remarks = choose_remarks(answer, near_misses(answer, divisions), edit rng)
+  remarks = choose_remarks(true_remarks(answer, level), near_misses(answer, divisions), edit rng)
   Puzzle.checked(toys, divisions, remarks, answer)
 }
 
@@ -36,7 +36,7 @@ data TurnOrder { scheme: Scheme, turns: List<Child> }
 
 // The children take it in turns to lead the line, so that each goes first at least once.
 fn choose_orders(level: Level, edit rng: Rng) -> List<TurnOrder> {
-  schemes = level.schemes
+  schemes = level.schemes()
   leaders = rng.sample(Child.all, 3)
   List.filled_by(schemes.size, at => {
     leader = leaders[at % 3]
@@ -85,11 +85,11 @@ fn differ(one: [Toy], other: [Toy]) -> Bool {
 }
 
 // Rules out each rival by a true remark, and then drops any remark that the rest make needless.
-fn choose_remarks(answer: Rankings, rivals: [Rankings], edit rng: Rng) -> List<Remark> {
+fn choose_remarks(truths: [Remark], rivals: [Rankings], edit rng: Rng) -> List<Remark> {
   var remarks = List<Remark>()
   for rival in rivals {
     if remarks.any(remark => not remark.is_true_of(rival)) { continue }
-    telling = true_remarks(answer).filter(remark => not remark.is_true_of(rival))
+    telling = truths.filter(remark => not remark.is_true_of(rival))
     remarks.push(telling[rng.below(telling.size)])
   }
 
@@ -102,19 +102,21 @@ fn choose_remarks(answer: Rankings, rivals: [Rankings], edit rng: Rng) -> List<R
   remarks
 }
 
-fn true_remarks(answer: Rankings) -> List<Remark> {
-  Child.all.flat_map(speaker => opinions(answer.of(speaker))
-    .map(opinion => Remark { speaker, opinion }))
+fn true_remarks(answer: Rankings, level: Level) -> List<Remark> {
+  Child.all.flat_map(
+    speaker => opinions(answer.of(speaker), level.names_ranks)
+      .map(opinion => Remark { speaker, opinion })
+  )
 }
 
 // Everything true that a child might say. A top or a bottom has two or three toys in it.
-fn opinions(ranking: [Toy]) -> List<Opinion> {
+fn opinions(ranking: [Toy], names_ranks: Bool) -> List<Opinion> {
   var found = List<Opinion>()
   for rank, toy in ranking {
-    found.push(:ranks(toy, u8(rank)))
+    from_bottom = ranking.size - 1 - rank
+    if names_ranks or from_bottom == 0 { found.push(:ranks(toy, u8(rank))) }
     for worse in ranking[rank + 1..] { found.push(:prefers(toy, worse)) }
     if 1 <= rank <= 2 and rank + 2 < ranking.size { found.push(:in_top(toy, u8(rank + 1))) }
-    from_bottom = ranking.size - 1 - rank
     if 1 <= from_bottom <= 2 and rank >= 2 { found.push(:in_bottom(toy, u8(from_bottom + 1))) }
   }
 

@@ -1,5 +1,8 @@
+import codec
+import sha256
 import ./grid { blank_grid, orders_that_fit }
-import ./shelf { puzzles_per_level }
+import ./shelf { all_puzzles, puzzles_per_level }
+import ./words
 
 // A plain model of the rules, which shares no code with them.
 fn gives_piles(rankings: Rankings, division: Division) -> Bool {
@@ -46,7 +49,7 @@ test "every puzzle on the shelf can be set, and needs each of its few remarks" {
     puzzle = set_puzzle(id)
     answers.add(puzzle.answer)
     expect puzzle.toys.size == level.toy_count
-    expect puzzle.divisions.map(division => division.scheme) == level.schemes
+    expect puzzle.divisions.map(division => division.scheme) == level.schemes()
     expect puzzle.divisions.all(division => gives_piles(puzzle.answer, division))
     expect 1 <= puzzle.remarks.size <= level.max_remarks
 
@@ -77,4 +80,18 @@ test "a puzzle is refused if it lacks a remark, or has one that the piles establ
   picks = picking.play(answer, turns)
   obvious = Remark { speaker: turns[0], opinion: :prefers(picks[0], picks[1]) }
   expect Puzzle.checked(toys, divisions, remarks + [obvious], answer) is none
+}
+
+fn summary(puzzle: Puzzle) -> Text {
+  rankings = Child.all.map(child => words.the_toys(puzzle.answer.of(child), "and"))
+  turns = puzzle.divisions.flat_map(division => division.turns.map(child => Text(child.name)))
+  remarks = puzzle.remarks.map(remark => words.plain(words.say(remark.opinion, puzzle.toys.size)))
+  (rankings + turns + remarks).join(" ")
+}
+
+// If this fails, people's saved notes and links would no longer match their puzzles.
+test "the puzzles on the shelf never change" {
+  set_time_limit(120s)
+  shelf = all_puzzles().map(id => summary(set_puzzle(id))).join("\n")
+  expect codec.hex(sha256.sha256(shelf)).first_bytes(16) == "5dbd0138d71d9be4"
 }

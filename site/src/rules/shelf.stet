@@ -3,14 +3,23 @@ import ./division { Scheme }
 
 pub const puzzles_per_level = 24
 
-// With four toys, the other schemes repeat one of these, or leave a child with nothing.
-const first_schemes: List<Scheme> = [:rotation, :back_and_forth, :one_then_two]
+// With `names_ranks`, a remark may give a cell away outright, as in "The kite is my 3rd favorite".
+// Without it, only a least favorite can be named.
+pub table Level | label: Str | toy_count: Size | max_remarks: Size | names_ranks: Bool {
+  gentle        | "Gentle"   | 4               | 3                 | true
+  curious       | "Curious"  | 5               | 4                 | true
+  tricky        | "Tricky"   | 6               | 5                 | false
+  fiendish      | "Fiendish" | 7               | 5                 | false
+}
 
-pub table Level | label: Str | toy_count: Size | max_remarks: Size | schemes: List<Scheme> {
-  gentle        | "Gentle"   | 4               | 3                 | first_schemes
-  curious       | "Curious"  | 5               | 4                 | first_schemes + [:new_leader]
-  tricky        | "Tricky"   | 6               | 5                 | [:rotation, :back_and_forth, :new_leader, :pairs]
-  fiendish      | "Fiendish" | 7               | 5                 | first_schemes + [:new_leader, :pairs, :back_and_forth]
+// One for each day. With four toys, the other schemes repeat these or leave a child with nothing.
+pub fn Level.schemes(self) -> List<Scheme> {
+  match self {
+    :gentle => [:rotation, :back_and_forth, :one_then_two]
+    :curious => [:rotation, :back_and_forth, :one_then_two, :new_leader]
+    :tricky => [:rotation, :back_and_forth, :new_leader, :pairs]
+    :fiendish => [:rotation, :back_and_forth, :one_then_two, :new_leader, :pairs, :back_and_forth]
+  }
 }
 
 pub type Number = Int where 1 <= it <= puzzles_per_level

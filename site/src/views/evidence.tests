@@ -69,3 +69,15 @@ test "pointing at a toy picks it out in every pile" {
   tab.hover(css("h1"))
   expect tab.count(css(".dimmed")) == 0
 }
+
+// The setter's own tests don't run as JavaScript, so this also shows that a browser sets the same.
+test "a fiendish puzzle shows all six days" {
+  tab = open_tab("/?puzzle=fiendish-24")
+  expect tab.count(css(".division")) == 6
+  expect tab.texts(css("#division-5 h2")) == ["Saturday Back and forth"]
+  expect turns(tab, 5) == ["Ada ?", "Zoe", "Milo", "Milo", "Zoe", "Ada", "Ada"]
+  expect ["ada", "milo", "zoe"].map(child => drawn(tab, "#division-5 .pile[data-child={child}]"))
+    == ["kite robot train", "bear ship", "duck frog"]
+  expect tab.texts(css(".speech"))[3..]
+    == ["Zoe: I like the train more than the ship.", "Zoe: The kite is my least favorite."]
+}

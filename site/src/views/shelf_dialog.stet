@@ -13,7 +13,7 @@ pub view ShelfDialog(on.close) {
         <h3>
           "{level.label} "
           <small>
-            "{words.number(level.toy_count)} toys, {words.number(level.schemes.size)} days"
+            "{words.number(level.toy_count)} toys, {words.number(level.schemes().size)} days"
           </small>
         </h3>
         <ol>
