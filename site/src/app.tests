@@ -33,6 +33,7 @@ test "the page comes back to the last puzzle, with its notes" {
   expect before[0] != ""
   tab.visit("/")
   expect open_puzzle(tab) == "Tricky 5" and column(tab, "ada") == before
+  expect tab.address().ends_with("?puzzle=tricky-5")
   tab.click("Tricky 5, choose another puzzle")
   expect tab.is_visible("Tricky 5, started") and tab.is_visible("Tricky 6, untouched")
 }
@@ -91,4 +92,9 @@ test "the largest puzzle fits a small phone, a tablet and a laptop" {
     expect not tab.overflows_horizontally(css(".notebook"))
     expect not tab.overflows_horizontally(css("#division-2"))
   }
+}
+
+test "no run of clicks, keys and reloads breaks the page" {
+  set_time_limit(120s)
+  simulate(only: [], () => open_tab("/").run_random_steps(40))
 }

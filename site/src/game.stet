@@ -39,10 +39,12 @@ pub live is_blank = @written == Notes.blank(@toys.size)
 pub live can_undo = @has_history and @history.can_undo()
 pub live can_redo = @has_history and @history.can_redo()
 
+// The address is brought up to date too, so that it's fit to share even if it named no puzzle.
 task remember_puzzle {
   restart on @id
 
   progress.remember_opened(@id)
+  if router.query("puzzle") != @id.slug() { router.replace(link_to(@id)) }
 }
 
 pub fn link_to(puzzle_id: PuzzleId) -> Href { "?puzzle={puzzle_id.slug()}" }

@@ -1,5 +1,6 @@
 import ./grid { blank_grid, candidates, orders_that_fit }
 import ./helpers { column_of, grid_of }
+import ./notes { Notes, Spot }
 
 const toys: List<Toy> = [:bear, :car, :duck, :frog]
 const turns: List<Child> = [:ada, :milo, :zoe, :ada]
@@ -40,4 +41,42 @@ test "a blank rank above a noted toy leaves the pick open" {
 
 test "notes that no ranking fits settle nothing" {
   expect replayed("b ? ? ?", "c d d ?", "d ? ? ?") == [:bear]
+}
+
+type Rank = Int where 0 <= it < 4
+type Edit = place(Child, Rank, Rank) | toggle(Child, Rank, Rank) | erase(Child, Rank)
+
+// Every ranking that the notes allow, found without the grid's help.
+fn allowed_by(written: Notes, child: Child) -> List<Ranking> {
+  var rankings = List<Ranking>()
+  for code in 0..256 {
+    ranking = [code % 4, code / 4 % 4, code / 16 % 4, code / 64].map(at => toys[at])
+    is_allowed = every rank in 0..4 { written.at(Spot { child, rank }).allows(ranking[rank]) }
+    if is_allowed and Set.of(ranking).size == 4 { rankings.push(ranking) }
+  }
+
+  rankings
+}
+
+test "after any edits, a replay goes just as far as all that the notes allow agrees" (
+  edits: List<Edit>,
+) {
+  var written = Notes.blank(4)
+  for change in edits {
+    match change {
+      :place(child, rank, toy) => written.place(Spot { child, rank }, toys[toy])
+      :toggle(child, rank, toy) => written.toggle(Spot { child, rank }, toys[toy], toys)
+      :erase(child, rank) => written.erase(Spot { child, rank })
+    }
+  }
+
+  var expected = List<Toy>()
+  for child in turns {
+    wanted =
+      allowed_by(written, child).map(ranking => ranking.filter(toy => not expected.has(toy))[0])
+    if Set.of(wanted).size != 1 { break }
+    expected.push(wanted[0])
+  }
+
+  expect replay(candidates(written.grid(toys)), turns) == expected
 }
