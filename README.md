@@ -35,6 +35,7 @@ These are only tested:
 
 - The setter finds all 96 puzzles, and they don't change. Each has at most five remarks, and needs every one.
 - Hints alone solve every puzzle, one clue at a time, so there's never a need to guess.
+- What it means for rankings to agree with a day's piles. The claims take that from the code, so it's compared with a plain model, on every set of rankings in the four-toy puzzles.
 - Turning the marks in the grid into the toys that each rank allows, which the proofs about replays, ticks and hints start from.
 - That a tick or a cross appears when it should, and that a puzzle counts as solved.
 - The turn order of each scheme, the meaning and wording of remarks, the wording of hints and replays, and the points at the end.

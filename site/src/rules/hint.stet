@@ -57,7 +57,11 @@ pub fn next_hint(puzzle: Puzzle, noted: Grid) -> Hint? {
 }
 
 fn keeps(found: [Finding], ranking: [Toy]) -> Bool {
-  found.all(finding => ranking.get(finding.rank) is some(toy) and finding.kept.has(toy))
+  found.all(finding => {
+    ranking.get(finding.rank) is some(toy)
+      and finding.kept.has(toy)
+      and not finding.dropped.has(toy)
+  })
 }
 
 fn first_mistake(puzzle: Puzzle, noted: Grid) -> Spot? {
@@ -109,6 +113,7 @@ fn sharpest_change(before: Column, after: Column) -> Size? {
 // Leaves out whatever follows from an earlier finding, as that a favorite isn't also second.
 fn findings(before: Column, after: Column) -> List<Finding> {
   claim every finding in result { after.get(finding.rank) == finding.kept }
+  claim every finding in result { finding.dropped.all(toy => not finding.kept.has(toy)) }
 
   var found = List<Finding>(), column = copy before
   while found.size < max_findings and sharpest_change(column, after) is some(rank) {

@@ -34,7 +34,7 @@ pub fn favorite(ranking: [Toy], taken: [Toy]) -> Toy? {
 }
 
 // Whether each of `picks` is the favorite of the child whose turn it is. There may be turns left.
-pub spec fn are_favorites(picks: [Toy], rankings: Rankings, turns: [Child]) -> Bool {
+spec fn are_favorites(picks: [Toy], rankings: Rankings, turns: [Child]) -> Bool {
   picks.size <= turns.size and every turn, toy in picks {
     favorite(rankings.of(turns[turn]), picks[..turn]) == some(toy)
   }
@@ -52,16 +52,4 @@ pub fn play(rankings: Rankings, turns: [Child]) -> List<Toy> {
   for child in turns { picks.push(favorite(rankings.of(child), picks) else break) }
 
   picks
-}
-
-// The rankings and the turns leave no choice, so any run of favorites is the start of any longer
-// one.
-pub proof fn favorites_agree(short: [Toy], long: [Toy], rankings: Rankings, turns: [Child]) {
-  require are_favorites(short, rankings, turns) and are_favorites(long, rankings, turns)
-  require short.size <= long.size
-  claim short == long[..short.size]
-
-  if short.size > 0 {
-    favorites_agree(short[..short.size - 1], long, rankings, turns)
-  }
 }

@@ -2,7 +2,7 @@
 // the answer, so it can't give either away.
 import ./cast { Child, Toy }
 import ./grid { Candidates }
-import ./picking { Ranking, Rankings, are_favorites, favorite, favorites_agree, play }
+import ./picking { Ranking, Rankings, favorite, play }
 
 // Whether a child takes `toy` next, whichever of these rankings is theirs.
 fn is_settled(toy: Toy, rankings: [Ranking], taken: [Toy]) -> Bool {
@@ -40,14 +40,6 @@ pub fn replay(candidates: Candidates, turns: [Child]) -> List<Toy> {
   prove every truth: Rankings {
     if every child: Child { candidates.of(child).has(truth.of(child)) } {
       play(truth, turns).starts_with(picks)
-    }
-  } by {
-    spec real = play(truth, turns)
-    prove are_favorites(picks, truth, turns)
-    if picks.size <= real.size {
-      favorites_agree(picks, real, truth, turns)
-    } else {
-      favorites_agree(real, picks, truth, turns)
     }
   }
 

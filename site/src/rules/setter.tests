@@ -23,6 +23,10 @@ fn rankings_that_give_the_piles(puzzle: Puzzle) -> List<Rankings> {
     for milo in orders {
       for zoe in orders {
         rankings = Rankings { ada, milo, zoe }
+        for division in puzzle.divisions {
+          expect division.comes_from(rankings) == gives_piles(rankings, division)
+        }
+
         if puzzle.divisions.all(division => gives_piles(rankings, division)) {
           found.push(rankings)
         }
