@@ -44,3 +44,9 @@ test "a ranking lists each toy exactly once" {
   expect not is_ranking_of([:car], [:bear, :car])
   expect not is_ranking_of([:car, :kite], [:bear, :car])
 }
+
+test "each scheme takes turns as its title says" {
+  written =
+    Scheme.all.map(scheme => scheme.turns(line, 7).map(child => Text(child.label[..1])).join(""))
+  expect written == ["MZAMZAM", "MZAAZMM", "MZZAAMM", "MZAZAMA", "MMZZAAM"]
+}

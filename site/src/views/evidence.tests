@@ -81,3 +81,18 @@ test "a fiendish puzzle shows all six days" {
   expect tab.texts(css(".speech"))[3..]
     == ["Zoe: I like the train more than the ship.", "Zoe: The kite is my least favorite."]
 }
+
+test "the faces and toys that are drawn are those that the words name" {
+  tab = open_tab("/")
+  expect faces(tab, "#division-2 .turns li", 4) == ["zoe", "milo", "milo", "ada"]
+  expect faces(tab, ".speech", 3) == ["ada", "ada", "zoe"]
+  expect [1, 2, 3].map(at => drawn(tab, ".speech:nth-child({at})"))
+    == ["kite robot", "bear", "kite"]
+}
+
+fn faces(tab: BrowserTab, selector: Str, count: Int) -> List<Text> {
+  List.filled_by(
+    count,
+    at => tab.attribute(css("{selector}:nth-child({at + 1}) .face"), "data-child") else "",
+  )
+}

@@ -1,5 +1,5 @@
 import test_tabs { css, open_tab }
-import ../playing { column, fill, put, select }
+import ../playing { column, drawn, fill, put, select }
 
 with test_tabs
 
@@ -59,4 +59,10 @@ test "Undo and Redo go through each change, including Clear all" {
   expect column(tab, "ada") == ["kite", "bear", "", ""]
   tab.click("Robot")
   expect tab.is_disabled("Redo")
+}
+
+test "each button in the tray shows its own toy" {
+  tab = open_tab("/")
+  expect ["Bear", "Kite", "Plane", "Robot"].map(toy => drawn(tab, ".put[aria-label={toy}]"))
+    == ["bear", "kite", "plane", "robot"]
 }

@@ -1,5 +1,5 @@
 import test_tabs { BrowserTab, css, open_tab, wait }
-import ../playing { drawn, fill, put, select }
+import ../playing { drawn, fill, put, select, solve }
 
 with test_tabs
 
@@ -92,4 +92,12 @@ test "a replay that stops leads to the cell that would move it on" {
   expect not tab.is_visible(css("dialog"))
   expect tab.is_focused("Zoe's 2nd: blank")
   expect tab.texts(css("#tray-title")) == ["Zoe's 2nd favorite is the…"]
+}
+
+test "the row of turns keeps pace with the replay" {
+  tab = open_tab("/")
+  solve(tab)
+  tab.click("Replay Monday")
+  tab.click("Next pick")
+  expect tab.texts(css("dialog .turns li")) == ["Milo takes the plane", "Zoe", "Ada", "Milo"]
 }
