@@ -42,12 +42,12 @@ test "an address that names no puzzle opens the first" {
   expect open_puzzle(open_tab("/?puzzle={each("gentle-0", "tricky-25", "odd", "")}")) == "Gentle 1"
 }
 
-test "a smaller puzzle can follow one where the last rank was selected" {
+test "another puzzle starts at its first cell, even if it lacks the one that was selected" {
   tab = open_tab("/?puzzle=curious-1")
   select(tab, "zoe", 5)
   choose(tab, "Gentle 1")
   tab.click("Kite")
-  expect column(tab, "zoe") == ["", "", "", "kite"]
+  expect column(tab, "ada") == ["kite", "", "", ""]
 }
 
 test "two tabs share notes, and Undo in one never erases the other's" {

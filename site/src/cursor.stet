@@ -2,19 +2,22 @@
 import ./game
 import ./rules/cast { Child }
 import ./rules/notes { Spot }
+import ./rules/shelf { PuzzleId }
 
-var chosen = Spot { child: :ada, rank: 0 }
+const top_left = Spot { child: :ada, rank: 0 }
 
-// The cell that was chosen may be below the end of a smaller puzzle.
-pub live spot = Spot { ..@chosen, rank: min(@chosen.rank, game.toys.size - 1) }
+var chosen: (PuzzleId, Spot)? = none
 
-pub fn select(to: Spot) { @chosen = to }
+// A cell that was chosen in another puzzle doesn't count, and may not even be in this one.
+pub live spot = if @chosen is some((id, cell)) and id == game.id { cell } else { top_left }
+
+pub fn select(to: Spot) { @chosen = (game.id, to) }
 
 // It waits a moment, since a dialog that's closing puts the focus back where it was.
 pub action focus(to: Spot) {
   restart if running
 
-  @chosen = to
+  select(to)
   await next_draw()
   Window.focus(element_id(to))
 }

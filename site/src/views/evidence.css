@@ -16,6 +16,7 @@
   border: 2px solid var(--line);
   border-radius: 1rem;
   background: var(--sheet);
+  scroll-margin-block: 0.75rem;
 }
 
 .clue header {

@@ -95,6 +95,7 @@ tr, th, td {
 .maybes :global(.toy) { width: 1.9rem; min-width: 0 }
 
 .maybes.many { display: grid; grid-template-columns: repeat(3, auto) }
+.maybes.many:not(:has(> :nth-child(5))) { grid-template-columns: repeat(2, auto) }
 .maybes.many :global(.toy) { width: calc(var(--cell-height) / 2 - 0.25rem) }
 
 /* When the puzzle is solved, the toys hop in a wave. */
