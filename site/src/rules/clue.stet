@@ -19,6 +19,17 @@ pub fn Opinion.is_true_of(self, ranking: [Toy]) -> Bool {
   }
 }
 
+// Says the same as `is_true_of`, by the ranks that the toys have.
+pub proof fn what_opinions_mean(ranking: [Toy], rank: Size, other: Size, number: u8) {
+  require ranking.all_distinct(toy => toy), rank < ranking.size, other < ranking.size
+
+  spec toy = ranking[rank]
+  claim Opinion.prefers(toy, ranking[other]).is_true_of(ranking) == (rank < other)
+  claim Opinion.ranks(toy, number).is_true_of(ranking) == (rank == number)
+  claim Opinion.in_top(toy, number).is_true_of(ranking) == (rank < number)
+  claim Opinion.in_bottom(toy, number).is_true_of(ranking) == (rank >= ranking.size - number)
+}
+
 pub data Remark { speaker: Child, opinion: Opinion }
 
 pub fn Remark.is_true_of(self, rankings: Rankings) -> Bool {

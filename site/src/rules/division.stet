@@ -1,6 +1,6 @@
 // One way that the children tried dividing their toys, and the piles that came of it.
 import ./cast { Child, Toy, Trio, for_each_child }
-import ./picking { Rankings, play }
+import ./picking { Rankings, are_rankings_of, every_toy_is_taken, play }
 
 // `seats` says who takes each turn, by their place in the line. With fewer toys, it's cut short.
 pub table Scheme | title: Str        | seats: [Int] {
@@ -30,6 +30,10 @@ pub fn divide(toys: [Toy], rankings: Rankings, turns: [Child]) -> Piles {
     }
   }
 
+  claim every child: Child {
+    result.of(child) == toys.filter(toy => result.of(child).has(toy))
+  }
+
   picks = play(rankings, turns)
   for_each_child(
     child => toys.filter(toy => picks.find(toy) is some(turn) and turns[turn] == child)
@@ -41,4 +45,40 @@ pub fn Division.comes_from(self, rankings: Rankings) -> Bool {
   picks = play(rankings, @turns)
   picks.size == @turns.size
     and every turn in 0..picks.size { @piles.of(@turns[turn]).has(picks[turn]) }
+}
+
+// The solver asks `comes_from`, but what the player sees is the piles. The two always agree.
+pub proof fn comes_from_means_same_piles(
+  division: Division,
+  toys: [Toy],
+  answer: Rankings,
+  guess: Rankings,
+) {
+  require division.turns.size == toys.size, division.piles == divide(toys, answer, division.turns)
+  require are_rankings_of(guess, toys)
+  claim division.comes_from(guess) == (divide(toys, guess, division.turns) == division.piles)
+
+  spec turns = division.turns
+  spec piles = divide(toys, guess, turns)
+  spec picks = play(guess, turns)
+  every_toy_is_taken(toys, guess, turns)
+  if division.comes_from(guess) {
+    prove every child: Child { piles.of(child) == division.piles.of(child) } by {
+      prove every toy in toys {
+        piles.of(child).has(toy) == division.piles.of(child).has(toy)
+      } by {
+        prove picks.has(toy)
+        if picks.find(toy) is some(turn) {
+          prove division.piles.of(turns[turn]).has(toy)
+          prove piles.of(turns[turn]).has(toy)
+        }
+      }
+
+      filter_same(toys, toy => piles.of(child).has(toy), toy => division.piles.of(child).has(toy))
+    }
+
+    prove piles.of(:ada) == division.piles.of(:ada)
+    prove piles.of(:milo) == division.piles.of(:milo)
+    prove piles.of(:zoe) == division.piles.of(:zoe)
+  }
 }

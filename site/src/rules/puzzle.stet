@@ -2,9 +2,9 @@
 import ./cast { Child, Toy, for_each_child }
 import ./clue { Clue, Remark }
 import ./deduction { deduce }
-import ./division { Division, divide }
+import ./division { Division, comes_from_means_same_piles, divide }
 import ./grid { Candidates, Grid, all_fit, blank_grid }
-import ./picking { Rankings, are_rankings_of }
+import ./picking { Rankings, are_rankings_of, every_toy_is_taken }
 
 pub type Puzzle {
   pub readonly toys: List<Toy>,
@@ -15,6 +15,7 @@ pub type Puzzle {
   // Every ranking lists each toy exactly once, and the same rankings are behind every division.
   claim are_rankings_of(@answer, @toys)
   claim every division in @divisions { division.piles == divide(@toys, @answer, division.turns) }
+  claim every division in @divisions { division.turns.size == @toys.size }
   claim explains(@answer, @divisions, @remarks)
 
   // The piles can't establish any remark, since other rankings give the same piles and deny it.
@@ -36,6 +37,60 @@ pub fn explains(rankings: Rankings, divisions: [Division], remarks: [Remark]) ->
     and remarks.all(remark => remark.is_true_of(rankings))
 }
 
+// Whether children with these rankings would have ended each day with the piles that are shown.
+spec fn gives_the_piles(rankings: Rankings, puzzle: Puzzle) -> Bool {
+  every division in puzzle.divisions {
+    divide(puzzle.toys, rankings, division.turns) == division.piles
+  }
+}
+
+// The claims on Puzzle go by the solver's `comes_from`. These two go by what the player sees.
+pub proof fn only_the_answer_fits_what_is_shown(puzzle: Puzzle, guess: Rankings) {
+  require are_rankings_of(guess, puzzle.toys), gives_the_piles(guess, puzzle)
+  require every remark in puzzle.remarks { remark.is_true_of(guess) }
+  claim guess == puzzle.answer
+
+  prove every division in puzzle.divisions { division.comes_from(guess) } by {
+    comes_from_means_same_piles(division, puzzle.toys, puzzle.answer, guess)
+  }
+}
+
+pub proof fn the_piles_establish_no_remark(puzzle: Puzzle, remark: Remark) {
+  require puzzle.remarks.has(remark)
+  claim any rival: Rankings {
+    are_rankings_of(rival, puzzle.toys)
+      and gives_the_piles(rival, puzzle)
+      and not remark.is_true_of(rival)
+  }
+
+  prove every rival: Rankings {
+    if are_rankings_of(rival, puzzle.toys) and explains(rival, puzzle.divisions, []) {
+      gives_the_piles(rival, puzzle)
+    }
+  } by {
+    prove every division in puzzle.divisions {
+      divide(puzzle.toys, rival, division.turns) == division.piles
+    } by {
+      comes_from_means_same_piles(division, puzzle.toys, puzzle.answer, rival)
+    }
+  }
+}
+
+// No toy goes missing, and no two children both get it.
+pub proof fn each_toy_is_in_one_pile(puzzle: Puzzle, division: Division, toy: Toy) {
+  require puzzle.divisions.has(division), puzzle.toys.has(toy)
+  claim any owner: Child {
+    every child: Child { division.piles.of(child).has(toy) == (child == owner) }
+  }
+
+  every_toy_is_taken(puzzle.toys, puzzle.answer, division.turns)
+  if picking.play(puzzle.answer, division.turns).find(toy) is some(turn) {
+    prove every child: Child {
+      division.piles.of(child).has(toy) == (child == division.turns[turn])
+    }
+  }
+}
+
 // Returns none unless this is a fair puzzle, which can be solved by one clue at a time.
 pub fn Puzzle.checked(
   toys: [Toy],
@@ -43,6 +98,7 @@ pub fn Puzzle.checked(
   remarks: [Remark],
   answer: Rankings,
 ) -> Puzzle? {
+  if divisions.any(division => division.turns.size != toys.size) { return none }
   if not are_rankings_of(answer, toys) or not explains(answer, divisions, remarks) { return none }
   if divisions.any(division => division.piles != divide(toys, answer, division.turns)) {
     return none

@@ -53,6 +53,9 @@ test "every puzzle on the shelf can be set, and needs each of its few remarks" {
     puzzle = set_puzzle(id)
     answers.add(puzzle.answer)
     expect puzzle.toys.size == level.toy_count
+
+    // Piles follow the order of the toys, which mustn't depend on anyone's tastes.
+    expect puzzle.toys == Toy.all.filter(toy => puzzle.toys.has(toy))
     expect puzzle.divisions.map(division => division.scheme) == level.schemes()
     expect puzzle.divisions.all(division => gives_piles(puzzle.answer, division))
     expect 1 <= puzzle.remarks.size <= level.max_remarks
@@ -84,6 +87,19 @@ test "a puzzle is refused if it lacks a remark, or has one that the piles establ
   picks = picking.play(answer, turns)
   obvious = Remark { speaker: turns[0], opinion: :prefers(picks[0], picks[1]) }
   expect Puzzle.checked(toys, divisions, remarks + [obvious], answer) is none
+}
+
+test "a puzzle is refused if a day isn't the answer's, or leaves a toy on the rug" {
+  puzzle = set_puzzle(PuzzleId { level: :curious, number: 1 })
+  (toys, divisions, remarks, answer) =
+    (puzzle.toys, puzzle.divisions, puzzle.remarks, puzzle.answer)
+  monday = divisions[0]
+  expect Puzzle.checked(toys, divisions + [monday], remarks, answer) is not none
+
+  turns = monday.turns[..4].list()
+  cut_short = Division { ..monday, turns, piles: divide(toys, answer, turns) }
+  padded = Division { ..monday, piles: for_each_child(_ => toys.list()) }
+  expect Puzzle.checked(toys, divisions + [each(cut_short, padded)], remarks, answer) is none
 }
 
 fn summary(puzzle: Puzzle) -> Text {
