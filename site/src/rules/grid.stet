@@ -29,6 +29,11 @@ pub fn orders_that_fit(column: [List<Toy>]) -> List<List<Toy>> {
     if fits(order, column) { result.has(order) }
   }
 
+  // None is listed twice, so a list of one means that the column leaves just one order.
+  claim if every toys in column { toys.all_distinct(toy => toy) } {
+    result.all_distinct(order => order)
+  }
+
   last = column.last() else return [[]]
   starts = orders_that_fit(column[..column.size - 1])
   orders = starts.flat_map(start => with_one_more(start, last))
@@ -43,7 +48,30 @@ pub fn orders_that_fit(column: [List<Toy>]) -> List<List<Toy>> {
     prove order == start + [order[order.size - 1]]
   }
 
+  prove if every toys in column { toys.all_distinct(toy => toy) } {
+    orders.all_distinct(order => order)
+  } by {
+    extensions_differ(starts, last)
+  }
+
   orders
+}
+
+proof fn extensions_differ(starts: [List<Toy>], allowed: [Toy]) {
+  require starts.all_distinct(start => start), allowed.all_distinct(toy => toy)
+  require every start in starts { with_one_more(start, allowed) returns _ }
+  claim starts.flat_map(start => with_one_more(start, allowed)).all_distinct(order => order)
+
+  if starts.last() is some(last) {
+    spec earlier = starts[..starts.size - 1]
+    extensions_differ(earlier, allowed)
+    spec front = earlier.flat_map(start => with_one_more(start, allowed))
+    spec back = with_one_more(last, allowed)
+    prove back.all_distinct(order => order)
+    prove every order in front { earlier.has(order[..order.size - 1]) }
+    prove every order in back { order[..order.size - 1] == last }
+    prove (front + back).all_distinct(order => order)
+  }
 }
 
 fn with_one_more(start: [Toy], allowed: [Toy]) -> List<List<Toy>> {
@@ -57,6 +85,12 @@ pub fn candidates(grid: Grid) -> Candidates {
     }
   }
 
+  claim every child: Child {
+    if every toys in grid.of(child) { toys.all_distinct(toy => toy) } {
+      result.of(child).all_distinct(ranking => ranking)
+    }
+  }
+
   for_each_child(child => orders_that_fit(grid.of(child)))
 }
 
@@ -65,6 +99,12 @@ pub fn narrowed_to(column: [List<Toy>], orders: [List<Toy>]) -> Column {
   claim result.size == column.size
   claim every order in orders {
     if fits(order, column) { fits(order, result) }
+  }
+
+  claim every place, toys in result {
+    every toy: Toy {
+      toys.has(toy) == (column[place].has(toy) and any order in orders { order.get(place) == toy })
+    }
   }
 
   List.filled_by(column.size, place => {

@@ -1,7 +1,8 @@
 // What the player has written in the grid of children against ranks.
 import json { Json }
 import ./cast { Child, Toy, Trio, for_each_child }
-import ./grid { Grid }
+import ./grid { Grid, fits }
+import ./picking { is_ranking_of }
 
 pub data Spot { child: Child, rank: Size }
 
@@ -27,6 +28,9 @@ fn has_no_repeats(cells: [Cell]) -> Bool {
 }
 
 pub fn Notes.blank(toy_count: Size) -> Notes {
+  claim result.has_ranks(toy_count)
+  claim every child: Child { result.cells.of(child).all(cell => cell == Cell {}) }
+
   Notes { cells: for_each_child(_ => List.filled(toy_count, Cell {})) }
 }
 
@@ -36,18 +40,86 @@ pub fn Notes.has_ranks(self, count: Size) -> Bool {
 
 pub fn Notes.at(self, spot: Spot) -> Cell { @cells.of(spot.child)[spot.rank] }
 
+// The toys that each cell allows. Replays, ticks and hints all start from this.
 pub fn Notes.grid(self, toys: [Toy]) -> Grid {
+  claim every child: Child { result.of(child).size == @cells.of(child).size }
+  claim every child: Child {
+    every rank, cell in @cells.of(child) {
+      every toy: Toy {
+        result.of(child)[rank].has(toy) == (toys.has(toy) and cell.allows(toy))
+      }
+    }
+  }
+
+  claim if toys.all_distinct(toy => toy) {
+    every child: Child {
+      every allowed in result.of(child) { allowed.all_distinct(toy => toy) }
+    }
+  }
+
   for_each_child(child => @cells.of(child).map(cell => toys.filter(toy => cell.allows(toy))))
+}
+
+// Whether a ranking has each toy that's placed in the child's column, and none that's crossed out.
+pub spec fn Notes.agree_with(self, child: Child, ranking: [Toy]) -> Bool {
+  ranking.size == @cells.of(child).size and every rank, cell in @cells.of(child) {
+    match cell.placed {
+      some(toy) => ranking[rank] == toy
+      none => not cell.crossed.has(ranking[rank])
+    }
+  }
+}
+
+// The rankings that "fit the notes" are just those that agree with the player's marks.
+pub proof fn the_grid_says_what_the_marks_say(
+  notes: Notes,
+  toys: [Toy],
+  child: Child,
+  ranking: [Toy],
+) {
+  require notes.has_ranks(toys.size)
+  claim fits(ranking, notes.grid(toys).of(child))
+    == (is_ranking_of(ranking, toys) and notes.agree_with(child, ranking))
+
+  prove notes.cells.of(child).size == toys.size
+
+  if fits(ranking, notes.grid(toys).of(child)) {
+    prove every rank, toy in ranking { toys.has(toy) }
+    prove ranking.all_distinct(toy => toy)
+    pigeonhole(ranking, toy => toy, toys)
+    prove every toy in toys { ranking.has(toy) }
+    prove is_ranking_of(ranking, toys)
+  }
+}
+
+// Whether every cell but this one is as it was, except that a toy may have been lifted from
+// another of the same child's ranks.
+spec fn Notes.differ_only_at(self, before: Notes, spot: Spot, lifted: Toy?) -> Bool {
+  every child: Child {
+    @cells.of(child).size == before.cells.of(child).size
+      and every rank, cell in before.cells.of(child) {
+        if child != spot.child or rank != spot.rank {
+          @cells.of(child)[rank].crossed == cell.crossed
+            and @cells.of(child)[rank].placed
+              == if child == spot.child and cell.placed == lifted { none } else { cell.placed }
+        }
+      }
+  }
 }
 
 // Whether the toy is placed at another of the same child's ranks.
 pub fn Notes.has_elsewhere(self, spot: Spot, toy: Toy) -> Bool {
+  claim result
+    == any rank, cell in @cells.of(spot.child) { rank != spot.rank and cell.placed == toy }
+
   @cells.of(spot.child).find_where(cell => cell.placed == toy) is some(rank) and rank != spot.rank
 }
 
 // Puts a toy at a rank. If it was at another of that child's ranks, it moves.
 pub fn Notes.place(edit self, spot: Spot, toy: Toy) {
   claim @at(spot).placed == some(toy)
+  claim @at(spot).crossed == (old self).at(spot).crossed
+  claim @differ_only_at(old self, spot, toy)
 
   var cells = @cells.of(spot.child).map(cell => {
     if cell.placed == toy { Cell { ..cell, placed: none } } else { cell }
@@ -59,6 +131,16 @@ pub fn Notes.place(edit self, spot: Spot, toy: Toy) {
 
 // Lifts the cell's toy, or if it has none, rubs out its crossings-out.
 pub fn Notes.erase(edit self, spot: Spot) {
+  spec was = (old self).at(spot)
+  claim @at(spot).placed is none
+  claim if was.placed is none {
+    @at(spot).crossed.is_empty()
+  } else {
+    @at(spot).crossed == was.crossed
+  }
+
+  claim @differ_only_at(old self, spot, none)
+
   cell = @at(spot)
   @pencil(spot, if cell.placed is none { [] } else { cell.crossed })
 }
@@ -67,6 +149,17 @@ pub fn Notes.erase(edit self, spot: Spot) {
 // let in beside a placed one makes the cell say "this or that".
 pub fn Notes.toggle(edit self, spot: Spot, toy: Toy, toys: [Toy]) {
   claim if toys.has(toy) { @at(spot).allows(toy) != (old self).at(spot).allows(toy) }
+
+  // The other toys stay in or out, unless this one was placed, and its lifting uncovers them.
+  spec was = (old self).at(spot)
+  claim every other in toys {
+    if other != toy {
+      @at(spot).allows(other)
+        == if was.placed == toy { not was.crossed.has(other) } else { was.allows(other) }
+    }
+  }
+
+  claim @differ_only_at(old self, spot, none)
 
   cell = @at(spot)
   crossed = if cell.placed == toy {
@@ -80,6 +173,9 @@ pub fn Notes.toggle(edit self, spot: Spot, toy: Toy, toys: [Toy]) {
 
 // Leaves a cell with just these of the toys.
 pub fn Notes.keep_only(edit self, spot: Spot, kept: [Toy], toys: [Toy]) {
+  claim every toy in toys { @at(spot).allows(toy) == kept.has(toy) }
+  claim @differ_only_at(old self, spot, if kept is [toy] { toy } else { none })
+
   if kept is [toy] {
     @place(spot, toy)
   } else {
@@ -96,6 +192,18 @@ pub type Mark = blank | placed(Toy) | inferred(Toy) | one_of(List<Toy>)
 
 // `possible` has the toys that the child's whole column leaves for this cell.
 pub fn Notes.mark(self, spot: Spot, toys: [Toy], possible: [Toy]) -> Mark {
+  claim every toy: Toy { (result == :placed(toy)) == (@at(spot).placed == toy) }
+  claim every toy: Toy {
+    (result == :inferred(toy)) == (@at(spot).placed is none and possible == [toy])
+  }
+
+  claim if result == :blank { @at(spot) == Cell {} }
+  claim if result is :one_of(shown) {
+    every toy: Toy {
+      shown.has(toy) == (toys.has(toy) and @at(spot).allows(toy) and not @has_elsewhere(spot, toy))
+    }
+  }
+
   cell = @at(spot)
   if cell.placed is some(toy) { return :placed(toy) }
   if possible is [toy] { return :inferred(toy) }

@@ -3,8 +3,9 @@ import ./cast { Child, Toy, for_each_child }
 import ./clue { Clue, Remark }
 import ./deduction { deduce }
 import ./division { Division, comes_from_means_same_piles, divide }
-import ./grid { Candidates, Grid, all_fit, blank_grid }
-import ./picking { Rankings, are_rankings_of, every_toy_is_taken }
+import ./grid { Candidates, Grid, all_fit, blank_grid, candidates, fits }
+import ./notes { Notes, the_grid_says_what_the_marks_say }
+import ./picking { Ranking, Rankings, are_rankings_of, every_toy_is_taken, is_ranking_of }
 
 pub type Puzzle {
   pub readonly toys: List<Toy>,
@@ -116,6 +117,45 @@ pub fn Puzzle.checked(
 // Whether the answer is all that the player's notes leave.
 pub fn Puzzle.is_solved_by(self, open: Candidates) -> Bool {
   Child.all.all(child => open.of(child) == [@answer.of(child)])
+}
+
+// Whether the answer's is the one ranking that agrees with the marks in this child's column.
+spec fn leave_only_the_answer(notes: Notes, puzzle: Puzzle, child: Child) -> Bool {
+  every ranking: Ranking {
+    (is_ranking_of(ranking, puzzle.toys) and notes.agree_with(child, ranking))
+      == (ranking == puzzle.answer.of(child))
+  }
+}
+
+// Right notes always finish the puzzle, and wrong or unfinished ones never do.
+pub proof fn solved_just_when_the_marks_leave_the_answer(puzzle: Puzzle, notes: Notes) {
+  require notes.has_ranks(puzzle.toys.size)
+  claim puzzle.is_solved_by(candidates(notes.grid(puzzle.toys)))
+    == every child: Child { leave_only_the_answer(notes, puzzle, child) }
+
+  spec noted = notes.grid(puzzle.toys)
+  spec open = candidates(noted)
+  prove is_ranking_of(puzzle.answer.of(:ada), puzzle.toys)
+  pigeonhole(puzzle.answer.of(:ada), toy => toy, puzzle.toys)
+  prove every child: Child {
+    (open.of(child) == [puzzle.answer.of(child)]) == leave_only_the_answer(notes, puzzle, child)
+  } by {
+    spec left = open.of(child)
+    prove left.all_distinct(ranking => ranking)
+    prove every ranking: Ranking {
+      left.has(ranking)
+        == (is_ranking_of(ranking, puzzle.toys) and notes.agree_with(child, ranking))
+    } by {
+      the_grid_says_what_the_marks_say(notes, puzzle.toys, child, ranking)
+    }
+
+    if leave_only_the_answer(notes, puzzle, child) {
+      prove left.has(puzzle.answer.of(child))
+      prove every ranking in left { ranking == puzzle.answer.of(child) }
+      prove if left.size > 1 { left[0] == left[1] }
+      prove left.size == 1
+    }
+  }
 }
 
 pub fn Puzzle.clues(self) -> List<Clue> { clues_of(@divisions, @remarks) }
