@@ -48,6 +48,10 @@ pub fn replay(candidates: Candidates, turns: [Child]) -> List<Toy> {
 
 // The toys that a child might take next, if one of these rankings is theirs.
 pub fn possible_picks(rankings: [Ranking], taken: [Toy]) -> List<Toy> {
+  claim every toy: Toy {
+    result.has(toy) == any ranking in rankings { favorite(ranking, taken) == some(toy) }
+  }
+
   Toy.all.filter(toy => rankings.any(ranking => favorite(ranking, taken) == toy))
 }
 

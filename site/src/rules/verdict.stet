@@ -3,7 +3,8 @@ import ./cast { Child, Toy }
 import ./clue { Remark }
 import ./division { Division }
 import ./grid { Candidates }
-import ./picking { Rankings }
+import ./picking { Rankings, are_rankings_of, every_toy_is_taken }
+import ./puzzle { Puzzle }
 import ./replay { replay }
 
 pub type Verdict = open | agrees | clashes
@@ -15,6 +16,12 @@ pub fn judge_division(division: Division, open: Candidates) -> Verdict {
       division.comes_from(guess) == (result == :agrees)
     }
   }
+
+  // A day is crossed as soon as its replay strays, and ticked if it gets to the end without that.
+  spec shown = replay(open, division.turns)
+  spec strays = any turn, toy in shown { not division.piles.of(division.turns[turn]).has(toy) }
+  claim (result == :clashes) == strays
+  claim (result == :agrees) == (not strays and shown.size == division.turns.size)
 
   picks = replay(open, division.turns)
   if first_stray(division, picks) is not none { return :clashes }
@@ -41,8 +48,45 @@ pub fn judge_remark(remark: Remark, open: Candidates) -> Verdict {
     }
   }
 
+  // It's open if the notes allow both answers, or fit no ranking and so allow neither.
+  spec may_be_true = any ranking in open.of(remark.speaker) { remark.opinion.is_true_of(ranking) }
+  spec may_be_false = any ranking in open.of(remark.speaker) {
+    not remark.opinion.is_true_of(ranking)
+  }
+
+  claim (result == :agrees) == (may_be_true and not may_be_false)
+  claim (result == :clashes) == (may_be_false and not may_be_true)
+
   rankings = open.of(remark.speaker)
   if rankings.is_empty() { return :open }
   if rankings.all(ranking => remark.opinion.is_true_of(ranking)) { return :agrees }
   if rankings.any(ranking => remark.opinion.is_true_of(ranking)) { :open } else { :clashes }
+}
+
+// Of a full grid that's wrong, the page says to look for the red crosses. There always is one, and
+// a full grid that's right has only ticks.
+pub proof fn a_full_grid_has_a_cross_unless_it_is_right(
+  puzzle: Puzzle,
+  open: Candidates,
+  guess: Rankings,
+) {
+  require are_rankings_of(guess, puzzle.toys),
+    every child: Child { open.of(child) == [guess.of(child)] }
+  claim every division in puzzle.divisions { judge_division(division, open) != :open }
+  claim every remark in puzzle.remarks { judge_remark(remark, open) != :open }
+  claim (guess != puzzle.answer)
+    == ((any division in puzzle.divisions { judge_division(division, open) == :clashes })
+      or (any remark in puzzle.remarks { judge_remark(remark, open) == :clashes }))
+
+  prove every child: Child { open.of(child).has(guess.of(child)) }
+  prove every division in puzzle.divisions { judge_division(division, open) != :open } by {
+    every_toy_is_taken(puzzle.toys, guess, division.turns)
+    spec shown = replay(open, division.turns)
+    spec picks = picking.play(guess, division.turns)
+    prove picks.starts_with(shown)
+    if shown.size < division.turns.size {
+      prove picks[..shown.size] == shown
+      prove picking.favorite(guess.of(division.turns[shown.size]), shown) == some(picks[shown.size])
+    }
+  }
 }
