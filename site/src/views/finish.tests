@@ -19,6 +19,20 @@ test "the right rankings finish the puzzle, and show how fair each day was" {
   expect column(tab, "ada") == ["", "", "", ""] and not tab.is_visible(css(".finish"))
 }
 
+test "the most even day goes by the luckiest and the unluckiest child" {
+  tab = open_tab("/?puzzle=curious-1")
+  fill(tab, "ada", "Plane Robot Car Ship")
+  fill(tab, "milo", "Robot Plane Car Duck")
+  fill(tab, "zoe", "Plane Duck Ship Robot")
+
+  // The gaps are 6, 3, 3 and 1. The top two children are as close on Tuesday and Wednesday.
+  expect tab.texts(css(".points"))
+    == [6, 3, 9, 8, 5, 7, 5, 8, 7, 6, 5, 5].map(score => "{score} pts")
+  expect tab.texts(css(".finish p")) == [
+    "Count 5 points for a favorite, down to 1 for a least favorite, and the piles came out most even on Thursday.",
+  ]
+}
+
 test "rankings that give every pile but deny a remark don't finish it" {
   tab = open_tab("/")
   fill(tab, "ada", "Plane Robot Kite")
