@@ -66,3 +66,22 @@ test "each button in the tray shows its own toy" {
   expect ["Bear", "Kite", "Plane", "Robot"].map(toy => drawn(tab, ".put[aria-label={toy}]"))
     == ["bear", "kite", "plane", "robot"]
 }
+
+test "the largest grid names each row, cell and tray by its own rank" {
+  tab = open_tab("/?puzzle=fiendish-24")
+  ranks: List<Text> = ["1st", "2nd", "3rd", "4th", "5th", "6th", "7th"]
+  expect tab.texts(css("thead th")) == ["Rank", "Ada", "Milo", "Zoe"]
+  expect tab.texts(css("tbody th")) == ranks
+  toys = ["Train", "Bear", "Ship", "Duck", "Robot", "Frog", "Kite"]
+  titles = ["favorite"] + ranks[1..6].map(rank => "{rank} favorite") + ["least favorite"]
+  for at, rank in ranks {
+    // The cell is found by where it is, since its id and its label both come from its rank.
+    cell = css("tbody tr:nth-child({at + 1}) td:nth-child(3) .cell")
+    tab.click(cell)
+    expect tab.texts(css("#tray-title")) == ["Milo's {titles[at]} is the…"]
+    tab.click(toys[at])
+    expect tab.attribute(cell, "aria-label") == "Milo's {rank}: the {toys[at].lower_ascii()}"
+  }
+
+  expect column(tab, "milo") == toys.map(toy => toy.lower_ascii())
+}
