@@ -45,6 +45,13 @@ pub fn Clue.is_true_of(self, rankings: Rankings) -> Bool {
   }
 }
 
+pub spec fn Clue.tells_of(self, child: Child) -> Bool {
+  match self {
+    :division(_) => true
+    :remark(remark) => remark.speaker == child
+  }
+}
+
 test "each kind of opinion is true just where its words say" {
   ranking: List<Toy> = [:kite, :bear, :duck, :car]
   expect ranking.filter(toy => Opinion.prefers(toy, :duck).is_true_of(ranking)) == [:kite, :bear]

@@ -3,7 +3,7 @@
 import ./cast { Child, Toy, for_each_child }
 import ./clue { Clue, Remark }
 import ./division { Division }
-import ./grid { Candidates, Grid, all_fit, candidates, narrowed_to, orders_that_fit }
+import ./grid { Candidates, Grid, all_fit, candidates, is_narrowing, narrowed_to, orders_that_fit }
 import ./picking { Ranking, Rankings, favorite, play }
 
 // Whether `child`, with this ranking, would make their share of these picks.
@@ -31,6 +31,8 @@ fn narrow_by_division(grid: Grid, division: Division) -> Grid {
   claim every truth: Rankings {
     if all_fit(truth, grid) and division.comes_from(truth) { all_fit(truth, result) }
   }
+
+  claim every child: Child { is_narrowing(result.of(child), grid.of(child)) }
 
   open = candidates(grid)
   plays = possible_plays(division, open)
@@ -61,6 +63,11 @@ fn narrow_by_remark(grid: Grid, remark: Remark) -> Grid {
     if all_fit(truth, grid) and remark.is_true_of(truth) { all_fit(truth, result) }
   }
 
+  claim is_narrowing(result.of(remark.speaker), grid.of(remark.speaker))
+  claim every child: Child {
+    child == remark.speaker or result.of(child) == grid.of(child)
+  }
+
   column = grid.of(remark.speaker)
   kept = orders_that_fit(column).filter(ranking => remark.opinion.is_true_of(ranking))
   var narrower = copy grid
@@ -73,6 +80,13 @@ pub fn narrow(grid: Grid, clue: Clue) -> Grid {
   // It never crosses out anything that could be true.
   claim every truth: Rankings {
     if all_fit(truth, grid) and clue.is_true_of(truth) { all_fit(truth, result) }
+  }
+
+  // It adds nothing, and a remark tells only of its speaker.
+  claim every child: Child {
+    if result.of(child) != grid.of(child) {
+      is_narrowing(result.of(child), grid.of(child)) and clue.tells_of(child)
+    }
   }
 
   match clue {

@@ -94,9 +94,16 @@ pub fn candidates(grid: Grid) -> Candidates {
   for_each_child(child => orders_that_fit(grid.of(child)))
 }
 
+// Whether `after` is `before` with some toys crossed out, or with none.
+pub spec fn is_narrowing(after: [List<Toy>], before: [List<Toy>]) -> Bool {
+  after.size == before.size
+    and every place, toys in after { toys == before[place].filter(toy => toys.has(toy)) }
+}
+
 // Keeps a toy in a place only if one of `orders` has it there.
 pub fn narrowed_to(column: [List<Toy>], orders: [List<Toy>]) -> Column {
   claim result.size == column.size
+  claim is_narrowing(result, column)
   claim every order in orders {
     if fits(order, column) { fits(order, result) }
   }
@@ -112,11 +119,24 @@ pub fn narrowed_to(column: [List<Toy>], orders: [List<Toy>]) -> Column {
   })
 }
 
+pub spec fn is_tight(column: [List<Toy>]) -> Bool {
+  every place, toys in column {
+    every toy in toys {
+      any order: List<Toy> { fits(order, column) and order[place] == toy }
+    }
+  }
+}
+
 // Rules out what follows just from each toy having one place.
 pub fn tightened(column: [List<Toy>]) -> Column {
   claim every order: List<Toy> {
     if fits(order, column) { fits(order, result) }
   }
+
+  claim is_narrowing(result, column)
+
+  // Each toy that's left has its place in some order that fits.
+  claim is_tight(result)
 
   narrowed_to(column, orders_that_fit(column))
 }

@@ -2,7 +2,7 @@
 import ./cast { Child, Toy, for_each_child }
 import ./clue { Clue }
 import ./deduction { narrow }
-import ./grid { Column, Grid, all_fit, fits, tightened }
+import ./grid { Column, Grid, all_fit, fits, is_narrowing, tightened }
 import ./notes { Notes, Spot }
 import ./picking { Rankings }
 import ./puzzle { Puzzle }
@@ -42,18 +42,55 @@ pub fn next_hint(puzzle: Puzzle, noted: Grid) -> Hint? {
     not noted.of(spot.child)[spot.rank].has(puzzle.answer.of(spot.child)[spot.rank])
   }
 
+  // No step is built on a wrong note.
+  claim (result is some(:mistake(_))) == not all_fit(puzzle.answer, noted)
+
+  // A step points at one of the puzzle's clues, and follows from that and the notes alone.
+  claim if result is some(:step(step)) {
+    puzzle.clues().has(step.clue) and step.clue.tells_of(step.child) and every guess: Rankings {
+      if all_fit(guess, noted) and step.clue.is_true_of(guess) {
+        keeps(step.findings, guess.of(step.child))
+      }
+    }
+  }
+
+  // It always has something new to say.
+  claim if result is some(:step(step)) { tells_more(step.findings, noted.of(step.child)) }
+
   // Following a hint never rules out the answer.
   claim if result is some(:step(step)) { keeps(step.findings, puzzle.answer.of(step.child)) }
 
   if first_mistake(puzzle, noted) is some(spot) { return :mistake(spot) }
   known = for_each_child(child => tightened(noted.of(child)))
   prove all_fit(puzzle.answer, noted) and all_fit(puzzle.answer, known)
-  lead = try best_lead(puzzle, known)
+  prove every clue in puzzle.clues() { clue.is_true_of(puzzle.answer) }
+  prove every guess: Rankings {
+    if all_fit(guess, noted) { all_fit(guess, known) }
+  }
+
+  lead = try best_lead(puzzle.clues(), known)
   :step(Step {
     clue: lead.clue,
     child: lead.child,
     findings: findings(known.of(lead.child), lead.column),
   })
+}
+
+// Whether these findings cross a toy out of the column, let none back in, and agree with each
+// other.
+spec fn tells_more(found: [Finding], column: [List<Toy>]) -> Bool {
+  found.size > 0
+    and (every finding in found {
+      finding.rank < column.size and every toy in finding.kept { column[finding.rank].has(toy) }
+    })
+    and (any toy in column[found[0].rank] { not found[0].kept.has(toy) })
+    and agree(found)
+}
+
+spec fn agree(found: [Finding]) -> Bool {
+  every one in found {
+    every other in found { one.rank != other.rank or one.kept == other.kept }
+  }
 }
 
 fn keeps(found: [Finding], ranking: [Toy]) -> Bool {
@@ -77,23 +114,28 @@ fn first_mistake(puzzle: Puzzle, noted: Grid) -> Spot? {
 // What one clue leaves of one child's column.
 data Lead { clue: Clue, child: Child, column: Column }
 
-// The best is the one that comes nearest to settling a cell.
-fn best_lead(puzzle: Puzzle, known: Grid) -> Lead? {
-  claim if result is some(lead) and all_fit(puzzle.answer, known) {
-    fits(puzzle.answer.of(lead.child), lead.column)
-  }
+// Whether a lead crosses something out, and only what its own clue rules out.
+spec fn follows(lead: Lead, known: Grid) -> Bool {
+  lead.clue.tells_of(lead.child)
+    and lead.column != known.of(lead.child)
+    and is_narrowing(lead.column, known.of(lead.child))
+    and every guess: Rankings {
+      if all_fit(guess, known) and lead.clue.is_true_of(guess) {
+        fits(guess.of(lead.child), lead.column)
+      }
+    }
+}
 
-  prove every clue in puzzle.clues() { clue.is_true_of(puzzle.answer) }
-  leads = puzzle.clues().flat_map(clue => leads_from(clue, known))
+// The best is the one that comes nearest to settling a cell.
+fn best_lead(clues: [Clue], known: Grid) -> Lead? {
+  claim if result is some(lead) { clues.has(lead.clue) and follows(lead, known) }
+
+  leads = clues.flat_map(clue => leads_from(clue, known))
   leads[try leads.find_min_by(lead => fewest_left(known.of(lead.child), lead.column))]
 }
 
 fn leads_from(clue: Clue, known: Grid) -> List<Lead> {
-  claim every truth: Rankings {
-    if all_fit(truth, known) and clue.is_true_of(truth) {
-      every lead in result { fits(truth.of(lead.child), lead.column) }
-    }
-  }
+  claim every lead in result { lead.clue == clue and follows(lead, known) }
 
   after = narrow(known, clue)
   changed = Child.all.filter(child => after.of(child) != known.of(child))
@@ -106,6 +148,9 @@ fn fewest_left(before: Column, after: Column) -> Int {
 
 // The rank that's left with the fewest toys, of those that have changed.
 fn sharpest_change(before: Column, after: Column) -> Size? {
+  claim if result is some(rank) { rank < after.size and after[rank] != before[rank] }
+  claim if result is none and before.size == after.size { before == after }
+
   changed = List.filled_by(after.size, rank => rank).filter(rank => after[rank] != before[rank])
   changed[try changed.find_min_by(rank => after[rank].size)]
 }
@@ -114,6 +159,7 @@ fn sharpest_change(before: Column, after: Column) -> Size? {
 fn findings(before: Column, after: Column) -> List<Finding> {
   claim every finding in result { after.get(finding.rank) == finding.kept }
   claim every finding in result { finding.dropped.all(toy => not finding.kept.has(toy)) }
+  claim if is_narrowing(after, before) and after != before { tells_more(result, before) }
 
   var found = List<Finding>(), column = copy before
   while found.size < max_findings and sharpest_change(column, after) is some(rank) {
