@@ -22,6 +22,15 @@ pub fn all_fit(rankings: Rankings, grid: Grid) -> Bool {
   Child.all.all(child => fits(rankings.of(child), grid.of(child)))
 }
 
+// Whether `inner` allows nothing that `outer` doesn't.
+pub spec fn is_within(inner: Grid, outer: Grid) -> Bool {
+  every child: Child {
+    inner.of(child).size == outer.of(child).size and every rank, toys in inner.of(child) {
+      every toy in toys { outer.of(child)[rank].has(toy) }
+    }
+  }
+}
+
 // There are at most 5,040 orders of seven toys, which is few enough to list.
 pub fn orders_that_fit(column: [List<Toy>]) -> List<List<Toy>> {
   claim every order in result { fits(order, column) }

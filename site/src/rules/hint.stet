@@ -2,10 +2,12 @@
 import ./cast { Child, Toy, for_each_child }
 import ./clue { Clue }
 import ./deduction { narrow }
-import ./grid { Column, Grid, all_fit, fits, is_narrowing, tightened }
-import ./notes { Notes, Spot }
-import ./picking { Rankings }
+import ./grid { Column, Grid, all_fit, fits, is_narrowing, is_within, tightened }
+import ./notes { Notes, Spot, the_grid_says_what_the_marks_say }
+import ./picking { Ranking, Rankings, is_ranking_of }
 import ./puzzle { Puzzle }
+
+part hint_proofs
 
 // More than this would be hard to follow, and the rest can wait for another hint.
 const max_findings = 3
@@ -25,12 +27,61 @@ pub fn Hint.spots(self) -> List<Spot> {
 }
 
 pub fn Hint.write_in(self, edit notes: Notes, toys: [Toy]) {
+  // A wrong note is rubbed out, and no other is touched.
+  claim if self is :mistake(spot) and toys.size > 1 {
+    toys.all(toy => notes.at(spot).allows(toy)) and notes.differ_only_at(old notes, spot, none)
+  }
+
+  // A step's cells are left with just what it keeps, unless it contradicts the notes or itself.
+  claim every truth: Ranking {
+    if self is :step(step) and is_in_keeping(step, old notes, truth, toys) {
+      are_written(step.findings, step.child, old notes, notes, toys)
+    }
+  }
+
   match self {
     :mistake(spot) => notes.keep_only(spot, toys, toys)
-    :step(step) => for finding in step.findings {
+    :step(step) => for at, finding in step.findings {
+      invariant every truth: Ranking {
+        if is_in_keeping(step, old notes, truth, toys) {
+          notes.agree_with(step.child, truth)
+            and are_written(step.findings[..at], step.child, old notes, notes, toys)
+        }
+      }
+
       notes.keep_only(Spot { child: step.child, rank: finding.rank }, finding.kept, toys)
     }
   }
+}
+
+spec fn is_in_keeping(step: Step, notes: Notes, truth: [Toy], toys: [Toy]) -> Bool {
+  is_ranking_of(truth, toys)
+    and notes.agree_with(step.child, truth)
+    and keeps(step.findings, truth)
+    and agree(step.findings)
+}
+
+// Whether each finding's cell allows just the toys that it keeps, and all other cells are
+// unchanged.
+spec fn are_written(
+  found: [Finding],
+  child: Child,
+  before: Notes,
+  after: Notes,
+  toys: [Toy],
+) -> Bool {
+  (every other: Child {
+    after.cells.of(other).size == before.cells.of(other).size
+      and every rank, cell in before.cells.of(other) {
+        after.cells.of(other)[rank] == cell
+          or (other == child and any finding in found { finding.rank == rank })
+      }
+  })
+    and every finding in found {
+      finding.rank < after.cells.of(child).size and every toy in toys {
+        after.cells.of(child)[finding.rank].allows(toy) == finding.kept.has(toy)
+      }
+    }
 }
 
 // It's none once the notes leave only the answer.

@@ -94,7 +94,7 @@ pub proof fn the_grid_says_what_the_marks_say(
 
 // Whether every cell but this one is as it was, except that a toy may have been lifted from
 // another of the same child's ranks.
-spec fn Notes.differ_only_at(self, before: Notes, spot: Spot, lifted: Toy?) -> Bool {
+pub spec fn Notes.differ_only_at(self, before: Notes, spot: Spot, lifted: Toy?) -> Bool {
   every child: Child {
     @cells.of(child).size == before.cells.of(child).size
       and every rank, cell in before.cells.of(child) {

@@ -1,0 +1,92 @@
+// What's proved of a hint and the player's marks together.
+part of hint
+
+// A claim can't call what edits its argument.
+fn written_in(hint: Hint, notes: Notes, toys: [Toy]) -> Notes {
+  var after = copy notes
+  hint.write_in(edit after, toys)
+  after
+}
+
+// From the player's marks, through the hint, and back to their marks.
+pub proof fn writing_a_step_in_is_progress(puzzle: Puzzle, notes: Notes, step: Step) {
+  require notes.has_ranks(puzzle.toys.size)
+  require next_hint(puzzle, notes.grid(puzzle.toys)) == some(:step(step))
+
+  require written_in(:step(step), notes, puzzle.toys) returns _
+
+  spec before = notes.grid(puzzle.toys)
+  spec after = written_in(:step(step), notes, puzzle.toys).grid(puzzle.toys)
+
+  // It crosses something out, and loses nothing that the player had worked out.
+  claim is_within(after, before) and not is_within(before, after)
+
+  // It crosses out only what the clue rules out, and so never the answer.
+  claim every guess: Rankings {
+    if all_fit(guess, before) and step.clue.is_true_of(guess) { all_fit(guess, after) }
+  }
+
+  claim all_fit(puzzle.answer, after)
+
+  spec truth = puzzle.answer.of(step.child)
+  spec written = written_in(:step(step), notes, puzzle.toys)
+  prove all_fit(puzzle.answer, before) and fits(truth, before.of(step.child))
+  the_grid_says_what_the_marks_say(notes, puzzle.toys, step.child, truth)
+  prove is_in_keeping(step, notes, truth, puzzle.toys)
+  prove are_written(step.findings, step.child, notes, written, puzzle.toys)
+  prove step.clue.is_true_of(puzzle.answer)
+  prove tells_more(step.findings, before.of(step.child))
+  findings_narrow_the_grid(step.findings, step.child, notes, written, puzzle.toys)
+}
+
+proof fn findings_narrow_the_grid(
+  found: [Finding],
+  child: Child,
+  notes: Notes,
+  written: Notes,
+  toys: [Toy],
+) {
+  require are_written(found, child, notes, written, toys),
+    tells_more(found, notes.grid(toys).of(child))
+
+  spec before = notes.grid(toys)
+  spec after = written.grid(toys)
+  claim is_within(after, before)
+  claim not is_within(before, after)
+  claim every guess: Rankings {
+    if all_fit(guess, before) and keeps(found, guess.of(child)) { all_fit(guess, after) }
+  }
+
+  prove every finding in found {
+    every toy: Toy {
+      after.of(child)[finding.rank].has(toy) == finding.kept.has(toy)
+    }
+  }
+
+  prove every other: Child {
+    after.of(other).size == before.of(other).size and every rank in 0..before.of(other).size {
+      (other == child and any finding in found { finding.rank == rank }) or every toy: Toy {
+        after.of(other)[rank].has(toy) == before.of(other)[rank].has(toy)
+      }
+    }
+  }
+
+  prove every other: Child {
+    every rank, allowed in after.of(other) {
+      every toy in allowed { before.of(other)[rank].has(toy) }
+    }
+  } by {
+    if other == child and found.first_where(it => it.rank == rank) is some(finding) {
+      prove finding.kept.has(toy)
+    }
+  }
+
+  prove any toy in before.of(child)[found[0].rank] { not after.of(child)[found[0].rank].has(toy) }
+  prove every guess: Rankings {
+    if all_fit(guess, before) and keeps(found, guess.of(child)) { all_fit(guess, after) }
+  } by {
+    prove every other: Child { fits(guess.of(other), after.of(other)) } by {
+      prove fits(guess.of(other), before.of(other))
+    }
+  }
+}
