@@ -1,6 +1,6 @@
 // Puts a hint into English: where to look, what's to be seen there, and what follows.
 import ./cast { Child, Toy }
-import ./deduction { possible_plays }
+import ./choices { Choice, choices }
 import ./division { Division }
 import ./grid { Candidates }
 import ./hint { Finding, Step }
@@ -24,24 +24,24 @@ pub fn reasons(step: Step, toys: [Toy], open: Candidates) -> List<Text> {
     :remark(remark) => [
       "{step.child.label} said, “{words.plain(words.say(remark.opinion, toys.size))}”",
     ]
-    :division(division) => tell_turns(division, step.child, toys, possible_plays(division, open))
+    :division(division) => tell_turns(division, step.child, toys, open)
   }
 }
 
-// Says what the child did at each turn, as far as all the possible plays agree. The last turn of
-// all is left out, since it offers no choice.
-fn tell_turns(division: Division, child: Child, toys: [Toy], plays: [List<Toy>]) -> List<Text> {
-  var lines = List<Text>()
-  for turn in 0..toys.size - 1 {
-    if division.turns[turn] != child { continue }
-    taken = the_toys(toys.filter(toy => plays.any(picks => picks[turn] == toy)), "or")
-    passed = toys.filter(toy => plays.all(picks => picks[turn + 1..].has(toy)))
-    on_offer = if turn == 0 { "every toy" } else { "{words.number(toys.size - turn)} toys" }
-    ending = if turn == 0 or passed.is_empty() { "" } else { ", over {the_toys(passed, "and")}" }
-    lines.push("With {on_offer} to choose from, {child.label} must have taken {taken}{ending}.")
+fn tell_turns(division: Division, child: Child, toys: [Toy], open: Candidates) -> List<Text> {
+  choices(division, child, toys, open).map(choice => tell_choice(choice, child, toys.size))
+}
+
+fn tell_choice(choice: Choice, child: Child, toy_count: Size) -> Text {
+  is_first = choice.turn == 0
+  on_offer = if is_first { "every toy" } else { "{words.number(toy_count - choice.turn)} toys" }
+  ending = if is_first or choice.passed.is_empty() {
+    ""
+  } else {
+    ", over {the_toys(choice.passed, "and")}"
   }
 
-  lines
+  "With {on_offer} to choose from, {child.label} must have taken {the_toys(choice.taken, "or")}{ending}."
 }
 
 // Names the toys that are kept, or those that are dropped if that's shorter.

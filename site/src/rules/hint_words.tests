@@ -1,5 +1,10 @@
 import ./division { Piles }
+import ./grid { blank_grid, candidates }
 import ./helpers { toys_of }
+import ./hint { next_hint }
+import ./notes { Notes }
+import ./setter { set_puzzle }
+import ./shelf { Level }
 
 test "a conclusion names what's kept or what's dropped, whichever is shorter" {
   expect conclusion(Finding { rank: 0, kept: toys_of("bc"), dropped: toys_of("d") }, :zoe, 6)
@@ -15,9 +20,83 @@ test "a toy is said to be passed over only if it is in every possible play" {
     piles: Piles { ada: toys_of("bf"), milo: toys_of("c"), zoe: toys_of("d") },
   }
 
-  plays = [toys_of("bcdf"), toys_of("fcdb")]
-  expect tell_turns(division, :ada, toys_of("bcdf"), plays)
+  // These leave two plays: bear, car, duck, frog, and frog, car, duck, bear.
+  open = candidates(blank_grid(toys_of("bcdf")))
+  expect tell_turns(division, :ada, toys_of("bcdf"), open)
     == ["With every toy to choose from, Ada must have taken the bear or frog."]
-  expect tell_turns(division, :milo, toys_of("bcdf"), plays)
+  expect tell_turns(division, :milo, toys_of("bcdf"), open)
     == ["With three toys to choose from, Milo must have taken the car, over the duck."]
+}
+
+// What follows reads a hint's sentences as a player would, and shares no code with their writer.
+
+fn toys_named(text: Str) -> List<Toy> { Toy.all.filter(toy => text.contains(toy.name)) }
+
+fn expect_true_turns(told: [Text], puzzle: Puzzle, division: Division, child: Child) {
+  offers = ["two toys", "three toys", "four toys", "five toys", "six toys"]
+  var left = copy puzzle.toys, read = 0
+  for picker in division.turns {
+    pick = puzzle.answer.of(picker).filter(toy => left.has(toy))[0]
+    offer = if left == puzzle.toys { "every toy" } else { offers.get(left.size - 2) else "" }
+    left.retain(toy => toy != pick)
+    if picker != child or left.is_empty() { continue }
+
+    rest = told[read].strip_prefix("With {offer} to choose from, {child.label} must have taken ")
+    (taken, passed) = (rest else panic("a line starts wrongly: {told[read]}")).cut_text(", over ")
+    expect toys_named(taken).has(pick) and not taken.contains(" and ")
+    expect toys_named(taken).all(toy => division.piles.of(child).has(toy))
+    expect toys_named(passed else "").all(toy => left.has(toy))
+    read += 1
+  }
+
+  expect told.size == read
+}
+
+fn expect_true_conclusion(told: Str, child: Child, ranking: [Toy], rank: Int) {
+  names = [
+    "favorite", "2nd favorite", "3rd favorite", "4th favorite", "5th favorite", "6th favorite",
+  ]
+  name = if rank == ranking.size - 1 { "least favorite" } else { names[rank] }
+  rest =
+    told.strip_prefix("{child.label}'s {name} ") else panic("a conclusion starts wrongly: {told}")
+  expect rest.starts_with("is the ") or rest.starts_with("isn't the ")
+  expect toys_named(rest).has(ranking[rank]) == rest.starts_with("is the ")
+}
+
+test "all that the hints say, on the way through every puzzle, really happened" {
+  set_time_limit(120s)
+  days = ["Monday", "Tuesday", "Wednesday", "Thursday", "Friday", "Saturday"]
+  for id in each(Level.all).puzzles() {
+    puzzle = set_puzzle(id)
+    toys = puzzle.toys
+    var written = Notes.blank(toys.size)
+    while next_hint(puzzle, written.grid(toys)) is some(hint) {
+      :step(step) = hint else panic("a hint led to a mistake")
+      name = step.child.label
+      told = reasons(step, toys, candidates(written.grid(toys)))
+      match step.clue {
+        :division(division) => {
+          day = days.find_where(
+            day => nudge(step, puzzle) == "Look at {day}, and think about {name}."
+          )
+          expect puzzle.divisions[day else panic("a nudge names no day")] == division
+          expect told.size > 0
+          expect_true_turns(told, puzzle, division, step.child)
+        }
+        :remark(remark) => {
+          expect nudge(step, puzzle) == "Look at what {remark.speaker.label} said."
+          expect told == [
+            "{remark.speaker.label} said, “{words.plain(words.say(remark.opinion, toys.size))}”",
+          ]
+        }
+      }
+
+      for finding in step.findings {
+        said = conclusion(finding, step.child, toys.size)
+        expect_true_conclusion(said, step.child, puzzle.answer.of(step.child), finding.rank)
+      }
+
+      hint.write_in(edit written, toys)
+    }
+  }
 }
