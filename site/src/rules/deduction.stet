@@ -3,14 +3,49 @@
 import ./cast { Child, Toy, for_each_child }
 import ./clue { Clue, Remark }
 import ./division { Division }
-import ./grid { Candidates, Grid, all_fit, candidates, is_narrowing, narrowed_to, orders_that_fit }
+import ./grid {
+  Candidates, Grid, all_fit, are_tight, candidates, fits, fits_what_it_is_within, is_narrowing,
+  is_within, narrowed_to, orders_that_fit,
+}
 import ./picking { Ranking, Rankings, favorite, play }
+
+part deduction_proofs
 
 // Whether `child`, with this ranking, would make their share of these picks.
 fn would_pick(picks: [Toy], turns: [Child], child: Child, ranking: [Toy]) -> Bool {
   picks.size == turns.size and every turn in 0..turns.size {
     turns[turn] != child or favorite(ranking, picks[..turn]) == picks[turn]
   }
+}
+
+// Whether the clue leaves some rankings that fit the grid and have this toy at this rank.
+pub spec fn is_possible(toy: Toy, child: Child, rank: Int, grid: Grid, clue: Clue) -> Bool {
+  any guess: Rankings {
+    all_fit(guess, grid) and clue.is_true_of(guess) and guess.of(child).get(rank) == some(toy)
+  }
+}
+
+// Whether every toy in `kept` is still possible, given the grid and this one clue.
+pub spec fn are_possible(kept: Grid, grid: Grid, clue: Clue) -> Bool {
+  every child: Child {
+    every rank, toys in kept.of(child) {
+      every toy in toys { is_possible(toy, child, rank, grid, clue) }
+    }
+  }
+}
+
+// Whether no clue, taken alone, can cross anything more out.
+pub spec fn is_dead_end(grid: Grid, clues: [Clue]) -> Bool {
+  every clue in clues { are_possible(grid, grid, clue) }
+}
+
+// Whether these picks end in the division's piles, and each child has a ranking that makes theirs.
+spec fn is_a_play(picks: [Toy], division: Division, open: Candidates) -> Bool {
+  picks.size == division.turns.size
+    and (every turn, toy in picks { division.piles.of(division.turns[turn]).has(toy) })
+    and every child: Child {
+      any ranking in open.of(child) { would_pick(picks, division.turns, child, ranking) }
+    }
 }
 
 // The orders in which the toys could have been picked, to end up in the division's piles.
@@ -20,6 +55,8 @@ pub fn possible_plays(division: Division, open: Candidates) -> List<List<Toy>> {
       result.has(play(truth, division.turns))
     }
   }
+
+  claim every picks in result { is_a_play(picks, division, open) }
 
   turns = division.turns
   orders_that_fit(turns.map(child => division.piles.of(child))).filter(picks => {
@@ -33,12 +70,16 @@ fn narrow_by_division(grid: Grid, division: Division) -> Grid {
   }
 
   claim every child: Child { is_narrowing(result.of(child), grid.of(child)) }
+  claim are_possible(result, grid, :division(division))
 
   open = candidates(grid)
   plays = possible_plays(division, open)
-  for_each_child(child => {
+  narrower = for_each_child(child => {
     narrowed_to(grid.of(child), rankings_behind(plays, division.turns, child, open.of(child)))
   })
+
+  proof a_division_leaves_rankings(narrower, grid, division, open, plays)
+  narrower
 }
 
 // Those of a child's rankings that go with one of these plays.
@@ -55,6 +96,10 @@ fn rankings_behind(
     }
   }
 
+  claim every ranking in result {
+    open.has(ranking) and any picks in plays { would_pick(picks, turns, child, ranking) }
+  }
+
   open.filter(ranking => plays.any(picks => would_pick(picks, turns, child, ranking)))
 }
 
@@ -68,10 +113,25 @@ fn narrow_by_remark(grid: Grid, remark: Remark) -> Grid {
     child == remark.speaker or result.of(child) == grid.of(child)
   }
 
+  claim every truth: Rankings {
+    if all_fit(truth, grid) and remark.is_true_of(truth) and are_tight(grid) {
+      are_possible(result, grid, :remark(remark))
+    }
+  }
+
   column = grid.of(remark.speaker)
   kept = orders_that_fit(column).filter(ranking => remark.opinion.is_true_of(ranking))
   var narrower = copy grid
   narrower.of(remark.speaker) = narrowed_to(column, kept)
+
+  prove every truth: Rankings {
+    if all_fit(truth, grid) and remark.is_true_of(truth) and are_tight(grid) {
+      are_possible(narrower, grid, :remark(remark))
+    }
+  } by {
+    a_remark_leaves_rankings(narrower, grid, remark, truth)
+  }
+
   narrower
 }
 
@@ -89,6 +149,13 @@ pub fn narrow(grid: Grid, clue: Clue) -> Grid {
     }
   }
 
+  // It misses nothing, in a grid that's been tightened and that the clue doesn't contradict.
+  claim every truth: Rankings {
+    if all_fit(truth, grid) and clue.is_true_of(truth) and are_tight(grid) {
+      are_possible(result, grid, clue)
+    }
+  }
+
   match clue {
     :division(division) => narrow_by_division(grid, division)
     :remark(remark) => narrow_by_remark(grid, remark)
@@ -103,10 +170,32 @@ pub fn deduce(start: Grid, clues: [Clue]) -> Grid {
     }
   }
 
+  // It crosses out no more than a player would, who went on until no single clue helped.
+  claim every stuck: Grid {
+    if is_within(stuck, start) and is_dead_end(stuck, clues) { is_within(stuck, result) }
+  }
+
   var grid = start
   loop {
+    invariant every stuck: Grid {
+      if is_within(stuck, start) and is_dead_end(stuck, clues) { is_within(stuck, grid) }
+    }
+
     before = copy grid
-    for clue in clues { grid = narrow(grid, clue) }
+    for clue in clues {
+      invariant every stuck: Grid {
+        if is_within(stuck, start) and is_dead_end(stuck, clues) { is_within(stuck, grid) }
+      }
+
+      spec wider = grid
+      grid = narrow(grid, clue)
+      prove every stuck: Grid {
+        if is_within(stuck, start) and is_dead_end(stuck, clues) { is_within(stuck, grid) }
+      } by {
+        a_dead_end_survives(stuck, wider, grid, clue)
+      }
+    }
+
     if grid == before { return grid }
   }
 }

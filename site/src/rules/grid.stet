@@ -12,6 +12,15 @@ pub type Candidates = Trio<List<Ranking>>
 
 pub fn blank_grid(toys: [Toy]) -> Grid { for_each_child(_ => List.filled(toys.size, toys.list())) }
 
+// Whether the grid has a rank for each of these toys, and names no others.
+pub spec fn has_only(grid: Grid, toys: [Toy]) -> Bool {
+  every child: Child {
+    grid.of(child).size == toys.size and every allowed in grid.of(child) {
+      every toy in allowed { toys.has(toy) }
+    }
+  }
+}
+
 // Whether `order` has an allowed toy in each place, and no toy twice.
 pub fn fits(order: [Toy], column: [List<Toy>]) -> Bool {
   order.size == column.size
@@ -28,6 +37,15 @@ pub spec fn is_within(inner: Grid, outer: Grid) -> Bool {
     inner.of(child).size == outer.of(child).size and every rank, toys in inner.of(child) {
       every toy in toys { outer.of(child)[rank].has(toy) }
     }
+  }
+}
+
+pub proof fn fits_what_it_is_within(rankings: Rankings, inner: Grid, outer: Grid) {
+  require all_fit(rankings, inner), is_within(inner, outer)
+  claim all_fit(rankings, outer)
+
+  prove every child: Child { fits(rankings.of(child), outer.of(child)) } by {
+    prove fits(rankings.of(child), inner.of(child))
   }
 }
 
@@ -131,9 +149,13 @@ pub fn narrowed_to(column: [List<Toy>], orders: [List<Toy>]) -> Column {
 pub spec fn is_tight(column: [List<Toy>]) -> Bool {
   every place, toys in column {
     every toy in toys {
-      any order: List<Toy> { fits(order, column) and order[place] == toy }
+      any order: List<Toy> { fits(order, column) and order.get(place) == some(toy) }
     }
   }
+}
+
+pub spec fn are_tight(grid: Grid) -> Bool {
+  every child: Child { is_tight(grid.of(child)) }
 }
 
 // Rules out what follows just from each toy having one place.

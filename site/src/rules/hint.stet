@@ -1,8 +1,10 @@
 // Finds the next thing that a player could work out, from one clue and the notes that they have.
 import ./cast { Child, Toy, for_each_child }
 import ./clue { Clue }
-import ./deduction { narrow }
-import ./grid { Column, Grid, all_fit, fits, is_narrowing, is_within, tightened }
+import ./deduction { are_possible, is_dead_end, narrow }
+import ./grid {
+  Column, Grid, all_fit, are_tight, fits, has_only, is_narrowing, is_within, tightened,
+}
 import ./notes { Notes, Spot, the_grid_says_what_the_marks_say }
 import ./picking { Ranking, Rankings, is_ranking_of }
 import ./puzzle { Puzzle }
@@ -105,6 +107,11 @@ pub fn next_hint(puzzle: Puzzle, noted: Grid) -> Hint? {
     }
   }
 
+  // There's a hint to give, from any notes at all, until they leave only the answer.
+  claim if result is none and has_only(noted, puzzle.toys) {
+    every guess: Rankings { all_fit(guess, noted) == (guess == puzzle.answer) }
+  }
+
   // It always has something new to say.
   claim if result is some(:step(step)) { tells_more(step.findings, noted.of(step.child)) }
 
@@ -119,6 +126,8 @@ pub fn next_hint(puzzle: Puzzle, noted: Grid) -> Hint? {
     if all_fit(guess, noted) { all_fit(guess, known) }
   }
 
+  prove if has_only(noted, puzzle.toys) { has_only(known, puzzle.toys) }
+  prove are_tight(known)
   lead = try best_lead(puzzle.clues(), known)
   :step(Step {
     clue: lead.clue,
@@ -180,6 +189,14 @@ spec fn follows(lead: Lead, known: Grid) -> Bool {
 // The best is the one that comes nearest to settling a cell.
 fn best_lead(clues: [Clue], known: Grid) -> Lead? {
   claim if result is some(lead) { clues.has(lead.clue) and follows(lead, known) }
+  claim every truth: Rankings {
+    if result is none
+        and all_fit(truth, known)
+        and clues.all(clue => clue.is_true_of(truth))
+        and are_tight(known) {
+      is_dead_end(known, clues)
+    }
+  }
 
   leads = clues.flat_map(clue => leads_from(clue, known))
   leads[try leads.find_min_by(lead => fewest_left(known.of(lead.child), lead.column))]
@@ -187,6 +204,11 @@ fn best_lead(clues: [Clue], known: Grid) -> Lead? {
 
 fn leads_from(clue: Clue, known: Grid) -> List<Lead> {
   claim every lead in result { lead.clue == clue and follows(lead, known) }
+  claim every truth: Rankings {
+    if result.is_empty() and all_fit(truth, known) and clue.is_true_of(truth) and are_tight(known) {
+      are_possible(known, known, clue)
+    }
+  }
 
   after = narrow(known, clue)
   changed = Child.all.filter(child => after.of(child) != known.of(child))

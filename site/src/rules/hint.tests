@@ -20,6 +20,36 @@ test "hints alone solve every puzzle" {
   }
 }
 
+// A mark's rank and toy wrap round, to suit a puzzle of any size.
+type Scribble = place(Child, u8, u8) | toggle(Child, u8, u8)
+type Scribbles = List<Scribble> where it.size <= 20
+
+test "hints solve a puzzle from any marks, right or wrong" (id: PuzzleId, scribbles: Scribbles) {
+  set_time_limit(120s)
+  puzzle = set_puzzle(id)
+  toys = puzzle.toys
+  var written = Notes.blank(toys.size)
+  for scribble in scribbles {
+    (:place(child, rank, toy) | :toggle(child, rank, toy)) = scribble
+    spot = Spot { child, rank: rank % toys.size }
+    if scribble is :place(..) {
+      written.place(spot, toys[toy % toys.size])
+    } else {
+      written.toggle(spot, toys[toy % toys.size], toys)
+    }
+  }
+
+  // Each cell can be rubbed out once, and then lose all but one of its toys.
+  var hints_left = 3 * toys.size * toys.size
+  while next_hint(puzzle, written.grid(toys)) is some(hint) {
+    hints_left -= 1
+    expect hints_left >= 0
+    hint.write_in(edit written, toys)
+  }
+
+  expect candidates(written.grid(toys)) == for_each_child(child => [puzzle.answer.of(child)].list())
+}
+
 test "a wrong note comes before any other hint, even if it's only a crossing-out" {
   puzzle = first_puzzle()
   noted = grid_of(puzzle.toys, "p ? ? ?", "? ? bpr ?", "? ? ? ?")

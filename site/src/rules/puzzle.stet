@@ -1,9 +1,12 @@
 // A puzzle, and the checks that it has to pass before anyone can be shown it.
 import ./cast { Child, Toy, for_each_child }
 import ./clue { Clue, Remark }
-import ./deduction { deduce }
+import ./deduction { deduce, is_dead_end }
 import ./division { Division, comes_from_means_same_piles, divide }
-import ./grid { Candidates, Grid, all_fit, blank_grid, candidates, fits }
+import ./grid {
+  Candidates, Grid, all_fit, blank_grid, candidates, fits, has_only, fits_what_it_is_within,
+  is_within,
+}
 import ./notes { Notes, the_grid_says_what_the_marks_say }
 import ./picking { Ranking, Rankings, are_rankings_of, every_toy_is_taken, is_ranking_of }
 
@@ -31,6 +34,15 @@ pub type Puzzle {
   // Nobody who finds rankings that agree with all the evidence can be told that they're wrong.
   claim every guess: Rankings {
     if are_rankings_of(guess, @toys) and explains(guess, @divisions, @remarks) { guess == @answer }
+  }
+
+  // There's never a need to guess. Where no single clue tells any more, only the answer is left.
+  claim every stuck: Grid {
+    if has_only(stuck, @toys) and is_dead_end(stuck, clues_of(@divisions, @remarks)) {
+      every guess: Rankings {
+        if all_fit(guess, stuck) { guess == @answer }
+      }
+    }
   }
 
 pub fn explains(rankings: Rankings, divisions: [Division], remarks: [Remark]) -> Bool {
@@ -185,7 +197,32 @@ fn leads_only_to(answer: Rankings, toys: [Toy], divisions: [Division], remarks: 
     }
   }
 
-  deduce(blank_grid(toys), clues_of(divisions, remarks)) == filled_grid(answer)
+  claim every stuck: Grid {
+    if result and has_only(stuck, toys) and is_dead_end(stuck, clues_of(divisions, remarks)) {
+      every guess: Rankings {
+        if all_fit(guess, stuck) { guess == answer }
+      }
+    }
+  }
+
+  start = blank_grid(toys)
+  reached = deduce(start, clues_of(divisions, remarks))
+  prove every stuck: Grid {
+    if has_only(stuck, toys) and is_dead_end(stuck, clues_of(divisions, remarks)) {
+      every guess: Rankings {
+        if all_fit(guess, stuck) { all_fit(guess, reached) }
+      }
+    }
+  } by {
+    prove is_within(stuck, start)
+    prove every guess: Rankings {
+      if all_fit(guess, stuck) { all_fit(guess, reached) }
+    } by {
+      fits_what_it_is_within(guess, stuck, reached)
+    }
+  }
+
+  reached == filled_grid(answer)
 }
 
 // The grid that allows these rankings and no others.
