@@ -21,7 +21,16 @@ pub data Step { clue: Clue, child: Child, findings: List<Finding> }
 
 pub type Hint = mistake(Spot) | step(Step)
 
+// The cells that a hint is about.
 pub fn Hint.spots(self) -> List<Spot> {
+  claim every spot: Spot {
+    result.has(spot) == match self {
+      :mistake(wrong) => spot == wrong
+      :step(step) => spot.child == step.child
+        and any finding in step.findings { finding.rank == spot.rank }
+    }
+  }
+
   match self {
     :mistake(spot) => [spot]
     :step(step) => step.findings.map(finding => Spot { child: step.child, rank: finding.rank })

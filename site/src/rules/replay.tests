@@ -1,5 +1,5 @@
 import ./grid { blank_grid, candidates, orders_that_fit }
-import ./helpers { column_of, grid_of }
+import ./helpers { column_of, grid_of, toys_of }
 import ./notes { Notes, Spot }
 
 const toys: List<Toy> = [:bear, :car, :duck, :frog]
@@ -41,6 +41,12 @@ test "a blank rank above a noted toy leaves the pick open" {
 
 test "notes that no ranking fits settle nothing" {
   expect replayed("b ? ? ?", "c d d ?", "d ? ? ?") == [:bear]
+}
+
+test "the rank in doubt is the first that's open and could hold a toy that's left" {
+  expect rank_in_doubt(column_of(toys, "b cd cd f"), toys_of("b")) == 1
+  expect rank_in_doubt(column_of(toys, "bc bc df df"), toys_of("bc")) == 2
+  expect rank_in_doubt(column_of(toys, "b c d f"), []) is none
 }
 
 type Rank = Int where 0 <= it < 4
