@@ -38,6 +38,17 @@ test "the page comes back to the last puzzle, with its notes" {
   expect tab.is_visible("Tricky 5, started") and tab.is_visible("Tricky 6, untouched")
 }
 
+test "the shelf says how large each level is" {
+  tab = open_tab("/")
+  tab.click("Gentle 1, choose another puzzle")
+  expect tab.texts(css("dialog h3")) == [
+    "Gentle four toys, three days",
+    "Curious five toys, four days",
+    "Tricky six toys, four days",
+    "Fiendish seven toys, six days",
+  ]
+}
+
 test "an address that names no puzzle opens the first" {
   expect open_puzzle(open_tab("/?puzzle={each("gentle-0", "tricky-25", "odd", "")}")) == "Gentle 1"
 }

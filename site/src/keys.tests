@@ -43,3 +43,18 @@ test "a stray key doesn't spoil a solved grid" {
   press_all(tab, "k shift+p backspace h")
   expect tab.is_visible(css(".finish"))
 }
+
+test "the arrows reach the last cell of the largest grid, and stop there" {
+  tab = open_tab("/?puzzle=fiendish-24")
+  tab.focus("Ada's 1st: blank")
+  press_all(tab, "down down down down down down down right right right")
+  expect tab.is_focused("Zoe's 7th: blank")
+}
+
+test "a key can't make a mark that wouldn't be seen" {
+  tab = open_tab("/")
+  tab.press("k")
+  select(tab, "ada", 2)
+  tab.press("shift+k")
+  expect tab.is_visible("Ada's 2nd: blank")
+}

@@ -1,5 +1,7 @@
 import test_tabs { BrowserTab, css, open_tab }
-import ../playing { drawn, fill, put }
+import ../playing { drawn, fill, put, select }
+import ../rules/setter { set_puzzle }
+import ../rules/shelf { all_puzzles }
 
 with test_tabs
 
@@ -70,7 +72,6 @@ test "pointing at a toy picks it out in every pile" {
   expect tab.count(css(".dimmed")) == 0
 }
 
-// The setter's own tests don't run as JavaScript, so this also shows that a browser sets the same.
 test "a fiendish puzzle shows all six days" {
   tab = open_tab("/?puzzle=fiendish-24")
   expect tab.count(css(".division")) == 6
@@ -95,4 +96,38 @@ fn faces(tab: BrowserTab, selector: Str, count: Int) -> List<Text> {
     count,
     at => tab.attribute(css("{selector}:nth-child({at + 1}) .face"), "data-child") else "",
   )
+}
+
+// What's proved of a puzzle is no use unless the player is shown all of it. The test sets each one
+// natively, so this also shows that a browser sets the same.
+test "the page shows every turn, pile and remark of every puzzle" {
+  set_time_limit(120s)
+  id = each(all_puzzles())
+  puzzle = set_puzzle(id)
+  tab = open_tab("/?puzzle={id.slug()}")
+  (days, toys) = (words.number(puzzle.divisions.size), words.number(puzzle.toys.size))
+  expect tab.texts(css(".masthead p"))[0]
+    .starts_with("On {days} days, Ada, Milo and Zoe took turns picking from the same {toys} toys.")
+  expect tab.count(css(".division")) == puzzle.divisions.size
+  for day, division in puzzle.divisions {
+    expect turns(tab, day).map(turn => turn.replace(" ?", ""))
+      == division.turns.map(child => Text(child.label))
+    expect tab.texts(css("#division-{day} .pile")) == Child.all.map(
+      child => "{child.label} got {words.the_toys(division.piles.of(child), "and")}"
+    )
+  }
+
+  expect tab.count(css(".pile .toy")) == puzzle.divisions.size * puzzle.toys.size
+  expect tab.texts(css(".speech")) == puzzle.remarks.map(remark => {
+    "{remark.speaker.label}: {words.plain(words.say(remark.opinion, puzzle.toys.size))}"
+  })
+}
+
+test "a speaker whose notes fit no ranking gets no ticks or crosses" {
+  tab = open_tab("/")
+  fill(tab, "ada", "Plane Kite Robot")
+  expect verdicts(tab, ".speech", 3) == ["agrees", "agrees", "open"]
+  select(tab, "ada", 4)
+  tab.click("Not the bear")
+  expect verdicts(tab, ".speech", 3) == ["open", "open", "open"] and tab.count(css(".verdict")) == 0
 }

@@ -1,5 +1,5 @@
 import test_tabs { css, open_tab }
-import ../playing { column, fill, put, solve }
+import ../playing { column, fill, put, select, solve }
 
 with test_tabs
 
@@ -58,4 +58,29 @@ test "a solved puzzle can be played again, and stays solved on the shelf" {
   expect not tab.is_visible(css(".finish"))
   tab.click("Gentle 1, choose another puzzle")
   expect tab.texts(css("a[data-standing=starred]")) == ["1"]
+}
+
+test "days that are as even as each other are all named" {
+  tab = open_tab("/?puzzle=gentle-8")
+  fill(tab, "ada", "Kite Plane Train")
+  fill(tab, "milo", "Kite Train Robot")
+  fill(tab, "zoe", "Plane Robot Train")
+
+  // The gaps are 4, 1 and 1.
+  expect tab.texts(css(".finish b")) == ["Tuesday and Wednesday"]
+}
+
+test "a grid is full only when each child has one ranking, and a wrong one earns nothing" {
+  tab = open_tab("/")
+  fill(tab, "ada", "Plane Robot Kite")
+  fill(tab, "milo", "Plane Bear Kite")
+  fill(tab, "zoe", "Plane Robot")
+  expect tab.texts(css(".problem")) == []
+  put(tab, "zoe", 3, "Bear")
+  expect tab.texts(css(".problem"))[0].starts_with("Every rank is filled")
+  select(tab, "zoe", 4)
+  tab.click("Not the kite")
+  expect tab.texts(css(".problem"))[0].starts_with("No ranking fits your notes on Zoe.")
+  tab.click("Gentle 1, choose another puzzle")
+  expect tab.is_visible("Gentle 1, started")
 }

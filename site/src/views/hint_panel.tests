@@ -1,5 +1,10 @@
 import test_tabs { BrowserTab, css, open_tab }
 import ../playing { column, fill, put, select, solve }
+import ../rules/grid { candidates }
+import ../rules/hint { next_hint }
+import ../rules/notes { Notes }
+import ../rules/setter { set_puzzle }
+import ../rules/shelf { Level, PuzzleId }
 
 with test_tabs
 
@@ -39,6 +44,7 @@ test "a hint finds a wrong note, and rubs out only that" {
   expect hint(tab) == ["One of your notes on Milo is wrong."]
   tab.click("Explain")
   expect hint(tab) == ["Your note on Milo's 2nd is wrong."]
+  expect tab.attribute(css(".cell.hinted"), "id") == "cell-milo-1"
   tab.click("Rub it out")
   expect column(tab, "milo") == ["plane", "", "", ""]
 }
@@ -83,4 +89,51 @@ test "asking twice explains the same hint, and dismissing it changes no notes" {
   expect hint(tab).last() == "Ada's least favorite is the bear." and tab.is_focused("Write it in")
   tab.click("Dismiss the hint")
   expect hint(tab) == [] and tab.is_disabled("Undo")
+}
+
+test "the first hint of Tricky 2 leaves open the toy that Zoe really took" {
+  tab = open_tab("/?puzzle=tricky-2")
+  tab.click("Hint")
+  tab.click("Explain")
+
+  // Her pile is the frog and the kite, and she took the kite first.
+  expect hint(tab) == [
+    "Look at Monday, and think about Zoe.",
+    "With every toy to choose from, Zoe must have taken the frog or kite. "
+      + "With three toys to choose from, Zoe must have taken the frog or kite.",
+    "Zoe's favorite is the frog or kite. Zoe's 5th favorite isn't the frog or kite. "
+      + "Zoe's least favorite isn't the frog or kite.",
+  ]
+}
+
+test "the page shows all of each hint, from a blank grid to the finish" {
+  set_time_limit(120s)
+  id = PuzzleId { level: each(Level.all), number: 2 }
+  puzzle = set_puzzle(id)
+  toys = puzzle.toys
+  tab = open_tab("/?puzzle={id.slug()}")
+  var written = Notes.blank(toys.size), lead_in = ""
+  while next_hint(puzzle, written.grid(toys)) is some(:step(step)) {
+    expect not tab.is_visible(css(".finish"))
+    tab.click("Hint")
+    tab.click("Explain")
+    conclusions =
+      step.findings.map(finding => hint_words.conclusion(finding, step.child, toys.size))
+    expect hint(tab) == [
+      hint_words.nudge(step, puzzle),
+      hint_words.reasons(step, toys, candidates(written.grid(toys))).join(" "),
+      lead_in + conclusions.join(" "),
+    ]
+
+    expect tab.count(css(".cell.hinted")) == step.findings.size
+    for finding in step.findings {
+      expect tab.is_visible(css("#cell-{step.child.name}-{finding.rank}.hinted"))
+    }
+
+    tab.click("Write it in")
+    Hint.step(step).write_in(edit written, toys)
+    lead_in = "Put that with your notes: "
+  }
+
+  expect tab.is_visible(css(".finish"))
 }

@@ -85,3 +85,10 @@ test "the largest grid names each row, cell and tray by its own rank" {
 
   expect column(tab, "milo") == toys.map(toy => toy.lower_ascii())
 }
+
+test "a cell draws every toy that's left in it, and the tray strikes out the rest" {
+  tab = open_tab("/?puzzle=fiendish-24")
+  tab.click("Not the kite")
+  expect column(tab, "ada")[0] == "bear duck frog robot ship train"
+  expect drawn(tab, ".tray .crossed") == "kite"
+}

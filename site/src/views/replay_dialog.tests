@@ -101,3 +101,23 @@ test "the row of turns keeps pace with the replay" {
   tab.click("Next pick")
   expect tab.texts(css("dialog .turns li")) == ["Milo takes the plane", "Zoe", "Ada", "Milo"]
 }
+
+test "a replay of seven toys stops at its open pick, and goes to the end once that's settled" {
+  tab = open_tab("/?puzzle=fiendish-24")
+  fill(tab, "ada", "Robot Duck Ship Kite Frog")
+  fill(tab, "zoe", "Robot Duck Bear")
+  fill(tab, "milo", "Duck Robot Ship Bear")
+  select(tab, "milo", 5)
+  tab.click("Not the train")
+  tab.click("Replay Monday")
+  wait(1m)
+  expect stage(tab) == ["frog kite train", "ship", "duck", "bear robot"]
+  expect drawn(tab, ".piece.choice") == "frog kite"
+  tab.click("Work on Milo")
+  tab.click("Kite")
+  tab.click("Replay Monday")
+  wait(1m)
+  expect stage(tab) == ["", "frog ship", "duck kite", "bear robot train"]
+  expect caption(tab)
+    == ["Zoe gets the train, the last toy left.", "Those are Monday's piles exactly."]
+}
