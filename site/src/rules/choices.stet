@@ -82,6 +82,4 @@ pub proof fn a_toy_that_is_left_is_liked_less(
   every_toy_is_taken(toys, rankings, turns)
   spec ranking = rankings.of(turns[turn])
   prove is_ranking_of(ranking, toys)
-  prove ranking.has(left) and not picks[..turn].has(left) and picks[turn] != left
-  prove picking.favorite(ranking, picks[..turn]) == some(picks[turn])
 }

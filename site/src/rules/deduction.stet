@@ -177,18 +177,12 @@ pub fn deduce(start: Grid, clues: [Clue]) -> Grid {
 
   var grid = start
   loop {
-    invariant every stuck: Grid {
-      if is_within(stuck, start) and is_dead_end(stuck, clues) { is_within(stuck, grid) }
-    }
-
     before = copy grid
     for clue in clues {
-      invariant every stuck: Grid {
-        if is_within(stuck, start) and is_dead_end(stuck, clues) { is_within(stuck, grid) }
-      }
-
       spec wider = grid
       grid = narrow(grid, clue)
+
+      // Each toy in a dead end has rankings behind it, and `narrow` keeps those.
       prove every stuck: Grid {
         if is_within(stuck, start) and is_dead_end(stuck, clues) { is_within(stuck, grid) }
       } by {

@@ -69,9 +69,7 @@ proof fn a_play_has_rankings(
       and open.of(:milo).first_where(order => would_pick(picks, turns, :milo, order)) is some(milo)
       and open.of(:zoe).first_where(order => would_pick(picks, turns, :zoe, order)) is some(zoe) {
     spec guess = with_ranking(Rankings { ada, milo, zoe }, child, ranking)
-    prove every other: Child { would_pick(picks, turns, other, guess.of(other)) }
     picks_are_the_play(picks, turns, guess)
-    prove all_fit(guess, grid) and division.comes_from(guess)
   }
 }
 
@@ -88,7 +86,6 @@ proof fn picks_are_the_play(picks: [Toy], turns: [Child], guess: Rankings) {
   claim play(guess, turns) == picks
 
   spec played = play(guess, turns)
-  prove picks.size == turns.size
   prove every turn, toy in picks { favorite(guess.of(turns[turn]), picks[..turn]) == some(toy) }
   prove every count in 0..=played.size { played[..count] == picks[..count] }
 }
@@ -117,8 +114,6 @@ proof fn a_remark_leaves_rankings(narrower: Grid, grid: Grid, remark: Remark, tr
   } by {
     prove any ranking: Ranking {
       suits(ranking, child, grid, remark) and ranking.get(rank) == some(toy)
-    } by {
-      cases child == remark.speaker
     }
 
     prove every ranking: Ranking {
@@ -150,7 +145,6 @@ proof fn a_dead_end_survives(stuck: Grid, wider: Grid, narrower: Grid, clue: Clu
       every toy in toys { narrower.of(child)[rank].has(toy) }
     }
   } by {
-    prove is_possible(toy, child, rank, stuck, clue)
     prove every guess: Rankings {
       if all_fit(guess, stuck)
           and clue.is_true_of(guess)

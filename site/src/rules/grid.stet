@@ -43,10 +43,6 @@ pub spec fn is_within(inner: Grid, outer: Grid) -> Bool {
 pub proof fn fits_what_it_is_within(rankings: Rankings, inner: Grid, outer: Grid) {
   require all_fit(rankings, inner), is_within(inner, outer)
   claim all_fit(rankings, outer)
-
-  prove every child: Child { fits(rankings.of(child), outer.of(child)) } by {
-    prove fits(rankings.of(child), inner.of(child))
-  }
 }
 
 // There are at most 5,040 orders of seven toys, which is few enough to list.
@@ -96,8 +92,6 @@ proof fn extensions_differ(starts: [List<Toy>], allowed: [Toy]) {
     spec back = with_one_more(last, allowed)
     prove back.all_distinct(order => order)
     prove every order in front { earlier.has(order[..order.size - 1]) }
-    prove every order in back { order[..order.size - 1] == last }
-    prove (front + back).all_distinct(order => order)
   }
 }
 

@@ -138,11 +138,15 @@ pub fn next_hint(puzzle: Puzzle, noted: Grid) -> Hint? {
   prove if has_only(noted, puzzle.toys) { has_only(known, puzzle.toys) }
   prove are_tight(known)
   lead = try best_lead(puzzle.clues(), known)
-  :step(Step {
-    clue: lead.clue,
-    child: lead.child,
-    findings: findings(known.of(lead.child), lead.column),
-  })
+  found = findings(known.of(lead.child), lead.column)
+
+  // Tightening only crossed toys out, so what's news to `known` is news to the notes too.
+  prove tells_more(found, noted.of(lead.child)) by {
+    prove tells_more(found, known.of(lead.child))
+    prove is_narrowing(known.of(lead.child), noted.of(lead.child))
+  }
+
+  :step(Step { clue: lead.clue, child: lead.child, findings: found })
 }
 
 // Whether these findings cross a toy out of the column, let none back in, and agree with each

@@ -30,12 +30,7 @@ pub proof fn writing_a_step_in_is_progress(puzzle: Puzzle, notes: Notes, step: S
 
   spec truth = puzzle.answer.of(step.child)
   spec written = written_in(:step(step), notes, puzzle.toys)
-  prove all_fit(puzzle.answer, before) and fits(truth, before.of(step.child))
   the_grid_says_what_the_marks_say(notes, puzzle.toys, step.child, truth)
-  prove is_in_keeping(step, notes, truth, puzzle.toys)
-  prove are_written(step.findings, step.child, notes, written, puzzle.toys)
-  prove step.clue.is_true_of(puzzle.answer)
-  prove tells_more(step.findings, before.of(step.child))
   findings_narrow_the_grid(step.findings, step.child, notes, written, puzzle.toys)
 }
 

@@ -81,15 +81,7 @@ pub proof fn the_grid_says_what_the_marks_say(
   claim fits(ranking, notes.grid(toys).of(child))
     == (is_ranking_of(ranking, toys) and notes.agree_with(child, ranking))
 
-  prove notes.cells.of(child).size == toys.size
-
-  if fits(ranking, notes.grid(toys).of(child)) {
-    prove every rank, toy in ranking { toys.has(toy) }
-    prove ranking.all_distinct(toy => toy)
-    pigeonhole(ranking, toy => toy, toys)
-    prove every toy in toys { ranking.has(toy) }
-    prove is_ranking_of(ranking, toys)
-  }
+  if fits(ranking, notes.grid(toys).of(child)) { pigeonhole(ranking, toy => toy, toys) }
 }
 
 // Whether every cell but this one is as it was, except that a toy may have been lifted from

@@ -62,33 +62,18 @@ pub proof fn every_toy_is_taken(toys: [Toy], rankings: Rankings, turns: [Child])
   spec picks = play(rankings, turns)
   prove every turn, toy in picks { toys.has(toy) } by {
     prove is_ranking_of(rankings.of(turns[turn]), toys)
-    prove rankings.of(turns[turn]).has(toy)
   }
 
-  prove picks.all_distinct(toy => toy)
+  // The picks all differ, so there are no more of them than toys. With fewer, the next child would
+  // still have one to want.
   pigeonhole(picks, toy => toy, toys)
   if picks.size < turns.size {
-    prove is_ranking_of(rankings.of(turns[picks.size]), toys)
     pigeonhole(rankings.of(turns[picks.size]), toy => toy, picks)
   }
-
-  prove picks.size == toys.size
-  prove every toy in toys { picks.has(toy) }
 }
 
 // The claims rest on `are_rankings_of`, so this says the same in other words.
 pub proof fn rankings_list_each_toy_once(toys: [Toy], rankings: Rankings, child: Child, toy: Toy) {
   require are_rankings_of(rankings, toys)
   claim rankings.of(child).count_of(toy) == if toys.has(toy) { 1 } else { 0 }
-
-  prove is_ranking_of(rankings.of(child), toys)
-
-  no_repeats_count(rankings.of(child), toy)
-}
-
-proof fn no_repeats_count(order: [Toy], toy: Toy) {
-  require order.all_distinct(it => it)
-  claim order.count_of(toy) == if order.has(toy) { 1 } else { 0 }
-
-  if order.size > 0 { no_repeats_count(order[..order.size - 1], toy) }
 }

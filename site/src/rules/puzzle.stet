@@ -153,7 +153,6 @@ pub proof fn solved_just_when_the_marks_leave_the_answer(puzzle: Puzzle, notes: 
     (open.of(child) == [puzzle.answer.of(child)]) == leave_only_the_answer(notes, puzzle, child)
   } by {
     spec left = open.of(child)
-    prove left.all_distinct(ranking => ranking)
     prove every ranking: Ranking {
       left.has(ranking)
         == (is_ranking_of(ranking, puzzle.toys) and notes.agree_with(child, ranking))
@@ -163,9 +162,7 @@ pub proof fn solved_just_when_the_marks_leave_the_answer(puzzle: Puzzle, notes: 
 
     if leave_only_the_answer(notes, puzzle, child) {
       prove left.has(puzzle.answer.of(child))
-      prove every ranking in left { ranking == puzzle.answer.of(child) }
       prove if left.size > 1 { left[0] == left[1] }
-      prove left.size == 1
     }
   }
 }
