@@ -169,6 +169,14 @@ pub proof fn solved_just_when_the_marks_leave_the_answer(puzzle: Puzzle, notes: 
 
 pub fn Puzzle.clues(self) -> List<Clue> { clues_of(@divisions, @remarks) }
 
+// So a hint can't point at a clue that the player hasn't been given.
+pub proof fn the_clues_are_what_is_shown(puzzle: Puzzle, clue: Clue) {
+  claim puzzle.clues().has(clue) == match clue {
+    :division(division) => puzzle.divisions.has(division)
+    :remark(remark) => puzzle.remarks.has(remark)
+  }
+}
+
 fn clues_of(divisions: [Division], remarks: [Remark]) -> List<Clue> {
   remarks.map(remark => Clue.remark(remark)) + divisions.map(division => Clue.division(division))
 }
