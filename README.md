@@ -16,40 +16,53 @@ It's written in Stet, whose pages are experimental. It has only been tried in Ch
 
 ## The rules that it keeps
 
-These are proved, in site/src/rules.
+These are proved, in site/src/rules. Rankings *fit the notes* if they have each toy that's placed, and none that's crossed out.
 
 | Rule | Where |
 |-|-|
-| Each child takes their favorite of what remains, no toy is taken twice, and a child's pile has just the toys that they took. | picking, division |
-| In every puzzle, each ranking lists each toy exactly once, the same rankings give every day's piles, and every remark is true. | puzzle |
-| The piles can't establish any remark: for each one, there are other rankings that give the same piles and make it false. | puzzle |
-| No rankings but the answer agree with all the piles and remarks. | puzzle, deduction |
-| A replay shows a pick only if every ranking that fits that child's notes would make it, and stops only at the first pick where that isn't so. | grid, replay |
-| A tick or a cross on a clue is right for all the rankings that fit the notes. | verdict |
-| What a hint concludes is true of the answer, and a note that it calls wrong is wrong. | hint |
-| No toy is placed twice in one child's column. | notes |
+| Each child takes their favorite of what remains, and no toy is taken twice. A child's pile has just the toys that they took, in the order of the puzzle's toys. | picking, division |
+| In every puzzle, each ranking lists each toy exactly once, the same rankings give every day's piles, each toy is in just one pile a day, and every remark is true. | puzzle, picking, clue |
+| The piles can't establish any remark: for each one, there are other rankings that give the same piles and make it false. | puzzle, division |
+| No rankings but the answer give the piles that are shown and agree with the remarks. | puzzle, division, deduction |
+| There's never a need to guess. When no single clue can cross anything more out, only the answer is left. | puzzle, deduction |
+| Placing, crossing out or erasing changes only that cell, except that a toy which is placed again moves. No toy is placed twice in one child's column. | notes |
+| Replays, ticks and hints start from just the rankings that fit the notes. | notes, grid |
+| A puzzle counts as solved when the answer fits the notes and nothing else does, and at no other time. | puzzle |
+| A replay shows a pick only if every ranking that fits that child's notes would make it, and stops only at the first pick where that isn't so. | replay |
+| A remark is ticked just when all the speaker's rankings that fit make it true, and crossed just when all make it false. If none fits, it gets neither. | verdict |
+| A day is crossed just when its replay gives a toy to the wrong child, and ticked just when it reaches the end without that. Either is right for all the rankings that fit. | verdict |
+| In a full grid every clue has a tick or a cross, and there's a cross unless the grid is right. | verdict |
+| There's a hint to give from any notes, until they leave only the answer. If a note is wrong, the hint points at a wrong one. | hint |
+| Otherwise its conclusions follow from the notes and the one clue that it points at, and are true of the answer. | hint |
+| Writing a hint in crosses out something new, and only what that clue rules out. Rubbing out a wrong note changes no other. | hint, hint_proofs |
+| Each time that a hint says a child "must have taken" one of some toys "over" others, that's so for all the rankings that fit the notes and give that day's piles. | choices |
+| The points are as the page describes them, and the most even days are all those with the smallest gap between the luckiest child and the unluckiest. | fairness |
 
-The three rules about puzzles are checked each time that one is set. The setter proposes puzzles at random, and throws away any that fails. What's proved is that those checks are enough, and that a puzzle can't be made without them.
+### Where the proofs stop
 
-These are only tested:
+- The four rules about puzzles are checked at run time, whenever one is set. The setter proposes puzzles at random, and throws away any that fails. What's proved is that those checks are enough, and that a puzzle can't be made without them. It isn't proved that any puzzle passes.
+- Each claim is about calls that return. None says that a call ends, or that it doesn't panic.
+- The claims are about values, and end before those are put into words or drawn. None covers the state or the views, which pass the rules their puzzle and notes.
 
-- The setter finds all 96 puzzles, and they don't change. Each has at most five remarks, and needs every one.
-- Hints alone solve every puzzle, one clue at a time, so there's never a need to guess.
-- What it means for rankings to agree with a day's piles. The claims take that from the code, so it's compared with a plain model, on every set of rankings in the four-toy puzzles.
-- Turning the marks in the grid into the toys that each rank allows, which the proofs about replays, ticks and hints start from.
-- That a tick or a cross appears when it should, and that a puzzle counts as solved.
-- The turn order of each scheme, the meaning and wording of remarks, the wording of hints and replays, and the points at the end.
-- All that the page draws, and its saving, undo and keys.
+### What's only tested
+
+- The setter finds all 96 puzzles, and they don't change. Each has at most five remarks, and needs every one. Its toys are in alphabetical order, so a pile gives away nothing about the picking.
+- Following hints reaches the finish without a panic, in every puzzle from a blank grid, and in generated ones from generated marks. A hint has at most three conclusions.
+- The wording of hints. Every sentence on the way through all 96 puzzles is read back and compared with the real picks and ranks. That a hint names no more toys than it has to is tested only by examples.
+- The wording of remarks and replays, the names of ranks and days, the turn order of each scheme, and the cell that a stopped replay leads to.
+- That the page shows all of each puzzle's turns, piles and remarks, for all 96, and all of each hint, for one puzzle of each level.
+- The rest of what the page draws, and its saving, undo and keys. Most of those tests play a four-toy puzzle.
 
 ## Where the brief left it open
 
 - A pick is settled if the notes leave no doubt about it, even when its rank is still open. If the bear has gone, "bear or car" in both of Milo's top two cells settles that he takes the car.
 - A replay uses only the notes, and never the piles. It follows wrong notes too, and marks each pick that strays. It stops at a child whose notes fit no ranking.
+- A day's cross goes by its replay too, so a day stays open until the replay reaches a stray pick, even if the notes already rule its piles out.
 - A remark compares two toys, names a toy's rank, or puts it in a top or bottom two or three. It's judged as a whole, so "The kite is my least favorite" may be said though the piles already put the kite below some toys.
 - Each remark is there to settle the order of two toys that are neighbors in a ranking. A player who knows that can read more into a remark than it says, but no puzzle needs it.
 
 ## The code
 
-site/src/rules has the rules, with no vars or views. The state is in site/src (game, cursor, hints, keys and progress), and the views are in site/src/views, each beside its styles and tests.
+site/src/rules has the rules, with no vars or views. The longer lemmas are in deduction_proofs and hint_proofs. The state is in site/src (game, cursor, hints, keys and progress), and the views are in site/src/views, each beside its styles and tests.
 
 It uses Stet's look, dialog, tooltips, shortcuts, icons and undo. It leaves two parts that might seem to fit. extra/data_table is for records to sort and filter, and this grid is a fixed board of buttons. extra/sortable keeps a complete order, and a player's notes have gaps and alternatives.
