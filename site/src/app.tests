@@ -1,5 +1,5 @@
 import test_tabs { BrowserTab, css, open_tab }
-import ./playing { column, fill, put, select }
+import ./playing { column, fill, put, select, solve }
 
 with test_tabs
 
@@ -85,6 +85,19 @@ test "saved notes that are damaged leave a blank grid" {
   )
   tab.visit("/?puzzle={each("gentle", "curious")}-1")
   expect column(tab, "ada").all(cell => cell == "") and tab.count(css(".cell")) >= 12
+}
+
+test "notes and stars outlast a browser that's killed" {
+  tab = open_tab("/")
+  before = tab.stored(:local, storage_key)
+  solve(tab)
+
+  // A test can't kill its browser, so this undoes the saves that such a browser would lose.
+  tab.store(:local, storage_key, before, is_heard: false)
+  tab.reload()
+  expect column(tab, "ada") == ["plane", "kite", "robot", "bear"]
+  tab.click("Gentle 1, choose another puzzle")
+  expect tab.is_visible("Gentle 1, solved without hints")
 }
 
 test "play goes on when the browser can't save" {
