@@ -1,4 +1,4 @@
-import test_tabs { BrowserTab, css, open_tab }
+import test_tabs { BrowserTab, css, open_blank_tab, open_tab }
 import ./playing { column, fill, put, select, solve }
 
 with test_tabs
@@ -77,9 +77,9 @@ test "two tabs share notes, and Undo in one never erases the other's" {
 test "saved notes that are damaged leave a blank grid" {
   tab = open_tab("/")
   fill(tab, "ada", "Plane Kite")
-  saved = tab.stored(:local, storage_key) else panic("nothing was saved")
+  saved = tab.stored(:unsent, storage_key) else panic("nothing was saved")
   tab.store(
-    :local,
+    :unsent,
     storage_key,
     each("\{", saved.replace("kite", "plane"), saved.replace("gentle", "curious")),
   )
@@ -98,6 +98,35 @@ test "notes and stars outlast a browser that's killed" {
   expect column(tab, "ada") == ["plane", "kite", "robot", "bear"]
   tab.click("Gentle 1, choose another puzzle")
   expect tab.is_visible("Gentle 1, solved without hints")
+}
+
+test "what an earlier release saved is carried on from" {
+  blanks = `{"crossed":[]},{"crossed":[]},{"crossed":[]}`
+  milo = `{"placed":"kite","crossed":[]},` + blanks
+  zoe = `{"crossed":["bear"]},` + blanks
+  tab = open_blank_tab()
+  tab.store(
+    :local,
+    storage_key,
+    `{"last_opened":"gentle-1","attempts":{"tricky-5":{"was_solved":true,"had_hints":true},`
+      + `"gentle-1":{"notes":{"cells":{"ada":[{"crossed":[]},`
+      + blanks
+      + `],"milo":[`
+      + milo
+      + `],"zoe":[`
+      + zoe
+      + `]}},"was_solved":false,"had_hints":false}}}`,
+  )
+  tab.visit("/")
+  put(tab, "milo", 2, "Bear")
+  tab.reload()
+  expect column(tab, "milo") == ["kite", "bear", "", ""]
+  expect column(tab, "zoe") == ["kite plane robot", "", "", ""]
+  tab.click("Clear all")
+  tab.reload()
+  expect column(tab, "milo") == ["", "", "", ""]
+  tab.click("Gentle 1, choose another puzzle")
+  expect tab.is_visible("Tricky 5, solved")
 }
 
 test "play goes on when the browser can't save" {

@@ -10,7 +10,12 @@ data Attempt { notes: Notes? = none, was_solved: Bool = false, had_hints: Bool =
 data Saved { last_opened: Text = "", attempts: Map<Text, Attempt> = Map() }
 Saved is Json
 
-live store = storage.slot("everyone-took-their-favorite", Saved {})
+const storage_key = "everyone-took-their-favorite"
+
+// Only the area :unsent outlasts a browser that's killed. It starts from whatever an earlier
+// release saved in :local.
+live earlier = storage.slot(storage_key, Saved {})
+live store = storage.slot(storage_key, @earlier.value, area: :unsent)
 
 pub fn last_opened() -> PuzzleId? { PuzzleId.from_slug(@store.value.last_opened) }
 
