@@ -49,6 +49,17 @@ test "a hint finds a wrong note, and rubs out only that" {
   expect column(tab, "milo") == ["plane", "", "", ""]
 }
 
+test "rubbing out a wrong toy uncovers the right crossings-out under it" {
+  tab = open_tab("/")
+  tab.click("Not the bear")
+  tab.click("Not the robot")
+  tab.click("Kite")
+  tab.click("Hint")
+  tab.click("Explain")
+  tab.click("Rub it out")
+  expect column(tab, "ada") == ["kite plane", "", "", ""]
+}
+
 test "an explanation gives way to the tray when a cell is chosen" {
   tab = open_tab("/")
   tab.click("Hint")
