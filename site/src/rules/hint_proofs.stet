@@ -8,6 +8,25 @@ fn written_in(hint: Hint, notes: Notes, toys: [Toy]) -> Notes {
   after
 }
 
+// A cell has two notes, its toy and the crossings-out under it, and either may be wrong.
+pub proof fn rubbing_out_loses_no_right_note(puzzle: Puzzle, notes: Notes, spot: Spot) {
+  require notes.has_ranks(puzzle.toys.size)
+  require next_hint(puzzle, notes.grid(puzzle.toys)) == some(:mistake(spot))
+
+  require written_in(:mistake(spot), notes, puzzle.toys) returns _
+
+  spec after = written_in(:mistake(spot), notes, puzzle.toys)
+  claim after.at(spot).allows(puzzle.answer.of(spot.child)[spot.rank])
+  claim every child: Child {
+    every rank, right in puzzle.answer.of(child) {
+      spec was = notes.cells.of(child)[rank]
+      spec now = after.cells.of(child)[rank]
+      (was.placed != right or now.placed == right)
+        and (was.crossed.has(right) or now.crossed == was.crossed)
+    }
+  }
+}
+
 // From the player's marks, through the hint, and back to their marks.
 pub proof fn writing_a_step_in_is_progress(puzzle: Puzzle, notes: Notes, step: Step) {
   require notes.has_ranks(puzzle.toys.size)
