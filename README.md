@@ -34,7 +34,7 @@ These are proved, in site/src/rules. Rankings *fit the notes* if they have each 
 | In a full grid every clue has a tick or a cross, and there's a cross unless the grid is right. | verdict |
 | There's a hint to give from any notes, until they leave only the answer. If a note is wrong, the hint points at a wrong one. | hint |
 | Otherwise its conclusions follow from the notes and the one clue that it points at, and are true of the answer. | hint |
-| Writing a hint in crosses out something new, and only what that clue rules out. Rubbing out a wrong note changes no other. | hint, hint_proofs |
+| Writing a hint in crosses out something new, and only what that clue rules out. Rubbing out a wrong note leaves its cell right, and changes no other. The crossings-out under a wrong toy stay, unless one of them is wrong too. | hint, hint_proofs |
 | Each time that a hint says a child "must have taken" one of some toys "over" others, that's so for all the rankings that fit the notes and give that day's piles. | choices |
 | The points are as the page describes them, and the most even days are all those with the smallest gap between the luckiest child and the unluckiest. | fairness |
 

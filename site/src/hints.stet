@@ -45,7 +45,7 @@ pub fn dismiss() { @request = none }
 // Makes the change that the hint calls for, as one step for Undo.
 pub fn follow() {
   hint = @shown else return
-  game.change(notes => hint.write_in(edit notes, game.toys))
+  game.change(notes => hint.write_in(edit notes, game.puzzle))
 }
 
 pub fn points_at(clue: Clue) -> Bool { @shown is some(:step(step)) and step.clue == clue }

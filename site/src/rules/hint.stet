@@ -37,30 +37,44 @@ pub fn Hint.spots(self) -> List<Spot> {
   }
 }
 
-pub fn Hint.write_in(self, edit notes: Notes, toys: [Toy]) {
-  // A wrong note is rubbed out, and no other is touched.
-  claim if self is :mistake(spot) and toys.size > 1 {
-    toys.all(toy => notes.at(spot).allows(toy)) and notes.differ_only_at(old notes, spot, none)
+pub fn Hint.write_in(self, edit notes: Notes, puzzle: Puzzle) {
+  // A wrong toy is lifted, the crossings-out under it stay if they're right, and no other cell is
+  // touched.
+  claim if self is :mistake(spot) {
+    spec was = (old notes).at(spot)
+    spec right = puzzle.answer.of(spot.child)[spot.rank]
+    notes.at(spot).placed is none
+      and (if was.placed is none or was.crossed.has(right) {
+        notes.at(spot).crossed.is_empty()
+      } else {
+        notes.at(spot).crossed == was.crossed
+      })
+      and notes.differ_only_at(old notes, spot, none)
   }
 
   // A step's cells are left with just what it keeps, unless it contradicts the notes or itself.
   claim every truth: Ranking {
-    if self is :step(step) and is_in_keeping(step, old notes, truth, toys) {
-      are_written(step.findings, step.child, old notes, notes, toys)
+    if self is :step(step) and is_in_keeping(step, old notes, truth, puzzle.toys) {
+      are_written(step.findings, step.child, old notes, notes, puzzle.toys)
     }
   }
 
   match self {
-    :mistake(spot) => notes.keep_only(spot, toys, toys)
+    :mistake(spot) => {
+      // Wrong crossings-out go together, since letting only one toy back in would give it away.
+      right = puzzle.answer.of(spot.child)[spot.rank]
+      notes.erase(spot)
+      if notes.at(spot).crossed.has(right) { notes.erase(spot) }
+    }
     :step(step) => for at, finding in step.findings {
       invariant every truth: Ranking {
-        if is_in_keeping(step, old notes, truth, toys) {
+        if is_in_keeping(step, old notes, truth, puzzle.toys) {
           notes.agree_with(step.child, truth)
-            and are_written(step.findings[..at], step.child, old notes, notes, toys)
+            and are_written(step.findings[..at], step.child, old notes, notes, puzzle.toys)
         }
       }
 
-      notes.keep_only(Spot { child: step.child, rank: finding.rank }, finding.kept, toys)
+      notes.keep_only(Spot { child: step.child, rank: finding.rank }, finding.kept, puzzle.toys)
     }
   }
 }

@@ -13,7 +13,7 @@ test "hints alone solve every puzzle" {
     while next_hint(puzzle, written.grid(puzzle.toys)) is some(hint) {
       :step(step) = hint else panic("a hint led to a mistake")
       expect 1 <= step.findings.size <= 3 and step.findings.all(finding => finding.dropped.size > 0)
-      hint.write_in(edit written, puzzle.toys)
+      hint.write_in(edit written, puzzle)
     }
 
     expect puzzle.is_solved_by(candidates(written.grid(puzzle.toys)))
@@ -44,7 +44,7 @@ test "hints solve a puzzle from any marks, right or wrong" (id: PuzzleId, scribb
   while next_hint(puzzle, written.grid(toys)) is some(hint) {
     hints_left -= 1
     expect hints_left >= 0
-    hint.write_in(edit written, toys)
+    hint.write_in(edit written, puzzle)
   }
 
   expect candidates(written.grid(toys)) == for_each_child(child => [puzzle.answer.of(child)].list())

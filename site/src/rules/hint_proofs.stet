@@ -2,9 +2,9 @@
 part of hint
 
 // A claim can't call what edits its argument.
-fn written_in(hint: Hint, notes: Notes, toys: [Toy]) -> Notes {
+fn written_in(hint: Hint, notes: Notes, puzzle: Puzzle) -> Notes {
   var after = copy notes
-  hint.write_in(edit after, toys)
+  hint.write_in(edit after, puzzle)
   after
 }
 
@@ -13,9 +13,9 @@ pub proof fn rubbing_out_loses_no_right_note(puzzle: Puzzle, notes: Notes, spot:
   require notes.has_ranks(puzzle.toys.size)
   require next_hint(puzzle, notes.grid(puzzle.toys)) == some(:mistake(spot))
 
-  require written_in(:mistake(spot), notes, puzzle.toys) returns _
+  require written_in(:mistake(spot), notes, puzzle) returns _
 
-  spec after = written_in(:mistake(spot), notes, puzzle.toys)
+  spec after = written_in(:mistake(spot), notes, puzzle)
   claim after.at(spot).allows(puzzle.answer.of(spot.child)[spot.rank])
   claim every child: Child {
     every rank, right in puzzle.answer.of(child) {
@@ -32,10 +32,10 @@ pub proof fn writing_a_step_in_is_progress(puzzle: Puzzle, notes: Notes, step: S
   require notes.has_ranks(puzzle.toys.size)
   require next_hint(puzzle, notes.grid(puzzle.toys)) == some(:step(step))
 
-  require written_in(:step(step), notes, puzzle.toys) returns _
+  require written_in(:step(step), notes, puzzle) returns _
 
   spec before = notes.grid(puzzle.toys)
-  spec after = written_in(:step(step), notes, puzzle.toys).grid(puzzle.toys)
+  spec after = written_in(:step(step), notes, puzzle).grid(puzzle.toys)
 
   // It crosses something out, and loses nothing that the player had worked out.
   claim is_within(after, before) and not is_within(before, after)
@@ -48,7 +48,7 @@ pub proof fn writing_a_step_in_is_progress(puzzle: Puzzle, notes: Notes, step: S
   claim all_fit(puzzle.answer, after)
 
   spec truth = puzzle.answer.of(step.child)
-  spec written = written_in(:step(step), notes, puzzle.toys)
+  spec written = written_in(:step(step), notes, puzzle)
   the_grid_says_what_the_marks_say(notes, puzzle.toys, step.child, truth)
   findings_narrow_the_grid(step.findings, step.child, notes, written, puzzle.toys)
 }

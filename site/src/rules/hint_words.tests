@@ -96,7 +96,7 @@ test "all that the hints say, on the way through every puzzle, really happened" 
         expect_true_conclusion(said, step.child, puzzle.answer.of(step.child), finding.rank)
       }
 
-      hint.write_in(edit written, toys)
+      hint.write_in(edit written, puzzle)
     }
   }
 }

@@ -60,6 +60,17 @@ test "rubbing out a wrong toy uncovers the right crossings-out under it" {
   expect column(tab, "ada") == ["kite plane", "", "", ""]
 }
 
+test "wrong crossings-out all go, even from under a toy, so the right one isn't given away" {
+  tab = open_tab("/")
+  tab.click("Not the bear")
+  tab.click("Not the plane")
+  if each(false, true) { tab.click("Kite") }
+  tab.click("Hint")
+  tab.click("Explain")
+  tab.click("Rub it out")
+  expect tab.is_visible("Ada's 1st: blank")
+}
+
 test "an explanation gives way to the tray when a cell is chosen" {
   tab = open_tab("/")
   tab.click("Hint")
@@ -142,7 +153,7 @@ test "the page shows all of each hint, from a blank grid to the finish" {
     }
 
     tab.click("Write it in")
-    Hint.step(step).write_in(edit written, toys)
+    Hint.step(step).write_in(edit written, puzzle)
     lead_in = "Put that with your notes: "
   }
 
