@@ -82,6 +82,15 @@ test "an explanation gives way to the tray when a cell is chosen" {
   expect hint(tab) == [] and tab.is_visible("Kite")
 }
 
+test "a stopped replay leads to the tray, even if an explanation had covered it" {
+  tab = open_tab("/")
+  tab.click("Hint")
+  tab.click("Explain")
+  tab.click("Replay Monday")
+  tab.click("Work on Milo")
+  expect hint(tab) == [] and tab.texts(css("#tray-title")) == ["Milo's favorite is the…"]
+}
+
 test "a hint doesn't follow the player to another puzzle" {
   tab = open_tab("/")
   tab.click("Hint")
