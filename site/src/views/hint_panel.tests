@@ -1,5 +1,6 @@
 import test_tabs { BrowserTab, css, open_tab }
 import ../playing { column, fill, put, select, solve }
+import ../rules/cast { Child }
 import ../rules/grid { candidates }
 import ../rules/hint { next_hint }
 import ../rules/notes { Notes }
@@ -89,6 +90,31 @@ test "a stopped replay leads to the tray, even if an explanation had covered it"
   tab.click("Replay Monday")
   tab.click("Work on Milo")
   expect hint(tab) == [] and tab.texts(css("#tray-title")) == ["Milo's favorite is the…"]
+}
+
+type Choosing = click(Child) | up | down | left | right | work_on_milo
+
+test "however a cell is chosen, a nudge stays and an explanation makes way for the tray" (
+  way: Choosing,
+  is_explained: Bool,
+) {
+  tab = open_tab("/")
+  tab.click("Hint")
+  if is_explained { tab.click("Explain") }
+  match way {
+    :click(child) => select(tab, child.name, 4)
+    :up => tab.press("up")
+    :down => tab.press("down")
+    :left => tab.press("left")
+    :right => tab.press("right")
+    :work_on_milo => {
+      tab.click("Replay Monday")
+      tab.click("Work on Milo")
+    }
+  }
+
+  expect tab.is_visible(css(".tray"))
+  expect hint(tab) == if is_explained { [] } else { ["Look at what Ada said."] }
 }
 
 test "a hint doesn't follow the player to another puzzle" {
