@@ -1,5 +1,6 @@
 // Which cell of the grid the player is writing in.
 import ./game
+import ./hints
 import ./rules/cast { Child }
 import ./rules/notes { Spot }
 import ./rules/shelf { PuzzleId }
@@ -11,7 +12,11 @@ var chosen: (PuzzleId, Spot)? = none
 // A cell that was chosen in another puzzle doesn't count, and may not even be in this one.
 pub live spot = if @chosen is some((id, cell)) and id == game.id { cell } else { top_left }
 
-pub fn select(to: Spot) { @chosen = (game.id, to) }
+// An explanation covers the tray, so it makes way when a cell is chosen.
+pub fn select(to: Spot) {
+  @chosen = (game.id, to)
+  if hints.is_explained { hints.dismiss() }
+}
 
 // It waits a moment, since a dialog that's closing puts the focus back where it was.
 pub action focus(to: Spot) {

@@ -36,8 +36,9 @@ pub fn ask() {
 }
 
 pub fn explain() {
-  if edit @request is some(asked) { asked.is_explained = true }
-  if @spots.first() is some(spot) { cursor.select(spot) }
+  asked = @current else return
+  cursor.select(asked.hint.spots()[0])
+  @request = Request { ..asked, is_explained: true }
 }
 
 pub fn dismiss() { @request = none }

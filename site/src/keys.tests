@@ -28,6 +28,12 @@ test "the keys cross out, erase, undo, redo and ask for a hint" {
   expect tab.is_visible(css(".hint"))
 }
 
+test "asking yet again keeps the explanation" {
+  tab = open_tab("/")
+  press_all(tab, "h h h")
+  expect tab.is_focused("Write it in")
+}
+
 test "a key does nothing for a toy that isn't in the puzzle, or from inside a replay" {
   tab = open_tab("/")
   tab.press("d")

@@ -1,6 +1,5 @@
 import test_tabs { BrowserTab, css, open_tab }
 import ../playing { column, fill, put, select, solve }
-import ../rules/cast { Child }
 import ../rules/grid { candidates }
 import ../rules/hint { next_hint }
 import ../rules/notes { Notes }
@@ -92,25 +91,21 @@ test "a stopped replay leads to the tray, even if an explanation had covered it"
   expect hint(tab) == [] and tab.texts(css("#tray-title")) == ["Milo's favorite is the…"]
 }
 
-type Choosing = click(Child) | up | down | left | right | work_on_milo
-
-test "however a cell is chosen, a nudge stays and an explanation makes way for the tray" (
-  way: Choosing,
-  is_explained: Bool,
-) {
+test "however a cell is chosen, a nudge stays and an explanation makes way for the tray" {
   tab = open_tab("/")
   tab.click("Hint")
+  is_explained = each(false, true)
   if is_explained { tab.click("Explain") }
+
+  // A child's name clicks their 4th, and Ada's is the cell that the explanation has selected.
+  way = each("ada", "milo", "zoe", "up", "down", "left", "right", "replay")
   match way {
-    :click(child) => select(tab, child.name, 4)
-    :up => tab.press("up")
-    :down => tab.press("down")
-    :left => tab.press("left")
-    :right => tab.press("right")
-    :work_on_milo => {
+    "ada" | "milo" | "zoe" => select(tab, way, 4)
+    "replay" => {
       tab.click("Replay Monday")
       tab.click("Work on Milo")
     }
+    else => tab.press(way)
   }
 
   expect tab.is_visible(css(".tray"))

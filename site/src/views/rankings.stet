@@ -48,12 +48,6 @@ view GridCell(spot: Spot) {
   live mark = game.mark(spot)
   live is_selected = spot == cursor.spot
 
-  // An explanation covers the tray, so it makes way when a cell is chosen.
-  fn select() {
-    cursor.select(spot)
-    if hints.is_explained { hints.dismiss() }
-  }
-
   <button
     id={cursor.element_id(spot)}
     class="cell plain"
@@ -62,7 +56,7 @@ view GridCell(spot: Spot) {
     aria-label="{words.spot_name(spot)}: {words.describe(@mark)}"
     aria-pressed={@is_selected}
     tabindex={if @is_selected { 0 } else { -1 }}
-    on.click={select()}
+    on.click={cursor.select(spot)}
   >
     match @mark {
       :blank => <span class="unknown">"?"</span>
