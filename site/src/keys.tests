@@ -28,6 +28,14 @@ test "the keys cross out, erase, undo, redo and ask for a hint" {
   expect tab.is_visible(css(".hint"))
 }
 
+test "holding H gives only a nudge" {
+  tab = open_tab("/")
+  tab.key_down("h")
+  tab.key_repeat("h")
+  tab.key_up("h")
+  expect tab.texts(css(".hint p")) == ["Look at what Ada said."]
+}
+
 test "asking yet again keeps the explanation" {
   tab = open_tab("/")
   press_all(tab, "h h h")
