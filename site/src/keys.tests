@@ -36,6 +36,32 @@ test "holding H gives only a nudge" {
   expect tab.texts(css(".hint p")) == ["Look at what Ada said."]
 }
 
+test "a key that's held does just what one press does, apart from Undo and Redo" {
+  (pressed, held) = (open_tab("/"), open_tab("/", browser: "other"))
+  for tab in [pressed, held] { press_all(tab, "shift+b r") }
+  with_shift = each(false, true)
+  name = each("b", "k", "p", "r", "backspace", "h")
+  pressed.press(if with_shift { "shift+{name}" } else { name })
+  if with_shift { held.key_down("shift") }
+  held.key_down(name)
+  held.key_repeat(name)
+  expect held.screen() == pressed.screen()
+}
+
+test "holding Undo or Redo goes on through the changes" {
+  tab = open_tab("/")
+  press_all(tab, "b k p")
+  tab.key_down("ctrl")
+  tab.key_down("z")
+  tab.key_repeat("z")
+  tab.key_up("z")
+  expect column(tab, "ada")[0] == "bear"
+  tab.key_down("shift")
+  tab.key_down("z")
+  tab.key_repeat("z")
+  expect column(tab, "ada")[0] == "plane"
+}
+
 test "asking yet again keeps the explanation" {
   tab = open_tab("/")
   press_all(tab, "h h h")
