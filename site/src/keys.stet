@@ -35,10 +35,11 @@ pub fn press(key: KeyEvent) {
   match order {
     :undo => game.undo_change()
     :redo => game.redo_change()
-    :hint => hints.ask()
 
-    // A key that's held down would flip a toy in and out, and a solved grid takes no more notes.
+    // A key that's held down would flip a toy in and out, or give a hint away. A solved grid takes
+    // no more notes.
     _ if key.repeat or game.is_solved => return
+    :hint => hints.ask()
     :place(toy) => game.place(cursor.spot, toy)
     :toggle(toy) => game.toggle(cursor.spot, toy)
     :erase => game.erase(cursor.spot)
