@@ -147,6 +147,15 @@ test "the largest puzzle fits a small phone, a tablet and a laptop" {
   }
 }
 
+test "on a small laptop, the last row can be seen while it's written in" {
+  tab = open_tab("/?puzzle=fiendish-1")
+  tab.resize(1280, 560)
+  tab.focus("Ada's 1st: blank")
+  for _ in 1..7 { tab.press("down") }
+  cell = tab.bounding_box("Ada's 7th: blank")
+  expect cell.y + cell.height <= tab.bounding_box(css(".dock")).y
+}
+
 test "no run of clicks, keys and reloads breaks the page" {
   set_time_limit(120s)
   simulate(only: [], () => open_tab("/").run_random_steps(40))
