@@ -156,6 +156,27 @@ test "on a small laptop, the last row can be seen while it's written in" {
   expect cell.y + cell.height <= tab.bounding_box(css(".dock")).y
 }
 
+const windows = [(340, 560), (375, 667), (667, 375), (844, 390), (768, 1024), (1366, 620)]
+
+test "in any window, the cell that the arrows reach is in sight, and so are the tools" {
+  set_time_limit(120s)
+  tab = open_tab("/?puzzle={each("gentle", "fiendish")}-1")
+  (width, height) = each(windows)
+  tab.resize(width, height)
+
+  // A nudge makes the tray taller.
+  if each(false, true) { tab.press("h") }
+  tab.focus("Ada's 1st: blank")
+  rows = tab.count(css("tbody tr"))
+  for key in List.filled(rows - 1, "down") + List.filled(rows - 1, "up") {
+    tab.press(key)
+    (cell, dock) = (tab.bounding_box(css(".cell:focus")), tab.bounding_box(css(".dock")))
+    expect max(0.0, tab.bounding_box(css(".rankings")).y) <= cell.y
+    expect cell.y + cell.height <= dock.y
+    expect dock.y + dock.height <= F64(height) + 1.0
+  }
+}
+
 test "no run of clicks, keys and reloads breaks the page" {
   set_time_limit(120s)
   simulate(only: [], () => open_tab("/").run_random_steps(40))
