@@ -25,6 +25,10 @@ pub action focus(to: Spot) {
   select(to)
   await next_draw()
   Window.focus(element_id(to))
+
+  // The focus alone would leave a cell behind the tray.
+  Window.scroll_into_view("notebook")
+  Window.scroll_into_view(element_id(to))
 }
 
 // Stops at the grid's edges.

@@ -2,6 +2,9 @@
   grid-row: span 2;
   position: sticky;
   top: 0.75rem;
+  display: flex;
+  flex-direction: column;
+  max-height: calc(100dvh - 1.25rem);
   padding: 0.75rem 0.875rem 0.1rem;
   border: 2px solid var(--outline);
   border-radius: 1rem;
@@ -9,10 +12,17 @@
   box-shadow: 0 4px 0 var(--outline);
 }
 
-/* If the window is too short for the notebook, its controls stay in sight over the grid. The two
-   margins cancel out, and only stop the controls from rising over the grid's first rows. */
-.rankings { display: flow-root; margin-bottom: -9rem }
+/* The notebook stays put as the page scrolls, so in a short window its rows scroll by themselves.
+   The padding leaves room for the ring round a cell. */
+.rankings {
+  min-height: 5rem;
+  margin: -0.25rem -0.4rem -9.25rem;
+  padding: 0.25rem 0.4rem;
+  overflow-y: auto;
+}
 
+/* While the notebook runs off the window, its controls stay in sight over the grid. This margin and
+   the grid's cancel out, and only stop the controls from rising over the grid's first rows. */
 .dock {
   position: sticky;
   bottom: 0;
@@ -53,8 +63,11 @@
 @media (max-width: 46rem) {
   .notebook {
     position: static;
+    max-height: none;
     grid-row: auto;
     margin-bottom: 1rem;
     padding: 0.5rem 0.5rem 0.1rem;
   }
+
+  .rankings { overflow: visible }
 }

@@ -7,6 +7,9 @@ table {
   border-collapse: separate;
   border-spacing: 0.25rem;
   table-layout: fixed;
+
+  /* A toy that drops into the last row would otherwise flash a scroll bar. */
+  overflow-y: clip;
 }
 
 table[data-toys="5"] { --cell-height: 4rem }
@@ -57,7 +60,7 @@ tr, th, td {
   border: 2px solid transparent;
   border-radius: 0.7rem;
   background: var(--child-wash);
-  scroll-margin: 1rem 0 12rem;
+  scroll-margin: 0.25rem;
   transition: border-color 0.1s, box-shadow 0.1s;
 }
 
@@ -109,8 +112,17 @@ tr, th, td {
   60% { translate: 0 0; rotate: 4deg }
 }
 
+/* Where the rows scroll by themselves, the children's names come back with the first. */
+@media (width > 46rem) {
+  tr:first-child .cell { scroll-margin-top: 3rem }
+}
+
 @media (max-width: 46rem) {
   table[data-toys] { --cell-height: 3rem }
+
+  /* Here the rows scroll with the page, and have to clear the tallest tray. */
+  .cell { scroll-margin-bottom: 17rem }
+
   .child :global(.face) { width: 1.9rem }
   .rank { width: 1.7rem }
 }
