@@ -37,6 +37,14 @@ test "a hint can point at a remark" {
   expect tab.texts(css(".speech.hinted")) == ["Ada: The bear is my least favorite."]
 }
 
+test "on a phone, the remark that a hint points at comes into sight" {
+  tab = open_tab("/?puzzle=fiendish-1")
+  tab.resize(375, 667)
+  select(tab, "ada", 7)
+  tab.click("Hint")
+  expect tab.bounding_box(css(".speech.hinted")).y >= 0.0
+}
+
 test "a hint finds a wrong note, and rubs out only that" {
   tab = open_tab("/")
   fill(tab, "milo", "Plane Kite")
