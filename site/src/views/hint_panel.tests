@@ -45,6 +45,27 @@ test "on a phone, the remark that a hint points at comes into sight" {
   expect tab.bounding_box(css(".speech.hinted")).y >= 0.0
 }
 
+test "whichever clue a hint points at comes into sight" {
+  set_time_limit(120s)
+  tab = open_tab("/?puzzle=tricky-2")
+  (width, height) = each((375, 667), (1280, 560))
+  tab.resize(width, height)
+  var remarks = 0, days = 0
+  while not tab.is_visible(css(".finish")) {
+    tab.focus(css(".guide summary"))
+    tab.press("h")
+    clue = tab.bounding_box(css(".evidence .hinted"))
+    expect 0.0 <= clue.x and clue.x + clue.width <= F64(width)
+    expect 0.0 <= clue.y and clue.y + clue.height <= F64(height)
+    remarks += tab.count(css(".speech.hinted"))
+    days += tab.count(css(".division.hinted"))
+    tab.press("h")
+    tab.click("Write it in")
+  }
+
+  expect remarks > 0 and days > 0
+}
+
 test "a hint finds a wrong note, and rubs out only that" {
   tab = open_tab("/")
   fill(tab, "milo", "Plane Kite")
