@@ -101,6 +101,7 @@ ul {
   display: flex;
   align-items: center;
   gap: 0.4rem;
+  scroll-margin-block: 0.75rem;
 }
 
 .speech :global(.face) { width: 2.25rem }

@@ -21,12 +21,14 @@ pub view Evidence() {
   // A toy that's removed from under the pointer never hears it leave.
   task clear_spotlight { @spotlit = none }
 
-  // On a small screen, the card that a hint points at may be out of sight.
-  task reveal_hinted_day {
+  // On a small screen, the clue that a hint points at may be out of sight.
+  task reveal_hinted_clue {
     restart on hints.shown
 
     day = game.puzzle.divisions.find_where(division => hints.points_at(:division(division)))
     if day is some(index) { Window.scroll_into_view("division-{index}") }
+    said = game.puzzle.remarks.find_where(remark => hints.points_at(:remark(remark)))
+    if said is some(index) { Window.scroll_into_view("remark-{index}") }
   }
 
   <section class="evidence" aria-label="Evidence">
@@ -42,7 +44,7 @@ pub view Evidence() {
     >
       <header><h2>"Overheard " <small>"They never fib"</small></h2></header>
       <ul>
-        for index, remark in game.puzzle.remarks key index { <Speech remark={remark}/> }
+        for index, remark in game.puzzle.remarks key index { <Speech index={index} remark={remark}/> }
       </ul>
     </article>
   </section>
@@ -106,19 +108,20 @@ view Pile(child: Child, division: Division) {
   </li>
 }
 
-view Speech(remark: Remark) {
+view Speech(index: Int, remark: Remark) {
   live verdict = judge_remark(remark, game.candidates)
 
   <li
     class="speech"
     class.hinted={hints.points_at(:remark(remark))}
+    id="remark-{index}"
     data-child={remark.speaker.name}
     data-verdict={@verdict.name}
   >
     <Face child={remark.speaker} data-tip={remark.speaker.label}/>
     <p>
       <span class="sr-only">"{remark.speaker.label}: "</span>
-      for index, piece in words.say(remark.opinion, game.puzzle.toys.size) key index {
+      for at, piece in words.say(remark.opinion, game.puzzle.toys.size) key at {
         match piece {
           :words(text) => "{text}"
           :toy(toy) => <span class="named"><ToyIcon toy={toy}/>{toy.name}</span>
