@@ -76,6 +76,10 @@ test "a key does nothing for a toy that isn't in the puzzle, or from inside a re
   expect tab.is_disabled("Undo") and not tab.is_visible(css("dialog"))
 }
 
+test "the guide says what a tick and a cross mean, since no key shows their tips" {
+  expect open_tab("/").has_text(css(".guide"), "A tick on a clue means that your notes agree")
+}
+
 test "a stray key doesn't spoil a solved grid" {
   tab = open_tab("/")
   solve(tab)
