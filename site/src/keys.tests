@@ -80,6 +80,20 @@ test "the guide says what a tick and a cross mean, since no key shows their tips
   expect open_tab("/").has_text(css(".guide"), "A tick on a clue means that your notes agree")
 }
 
+test "a tip that the keyboard can't reach says nothing that isn't also written on the page" {
+  tab = open_tab("/")
+  press_all(tab, "k")
+  select(tab, "zoe", 2)
+  press_all(tab, "k")
+  expect tab.is_visible(css(".agrees")) and tab.is_visible(css(".clashes"))
+
+  written = tab.texts(css(".guide p, thead th")).join(" ").lower_ascii()
+  tips = ["Ada", "Milo", "Zoe", "Your notes agree", "Your notes disagree"]
+  explained = tips.filter(tip => written.contains(tip.lower_ascii()))
+  expect tab.count(css("[data-tip]:not(button)"))
+    == explained.sum(tip => tab.count(css("[data-tip='{tip}']")))
+}
+
 test "a stray key doesn't spoil a solved grid" {
   tab = open_tab("/")
   solve(tab)
