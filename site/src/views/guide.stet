@@ -16,7 +16,8 @@ pub view Guide() {
       <h2><Icon name={icons.pencil}/>"Fill the grid"</h2>
       <p>
         "Choose a cell, and then a toy. Use " <b>"Not"</b> " to cross a toy out, and " <b>"Or"</b>
-        " to let another in. There's just one answer, and you never need to guess."
+        " to let another in. A tick on a clue means that your notes agree with it, and a cross that "
+        "your notes disagree. There's just one answer, and you never need to guess."
       </p>
     </div>
     <div>
