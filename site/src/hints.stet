@@ -37,6 +37,8 @@ pub fn ask() {
 
 pub fn explain() {
   asked = @current else return
+
+  // The cell is chosen first, since that would dismiss an explanation.
   cursor.select(asked.hint.spots()[0])
   @request = Request { ..asked, is_explained: true }
 }

@@ -44,7 +44,9 @@ pub view Evidence() {
     >
       <header><h2>"Overheard " <small>"They never fib"</small></h2></header>
       <ul>
-        for index, remark in game.puzzle.remarks key index { <Speech index={index} remark={remark}/> }
+        for index, remark in game.puzzle.remarks key index {
+          <Speech index={index} remark={remark}/>
+        }
       </ul>
     </article>
   </section>

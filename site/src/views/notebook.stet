@@ -12,7 +12,12 @@ import ./rankings { RankingGrid }
 import ./tray { Tray }
 
 pub view Notebook() {
-  <section id="notebook" class="notebook" aria-label="Your notes" on.keydown={keys.press_arrow(event)}>
+  <section
+    id="notebook"
+    class="notebook"
+    aria-label="Your notes"
+    on.keydown={keys.press_arrow(event)}
+  >
     <div class="rankings"><RankingGrid/></div>
     <div class="dock">
       if not game.is_solved and not hints.is_explained { <Tray/> }
