@@ -10,13 +10,22 @@ A logic puzzle in HTML and SVG. Ada, Milo and Zoe have divided the same toys on 
 It's written in Stet, whose pages are experimental. It has only been tried in Chromium.
 
     stet run --watch    # serves it at http://127.0.0.1:8080
-    stet test           # runs the tests, two of which need Chromium
+    stet test           # runs the tests, some of which need Chromium
     stet prove          # proves the claims
     stet release        # writes the site to site/dist
 
+## Open questions for the owner
+
+1. **May a remark repeat part of what the piles show?** Each is judged as a whole, so "The kite is my least favorite" is said though the piles already put the kite below some toys. Of the 381 remarks, 218 name a rank, a top or a bottom, and the piles already rule out some rank for each one's toy. The stricter reading allows only "I like this more than that".
+2. **May a remark give away more than it says?** Each settles the order of two neighbors in a ranking. So two toys that are compared are always neighbors, "in my top two" always means exactly 2nd, and a child's remarks are listed from the top of their ranking down. No puzzle needs this, but a player who notices it has a short cut. Changing this or the first would change the puzzles under saved notes and shared links.
+3. **Should a day be crossed as soon as the notes rule its piles out?** Its cross goes by its replay, which stops at the first open pick. In Gentle 1, the kite as Zoe's favorite can't give Monday's piles, but Monday stays unmarked until Milo's pick is settled. Crossing it at once would do some of the deducing for the player.
+4. **Should Clear all ask first?** Undo takes it back, but not after a reload, or a change in another puzzle or tab.
+5. **Should one unreadable note cost every puzzle's progress?** All 96 are saved as one value, so the page then starts afresh, and keeps the old text aside where no player sees it. Only an edit by hand, or a rollback from a later format, can cause that.
+6. **Should a hint spell out every step?** Its conclusions always follow from its clue. But in 21 of the 949 hints about a day, on the way from blank grids, its sentences and the notes aren't enough, and the player has to work the rest out from the card. Curious 8 has one.
+
 ## The rules that it keeps
 
-These are proved, in site/src/rules. Rankings *fit the notes* if they have each toy that's placed, and none that's crossed out.
+These are proved, in site/src/rules. Rankings *fit the notes* if they have each toy that's placed, and none that's crossed out. Crossings-out under a placed toy don't count until it's lifted.
 
 | Rule | Where |
 |-|-|
@@ -51,15 +60,15 @@ These are proved, in site/src/rules. Rankings *fit the notes* if they have each 
 - The wording of hints. Every sentence on the way through all 96 puzzles is read back and compared with the real picks and ranks. That a hint names no more toys than it has to is tested only by examples.
 - The wording of remarks and replays, the names of ranks and days, the turn order of each scheme, and the cell that a stopped replay leads to.
 - That the page shows all of each puzzle's turns, piles and remarks, for all 96, and all of each hint, for one puzzle of each level.
+- That the selected cell and a hinted clue are scrolled into sight, in a few sizes of window.
+- That progress outlasts a browser that's killed. The test only undoes the saves that such a browser would lose, and a real kill was tried by hand.
 - The rest of what the page draws, and its saving, undo and keys. Most of those tests play a four-toy puzzle.
 
 ## Where the brief left it open
 
 - A pick is settled if the notes leave no doubt about it, even when its rank is still open. If the bear has gone, "bear or car" in both of Milo's top two cells settles that he takes the car.
 - A replay uses only the notes, and never the piles. It follows wrong notes too, and marks each pick that strays. It stops at a child whose notes fit no ranking.
-- A day's cross goes by its replay too, so a day stays open until the replay reaches a stray pick, even if the notes already rule its piles out.
-- A remark compares two toys, names a toy's rank, or puts it in a top or bottom two or three. It's judged as a whole, so "The kite is my least favorite" may be said though the piles already put the kite below some toys.
-- Each remark is there to settle the order of two toys that are neighbors in a ranking. A player who knows that can read more into a remark than it says, but no puzzle needs it.
+- A remark compares two toys, names a toy's rank, or puts it in a top or bottom two or three.
 
 ## The code
 
