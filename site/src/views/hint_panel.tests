@@ -1,4 +1,4 @@
-import test_tabs { BrowserTab, css, open_tab }
+import test_tabs { BoundingBox, BrowserTab, css, open_tab }
 import ../playing { column, fill, put, select, solve }
 import ../rules/grid { candidates }
 import ../rules/hint { next_hint }
@@ -64,6 +64,96 @@ test "whichever clue a hint points at comes into sight" {
   }
 
   expect remarks > 0 and days > 0
+}
+
+data Screen { tab: BrowserTab, width: Int, height: Int }
+
+fn open_screen(slug: Str, width: Int, height: Int) -> Screen {
+  tab = open_tab("/?puzzle={slug}")
+  tab.resize(width, height)
+  Screen { tab, width, height }
+}
+
+fn overlap(a: BoundingBox, b: BoundingBox) -> Bool {
+  a.x < b.x + b.width and b.x < a.x + a.width and a.y < b.y + b.height and b.y < a.y + a.height
+}
+
+fn Screen.expect_inside(self, box: BoundingBox) {
+  expect 0.0 <= box.x and box.x + box.width <= F64(@width)
+  expect 0.0 <= box.y and box.y + box.height <= F64(@height)
+}
+
+// Pointing fails if something is in the way, and moves the target if it has to be scrolled to.
+fn Screen.expect_in_sight(self, target: Str) {
+  box = @tab.bounding_box(target)
+  @expect_inside(box)
+  for y in [2.0, box.height - 2.0] { @tab.point_at(target, box.width / 2.0, y) }
+  expect @tab.bounding_box(target) == box
+}
+
+fn Screen.expect_clue_in_sight(self) {
+  clue = @tab.bounding_box(css(".evidence .hinted"))
+  @expect_inside(clue)
+  expect not @tab.bounding_boxes(css(".hint, .dock, .notebook")).any(box => overlap(box, clue))
+}
+
+fn Screen.expect_nudge_in_sight(self) {
+  @expect_in_sight(css(".hint header p"))
+  @expect_in_sight("Explain")
+}
+
+fn Screen.expect_explanation_in_sight(self) {
+  @expect_in_sight(css(".hint header p"))
+  if @tab.is_visible("Write it in") {
+    @expect_in_sight(css(".reasons"))
+    @expect_in_sight(css(".conclusions"))
+  }
+
+  @expect_in_sight(css(".follow"))
+}
+
+test "on a small phone, a hint is in sight with its remark, and then its explanation is" {
+  set_time_limit(120s)
+  (slug, width, height, nth, remark, concluded) = each(
+    (
+      "gentle-1",
+      375,
+      553,
+      1,
+      "The bear is my least favorite.",
+      "Ada's least favorite is the bear.",
+    ),
+    ("fiendish-2", 375, 667, 16, "I like the bear more than the car.", "Ada's"),
+  )
+
+  screen = open_screen(slug, width, height)
+  tab = screen.tab
+  for _ in 1..nth {
+    for button in ["Hint", "Explain", "Write it in"] { tab.click(button) }
+  }
+
+  tab.click("Hint")
+  expect hint(tab) == ["Look at what Ada said."]
+  expect tab.texts(css(".speech.hinted")) == ["Ada: {remark}"]
+  screen.expect_nudge_in_sight()
+  screen.expect_clue_in_sight()
+  tab.click("Explain")
+  expect tab.has_text(css(".conclusions"), concluded)
+  screen.expect_explanation_in_sight()
+}
+
+test "at 360 by 560, each of Fiendish 2's hints is in sight with its clue" {
+  set_time_limit(120s)
+  screen = open_screen("fiendish-2", 360, 560)
+  for _ in 0..20 {
+    screen.tab.click("Hint")
+    screen.expect_nudge_in_sight()
+    screen.expect_clue_in_sight()
+    screen.tab.click("Explain")
+    screen.tab.click("Write it in")
+  }
+
+  expect screen.tab.is_visible(css(".finish"))
 }
 
 test "a hint finds a wrong note, and rubs out only that" {
