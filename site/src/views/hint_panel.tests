@@ -156,6 +156,77 @@ test "at 360 by 560, each of Fiendish 2's hints is in sight with its clue" {
   expect screen.tab.is_visible(css(".finish"))
 }
 
+// Scrolls to one end of the page, by moving the focus there, and asks for a hint by its key.
+fn Screen.ask_from(self, end: Str) {
+  @tab.focus(css(end))
+  @tab.press("h")
+}
+
+const page_ends = [".masthead button", ".guide summary"]
+
+// These have the narrowest and the widest of each layout, at the least height that's promised.
+const roomy_windows: List<(Int, Int)> = [
+  (340, 550), (736, 550), (737, 550), (1025, 550), (412, 915),
+]
+
+// In these, a clue may have to give way.
+const cramped_windows: List<(Int, Int)> = [(280, 480), (568, 260), (844, 300)]
+
+test "from either end of the page, every hint is in sight with its clue, and so is its explanation" {
+  set_time_limit(120s)
+  (width, height) = each(roomy_windows)
+  screen = open_screen(each("gentle-1", "fiendish-9"), width, height)
+  var asked = 0
+  while not screen.tab.is_visible(css(".finish")) {
+    screen.ask_from(page_ends[asked % 2])
+    screen.expect_nudge_in_sight()
+    screen.expect_clue_in_sight()
+    screen.ask_from(page_ends[asked / 2 % 2])
+    screen.expect_explanation_in_sight()
+    screen.tab.press("enter")
+    asked += 1
+  }
+
+  expect asked >= 4
+}
+
+test "in any window, a hint about a wrong note is in sight, however often it's asked for" {
+  set_time_limit(120s)
+  (width, height) = each(roomy_windows + cramped_windows)
+  screen = open_screen("fiendish-2", width, height)
+  screen.tab.press("c")
+  end = each(page_ends)
+  screen.ask_from(end)
+  expect hint(screen.tab) == ["One of your notes on Ada is wrong."]
+  screen.expect_nudge_in_sight()
+  for _ in 0..2 {
+    screen.ask_from(end)
+    screen.expect_explanation_in_sight()
+  }
+}
+
+test "in a cramped window, a hint's words and buttons come first, and its reasons scroll" {
+  set_time_limit(120s)
+  (width, height) = each(cramped_windows)
+  screen = open_screen("fiendish-9", width, height)
+  tab = screen.tab
+  for asked in 0..6 {
+    screen.ask_from(page_ends[asked % 2])
+    screen.expect_nudge_in_sight()
+    screen.ask_from(page_ends[asked / 2 % 2])
+    screen.expect_in_sight(css(".hint header p"))
+    screen.expect_in_sight("Write it in")
+    heading = tab.bounding_box(css(".hint header"))
+    expect heading.y + heading.height <= tab.bounding_box(css(".reasons")).y
+
+    tab.hover(css(".conclusions"))
+    (last, button) = (tab.bounding_box(css(".conclusions")), tab.bounding_box("Write it in"))
+    screen.expect_inside(last)
+    expect last.y + last.height <= button.y
+    tab.click("Write it in")
+  }
+}
+
 test "a hint finds a wrong note, and rubs out only that" {
   tab = open_tab("/")
   fill(tab, "milo", "Plane Kite")
