@@ -4,7 +4,7 @@ A logic puzzle in HTML and SVG. Ada, Milo and Zoe have divided the same toys on 
 
 - Choose a cell of the grid, and then a toy. **Not** crosses a toy out, and **Or** lets another in.
 - Each day's card follows your notes as far as they go, and **Replay** acts that out.
-- **Hint** points at a clue or at a wrong note, and explains itself if you ask.
+- **Hint** points at a clue or at a wrong note, and explains itself if you ask. The page scrolls to show both the hint and its clue, in any window of at least 340 by 550. In a smaller one the hint comes first, and an explanation that doesn't fit scrolls by itself.
 - Notes are saved in the browser, and the address of a puzzle can be shared.
 
 It's written in Stet, whose pages are experimental. It has only been tried in Chromium.
@@ -60,7 +60,7 @@ These are proved, in site/src/rules. Rankings *fit the notes* if they have each 
 - The wording of hints. Every sentence on the way through all 96 puzzles is read back and compared with the real picks and ranks. That a hint names no more toys than it has to is tested only by examples.
 - The wording of remarks and replays, the names of ranks and days, the turn order of each scheme, and the cell that a stopped replay leads to.
 - That the page shows all of each puzzle's turns, piles and remarks, for all 96, and all of each hint, for one puzzle of each level.
-- That the selected cell and a hinted clue are scrolled into sight, in a few sizes of window.
+- That the selected cell is scrolled into sight, and so are a hint, its clue and its explanation, in a few puzzles and sizes of window.
 - That progress outlasts a browser that's killed. The test only undoes the saves that such a browser would lose, and a real kill was tried by hand.
 - The rest of what the page draws, and its saving, undo and keys. Most of those tests play a four-toy puzzle.
 

@@ -8,7 +8,7 @@ import ./rules/notes { Notes, Spot }
 import ./rules/shelf { PuzzleId }
 
 // A hint first only says where to look, and explains itself if it's asked again.
-data Request { id: PuzzleId, notes: Notes, hint: Hint, is_explained: Bool = false }
+data Request { id: PuzzleId, notes: Notes, hint: Hint, times_asked: Int = 1 }
 
 var request: Request? = none
 
@@ -19,13 +19,26 @@ live current = if @request is some(asked) and asked.id == game.id and asked.note
 }
 
 pub live shown = @current?.hint
-pub live is_explained = @current?.is_explained else false
+pub live is_explained = @current is some(asked) and asked.times_asked > 1
 
 // Without this, the hint would come back if the change that ended it were undone.
 task forget_old_hint {
   run while @request is not none and @current is none
 
   dismiss()
+}
+
+// This runs each time that the player asks. The hint is scrolled to last, so that it's the one to
+// be seen if there isn't room for its clue too.
+task bring_into_sight {
+  run while @current is not none
+  restart on @current
+
+  day = game.puzzle.divisions.find_where(division => points_at(:division(division)))
+  if day is some(index) { Window.scroll_into_view("division-{index}") }
+  said = game.puzzle.remarks.find_where(remark => points_at(:remark(remark)))
+  if said is some(index) { Window.scroll_into_view("remark-{index}") }
+  Window.scroll_into_view("hint")
 }
 
 pub fn ask() {
@@ -40,7 +53,7 @@ pub fn explain() {
 
   // The cell is chosen first, since that would dismiss an explanation.
   cursor.select(asked.hint.spots()[0])
-  @request = Request { ..asked, is_explained: true }
+  @request = Request { ..asked, times_asked: asked.times_asked + 1 }
 }
 
 pub fn dismiss() { @request = none }

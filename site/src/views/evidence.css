@@ -190,6 +190,13 @@ ul {
     scroll-snap-align: center;
   }
 
+  /* A hint may wait at the foot of the window, so its clue leaves room for a long explanation, or
+     for as much of one as a day's card can. */
+  .clue.hinted, .speech.hinted { scroll-margin-bottom: min(25rem, 100dvh - 14rem) }
+
+  /* A day that was scrolled only as far as the edge could snap back out of sight. */
+  .division.hinted { scroll-margin-inline: max(0px, 50vw - 12rem) }
+
   .clue { gap: 0.25rem; padding: 0.4rem 0.6rem 0.6rem }
   .remarks ul { gap: 0.25rem }
   .speech :global(.face) { width: 1.9rem }

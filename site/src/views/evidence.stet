@@ -21,16 +21,6 @@ pub view Evidence() {
   // A toy that's removed from under the pointer never hears it leave.
   task clear_spotlight { @spotlit = none }
 
-  // On a small screen, the clue that a hint points at may be out of sight.
-  task reveal_hinted_clue {
-    restart on hints.shown
-
-    day = game.puzzle.divisions.find_where(division => hints.points_at(:division(division)))
-    if day is some(index) { Window.scroll_into_view("division-{index}") }
-    said = game.puzzle.remarks.find_where(remark => hints.points_at(:remark(remark)))
-    if said is some(index) { Window.scroll_into_view("remark-{index}") }
-  }
-
   <section class="evidence" aria-label="Evidence">
     <div class="days">
       for index, division in game.puzzle.divisions key index {

@@ -1,9 +1,20 @@
+/* While a hint's own place is below the window, it waits at the window's foot. This margin and the
+   hint's cancel out, and only let the hint rise out of the notebook, as far as the page's top. */
+.runway { margin-bottom: 200rem }
+
 .hint {
-  display: grid;
+  position: sticky;
+  bottom: 0.5rem;
+  display: flex;
+  flex-direction: column;
   gap: 0.3rem;
+  max-height: calc(100dvh - 1rem);
+  margin-top: -200rem;
   padding: 0.25rem 0.3rem 0.25rem 0.7rem;
   border-radius: 0.8rem;
-  background: color-mix(in srgb, var(--marker) 22%, transparent);
+  background: color-mix(in srgb, var(--marker) 22%, var(--sheet));
+  box-shadow: 0 0 0 2px var(--marker);
+  scroll-margin-top: 1rem;
   font-size: 0.9rem;
   line-height: 1.35;
   animation: rise-in 0.2s ease-out;
@@ -18,7 +29,14 @@ header {
 
 p { flex: 1; margin: 0 }
 
+.reasoning {
+  display: grid;
+  gap: inherit;
+  overflow-y: auto;
+}
+
 .follow {
-  justify-self: end;
+  flex: none;
+  align-self: end;
   margin: 0 0.25rem 0.3rem;
 }

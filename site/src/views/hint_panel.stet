@@ -13,7 +13,8 @@ pub view HintPanel(hint: Hint) {
     cursor.focus(cursor.spot)
   }
 
-  <div class="hint">
+  <div class="runway"></div>
+  <div id="hint" class="hint">
     <header>
       <Icon name={icons.lightbulb}/>
       <p>
@@ -45,9 +46,11 @@ view Reasoning(step: Step) {
   live conclusions =
     step.findings.map(finding => hint_words.conclusion(finding, step.child, game.toys.size))
 
-  <p class="reasons">{@reasons.join(" ")}</p>
-  <p class="conclusions">
-    if not game.is_blank { "Put that with your notes: " }
-    <b>{@conclusions.join(" ")}</b>
-  </p>
+  <div class="reasoning">
+    <p class="reasons">{@reasons.join(" ")}</p>
+    <p class="conclusions">
+      if not game.is_blank { "Put that with your notes: " }
+      <b>{@conclusions.join(" ")}</b>
+    </p>
+  </div>
 }

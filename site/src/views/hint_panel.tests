@@ -176,6 +176,7 @@ test "from either end of the page, every hint is in sight with its clue, and so 
   set_time_limit(120s)
   (width, height) = each(roomy_windows)
   screen = open_screen(each("gentle-1", "fiendish-9"), width, height)
+  screen.tab.set_reduced_motion(true)  // This halves the test's time.
   var asked = 0
   while not screen.tab.is_visible(css(".finish")) {
     screen.ask_from(page_ends[asked % 2])
@@ -188,6 +189,16 @@ test "from either end of the page, every hint is in sight with its clue, and so 
   }
 
   expect asked >= 4
+}
+
+test "the Explain button brings a day back beside its explanation, after a scroll by hand" {
+  screen = open_screen("curious-8", 375, 553)
+  screen.tab.click("Hint")
+  screen.tab.scroll_by("Explain", 0.0, each(-600.0, 500.0))
+  screen.expect_nudge_in_sight()
+  screen.tab.click("Explain")
+  screen.expect_explanation_in_sight()
+  screen.expect_clue_in_sight()
 }
 
 test "in any window, a hint about a wrong note is in sight, however often it's asked for" {
