@@ -1,10 +1,10 @@
 import ./division { Piles }
-import ./grid { blank_grid, candidates }
+import ./grid { Grid, blank_grid, candidates }
 import ./helpers { toys_of }
 import ./hint { next_hint }
 import ./notes { Notes }
 import ./setter { set_puzzle }
-import ./shelf { Level }
+import ./shelf { Level, PuzzleId }
 
 test "a conclusion names what's kept or what's dropped, whichever is shorter" {
   expect conclusion(Finding { rank: 0, kept: toys_of("bc"), dropped: toys_of("d") }, :zoe, 6)
@@ -26,6 +26,66 @@ test "a toy is said to be passed over only if it is in every possible play" {
     == ["With every toy to choose from, Ada must have taken the bear or frog."]
   expect tell_turns(division, :milo, toys_of("bcdf"), open)
     == ["With three toys to choose from, Milo must have taken the car, over the duck."]
+}
+
+// The reasons and the conclusions of the hint that these notes get.
+fn explanation(puzzle: Puzzle, noted: Grid) -> (List<Text>, Text) {
+  some(:step(step)) = next_hint(puzzle, noted) else panic("the notes are wrong, or finished")
+  conclusions = step.findings.map(finding => conclusion(finding, step.child, puzzle.toys.size))
+  (reasons(step, puzzle.toys, candidates(noted)), conclusions.join(" "))
+}
+
+// The hint that comes after `nth` - 1 have been written in, from a blank grid.
+fn nth_explanation(level: Level, number: Int, nth: Int) -> (List<Text>, Text) {
+  puzzle = set_puzzle(PuzzleId { level, number })
+  var written = Notes.blank(puzzle.toys.size)
+  for _ in 1..nth {
+    hint = next_hint(puzzle, written.grid(puzzle.toys)) else panic("the hints ran out")
+    hint.write_in(edit written, puzzle)
+  }
+
+  explanation(puzzle, written.grid(puzzle.toys))
+}
+
+test "Curious 8's 4th hint says what Milo took the car over" {
+  (told, concluded) = nth_explanation(:curious, 8, 4)
+  expect told == [
+    "With every toy to choose from, Milo must have taken the plane.",
+    "With two toys to choose from, Milo must have taken the car.",
+    "The bear or train was also on offer.",
+  ]
+
+  expect concluded
+    == "Milo's favorite is the plane. Milo's 2nd favorite is the car or frog. "
+      + "Milo's least favorite is the bear or frog."
+}
+
+test "Tricky 15's 3rd hint says what Zoe took the robot over" {
+  (told, concluded) = nth_explanation(:tricky, 15, 3)
+  expect told[1..] == [
+    "With two toys to choose from, Zoe must have taken the robot.",
+    "The car or train was also on offer.",
+  ]
+
+  expect concluded == "Zoe's favorite is the kite. Zoe's 5th favorite is the car or train."
+}
+
+test "Tricky 3's 5th hint says what was on offer when Zoe took the bear" {
+  (told, concluded) = nth_explanation(:tricky, 3, 5)
+  expect told == [
+    "With four toys to choose from, Zoe must have taken the train, over the bear.",
+    "With three toys to choose from, Zoe must have taken the bear.",
+    "The plane or robot was also on offer.",
+  ]
+
+  expect concluded == "Zoe's 4th favorite is the plane."
+}
+
+test "Gentle 1's 6th hint needs only its one sentence" {
+  (told, concluded) = nth_explanation(:gentle, 1, 6)
+  expect told
+    == ["With three toys to choose from, Milo must have taken the bear, over the kite and robot."]
+  expect concluded == "Milo's 2nd favorite is the bear."
 }
 
 // What follows reads a hint's sentences as a player would, and shares no code with their writer.
