@@ -1,0 +1,139 @@
+// Reads a hint about a day as a player would who has only its words and their notes on the child.
+// It shares no code with the hint's writer.
+import random
+import ./cast { Child, Toy }
+import ./grid { candidates }
+import ./hint { next_hint }
+import ./hint_words { conclusion, reasons }
+import ./notes { Notes, Spot }
+import ./puzzle { Puzzle }
+import ./setter { set_puzzle }
+import ./shelf { Level, PuzzleId }
+
+// The child took one of `taken`, and left one toy from each list in `left`.
+data Turn { offered: Int, taken: List<Toy>, left: List<List<Toy>> }
+
+// One toy was taken over another.
+type Pair = (Toy, Toy)
+
+// One pair from each list in `overs` happened, at some turn.
+data Reading { turns: List<Turn> = [], overs: List<List<Pair>> = [] }
+
+fn toys_named(text: Str) -> List<Toy> { Toy.all.filter(toy => text.contains(toy.name)) }
+
+fn read_reasons(told: [Text], child: Child, toy_count: Size) -> Reading {
+  offers = ["two toys", "three toys", "four toys", "five toys", "six toys"]
+  var reading = Reading {}
+  for line in told {
+    if line.cut_text(" to choose from, {child.label} must have taken ") is (offer, some(rest)) {
+      (taken, passed) = rest.cut_text(", over ")
+      reading.turns.push(Turn {
+        offered: offers.find_where(it => offer == "With {it}").map(at => at + 2) else toy_count,
+        taken: toys_named(taken),
+        left: toys_named(passed else "").map(toy => [toy]),
+      })
+    } else if line.strip_suffix(" was also on offer.") is some(either) {
+      expect either.contains(" or ")
+      reading.turns[reading.turns.size - 1].left.push(toys_named(either))
+    } else if line.strip_prefix("At some point, {child.label} must have taken ") is some(rest) {
+      reading.overs.push(rest.split_text(", or ").list().map(read_pair))
+    } else {
+      panic("a line makes no sense: {line}")
+    }
+  }
+
+  reading
+}
+
+fn read_pair(text: Str) -> Pair {
+  (taken, some(left)) = text.cut_text(" over ") else panic("this isn't a pair: {text}")
+  (toys_named(taken)[0], toys_named(left)[0])
+}
+
+fn subsets(toys: [Toy], size: Int) -> List<List<Toy>> {
+  if size == 0 { return [[]] }
+  if toys.size < size { return [] }
+  subsets(toys[1..], size - 1).map(rest => toys[..1] + rest) + subsets(toys[1..], size)
+}
+
+// Whether the turns could go as they're told, whatever the others take in between. `remaining` is
+// in the order that the child likes it, and `so_far` has the pairs from earlier turns.
+fn could_happen(turns: [Turn], overs: [List<Pair>], remaining: [Toy], so_far: [Pair]) -> Bool {
+  turn = turns.first() else return overs.all(pairs => pairs.any(pair => so_far.has(pair)))
+  for at, pick in remaining {
+    if not turn.taken.has(pick) { continue }
+    for left in subsets(remaining[at + 1..], turn.offered - 1) {
+      if turn.left.all(either => either.any(toy => left.has(toy)))
+          and could_happen(turns[1..], overs, left, so_far + left.map(toy => (pick, toy))) {
+        return true
+      }
+    }
+  }
+
+  false
+}
+
+fn fits_reasons(rankings: [List<Toy>], told: [Text], child: Child) -> List<Toy>? {
+  reading = read_reasons(told, child, (try rankings.first()).size)
+  rankings.first_where(ranking => could_happen(reading.turns, reading.overs, ranking, []))
+}
+
+// Follows hints to the finish, and returns how many had more than a sentence for each turn.
+fn read_to_the_finish(puzzle: Puzzle, start: Notes) -> Int {
+  toys = puzzle.toys
+  var written = copy start, longer = 0
+  while next_hint(puzzle, written.grid(toys)) is some(hint) {
+    if hint is :step(step) and step.clue is :division(_) {
+      open = candidates(written.grid(toys))
+      told = reasons(step, toys, open)
+      expect fits_reasons([puzzle.answer.of(step.child)], told, step.child) is not none
+
+      // These fit the notes, and go against something that the hint concludes.
+      rivals = step.findings.flat_map(finding => {
+        said = conclusion(finding, step.child, toys.size)
+        (named, is_denial) = (toys_named(said), said.contains(" isn't "))
+        open.of(step.child).filter(ranking => named.has(ranking[finding.rank]) == is_denial)
+      })
+
+      expect fits_reasons(rivals, told, step.child) is none
+
+      // Each further sentence is needed.
+      for at, line in told {
+        if line.starts_with("With ") { continue }
+        expect fits_reasons(rivals, told[..at] + told[at + 1..], step.child) is not none
+      }
+
+      if told.any(line => not line.starts_with("With ")) { longer += 1 }
+    }
+
+    hint.write_in(edit written, puzzle)
+  }
+
+  longer
+}
+
+test "from blank grids, each hint's reasons are enough for its conclusions, and none is spare" {
+  set_time_limit(120s)
+  (level, longer) = each((Level.gentle, 0), (:curious, 2), (:tricky, 6), (:fiendish, 12))
+  expect longer == level.puzzles().sum(id => {
+    read_to_the_finish(set_puzzle(id), Notes.blank(level.toy_count))
+  })
+}
+
+test "from any right notes, the same holds" (id: PuzzleId, seed: u64) {
+  set_time_limit(120s)
+  puzzle = set_puzzle(id)
+  var written = Notes.blank(puzzle.toys.size), rng = random.new(seed)
+  for child in Child.all {
+    percent = rng.below(60)
+    for rank, right in puzzle.answer.of(child) {
+      for toy in puzzle.toys {
+        if toy != right and rng.below(100) < percent {
+          written.toggle(Spot { child, rank }, toy, puzzle.toys)
+        }
+      }
+    }
+  }
+
+  _ = read_to_the_finish(puzzle, written)
+}
