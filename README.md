@@ -21,7 +21,6 @@ It's written in Stet, whose pages are experimental. It has only been tried in Ch
 3. **Should a day be crossed as soon as the notes rule its piles out?** Its cross goes by its replay, which stops at the first open pick. In Gentle 1, the kite as Zoe's favorite can't give Monday's piles, but Monday stays unmarked until Milo's pick is settled. Crossing it at once would do some of the deducing for the player.
 4. **Should Clear all ask first?** Undo takes it back, but not after a reload, or a change in another puzzle or tab.
 5. **Should one unreadable note cost every puzzle's progress?** All 96 are saved as one value, so the page then starts afresh, and keeps the old text aside where no player sees it. Only an edit by hand, or a rollback from a later format, can cause that.
-6. **Should a hint spell out every step?** Its conclusions always follow from its clue. But in 21 of the 949 hints about a day, on the way from blank grids, its sentences and the notes aren't enough, and the player has to work the rest out from the card. Curious 8 has one.
 
 ## The rules that it keeps
 
@@ -45,6 +44,8 @@ These are proved, in site/src/rules. Rankings *fit the notes* if they have each 
 | Otherwise its conclusions follow from the notes and the one clue that it points at, and are true of the answer. | hint |
 | Writing a hint in crosses out something new, and only what that clue rules out. Rubbing out a wrong note leaves its cell right, and changes no other. The crossings-out under a wrong toy stay, unless one of them is wrong too. | hint, hint_proofs |
 | Each time that a hint says a child "must have taken" one of some toys "over" others, that's so for all the rankings that fit the notes and give that day's piles. | choices |
+| So is whatever it adds about what else was on offer, or about which toy was taken over which. | details |
+| What a hint says of a child's turns, with the notes on that child, is enough for each of its conclusions. No ranking that goes against one fits both, whatever the other children pick. | details |
 | The points are as the page describes them, and the most even days are all those with the smallest gap between the luckiest child and the unluckiest. | fairness |
 
 ### Where the proofs stop
@@ -58,6 +59,7 @@ These are proved, in site/src/rules. Rankings *fit the notes* if they have each 
 - The setter finds all 96 puzzles, and they don't change. Each has at most five remarks, and needs every one. Its toys are in alphabetical order, so a pile gives away nothing about the picking.
 - Following hints reaches the finish without a panic, in every puzzle from a blank grid, and in generated ones from generated marks. A hint has at most three conclusions.
 - The wording of hints. Every sentence on the way through all 96 puzzles is read back and compared with the real picks and ranks. That a hint names no more toys than it has to is tested only by examples.
+- That a hint's sentences, once they're in words, are still enough for its conclusions, and that each added one is needed. They're read back in all 96 puzzles from a blank grid, and from generated right notes. That the search for the added ones ends is tested there too. That they're the briefest is tested only by examples.
 - The wording of remarks and replays, the names of ranks and days, the turn order of each scheme, and the cell that a stopped replay leads to.
 - That the page shows all of each puzzle's turns, piles and remarks, for all 96, and all of each hint, for one puzzle of each level.
 - That the selected cell is scrolled into sight, and so are a hint, its clue and its explanation, in a few puzzles and sizes of window.
@@ -68,6 +70,7 @@ These are proved, in site/src/rules. Rankings *fit the notes* if they have each 
 
 - A pick is settled if the notes leave no doubt about it, even when its rank is still open. If the bear has gone, "bear or car" in both of Milo's top two cells settles that he takes the car.
 - A replay uses only the notes, and never the piles. It follows wrong notes too, and marks each pick that strays. It stops at a child whose notes fit no ranking.
+- A hint about a day has a sentence for each of the child's choices, and doesn't argue why a pick was forced. Where those and the notes aren't enough, it adds the fewest words that are, in sentences of two kinds. One is "The bear or train was also on offer." The other, for when that depends on what was taken, is "At some point, Zoe must have taken the robot over the plane, or the robot over the ship."
 - A remark compares two toys, names a toy's rank, or puts it in a top or bottom two or three.
 
 ## The code

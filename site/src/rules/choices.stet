@@ -57,7 +57,7 @@ pub fn choices(division: Division, child: Child, toys: [Toy], open: Candidates) 
   found
 }
 
-spec fn Choice.happens_in(self, picks: [Toy]) -> Bool {
+pub spec fn Choice.happens_in(self, picks: [Toy]) -> Bool {
   @turn < picks.size
     and @taken.has(picks[@turn])
     and every toy in @passed { picks[@turn + 1..].has(toy) }

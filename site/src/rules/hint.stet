@@ -180,7 +180,7 @@ spec fn agree(found: [Finding]) -> Bool {
   }
 }
 
-fn keeps(found: [Finding], ranking: [Toy]) -> Bool {
+pub fn keeps(found: [Finding], ranking: [Toy]) -> Bool {
   found.all(finding => {
     ranking.get(finding.rank) is some(toy)
       and finding.kept.has(toy)

@@ -1,6 +1,7 @@
 // Puts a hint into English: where to look, what's to be seen there, and what follows.
 import ./cast { Child, Toy }
 import ./choices { Choice, choices }
+import ./details { details }
 import ./division { Division }
 import ./grid { Candidates }
 import ./hint { Finding, Step }
@@ -24,12 +25,32 @@ pub fn reasons(step: Step, toys: [Toy], open: Candidates) -> List<Text> {
     :remark(remark) => [
       "{step.child.label} said, “{words.plain(words.say(remark.opinion, toys.size))}”",
     ]
-    :division(division) => tell_turns(division, step.child, toys, open)
+    :division(division) => tell_turns(division, step.child, step.findings, toys, open)
   }
 }
 
-fn tell_turns(division: Division, child: Child, toys: [Toy], open: Candidates) -> List<Text> {
-  choices(division, child, toys, open).map(choice => tell_choice(choice, child, toys.size))
+fn tell_turns(
+  division: Division,
+  child: Child,
+  found: [Finding],
+  toys: [Toy],
+  open: Candidates,
+) -> List<Text> {
+  told = choices(division, child, toys, open)
+  extra = details(division, child, told, found, toys, open)
+  var lines = List<Text>()
+  for choice in told {
+    lines.push(tell_choice(choice, child, toys.size))
+    for detail in extra {
+      if detail is :on_offer(turn, left) and turn == choice.turn { lines.push(tell_offer(left)) }
+    }
+  }
+
+  for detail in extra {
+    if detail is :taken_over(pairs) { lines.push(tell_pairs(pairs, child)) }
+  }
+
+  lines
 }
 
 fn tell_choice(choice: Choice, child: Child, toy_count: Size) -> Text {
@@ -42,6 +63,16 @@ fn tell_choice(choice: Choice, child: Child, toy_count: Size) -> Text {
   }
 
   "With {on_offer} to choose from, {child.label} must have taken {the_toys(choice.taken, "or")}{ending}."
+}
+
+// The toys and pairs are in alphabetical order, like those of every other sentence.
+fn tell_offer(left: [Toy]) -> Text {
+  "The {words.series(left.map(toy => Text(toy.name)).sorted(), "or")} was also on offer."
+}
+
+fn tell_pairs(pairs: [(Toy, Toy)], child: Child) -> Text {
+  ways = pairs.map(((taken, left)) => "the {taken.name} over the {left.name}").sorted()
+  "At some point, {child.label} must have taken {ways.join(", or ")}."
 }
 
 // Names the toys that are kept, or those that are dropped if that's shorter.

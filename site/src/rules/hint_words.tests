@@ -1,6 +1,7 @@
+import ./details { Detail }
 import ./division { Piles }
 import ./grid { Grid, blank_grid, candidates }
-import ./helpers { toys_of }
+import ./helpers { grid_of, toys_of }
 import ./hint { next_hint }
 import ./notes { Notes }
 import ./setter { set_puzzle }
@@ -22,9 +23,9 @@ test "a toy is said to be passed over only if it is in every possible play" {
 
   // These leave two plays: bear, car, duck, frog, and frog, car, duck, bear.
   open = candidates(blank_grid(toys_of("bcdf")))
-  expect tell_turns(division, :ada, toys_of("bcdf"), open)
+  expect tell_turns(division, :ada, [], toys_of("bcdf"), open)
     == ["With every toy to choose from, Ada must have taken the bear or frog."]
-  expect tell_turns(division, :milo, toys_of("bcdf"), open)
+  expect tell_turns(division, :milo, [], toys_of("bcdf"), open)
     == ["With three toys to choose from, Milo must have taken the car, over the duck."]
 }
 
@@ -88,6 +89,41 @@ test "Gentle 1's 6th hint needs only its one sentence" {
   expect concluded == "Milo's 2nd favorite is the bear."
 }
 
+test "where what was on offer depends on what was taken, a hint pairs the two" {
+  (told, concluded) = nth_explanation(:fiendish, 9, 5)
+  expect told[1..] == [
+    "With three toys to choose from, Zoe must have taken the plane or robot.",
+    "At some point, Zoe must have taken the robot over the plane, or the robot over the ship.",
+  ]
+
+  expect concluded == "Zoe's 5th favorite is the car or frog. Zoe's 4th favorite isn't the robot."
+}
+
+test "each further sentence about a turn follows that turn's own" {
+  puzzle = set_puzzle(PuzzleId { level: :fiendish, number: 3 })
+  noted = grid_of(
+    puzzle.toys,
+    "? bcpt st bkpt ps bkp crs",
+    "bkt ks bkprs cpst bcps r bks",
+    "bckps bckprs bcpst bck crs c t",
+  )
+
+  expect explanation(puzzle, noted).0 == [
+    "With five toys to choose from, Ada must have taken the car or kite, over the robot.",
+    "The bear or ship was also on offer.",
+    "The bear or train was also on offer.",
+    "With two toys to choose from, Ada must have taken the car or kite, over the robot.",
+    "At some point, Ada must have taken the car over the plane, or the kite over the car.",
+  ]
+}
+
+test "the search for the briefest details counts their words rightly" {
+  left = toys_of("bcdf")[..each(2..=4)].list()
+  pairs = left[1..].map(toy => (Toy.bear, toy))
+  expect tell_offer(left).words().list().size == Detail.on_offer(1, left).word_count()
+  expect tell_pairs(pairs, :zoe).words().list().size == Detail.taken_over(pairs).word_count()
+}
+
 // What follows reads a hint's sentences as a player would, and shares no code with their writer.
 
 fn toys_named(text: Str) -> List<Toy> { Toy.all.filter(toy => text.contains(toy.name)) }
@@ -141,7 +177,10 @@ test "all that the hints say, on the way through every puzzle, really happened" 
           )
           expect puzzle.divisions[day else panic("a nudge names no day")] == division
           expect told.size > 0
-          expect_true_turns(told, puzzle, division, step.child)
+
+          // The other sentences are read in hint_reading.tests.
+          turns = told.filter(line => line.starts_with("With "))
+          expect_true_turns(turns, puzzle, division, step.child)
         }
         :remark(remark) => {
           expect nudge(step, puzzle) == "Look at what {remark.speaker.label} said."
