@@ -4,7 +4,7 @@ import ./choices { Choice, a_toy_that_is_left_is_liked_less }
 import ./clue { Opinion }
 import ./deduction { possible_plays }
 import ./division { Division }
-import ./grid { Candidates, fits, orders_that_fit }
+import ./grid { Candidates, orders_that_fit }
 import ./hint { Finding, keeps }
 import ./picking { Rankings, are_rankings_of, every_toy_is_taken, is_ranking_of, play }
 
@@ -136,7 +136,6 @@ proof fn a_play_tells_a_true_story(toys: [Toy], rankings: Rankings, turns: [Chil
   prove every it in story {
     Opinion.prefers(it.taken, it.left).is_true_of(rankings.of(child))
   } by {
-    prove story.has(it)
     a_toy_that_is_left_is_liked_less(toys, rankings, turns, it.turn, it.left)
   }
 }
