@@ -14,14 +14,6 @@ It's written in Stet, whose pages are experimental. It has only been tried in Ch
     stet prove          # proves the claims
     stet release        # writes the site to site/dist
 
-## Open questions for the owner
-
-1. **May a remark repeat part of what the piles show?** Each is judged as a whole, so "The kite is my least favorite" is said though the piles already put the kite below some toys. Of the 381 remarks, 218 name a rank, a top or a bottom, and the piles already rule out some rank for each one's toy. The stricter reading allows only "I like this more than that".
-2. **May a remark give away more than it says?** Each settles the order of two neighbors in a ranking. So two toys that are compared are always neighbors, "in my top two" always means exactly 2nd, and a child's remarks are listed from the top of their ranking down. No puzzle needs this, but a player who notices it has a short cut. Changing this or the first would change the puzzles under saved notes and shared links.
-3. **Should a day be crossed as soon as the notes rule its piles out?** Its cross goes by its replay, which stops at the first open pick. In Gentle 1, the kite as Zoe's favorite can't give Monday's piles, but Monday stays unmarked until Milo's pick is settled. Crossing it at once would do some of the deducing for the player.
-4. **Should Clear all ask first?** Undo takes it back, but not after a reload, or a change in another puzzle or tab.
-5. **Should one unreadable note cost every puzzle's progress?** All 96 are saved as one value, so the page then starts afresh, and keeps the old text aside where no player sees it. Only an edit by hand, or a rollback from a later format, can cause that.
-
 ## The rules that it keeps
 
 These are proved, in site/src/rules. Rankings *fit the notes* if they have each toy that's placed, and none that's crossed out. Crossings-out under a placed toy don't count until it's lifted.
@@ -72,6 +64,14 @@ These are proved, in site/src/rules. Rankings *fit the notes* if they have each 
 - A replay uses only the notes, and never the piles. It follows wrong notes too, and marks each pick that strays. It stops at a child whose notes fit no ranking.
 - A hint about a day has a sentence for each of the child's choices, and doesn't argue why a pick was forced. Where those and the notes aren't enough, it adds the fewest words that are, in sentences of two kinds. One is "The bear or train was also on offer." The other, for when that depends on what was taken, is "At some point, Zoe must have taken the robot over the plane, or the robot over the ship."
 - A remark compares two toys, names a toy's rank, or puts it in a top or bottom two or three.
+
+## Settled choices and limits
+
+- **A remark is judged as a whole,** so it may repeat part of what the piles show. "The kite is my least favorite" is said though the piles already put the kite below some toys.
+- **Each remark settles two neighbors in a ranking.** So two toys that are compared are always neighbors, "in my top two" always means exactly 2nd, and a child's remarks are listed from the top of their ranking down. No puzzle needs this, but a player who notices it has a short cut.
+- **A day's cross goes by its replay,** and the deducing is left to the player. In Gentle 1, the kite as Zoe's favorite can't give Monday's piles, but Monday stays unmarked until Milo's pick is settled.
+- **Clear all doesn't ask first,** since Undo is beside it. Undo can't take it back after a reload, or a change in another puzzle or tab.
+- **An unreadable save starts the page afresh.** All 96 puzzles are saved as one value, and the old text is kept aside where no player sees it. Only an edit by hand, or a rollback from a later format, can cause that.
 
 ## The code
 
