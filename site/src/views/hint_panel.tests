@@ -238,6 +238,21 @@ test "in a cramped window, a hint's words and buttons come first, and its reason
   }
 }
 
+test "reasons that are too long for the window start at their top, and scroll to their end" {
+  screen = open_screen("tricky-2", 320, 240)
+  tab = screen.tab
+  for _ in 0..2 { tab.press("h") }
+  screen.expect_in_sight("Write it in")
+  room = tab.bounding_box(css(".reasoning"))
+  screen.expect_inside(room)
+  expect tab.bounding_box(css(".reasons")).y == room.y
+  before = tab.bounding_box(css(".conclusions"))
+  expect before.y + before.height > room.y + room.height + 1.0
+  tab.scroll_by(css(".reasoning"), 0.0, 400.0)
+  after = tab.bounding_box(css(".conclusions"))
+  expect after.y + after.height <= room.y + room.height + 1.0
+}
+
 test "a hint finds a wrong note, and rubs out only that" {
   tab = open_tab("/")
   fill(tab, "milo", "Plane Kite")
