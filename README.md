@@ -3,6 +3,7 @@
 A logic puzzle in HTML and SVG. Ada, Milo and Zoe have divided the same toys on several days, taking turns in a different order each day. You see the turns, the piles that came of them and a few remarks, and work out how each child ranks every toy. There are 96 puzzles, with four to seven toys.
 
 - Choose a cell of the grid, and then a toy. **Not** crosses a toy out, and **Or** lets another in.
+- **Compare**, under a child's column, notes that they like one toy more than one or several others.
 - Each day's card follows your notes as far as they go, and **Replay** acts that out.
 - **Hint** points at a clue or at a wrong note, and explains itself if you ask. The page scrolls to show both the hint and its clue, in any window of at least 340 by 550. In a smaller one the hint comes first, and an explanation that doesn't fit scrolls by itself.
 - Notes are saved in the browser, and the address of a puzzle can be shared.
@@ -57,6 +58,18 @@ These are proved, in site/src/rules. Rankings *fit the notes* if they have each 
 - That the selected cell is scrolled into sight, and so are a hint, its clue and its explanation, in a few puzzles and sizes of window.
 - That progress outlasts a browser that's killed. The test only undoes the saves that such a browser would lose, and a real kill was tried by hand.
 - The rest of what the page draws, and its saving, undo and keys. Most of those tests play a four-toy puzzle.
+
+## Comparisons
+
+A *comparison* is a note such as "Ada likes the kite more than the robot".
+
+- One writing names a toy and any others that the child likes less, and makes a comparison for each. A toy can't be compared with itself. One that's already there stays as it is, and its reverse is replaced.
+- Only those that were written are listed, under the child's column, and any one can be rubbed out alone. They never change a cell's marks, and a cell's marks never change them.
+- They count in replays, ticks, crosses, faint toys, hints and the finish. A solved puzzle's can only be changed by Undo or Clear all.
+- Wrong ones are accepted. If a child's cells fit a ranking, but none fits with their comparisons, the page says to check the comparisons.
+- A hint points at wrong cells first. Then come Ada's, Milo's and Zoe's wrong comparisons, in alphabetical order of the toy liked more, and then of the other.
+- With right notes, a hint takes them as known, and each of its conclusions rules out a ranking that still fits. It writes only in cells.
+- A writing or a rubbing out is one step for Undo. They're saved with their puzzle, and one is enough to make it "started".
 
 ## Where the brief left it open
 
