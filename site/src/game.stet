@@ -28,7 +28,7 @@ pub live toys = @puzzle.toys
 pub live noted = @written.grid(@toys)
 
 // The rankings that fit each child's notes, and the toys that those leave for each cell.
-pub live candidates = grid.candidates(@noted)
+pub live candidates = @written.rankings(@toys)
 
 pub live possible =
   for_each_child(child => grid.narrowed_to(@noted.of(child), @candidates.of(child)))

@@ -1,6 +1,7 @@
 // Short ways to write toys and notes in tests.
-import ./cast { Toy }
+import ./cast { Child, Toy }
 import ./grid { Column, Grid }
+import ./notes { Notes }
 
 // Reads toys from their initials, as in "kbd".
 pub fn toys_of(initials: Str) -> List<Toy> {
@@ -16,4 +17,16 @@ pub fn column_of(toys: [Toy], notes: Str) -> Column {
 
 pub fn grid_of(toys: [Toy], ada: Str, milo: Str, zoe: Str) -> Grid {
   Grid { ada: column_of(toys, ada), milo: column_of(toys, milo), zoe: column_of(toys, zoe) }
+}
+
+// Makes some writings, as in "k>r p>bk" for the kite over the robot, and the plane over two toys.
+pub fn compare(edit notes: Notes, child: Child, writings: Str) {
+  for writing in writings.words() {
+    notes.compare(child, toys_of(writing[..1])[0], toys_of(writing[2..]))
+  }
+}
+
+// A child's comparisons, one by one, as in "k>r p>b p>k".
+pub fn compared(notes: Notes, child: Child) -> Text {
+  notes.comparisons.of(child).listed().map(it => "{it.better.initial}>{it.worse.initial}").join(" ")
 }

@@ -1,8 +1,9 @@
-// What the player has written in the grid of children against ranks.
+// What the player has written: marks in the grid of children against ranks, and comparisons.
 import json { Json }
 import ./cast { Child, Toy, Trio, for_each_child }
-import ./grid { Grid, fits }
-import ./picking { is_ranking_of }
+import ./comparison { Comparison, Comparisons }
+import ./grid { Candidates, Grid, candidates, fits }
+import ./picking { Ranking, is_ranking_of }
 
 pub data Spot { child: Child, rank: Size }
 
@@ -13,7 +14,10 @@ pub fn Cell.allows(self, toy: Toy) -> Bool {
   if @placed is some(placed) { placed == toy } else { not @crossed.has(toy) }
 }
 
-pub type Notes { pub readonly cells: Trio<List<Cell>> }
+pub type Notes {
+  pub readonly cells: Trio<List<Cell>>,
+  pub readonly comparisons: Trio<Comparisons> = for_each_child(_ => Comparisons()),
+}
   // No toy is placed twice in one child's ranking.
   claim has_no_repeats(@cells.ada) and has_no_repeats(@cells.milo) and has_no_repeats(@cells.zoe)
 
@@ -30,6 +34,7 @@ fn has_no_repeats(cells: [Cell]) -> Bool {
 pub fn Notes.blank(toy_count: Size) -> Notes {
   claim result.has_ranks(toy_count)
   claim every child: Child { result.cells.of(child).all(cell => cell == Cell {}) }
+  claim every child: Child { result.comparisons.of(child).all.is_empty() }
 
   Notes { cells: for_each_child(_ => List.filled(toy_count, Cell {})) }
 }
@@ -40,7 +45,7 @@ pub fn Notes.has_ranks(self, count: Size) -> Bool {
 
 pub fn Notes.at(self, spot: Spot) -> Cell { @cells.of(spot.child)[spot.rank] }
 
-// The toys that each cell allows. Replays, ticks and hints all start from this.
+// The toys that each cell allows.
 pub fn Notes.grid(self, toys: [Toy]) -> Grid {
   claim every child: Child { result.of(child).size == @cells.of(child).size }
   claim every child: Child {
@@ -70,7 +75,7 @@ pub spec fn Notes.agree_with(self, child: Child, ranking: [Toy]) -> Bool {
   }
 }
 
-// The rankings that "fit the notes" are just those that agree with the player's marks.
+// The rankings that fit the grid are just those that agree with the player's marks.
 pub proof fn the_grid_says_what_the_marks_say(
   notes: Notes,
   toys: [Toy],
@@ -84,10 +89,50 @@ pub proof fn the_grid_says_what_the_marks_say(
   if fits(ranking, notes.grid(toys).of(child)) { pigeonhole(ranking, toy => toy, toys) }
 }
 
-// Whether every cell but this one is as it was, except that a toy may have been lifted from
-// another of the same child's ranks.
+// The rankings that fit the notes. Replays, ticks, hints and the finish all start from these.
+pub fn Notes.rankings(self, toys: [Toy]) -> Candidates {
+  claim every child: Child {
+    every ranking: Ranking {
+      result.of(child).has(ranking)
+        == (fits(ranking, @grid(toys).of(child)) and @comparisons.of(child).are_true_of(ranking))
+    }
+  }
+
+  claim if toys.all_distinct(toy => toy) {
+    every child: Child { result.of(child).all_distinct(ranking => ranking) }
+  }
+
+  by_cells = candidates(@grid(toys))
+  for_each_child(child => {
+    by_cells.of(child).filter(ranking => @comparisons.of(child).are_true_of(ranking))
+  })
+}
+
+// Whether this is a ranking of the toys that keeps the child's cells and all of their comparisons.
+pub spec fn Notes.are_kept_by(self, child: Child, ranking: [Toy], toys: [Toy]) -> Bool {
+  is_ranking_of(ranking, toys)
+    and @agree_with(child, ranking)
+    and every it in @comparisons.of(child).all {
+      any rank, toy in ranking { toy == it.better and ranking[rank + 1..].has(it.worse) }
+    }
+}
+
+pub proof fn the_rankings_are_those_that_keep_the_notes(
+  notes: Notes,
+  toys: [Toy],
+  child: Child,
+  ranking: Ranking,
+) {
+  require notes.has_ranks(toys.size)
+  claim notes.rankings(toys).of(child).has(ranking) == notes.are_kept_by(child, ranking, toys)
+
+  the_grid_says_what_the_marks_say(notes, toys, child, ranking)
+}
+
+// Whether every comparison, and every cell but this one, is as it was, except that a toy may have
+// been lifted from another of the same child's ranks.
 pub spec fn Notes.differ_only_at(self, before: Notes, spot: Spot, lifted: Toy?) -> Bool {
-  every child: Child {
+  @comparisons == before.comparisons and every child: Child {
     @cells.of(child).size == before.cells.of(child).size
       and every rank, cell in before.cells.of(child) {
         if child != spot.child or rank != spot.rank {
@@ -177,6 +222,39 @@ pub fn Notes.keep_only(edit self, spot: Spot, kept: [Toy], toys: [Toy]) {
 
 fn Notes.pencil(edit self, spot: Spot, take crossed: List<Toy>) {
   @cells.of(spot.child)[spot.rank] = Cell { placed: none, crossed }
+}
+
+// Whether every cell, and every other child's comparisons, are as they were.
+pub spec fn Notes.differ_only_in_comparisons(self, before: Notes, child: Child) -> Bool {
+  @cells == before.cells and every other: Child {
+    other == child or @comparisons.of(other) == before.comparisons.of(other)
+  }
+}
+
+// Notes that a child likes one toy more than each of the others. Each replaces its reverse.
+pub fn Notes.compare(edit self, child: Child, better: Toy, others: [Toy]) {
+  require not others.has(better)
+  claim every it: Comparison {
+    @comparisons.of(child).all.has(it)
+      == ((it.better == better and others.has(it.worse))
+        or ((old self).comparisons.of(child).all.has(it)
+          and not (it.worse == better and others.has(it.better))))
+  }
+
+  claim @differ_only_in_comparisons(old self, child)
+
+  for worse in others { @comparisons.of(child).write(Comparison { better, worse }) }
+}
+
+pub fn Notes.rub_out(edit self, child: Child, gone: Comparison) {
+  claim every it: Comparison {
+    @comparisons.of(child).all.has(it)
+      == ((old self).comparisons.of(child).all.has(it) and it != gone)
+  }
+
+  claim @differ_only_in_comparisons(old self, child)
+
+  @comparisons.of(child).rub_out(gone)
 }
 
 // What a cell shows. A toy is `inferred` if the rest of its column leaves nothing else.

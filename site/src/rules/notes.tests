@@ -1,4 +1,4 @@
-import ./helpers { column_of, toys_of }
+import ./helpers { column_of, compare, compared, toys_of }
 
 const toys: List<Toy> = [:bear, :car, :duck, :frog]
 const first = Spot { child: :milo, rank: 0 }
@@ -41,4 +41,33 @@ test "a cell's marks leave out a toy that's placed at another rank" {
   notes.toggle(first, :bear, toys)
   notes.place(second, :car)
   expect notes.mark(first, toys, toys_of("df")) == :one_of(toys_of("df"))
+}
+
+test "a comparison is written once, replaces its reverse, and is listed alphabetically" {
+  var notes = Notes.blank(4)
+  compare(edit notes, :milo, "f>db c>d")
+  expect compared(notes, :milo) == "c>d f>b f>d" and compared(notes, :ada) == ""
+  before = copy notes
+  compare(edit notes, :milo, "f>bd")
+  expect notes == before
+  compare(edit notes, :milo, "d>bf")
+  expect compared(notes, :milo) == "c>d d>b d>f f>b"
+  notes.rub_out(:milo, Comparison { better: :duck, worse: :bear })
+  expect compared(notes, :milo) == "c>d d>f f>b"
+}
+
+test "cells and comparisons narrow the rankings together, and neither changes the other" {
+  var notes = Notes.blank(4)
+  compare(edit notes, :milo, "f>c c>b")
+  notes.place(second, :duck)
+  expect notes.rankings(toys).milo == [toys_of("fdcb")] and notes.rankings(toys).ada.size == 24
+  expect_milo(notes, "? d ? ?")
+  notes.place(first, :bear)
+  expect notes.rankings(toys).milo == [] and compared(notes, :milo) == "c>b f>c"
+}
+
+test "comparisons that go in a circle are kept, and fit no ranking" {
+  var notes = Notes.blank(4)
+  compare(edit notes, :zoe, "b>c c>d d>b")
+  expect compared(notes, :zoe) == "b>c c>d d>b" and notes.rankings(toys).zoe == []
 }

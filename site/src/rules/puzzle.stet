@@ -4,10 +4,9 @@ import ./clue { Clue, Remark }
 import ./deduction { deduce, is_dead_end }
 import ./division { Division, comes_from_means_same_piles, divide }
 import ./grid {
-  Candidates, Grid, all_fit, blank_grid, candidates, fits, has_only, fits_what_it_is_within,
-  is_within,
+  Candidates, Grid, all_fit, blank_grid, fits, has_only, fits_what_it_is_within, is_within,
 }
-import ./notes { Notes, the_grid_says_what_the_marks_say }
+import ./notes { Notes, the_rankings_are_those_that_keep_the_notes }
 import ./picking { Ranking, Rankings, are_rankings_of, every_toy_is_taken, is_ranking_of }
 
 pub type Puzzle {
@@ -131,22 +130,20 @@ pub fn Puzzle.is_solved_by(self, open: Candidates) -> Bool {
   Child.all.all(child => open.of(child) == [@answer.of(child)])
 }
 
-// Whether the answer's is the one ranking that agrees with the marks in this child's column.
+// Whether the answer's is the one ranking that keeps this child's cells and comparisons.
 spec fn leave_only_the_answer(notes: Notes, puzzle: Puzzle, child: Child) -> Bool {
   every ranking: Ranking {
-    (is_ranking_of(ranking, puzzle.toys) and notes.agree_with(child, ranking))
-      == (ranking == puzzle.answer.of(child))
+    notes.are_kept_by(child, ranking, puzzle.toys) == (ranking == puzzle.answer.of(child))
   }
 }
 
 // Right notes always finish the puzzle, and wrong or unfinished ones never do.
 pub proof fn solved_just_when_the_marks_leave_the_answer(puzzle: Puzzle, notes: Notes) {
   require notes.has_ranks(puzzle.toys.size)
-  claim puzzle.is_solved_by(candidates(notes.grid(puzzle.toys)))
+  claim puzzle.is_solved_by(notes.rankings(puzzle.toys))
     == every child: Child { leave_only_the_answer(notes, puzzle, child) }
 
-  spec noted = notes.grid(puzzle.toys)
-  spec open = candidates(noted)
+  spec open = notes.rankings(puzzle.toys)
   prove is_ranking_of(puzzle.answer.of(:ada), puzzle.toys)
   pigeonhole(puzzle.answer.of(:ada), toy => toy, puzzle.toys)
   prove every child: Child {
@@ -154,10 +151,9 @@ pub proof fn solved_just_when_the_marks_leave_the_answer(puzzle: Puzzle, notes: 
   } by {
     spec left = open.of(child)
     prove every ranking: Ranking {
-      left.has(ranking)
-        == (is_ranking_of(ranking, puzzle.toys) and notes.agree_with(child, ranking))
+      left.has(ranking) == notes.are_kept_by(child, ranking, puzzle.toys)
     } by {
-      the_grid_says_what_the_marks_say(notes, puzzle.toys, child, ranking)
+      the_rankings_are_those_that_keep_the_notes(notes, puzzle.toys, child, ranking)
     }
 
     if leave_only_the_answer(notes, puzzle, child) {

@@ -1,3 +1,4 @@
+import ./comparison { Comparison }
 import ./grid { blank_grid, candidates, orders_that_fit }
 import ./helpers { column_of, grid_of, toys_of }
 import ./notes { Notes, Spot }
@@ -50,15 +51,28 @@ test "the rank in doubt is the first that's open and could hold a toy that's lef
 }
 
 type Rank = Int where 0 <= it < 4
-type Edit = place(Child, Rank, Rank) | toggle(Child, Rank, Rank) | erase(Child, Rank)
+
+type Edit =
+  | place(Child, Rank, Rank)
+  | toggle(Child, Rank, Rank)
+  | erase(Child, Rank)
+  | compare(Child, Rank, Rank)
+  | rub_out(Child, Rank, Rank)
+
+// A child, the toy that they like more, and the other.
+type Liking = (Child, Toy, Toy)
 
 // Every ranking that the notes allow, found without the grid's help.
-fn allowed_by(written: Notes, child: Child) -> List<Ranking> {
+fn allowed_by(written: Notes, likings: [Liking], child: Child) -> List<Ranking> {
   var rankings = List<Ranking>()
   for code in 0..256 {
     ranking = [code % 4, code / 4 % 4, code / 16 % 4, code / 64].map(at => toys[at])
     is_allowed = every rank in 0..4 { written.at(Spot { child, rank }).allows(ranking[rank]) }
-    if is_allowed and Set.of(ranking).size == 4 { rankings.push(ranking) }
+    is_in_order = likings.all(((whose, better, worse)) => {
+      whose != child or not ranking[..ranking.find(better) else 0].has(worse)
+    })
+
+    if is_allowed and is_in_order and Set.of(ranking).size == 4 { rankings.push(ranking) }
   }
 
   rankings
@@ -67,22 +81,35 @@ fn allowed_by(written: Notes, child: Child) -> List<Ranking> {
 test "after any edits, a replay goes just as far as all that the notes allow agrees" (
   edits: List<Edit>,
 ) {
-  var written = Notes.blank(4)
+  var written = Notes.blank(4), likings = List<Liking>()
   for change in edits {
     match change {
       :place(child, rank, toy) => written.place(Spot { child, rank }, toys[toy])
       :toggle(child, rank, toy) => written.toggle(Spot { child, rank }, toys[toy], toys)
       :erase(child, rank) => written.erase(Spot { child, rank })
+      :compare(child, better, worse) => if better != worse {
+        written.compare(child, toys[better], [toys[worse]])
+        likings.retain(it => it != (child, toys[worse], toys[better]))
+        likings.push((child, toys[better], toys[worse]))
+      }
+      :rub_out(child, better, worse) => if better != worse {
+        written.rub_out(child, Comparison { better: toys[better], worse: toys[worse] })
+        likings.retain(it => it != (child, toys[better], toys[worse]))
+      }
     }
   }
 
   var expected = List<Toy>()
   for child in turns {
-    wanted =
-      allowed_by(written, child).map(ranking => ranking.filter(toy => not expected.has(toy))[0])
+    wanted = allowed_by(written, likings, child)
+      .map(ranking => ranking.filter(toy => not expected.has(toy))[0])
     if Set.of(wanted).size != 1 { break }
     expected.push(wanted[0])
   }
 
-  expect replay(candidates(written.grid(toys)), turns) == expected
+  open = written.rankings(toys)
+  expect replay(open, turns) == expected
+  for child in Child.all {
+    expect Set.of(open.of(child)) == Set.of(allowed_by(written, likings, child))
+  }
 }
