@@ -25,7 +25,7 @@ live has_history = @last_written == (@id, @written)
 pub live puzzle = set_puzzle(@id)
 pub live toys = @puzzle.toys
 
-pub live noted = @written.grid(@toys)
+live noted = @written.grid(@toys)
 
 // The rankings that fit each child's notes, and the toys that those leave for each cell.
 pub live candidates = @written.rankings(@toys)

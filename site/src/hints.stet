@@ -43,7 +43,7 @@ task bring_into_sight {
 
 pub fn ask() {
   if @shown is not none { return explain() }
-  hint = next_hint(game.puzzle, game.noted) else return
+  hint = next_hint(game.puzzle, game.written) else return
   @request = Request { id: game.id, notes: game.written, hint }
   progress.record_hint(game.id)
 }
@@ -52,7 +52,7 @@ pub fn explain() {
   asked = @current else return
 
   // The cell is chosen first, since that would dismiss an explanation.
-  cursor.select(asked.hint.spots()[0])
+  if asked.hint.spots().first() is some(spot) { cursor.select(spot) }
   @request = Request { ..asked, times_asked: asked.times_asked + 1 }
 }
 

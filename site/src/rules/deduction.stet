@@ -4,8 +4,8 @@ import ./cast { Child, Toy, for_each_child }
 import ./clue { Clue, Remark }
 import ./division { Division }
 import ./grid {
-  Candidates, Grid, all_fit, are_tight, candidates, fits, fits_what_it_is_within, is_narrowing,
-  is_within, narrowed_to, orders_that_fit,
+  Candidates, Grid, all_fit, are_all_in, are_among, are_tight, candidates, fits,
+  fits_what_it_is_within, is_narrowing, is_within, narrowed_to, orders_that_fit,
 }
 import ./picking { Ranking, Rankings, favorite, play }
 
@@ -64,15 +64,15 @@ pub fn possible_plays(division: Division, open: Candidates) -> List<List<Toy>> {
   })
 }
 
-fn narrow_by_division(grid: Grid, division: Division) -> Grid {
+fn narrow_by_division(grid: Grid, open: Candidates, division: Division) -> Grid {
+  proved require are_all_in(open, grid)
   claim every truth: Rankings {
-    if all_fit(truth, grid) and division.comes_from(truth) { all_fit(truth, result) }
+    if are_among(truth, open) and division.comes_from(truth) { all_fit(truth, result) }
   }
 
   claim every child: Child { is_narrowing(result.of(child), grid.of(child)) }
   claim are_possible(result, grid, :division(division))
 
-  open = candidates(grid)
   plays = possible_plays(division, open)
   narrower = for_each_child(child => {
     narrowed_to(grid.of(child), rankings_behind(plays, division.turns, child, open.of(child)))
@@ -103,9 +103,13 @@ fn rankings_behind(
   open.filter(ranking => plays.any(picks => would_pick(picks, turns, child, ranking)))
 }
 
-fn narrow_by_remark(grid: Grid, remark: Remark) -> Grid {
+// `open` has the rankings that the speaker could have.
+fn narrow_by_remark(grid: Grid, open: [Ranking], remark: Remark) -> Grid {
+  proved require every ranking in open { fits(ranking, grid.of(remark.speaker)) }
   claim every truth: Rankings {
-    if all_fit(truth, grid) and remark.is_true_of(truth) { all_fit(truth, result) }
+    if all_fit(truth, grid) and open.has(truth.of(remark.speaker)) and remark.is_true_of(truth) {
+      all_fit(truth, result)
+    }
   }
 
   claim is_narrowing(result.of(remark.speaker), grid.of(remark.speaker))
@@ -120,7 +124,7 @@ fn narrow_by_remark(grid: Grid, remark: Remark) -> Grid {
   }
 
   column = grid.of(remark.speaker)
-  kept = orders_that_fit(column).filter(ranking => remark.opinion.is_true_of(ranking))
+  kept = open.filter(ranking => remark.opinion.is_true_of(ranking))
   var narrower = copy grid
   narrower.of(remark.speaker) = narrowed_to(column, kept)
 
@@ -149,7 +153,7 @@ pub fn narrow(grid: Grid, clue: Clue) -> Grid {
     }
   }
 
-  // It misses nothing, in a grid that's been tightened and that the clue doesn't contradict.
+  // It misses nothing, in a grid that's tight and that the clue doesn't contradict.
   claim every truth: Rankings {
     if all_fit(truth, grid) and clue.is_true_of(truth) and are_tight(grid) {
       are_possible(result, grid, clue)
@@ -157,8 +161,33 @@ pub fn narrow(grid: Grid, clue: Clue) -> Grid {
   }
 
   match clue {
-    :division(division) => narrow_by_division(grid, division)
-    :remark(remark) => narrow_by_remark(grid, remark)
+    :division(division) => narrow_by_division(grid, candidates(grid), division)
+    :remark(remark) => narrow_by_remark(grid, orders_that_fit(grid.of(remark.speaker)), remark)
+  }
+}
+
+// Does the same for a player who knows more than the grid says, and has only these rankings left.
+pub fn narrow_among(grid: Grid, open: Candidates, clue: Clue) -> Grid {
+  proved require are_all_in(open, grid)
+  claim every truth: Rankings {
+    if are_among(truth, open) and clue.is_true_of(truth) { all_fit(truth, result) }
+  }
+
+  claim every child: Child {
+    if result.of(child) != grid.of(child) {
+      is_narrowing(result.of(child), grid.of(child)) and clue.tells_of(child)
+    }
+  }
+
+  claim every truth: Rankings {
+    if all_fit(truth, grid) and clue.is_true_of(truth) and are_tight(grid) {
+      are_possible(result, grid, clue)
+    }
+  }
+
+  match clue {
+    :division(division) => narrow_by_division(grid, open, division)
+    :remark(remark) => narrow_by_remark(grid, open.of(remark.speaker), remark)
   }
 }
 

@@ -31,6 +31,17 @@ pub fn all_fit(rankings: Rankings, grid: Grid) -> Bool {
   Child.all.all(child => fits(rankings.of(child), grid.of(child)))
 }
 
+// Whether each child's ranking is one of their candidates.
+pub spec fn are_among(rankings: Rankings, open: Candidates) -> Bool {
+  every child: Child { open.of(child).has(rankings.of(child)) }
+}
+
+pub spec fn are_all_in(open: Candidates, grid: Grid) -> Bool {
+  every child: Child {
+    every ranking in open.of(child) { fits(ranking, grid.of(child)) }
+  }
+}
+
 // Whether `inner` allows nothing that `outer` doesn't.
 pub spec fn is_within(inner: Grid, outer: Grid) -> Bool {
   every child: Child {
@@ -152,20 +163,6 @@ pub spec fn are_tight(grid: Grid) -> Bool {
   every child: Child { is_tight(grid.of(child)) }
 }
 
-// Rules out what follows just from each toy having one place.
-pub fn tightened(column: [List<Toy>]) -> Column {
-  claim every order: List<Toy> {
-    if fits(order, column) { fits(order, result) }
-  }
-
-  claim is_narrowing(result, column)
-
-  // Each toy that's left has its place in some order that fits.
-  claim is_tight(result)
-
-  narrowed_to(column, orders_that_fit(column))
-}
-
 test "a blank column fits every order once" {
   orders = orders_that_fit(blank_grid([:bear, :car, :duck, :frog]).ada)
   expect orders.size == 24 and Set.of(orders).size == 24
@@ -173,5 +170,5 @@ test "a blank column fits every order once" {
 
 test "two toys that share two places are ruled out of the others" {
   column: Column = [[:bear, :car], [:bear, :car, :duck], [:bear, :car]]
-  expect tightened(column) == [[:bear, :car], [:duck], [:bear, :car]]
+  expect narrowed_to(column, orders_that_fit(column)) == [[:bear, :car], [:duck], [:bear, :car]]
 }

@@ -1,7 +1,7 @@
 // Short ways to write toys and notes in tests.
 import ./cast { Child, Toy }
 import ./grid { Column, Grid }
-import ./notes { Notes }
+import ./notes { Notes, Spot }
 
 // Reads toys from their initials, as in "kbd".
 pub fn toys_of(initials: Str) -> List<Toy> {
@@ -17,6 +17,17 @@ pub fn column_of(toys: [Toy], notes: Str) -> Column {
 
 pub fn grid_of(toys: [Toy], ada: Str, milo: Str, zoe: Str) -> Grid {
   Grid { ada: column_of(toys, ada), milo: column_of(toys, milo), zoe: column_of(toys, zoe) }
+}
+
+pub fn notes_of(toys: [Toy], ada: Str, milo: Str, zoe: Str) -> Notes {
+  var notes = Notes.blank(toys.size)
+  for child in Child.all {
+    for rank, kept in grid_of(toys, ada, milo, zoe).of(child) {
+      notes.keep_only(Spot { child, rank }, kept, toys)
+    }
+  }
+
+  notes
 }
 
 // Makes some writings, as in "k>r p>bk" for the kite over the robot, and the plane over two toys.

@@ -1,9 +1,11 @@
 // Finds the next thing that a player could work out, from one clue and the notes that they have.
 import ./cast { Child, Toy, for_each_child }
 import ./clue { Clue }
-import ./deduction { are_possible, is_dead_end, narrow }
+import ./comparison { Comparison }
+import ./deduction { are_possible, is_dead_end, narrow_among }
 import ./grid {
-  Column, Grid, all_fit, are_tight, fits, has_only, is_narrowing, is_within, tightened,
+  Candidates, Column, Grid, all_fit, are_all_in, are_among, are_tight, fits, has_only, is_narrowing,
+  is_within, narrowed_to,
 }
 import ./notes { Notes, Spot, the_grid_says_what_the_marks_say }
 import ./picking { Ranking, Rankings, is_ranking_of }
@@ -19,13 +21,14 @@ pub data Finding { rank: Size, kept: List<Toy>, dropped: List<Toy> }
 
 pub data Step { clue: Clue, child: Child, findings: List<Finding> }
 
-pub type Hint = mistake(Spot) | step(Step)
+pub type Hint = mistake(Spot) | wrong_comparison(Child, Comparison) | step(Step)
 
 // The cells that a hint is about.
 pub fn Hint.spots(self) -> List<Spot> {
   claim every spot: Spot {
     result.has(spot) == match self {
       :mistake(wrong) => spot == wrong
+      :wrong_comparison(..) => false
       :step(step) => spot.child == step.child
         and any finding in step.findings { finding.rank == spot.rank }
     }
@@ -33,6 +36,7 @@ pub fn Hint.spots(self) -> List<Spot> {
 
   match self {
     :mistake(spot) => [spot]
+    :wrong_comparison(..) => []
     :step(step) => step.findings.map(finding => Spot { child: step.child, rank: finding.rank })
   }
 }
@@ -52,6 +56,16 @@ pub fn Hint.write_in(self, edit notes: Notes, puzzle: Puzzle) {
       and notes.differ_only_at(old notes, spot, none)
   }
 
+  // A wrong comparison goes alone, and no other hint touches any.
+  claim if self is :wrong_comparison(child, gone) {
+    notes.differ_only_in_comparisons(old notes, child) and every it: Comparison {
+      notes.comparisons.of(child).all.has(it)
+        == ((old notes).comparisons.of(child).all.has(it) and it != gone)
+    }
+  } else {
+    notes.comparisons == (old notes).comparisons
+  }
+
   // A step's cells are left with just what it keeps, unless it contradicts the notes or itself.
   claim every truth: Ranking {
     if self is :step(step) and is_in_keeping(step, old notes, truth, puzzle.toys) {
@@ -66,6 +80,7 @@ pub fn Hint.write_in(self, edit notes: Notes, puzzle: Puzzle) {
       notes.erase(spot)
       if notes.at(spot).crossed.has(right) { notes.erase(spot) }
     }
+    :wrong_comparison(child, gone) => notes.rub_out(child, gone)
     :step(step) => for at, finding in step.findings {
       invariant every truth: Ranking {
         if is_in_keeping(step, old notes, truth, puzzle.toys) {
@@ -110,57 +125,93 @@ spec fn are_written(
 }
 
 // It's none once the notes leave only the answer.
-pub fn next_hint(puzzle: Puzzle, noted: Grid) -> Hint? {
-  require Child.all.all(child => noted.of(child).size == puzzle.toys.size)
+pub fn next_hint(puzzle: Puzzle, notes: Notes) -> Hint? {
+  require notes.has_ranks(puzzle.toys.size)
+
+  spec cells = notes.grid(puzzle.toys)
+  spec left = notes.rankings(puzzle.toys)
 
   // A note is called a mistake only if it is one.
   claim if result is some(:mistake(spot)) {
-    not noted.of(spot.child)[spot.rank].has(puzzle.answer.of(spot.child)[spot.rank])
+    not cells.of(spot.child)[spot.rank].has(puzzle.answer.of(spot.child)[spot.rank])
   }
 
-  // No step is built on a wrong note.
-  claim (result is some(:mistake(_))) == not all_fit(puzzle.answer, noted)
+  claim if result is some(:wrong_comparison(child, it)) { is_first_wrong(child, it, puzzle, notes) }
+
+  // Wrong cells come first, and no step is built on a wrong note of either kind.
+  claim (result is some(:mistake(_))) == not all_fit(puzzle.answer, cells)
+  claim (result is some(:mistake(_) | :wrong_comparison(..))) == not are_among(puzzle.answer, left)
 
   // A step points at one of the puzzle's clues, and follows from that and the notes alone.
   claim if result is some(:step(step)) {
     puzzle.clues().has(step.clue) and step.clue.tells_of(step.child) and every guess: Rankings {
-      if all_fit(guess, noted) and step.clue.is_true_of(guess) {
+      if are_among(guess, left) and step.clue.is_true_of(guess) {
         keeps(step.findings, guess.of(step.child))
       }
     }
   }
 
   // There's a hint to give, from any notes at all, until they leave only the answer.
-  claim if result is none and has_only(noted, puzzle.toys) {
-    every guess: Rankings { all_fit(guess, noted) == (guess == puzzle.answer) }
+  claim if result is none {
+    every guess: Rankings { are_among(guess, left) == (guess == puzzle.answer) }
   }
 
-  // It always has something new to say.
-  claim if result is some(:step(step)) { tells_more(step.findings, noted.of(step.child)) }
+  // It always has something new to say, and each conclusion rules out a ranking that still fits.
+  claim if result is some(:step(step)) { tells_more(step.findings, cells.of(step.child)) }
+  claim if result is some(:step(step)) {
+    every finding in step.findings {
+      any ranking in left.of(step.child) { finding.rules_out(ranking) }
+    }
+  }
 
   // Following a hint never rules out the answer.
   claim if result is some(:step(step)) { keeps(step.findings, puzzle.answer.of(step.child)) }
 
+  noted = notes.grid(puzzle.toys)
   if first_mistake(puzzle, noted) is some(spot) { return :mistake(spot) }
-  known = for_each_child(child => tightened(noted.of(child)))
-  prove all_fit(puzzle.answer, noted) and all_fit(puzzle.answer, known)
-  prove every clue in puzzle.clues() { clue.is_true_of(puzzle.answer) }
-  prove every guess: Rankings {
-    if all_fit(guess, noted) { all_fit(guess, known) }
+  if first_wrong_comparison(puzzle, notes) is some((child, wrong)) {
+    return :wrong_comparison(child, wrong)
   }
 
-  prove if has_only(noted, puzzle.toys) { has_only(known, puzzle.toys) }
-  prove are_tight(known)
-  lead = try best_lead(puzzle.clues(), known)
-  found = findings(known.of(lead.child), lead.column)
+  open = notes.rankings(puzzle.toys)
+  known = for_each_child(child => narrowed_to(noted.of(child), open.of(child)))
+  prove are_all_in(open, known)
+  prove are_among(puzzle.answer, open) and all_fit(puzzle.answer, known)
+  prove every clue in puzzle.clues() { clue.is_true_of(puzzle.answer) }
+  prove every guess: Rankings {
+    if are_among(guess, open) { all_fit(guess, known) }
+  }
 
-  // Tightening only crossed toys out, so what's news to `known` is news to the notes too.
+  prove has_only(known, puzzle.toys)
+  prove are_tight(known)
+  lead = try best_lead(puzzle.clues(), known, open)
+  found = findings(known.of(lead.child), lead.column, open.of(lead.child))
+
+  // Narrowing only crossed toys out, so what's news to `known` is news to the cells too.
   prove tells_more(found, noted.of(lead.child)) by {
     prove tells_more(found, known.of(lead.child))
     prove is_narrowing(known.of(lead.child), noted.of(lead.child))
   }
 
   :step(Step { clue: lead.clue, child: lead.child, findings: found })
+}
+
+// Whether this is one of the player's comparisons, and wrong, and no wrong one comes before it.
+spec fn is_first_wrong(child: Child, it: Comparison, puzzle: Puzzle, notes: Notes) -> Bool {
+  notes.comparisons.of(child).all.has(it)
+    and not it.is_true_of(puzzle.answer.of(child))
+    and every whose: Child {
+      every other in notes.comparisons.of(whose).all {
+        other.is_true_of(puzzle.answer.of(whose))
+          or Int(child) < Int(whose)
+          or (child == whose and it.sort_key() <= other.sort_key())
+      }
+    }
+}
+
+// Whether this ranking has, at the finding's rank, a toy that the finding rules out.
+spec fn Finding.rules_out(self, ranking: [Toy]) -> Bool {
+  ranking.get(@rank) is some(toy) and @dropped.has(toy) and not @kept.has(toy)
 }
 
 // Whether these findings cross a toy out of the column, let none back in, and agree with each
@@ -198,24 +249,36 @@ fn first_mistake(puzzle: Puzzle, noted: Grid) -> Spot? {
   none
 }
 
+fn first_wrong_comparison(puzzle: Puzzle, notes: Notes) -> (Child, Comparison)? {
+  for child in Child.all {
+    listed = notes.comparisons.of(child).listed()
+    if listed.first_where(it => not it.is_true_of(puzzle.answer.of(child))) is some(wrong) {
+      return (child, wrong)
+    }
+  }
+
+  none
+}
+
 // What one clue leaves of one child's column.
 data Lead { clue: Clue, child: Child, column: Column }
 
 // Whether a lead crosses something out, and only what its own clue rules out.
-spec fn follows(lead: Lead, known: Grid) -> Bool {
+spec fn follows(lead: Lead, known: Grid, open: Candidates) -> Bool {
   lead.clue.tells_of(lead.child)
     and lead.column != known.of(lead.child)
     and is_narrowing(lead.column, known.of(lead.child))
     and every guess: Rankings {
-      if all_fit(guess, known) and lead.clue.is_true_of(guess) {
+      if are_among(guess, open) and lead.clue.is_true_of(guess) {
         fits(guess.of(lead.child), lead.column)
       }
     }
 }
 
 // The best is the one that comes nearest to settling a cell.
-fn best_lead(clues: [Clue], known: Grid) -> Lead? {
-  claim if result is some(lead) { clues.has(lead.clue) and follows(lead, known) }
+fn best_lead(clues: [Clue], known: Grid, open: Candidates) -> Lead? {
+  proved require are_all_in(open, known)
+  claim if result is some(lead) { clues.has(lead.clue) and follows(lead, known, open) }
   claim every truth: Rankings {
     if result is none
         and all_fit(truth, known)
@@ -225,19 +288,20 @@ fn best_lead(clues: [Clue], known: Grid) -> Lead? {
     }
   }
 
-  leads = clues.flat_map(clue => leads_from(clue, known))
+  leads = clues.flat_map(clue => leads_from(clue, known, open))
   leads[try leads.find_min_by(lead => fewest_left(known.of(lead.child), lead.column))]
 }
 
-fn leads_from(clue: Clue, known: Grid) -> List<Lead> {
-  claim every lead in result { lead.clue == clue and follows(lead, known) }
+fn leads_from(clue: Clue, known: Grid, open: Candidates) -> List<Lead> {
+  proved require are_all_in(open, known)
+  claim every lead in result { lead.clue == clue and follows(lead, known, open) }
   claim every truth: Rankings {
     if result.is_empty() and all_fit(truth, known) and clue.is_true_of(truth) and are_tight(known) {
       are_possible(known, known, clue)
     }
   }
 
-  after = narrow(known, clue)
+  after = narrow_among(known, open, clue)
   changed = Child.all.filter(child => after.of(child) != known.of(child))
   changed.map(child => Lead { clue, child, column: after.of(child) })
 }
@@ -246,27 +310,35 @@ fn fewest_left(before: Column, after: Column) -> Int {
   after[sharpest_change(before, after) else panic("a lead changes something")].size
 }
 
-// The rank that's left with the fewest toys, of those that have changed.
+// The rank that's left with the fewest toys, of those that have lost one.
 fn sharpest_change(before: Column, after: Column) -> Size? {
-  claim if result is some(rank) { rank < after.size and after[rank] != before[rank] }
-  claim if result is none and before.size == after.size { before == after }
+  claim if result is some(rank) { rank < after.size and has_lost(before[rank], after[rank]) }
+  claim if result is none and is_narrowing(after, before) { before == after }
 
-  changed = List.filled_by(after.size, rank => rank).filter(rank => after[rank] != before[rank])
+  changed =
+    List.filled_by(after.size, rank => rank).filter(rank => has_lost(before[rank], after[rank]))
   changed[try changed.find_min_by(rank => after[rank].size)]
 }
 
-// Leaves out whatever follows from an earlier finding, as that a favorite isn't also second.
-fn findings(before: Column, after: Column) -> List<Finding> {
+fn has_lost(before: [Toy], after: [Toy]) -> Bool { before.any(toy => not after.has(toy)) }
+
+// Leaves out whatever follows from an earlier finding, as that a favorite isn't also second. `open`
+// has the rankings that fit the notes.
+fn findings(before: Column, after: Column, open: [Ranking]) -> List<Finding> {
   claim every finding in result { after.get(finding.rank) == finding.kept }
   claim every finding in result { finding.dropped.all(toy => not finding.kept.has(toy)) }
+  claim every finding in result {
+    any toy in finding.dropped { before.get(finding.rank) is some(had) and had.has(toy) }
+  }
+
   claim if is_narrowing(after, before) and after != before { tells_more(result, before) }
 
-  var found = List<Finding>(), column = copy before
+  var found = List<Finding>(), column = copy before, left = open.list()
   while found.size < max_findings and sharpest_change(column, after) is some(rank) {
     dropped = column[rank].filter(toy => not after[rank].has(toy))
     found.push(Finding { rank, kept: after[rank], dropped })
-    column[rank] = after[rank]
-    column = tightened(column)
+    left.retain(ranking => after[rank].has(ranking[rank]))
+    column = narrowed_to(column, left)
   }
 
   found

@@ -1,5 +1,5 @@
-import ./grid { blank_grid, candidates }
-import ./helpers { grid_of, toys_of }
+import ./grid { blank_grid, orders_that_fit }
+import ./helpers { compare, compared, notes_of, toys_of }
 import ./setter { set_puzzle }
 import ./shelf { Level, PuzzleId }
 
@@ -10,18 +10,18 @@ test "hints alone solve every puzzle" {
   for id in each(Level.all).puzzles() {
     puzzle = set_puzzle(id)
     var written = Notes.blank(puzzle.toys.size)
-    while next_hint(puzzle, written.grid(puzzle.toys)) is some(hint) {
+    while next_hint(puzzle, written) is some(hint) {
       :step(step) = hint else panic("a hint led to a mistake")
       expect 1 <= step.findings.size <= 3 and step.findings.all(finding => finding.dropped.size > 0)
       hint.write_in(edit written, puzzle)
     }
 
-    expect puzzle.is_solved_by(candidates(written.grid(puzzle.toys)))
+    expect puzzle.is_solved_by(written.rankings(puzzle.toys))
   }
 }
 
-// A mark's rank and toy wrap round, to suit a puzzle of any size.
-type Scribble = place(Child, u8, u8) | toggle(Child, u8, u8)
+// A mark's ranks and toys wrap round, to suit a puzzle of any size.
+type Scribble = place(Child, u8, u8) | toggle(Child, u8, u8) | compare(Child, u8, u8)
 type Scribbles = List<Scribble> where it.size <= 20
 
 test "hints solve a puzzle from any marks, right or wrong" (id: PuzzleId, scribbles: Scribbles) {
@@ -30,34 +30,66 @@ test "hints solve a puzzle from any marks, right or wrong" (id: PuzzleId, scribb
   toys = puzzle.toys
   var written = Notes.blank(toys.size)
   for scribble in scribbles {
-    (:place(child, rank, toy) | :toggle(child, rank, toy)) = scribble
-    spot = Spot { child, rank: rank % toys.size }
-    if scribble is :place(..) {
-      written.place(spot, toys[toy % toys.size])
-    } else {
-      written.toggle(spot, toys[toy % toys.size], toys)
+    (:place(child, first, second)
+      | :toggle(child, first, second)
+      | :compare(child, first, second)) = scribble
+    (rank, toy) = (first % toys.size, toys[second % toys.size])
+    match scribble {
+      :place(..) => written.place(Spot { child, rank }, toy)
+      :toggle(..) => written.toggle(Spot { child, rank }, toy, toys)
+      :compare(..) => if toys[rank] != toy { written.compare(child, toys[rank], [toy]) }
     }
   }
 
-  // Each cell can be rubbed out once, and then lose all but one of its toys.
-  var hints_left = 3 * toys.size * toys.size
-  while next_hint(puzzle, written.grid(toys)) is some(hint) {
+  // Each note can be rubbed out once, and then each cell can lose all but one of its toys.
+  var hints_left =
+    3 * toys.size * toys.size + Child.all.sum(child => written.comparisons.of(child).all.size)
+  while next_hint(puzzle, written) is some(hint) {
     hints_left -= 1
     expect hints_left >= 0
     hint.write_in(edit written, puzzle)
   }
 
-  expect candidates(written.grid(toys)) == for_each_child(child => [puzzle.answer.of(child)].list())
+  expect written.rankings(toys) == for_each_child(child => [puzzle.answer.of(child)].list())
 }
 
 test "a wrong note comes before any other hint, even if it's only a crossing-out" {
   puzzle = first_puzzle()
-  noted = grid_of(puzzle.toys, "p ? ? ?", "? ? bpr ?", "? ? ? ?")
+  noted = notes_of(puzzle.toys, "p ? ? ?", "? ? bpr ?", "? ? ? ?")
   expect next_hint(puzzle, noted) == Hint.mistake(Spot { child: :milo, rank: 2 })
 }
 
 test "a hint doesn't spell out what its own first finding implies" {
   before = blank_grid(toys_of("bcd")).ada
-  expect findings(before, [[:car], [:bear, :duck], [:bear, :duck]])
+  expect findings(before, [[:car], [:bear, :duck], [:bear, :duck]], orders_that_fit(before))
     == [Finding { rank: 0, kept: [:car], dropped: [:bear, :duck] }]
+}
+
+test "wrong cells come first, and then each child's wrong comparisons in alphabetical order" {
+  puzzle = first_puzzle()
+  var written = notes_of(puzzle.toys, "? ? ? ?", "? ? ? ?", "? ? ? b")
+  compare(edit written, :zoe, "b>p")
+  compare(edit written, :milo, "r>pk b>k k>b b>r")
+  compare(edit written, :ada, "r>bk")
+  var named = List<Text>()
+  while next_hint(puzzle, written) is some(hint) {
+    named.push(match hint {
+      :mistake(spot) => "{spot.child.name} {spot.rank}"
+      :wrong_comparison(child, it) => "{child.name} {it.better.initial}>{it.worse.initial}"
+      :step(_) => break
+    })
+
+    hint.write_in(edit written, puzzle)
+  }
+
+  expect named == ["zoe 3", "ada r>k", "milo k>b", "milo r>k", "milo r>p", "zoe b>p"]
+  expect Child.all.map(child => compared(written, child)) == ["r>b", "b>r", ""]
+}
+
+test "a hint doesn't spell out what its first finding implies together with a comparison" {
+  before: Column = [[:bear, :car], [:bear, :car, :duck], [:bear, :duck]]
+
+  // The car is liked more than the duck, so with the bear first the rest is settled.
+  expect findings(before, [[:bear], [:car], [:duck]], ["bcd", "cbd", "cdb"].map(toys_of))
+    == [Finding { rank: 0, kept: [:bear], dropped: [:car] }]
 }

@@ -3,7 +3,6 @@ import codec
 import random
 import sha256
 import ./cast { Child }
-import ./grid { candidates }
 import ./hint { next_hint }
 import ./hint_words { conclusion, nudge, reasons }
 import ./notes { Notes, Spot }
@@ -30,11 +29,11 @@ fn scribbled(puzzle: Puzzle, percent: Int, seed: u64) -> Notes {
 fn transcript(puzzle: Puzzle, start: Notes) -> Text {
   toys = puzzle.toys
   var written = copy start, lines = List<Text>()
-  while next_hint(puzzle, written.grid(toys)) is some(hint) {
+  while next_hint(puzzle, written) is some(hint) {
     if hint is :mistake(spot) { lines.push(spot_name(spot)) }
     if hint is :step(step) {
       lines.push(nudge(step, puzzle))
-      lines.append(reasons(step, toys, candidates(written.grid(toys))))
+      lines.append(reasons(step, toys, written.rankings(toys)))
       lines.append(step.findings.map(finding => conclusion(finding, step.child, toys.size)))
     }
 

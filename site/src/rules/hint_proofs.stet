@@ -11,7 +11,7 @@ fn written_in(hint: Hint, notes: Notes, puzzle: Puzzle) -> Notes {
 // A cell has two notes, its toy and the crossings-out under it, and either may be wrong.
 pub proof fn rubbing_out_loses_no_right_note(puzzle: Puzzle, notes: Notes, spot: Spot) {
   require notes.has_ranks(puzzle.toys.size)
-  require next_hint(puzzle, notes.grid(puzzle.toys)) == some(:mistake(spot))
+  require next_hint(puzzle, notes) == some(:mistake(spot))
 
   require written_in(:mistake(spot), notes, puzzle) returns _
 
@@ -30,25 +30,27 @@ pub proof fn rubbing_out_loses_no_right_note(puzzle: Puzzle, notes: Notes, spot:
 // From the player's marks, through the hint, and back to their marks.
 pub proof fn writing_a_step_in_is_progress(puzzle: Puzzle, notes: Notes, step: Step) {
   require notes.has_ranks(puzzle.toys.size)
-  require next_hint(puzzle, notes.grid(puzzle.toys)) == some(:step(step))
+  require next_hint(puzzle, notes) == some(:step(step))
 
   require written_in(:step(step), notes, puzzle) returns _
 
   spec before = notes.grid(puzzle.toys)
-  spec after = written_in(:step(step), notes, puzzle).grid(puzzle.toys)
+  spec written = written_in(:step(step), notes, puzzle)
+  spec after = written.grid(puzzle.toys)
 
   // It crosses something out, and loses nothing that the player had worked out.
   claim is_within(after, before) and not is_within(before, after)
 
   // It crosses out only what the clue rules out, and so never the answer.
   claim every guess: Rankings {
-    if all_fit(guess, before) and step.clue.is_true_of(guess) { all_fit(guess, after) }
+    if are_among(guess, notes.rankings(puzzle.toys)) and step.clue.is_true_of(guess) {
+      are_among(guess, written.rankings(puzzle.toys))
+    }
   }
 
-  claim all_fit(puzzle.answer, after)
+  claim are_among(puzzle.answer, written.rankings(puzzle.toys))
 
   spec truth = puzzle.answer.of(step.child)
-  spec written = written_in(:step(step), notes, puzzle)
   the_grid_says_what_the_marks_say(notes, puzzle.toys, step.child, truth)
   findings_narrow_the_grid(step.findings, step.child, notes, written, puzzle.toys)
 }

@@ -2,7 +2,6 @@
 // It shares no code with the hint's writer.
 import random
 import ./cast { Child, Toy }
-import ./grid { candidates }
 import ./hint { next_hint }
 import ./hint_words { conclusion, reasons }
 import ./notes { Notes, Spot }
@@ -82,9 +81,9 @@ fn fits_reasons(rankings: [List<Toy>], told: [Text], child: Child) -> List<Toy>?
 fn read_to_the_finish(puzzle: Puzzle, start: Notes) -> Int {
   toys = puzzle.toys
   var written = copy start, longer = 0
-  while next_hint(puzzle, written.grid(toys)) is some(hint) {
+  while next_hint(puzzle, written) is some(hint) {
     if hint is :step(step) and step.clue is :division(_) {
-      open = candidates(written.grid(toys))
+      open = written.rankings(toys)
       told = reasons(step, toys, open)
       expect fits_reasons([puzzle.answer.of(step.child)], told, step.child) is not none
 
@@ -92,7 +91,10 @@ fn read_to_the_finish(puzzle: Puzzle, start: Notes) -> Int {
       rivals = step.findings.flat_map(finding => {
         said = conclusion(finding, step.child, toys.size)
         (named, is_denial) = (toys_named(said), said.contains(" isn't "))
-        open.of(step.child).filter(ranking => named.has(ranking[finding.rank]) == is_denial)
+        against =
+          open.of(step.child).filter(ranking => named.has(ranking[finding.rank]) == is_denial)
+        expect not against.is_empty()
+        against
       })
 
       expect fits_reasons(rivals, told, step.child) is none
@@ -129,6 +131,26 @@ test "from any right notes, the same holds" (id: PuzzleId, seed: u64) {
     for rank, right in puzzle.answer.of(child) {
       for toy in puzzle.toys {
         if toy != right and rng.below(100) < percent {
+          written.toggle(Spot { child, rank }, toy, puzzle.toys)
+        }
+      }
+    }
+  }
+
+  _ = read_to_the_finish(puzzle, written)
+}
+
+test "with right comparisons too, the same holds" (id: PuzzleId, seed: u64) {
+  set_time_limit(120s)
+  puzzle = set_puzzle(id)
+  var written = Notes.blank(puzzle.toys.size), rng = random.new(seed)
+  for child in Child.all {
+    (compared, crossed) = (rng.below(50), rng.below(20))
+    ranking = puzzle.answer.of(child)
+    for rank, right in ranking {
+      written.compare(child, right, ranking[rank + 1..].filter(_ => rng.below(100) < compared))
+      for toy in puzzle.toys {
+        if toy != right and rng.below(100) < crossed {
           written.toggle(Spot { child, rank }, toy, puzzle.toys)
         }
       }

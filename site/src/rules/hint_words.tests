@@ -1,7 +1,7 @@
 import ./details { Detail }
 import ./division { Piles }
-import ./grid { Grid, blank_grid, candidates }
-import ./helpers { grid_of, toys_of }
+import ./grid { blank_grid, candidates }
+import ./helpers { notes_of, toys_of }
 import ./hint { next_hint }
 import ./notes { Notes }
 import ./setter { set_puzzle }
@@ -30,10 +30,10 @@ test "a toy is said to be passed over only if it is in every possible play" {
 }
 
 // The reasons and the conclusions of the hint that these notes get.
-fn explanation(puzzle: Puzzle, noted: Grid) -> (List<Text>, Text) {
+fn explanation(puzzle: Puzzle, noted: Notes) -> (List<Text>, Text) {
   some(:step(step)) = next_hint(puzzle, noted) else panic("the notes are wrong, or finished")
   conclusions = step.findings.map(finding => conclusion(finding, step.child, puzzle.toys.size))
-  (reasons(step, puzzle.toys, candidates(noted)), conclusions.join(" "))
+  (reasons(step, puzzle.toys, noted.rankings(puzzle.toys)), conclusions.join(" "))
 }
 
 // The hint that comes after `nth` - 1 have been written in, from a blank grid.
@@ -41,11 +41,11 @@ fn nth_explanation(level: Level, number: Int, nth: Int) -> (List<Text>, Text) {
   puzzle = set_puzzle(PuzzleId { level, number })
   var written = Notes.blank(puzzle.toys.size)
   for _ in 1..nth {
-    hint = next_hint(puzzle, written.grid(puzzle.toys)) else panic("the hints ran out")
+    hint = next_hint(puzzle, written) else panic("the hints ran out")
     hint.write_in(edit written, puzzle)
   }
 
-  explanation(puzzle, written.grid(puzzle.toys))
+  explanation(puzzle, written)
 }
 
 test "Curious 8's 4th hint says what Milo took the car over" {
@@ -101,7 +101,7 @@ test "where what was on offer depends on what was taken, a hint pairs the two" {
 
 test "each further sentence about a turn follows that turn's own" {
   puzzle = set_puzzle(PuzzleId { level: :fiendish, number: 3 })
-  noted = grid_of(
+  noted = notes_of(
     puzzle.toys,
     "? bcpt st bkpt ps bkp crs",
     "bkt ks bkprs cpst bcps r bks",
@@ -166,10 +166,10 @@ test "all that the hints say, on the way through every puzzle, really happened" 
     puzzle = set_puzzle(id)
     toys = puzzle.toys
     var written = Notes.blank(toys.size)
-    while next_hint(puzzle, written.grid(toys)) is some(hint) {
+    while next_hint(puzzle, written) is some(hint) {
       :step(step) = hint else panic("a hint led to a mistake")
       name = step.child.label
-      told = reasons(step, toys, candidates(written.grid(toys)))
+      told = reasons(step, toys, written.rankings(toys))
       match step.clue {
         :division(division) => {
           day = days.find_where(

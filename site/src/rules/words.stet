@@ -1,6 +1,7 @@
 // How the page puts things into English.
-import ./cast { Toy }
+import ./cast { Child, Toy }
 import ./clue { Opinion }
+import ./comparison { Comparison }
 import ./notes { Mark, Spot }
 
 const days = ["Monday", "Tuesday", "Wednesday", "Thursday", "Friday", "Saturday"]
@@ -66,6 +67,11 @@ fn about(toy: Toy, verdict: Str) -> List<Piece> {
 
 // Gives "Ada's 2nd".
 pub fn spot_name(spot: Spot) -> Text { "{spot.child.label}'s {ordinal(spot.rank)}" }
+
+// Gives "Ada likes the kite more than the robot".
+pub fn liking(child: Child, it: Comparison) -> Text {
+  "{child.label} likes the {it.better.name} more than the {it.worse.name}"
+}
 
 pub fn describe(mark: Mark) -> Text {
   match mark {

@@ -1,6 +1,5 @@
 import test_tabs { BoundingBox, BrowserTab, css, open_tab }
 import ../playing { column, fill, put, select, solve }
-import ../rules/grid { candidates }
 import ../rules/hint { next_hint }
 import ../rules/notes { Notes }
 import ../rules/setter { set_puzzle }
@@ -381,7 +380,7 @@ test "the page shows all of each hint, from a blank grid to the finish" {
   toys = puzzle.toys
   tab = open_tab("/?puzzle={id.slug()}")
   var written = Notes.blank(toys.size), lead_in = ""
-  while next_hint(puzzle, written.grid(toys)) is some(:step(step)) {
+  while next_hint(puzzle, written) is some(:step(step)) {
     expect not tab.is_visible(css(".finish"))
     tab.click("Hint")
     tab.click("Explain")
@@ -389,7 +388,7 @@ test "the page shows all of each hint, from a blank grid to the finish" {
       step.findings.map(finding => hint_words.conclusion(finding, step.child, toys.size))
     expect hint(tab) == [
       hint_words.nudge(step, puzzle),
-      hint_words.reasons(step, toys, candidates(written.grid(toys))).join(" "),
+      hint_words.reasons(step, toys, written.rankings(toys)).join(" "),
       lead_in + conclusions.join(" "),
     ]
 
