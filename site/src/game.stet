@@ -3,6 +3,7 @@ import router
 import extra/undo
 import ./progress
 import ./rules/cast { Child, Toy, for_each_child }
+import ./rules/comparison { Comparison }
 import ./rules/grid
 import ./rules/notes { Mark, Notes, Spot }
 import ./rules/setter { set_puzzle }
@@ -55,6 +56,9 @@ pub fn mark(spot: Spot) -> Mark {
 
 pub fn is_impossible(child: Child) -> Bool { @candidates.of(child).is_empty() }
 
+// Whether the child's cells fit some ranking, if their comparisons are left out.
+pub fn do_cells_fit(child: Child) -> Bool { not grid.orders_that_fit(@noted.of(child)).is_empty() }
+
 // Placing the toy that's already there lifts it.
 pub fn place(spot: Spot, toy: Toy) {
   if @written.at(spot).placed == toy { erase(spot) } else { change(it => it.place(spot, toy)) }
@@ -66,6 +70,12 @@ pub fn toggle(spot: Spot, toy: Toy) {
 }
 
 pub fn erase(spot: Spot) { change(it => it.erase(spot)) }
+
+pub fn compare(child: Child, better: Toy, others: [Toy]) {
+  change(it => it.compare(child, better, others))
+}
+
+pub fn rub_out(child: Child, gone: Comparison) { change(it => it.rub_out(child, gone)) }
 
 pub fn start_over() { change(it => it = Notes.blank(@toys.size)) }
 

@@ -36,3 +36,25 @@ pub fn solve(tab: BrowserTab) {
   fill(tab, "milo", "Plane Bear Kite")
   fill(tab, "zoe", "Plane Robot Bear")
 }
+
+// Makes some writings, from a list such as "kite > robot, plane > bear kite".
+pub fn compare(tab: BrowserTab, child: Str, writings: Str) {
+  for writing in writings.split(',') {
+    toys = writing.words().list()
+    tab.click(css("tfoot [data-child={child}] .compare"))
+    tab.click(css("#better-{toys[0]}"))
+    for toy in toys[2..] { tab.click(css("#worse-{toy}")) }
+    tab.click("Write it down")
+  }
+}
+
+// The comparisons that are drawn under a child's column, as in "kite > robot, plane > bear".
+pub fn compared(tab: BrowserTab, child: Str) -> Text {
+  chips = "tfoot [data-child={child}] .comparison"
+  pairs = List.filled_by(tab.count(css(chips)), at => {
+    chip = "{chips}:nth-child({at + 1})"
+    "{drawn(tab, "{chip} .better:first-child")} > {drawn(tab, "{chip} .worse")}"
+  })
+
+  pairs.join(", ")
+}

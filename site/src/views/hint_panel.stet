@@ -21,8 +21,8 @@ pub view HintPanel(hint: Hint) {
         match hint {
           :mistake(spot) if hints.is_explained => "Your note on {words.spot_name(spot)} is wrong."
           :mistake(spot) => "One of your notes on {spot.child.label} is wrong."
-          :wrong_comparison(child, it) if hints.is_explained =>
-            "Your note that {words.liking(child, it)} is wrong."
+          :wrong_comparison(child, it)
+            if hints.is_explained => "Your note that {words.liking(child, it)} is wrong."
           :wrong_comparison(child, _) => "One of your notes on {child.label} is wrong."
           :step(step) => "{hint_words.nudge(step, game.puzzle)}"
         }

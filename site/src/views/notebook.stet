@@ -1,11 +1,13 @@
 // Where the player works: the grid, the tray of toys and the tools.
 import icons { Icon }
+import ../comparing
 import ../cursor
 import ../game
 import ../hints
 import ../keys
 import ../rules/cast { Child }
 import ../rules/notes { Cell }
+import ./compare_dialog { CompareDialog }
 import ./finish { Finish }
 import ./hint_panel { HintPanel }
 import ./rankings { RankingGrid }
@@ -24,6 +26,7 @@ pub view Notebook() {
       <div role="status"><News/></div>
       <Tools/>
     </div>
+    if comparing.child is some(child) { <CompareDialog child={child}/> }
   </section>
 }
 
@@ -38,7 +41,12 @@ view News() {
     </p>
   } else if Child.all.first_where(child => game.is_impossible(child)) is some(child) {
     <p class="problem">
-      "No ranking fits your notes on {child.label}. Each toy needs a place of its own."
+      "No ranking fits your notes on {child.label}. "
+      if game.do_cells_fit(child) {
+        "Check the comparisons against each other and the grid."
+      } else {
+        "Each toy needs a place of its own."
+      }
     </p>
   }
 }

@@ -25,6 +25,9 @@ tr, th, td {
   vertical-align: middle;
 }
 
+tfoot th { position: relative }
+tfoot td { vertical-align: top }
+
 .rank {
   width: 2.1rem;
   color: var(--faint-ink);

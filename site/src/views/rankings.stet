@@ -1,4 +1,4 @@
-// The grid of children against ranks.
+// The grid of children against ranks, with each child's comparisons at the foot of their column.
 import icons { Icon }
 import ../cursor
 import ../game
@@ -7,6 +7,7 @@ import ../rules/cast { Child, Toy }
 import ../rules/notes { Spot }
 import ../rules/words
 import ./child_art { Face }
+import ./comparisons { ComparisonList }
 import ./toy_art { ToyIcon }
 
 pub view RankingGrid() {
@@ -32,6 +33,14 @@ pub view RankingGrid() {
         </tr>
       }
     </tbody>
+    <tfoot>
+      <tr>
+        <th class="rank" scope="row"><span class="sr-only">"Comparisons"</span></th>
+        for child in Child.all {
+          <td data-child={child.name}><ComparisonList child={child}/></td>
+        }
+      </tr>
+    </tfoot>
   </table>
 }
 

@@ -1,0 +1,55 @@
+button {
+  position: relative;
+  display: flex;
+  justify-content: center;
+  align-items: center;
+  gap: 0;
+  width: 100%;
+  height: 1.75rem;
+  min-height: 0;
+  padding: 0;
+  border-radius: 0.5rem;
+  color: var(--child-ink);
+  font-size: 0.8rem;
+  font-weight: 700;
+}
+
+.compare { gap: 0.15rem; border: 2px dashed color-mix(in oklab, var(--child) 35%, transparent) }
+.compare:enabled:hover { background: var(--child-wash) }
+
+ul {
+  display: grid;
+  grid-template-columns: repeat(auto-fill, minmax(3.5rem, 1fr));
+  gap: 0.2rem;
+  margin: 0.25rem 0 0;
+  padding: 0;
+  outline: 0;
+  list-style: none;
+}
+
+ul:empty { margin: 0 }
+
+li { position: relative }
+
+li button {
+  border: 1px solid color-mix(in oklab, var(--child) 55%, transparent);
+  background: var(--child-wash);
+  opacity: 1;
+}
+
+li button > :global(svg:not(.toy)) { flex: none; margin-inline: -0.1rem; stroke-width: 4 }
+
+/* The toy that's liked more comes first, and is the larger. */
+.better { flex: none; width: 1.45rem }
+.worse { flex: none; width: 1.1rem }
+
+.rub {
+  position: absolute;
+  top: 0;
+  right: 0.05rem;
+  display: flex;
+  color: var(--faint-ink);
+  font-size: 0.55rem;
+}
+
+li button:enabled:hover { border-color: var(--wrong); background-image: var(--slash) }
