@@ -1,11 +1,12 @@
 // The keyboard. One list of commands serves both the keys and the guide that explains them.
 import widgets/shortcuts { Command }
+import ./comparing
 import ./cursor
 import ./game
 import ./hints
 import ./rules/cast { Toy }
 
-pub type Order = place(Toy) | toggle(Toy) | erase | undo | redo | hint
+pub type Order = place(Toy) | toggle(Toy) | erase | compare | undo | redo | hint
 
 var listener = shortcuts.Listener()
 
@@ -24,6 +25,7 @@ fn toy_commands(toy: Toy) -> List<Command<Order>> {
 fn tool_commands() -> List<Command<Order>> {
   [
     Command { id: :erase, label: "Erase", keys: "backspace" },
+    Command { id: :compare, label: "Compare toys for this child", keys: "m" },
     Command { id: :hint, label: "Hint", keys: "h" },
     Command { id: :undo, label: "Undo", keys: "mod+z" },
     Command { id: :redo, label: "Redo", keys: "mod+shift+z" },
@@ -43,6 +45,7 @@ pub fn press(key: KeyEvent) {
     :place(toy) => game.place(cursor.spot, toy)
     :toggle(toy) => game.toggle(cursor.spot, toy)
     :erase => game.erase(cursor.spot)
+    :compare => comparing.start(cursor.spot.child)
   }
 }
 

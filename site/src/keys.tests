@@ -1,5 +1,5 @@
 import test_tabs { BrowserTab, css, open_tab }
-import ./playing { column, select, solve }
+import ./playing { column, compared, select, solve }
 
 with test_tabs
 
@@ -98,8 +98,8 @@ test "a stray key doesn't spoil a solved grid" {
   tab = open_tab("/")
   solve(tab)
   select(tab, "ada", 1)
-  press_all(tab, "k shift+p backspace h")
-  expect tab.is_visible(css(".finish"))
+  press_all(tab, "k shift+p backspace h m")
+  expect tab.is_visible(css(".finish")) and not tab.is_visible(css("dialog"))
 }
 
 test "the arrows reach the last cell of the largest grid, and stop there" {
@@ -115,4 +115,62 @@ test "a key can't make a mark that wouldn't be seen" {
   select(tab, "ada", 2)
   tab.press("shift+k")
   expect tab.is_visible("Ada's 2nd: blank")
+}
+
+test "several comparisons are written in one go, by their initials or by Tab and Space" {
+  tab = open_tab("/")
+  tab.focus("Ada's 1st: blank")
+  tab.press("right")
+  press_all(
+    tab,
+    each(
+      "m p b k r enter",
+      "m k k p r b r r k enter",
+      "tab tab enter right right tab space tab space tab space tab enter",
+    ),
+  )
+
+  expect compared(tab, "milo") == "plane > bear, plane > kite, plane > robot"
+  expect tab.is_visible("Milo's 1st: the plane, by elimination") and tab.count(css(".placed")) == 0
+  tab.press("ctrl+z")
+  expect compared(tab, "milo") == "" and tab.is_disabled("Undo")
+}
+
+test "Enter writes no comparison until two toys are chosen, and Escape none at all" {
+  tab = open_tab("/")
+  tab.focus("Ada's 1st: blank")
+  press_all(tab, "m enter k enter h")
+  expect tab.is_visible(css("dialog"))
+  press_all(tab, "r escape")
+  expect tab.is_focused("Ada's 1st: blank") and tab.is_disabled("Undo")
+  expect not tab.is_visible(css(".hint"))
+}
+
+test "an initial that's held ticks its toy once" {
+  tab = open_tab("/")
+  press_all(tab, "m k")
+  tab.key_down("r")
+  tab.key_repeat("r")
+  tab.key_up("r")
+  tab.press("enter")
+  expect compared(tab, "ada") == "kite > robot"
+}
+
+test "Tab and Enter rub out one comparison, and the other keys keep their jobs there" {
+  tab = open_tab("/")
+  tab.focus("Ada's 1st: blank")
+  press_all(tab, "m p b k r enter tab tab tab")
+  expect tab.is_focused("Rub out “Ada likes the plane more than the kite”")
+  press_all(tab, "k backspace enter enter")
+  expect compared(tab, "ada") == "plane > bear, plane > robot"
+  press_all(tab, "down r")
+  expect tab.is_focused("Ada's 2nd: the robot")
+}
+
+test "the guide says how to write a comparison and rub it out" {
+  tab = open_tab("/")
+  tab.click("Keyboard")
+  for words in ["Use Compare", "Choose a comparison to rub it out.", "To compare toys, press M"] {
+    expect tab.has_text(css(".guide"), words)
+  }
 }

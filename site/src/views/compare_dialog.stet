@@ -1,4 +1,5 @@
 // Writes comparisons: one toy, and the others that a child likes less.
+import widgets/shortcuts { Command }
 import ../comparing
 import ../game
 import ../rules/cast { Child, Toy }
@@ -8,6 +9,8 @@ import ./toy_art { ToyIcon }
 pub view CompareDialog(child: Child) {
   var better: Toy? = none
   var others = List<Toy>()
+  var listener = shortcuts.Listener()
+  live initials = game.toys.map(toy => Command { id: toy, label: toy.label, keys: toy.initial })
 
   fn choose(toy: Toy) {
     @better = toy
@@ -18,10 +21,24 @@ pub view CompareDialog(child: Child) {
     if @others.has(toy) { @others.retain(other => other != toy) } else { @others.push(toy) }
   }
 
+  // The first initial chooses the toy that's liked more, and the next ones tick the others.
+  fn press(key: KeyEvent) {
+    toy = @listener.press(key, @initials) else return
+    if key.repeat { return }
+    if @better is some(chosen) and chosen != toy {
+      toggle(toy)
+      Window.focus("worse-{toy.name}")
+    } else {
+      if @better is none { choose(toy) } else { @better = none }
+      Window.focus("better-{toy.name}")
+    }
+  }
+
   <Sheet title="Compare toys" on.close={comparing.stop()}>
     <form
       class="comparer"
       data-child={child.name}
+      on.keydown={press(event)}
       on.submit={if @better is some(toy) { comparing.write(toy, @others) }}
     >
       <fieldset class="better">

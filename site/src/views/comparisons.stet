@@ -31,7 +31,7 @@ view Chip(child: Child, it: Comparison) {
     <button
       class="plain"
       aria-label="Rub out “{words.liking(child, it)}”"
-      data-tip="Rub out “{words.liking(child, it)}”"
+      data-tip="Rub out"
       disabled={game.is_solved}
       on.click={game.rub_out(child, it)}
     >

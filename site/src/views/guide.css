@@ -1,6 +1,6 @@
 .guide {
   display: grid;
-  grid-template-columns: repeat(auto-fit, minmax(min(13rem, 100%), 1fr));
+  grid-template-columns: repeat(auto-fit, minmax(min(18rem, 100%), 1fr));
   gap: 0.75rem 1.5rem;
   align-content: start;
   padding-inline: 0.5rem;
@@ -22,6 +22,7 @@ p {
 }
 
 details { grid-column: 1 / -1 }
+details p + p { margin-top: 0.4rem }
 details :global(dl) { max-width: 22rem }
 
 @media (hover: none) {

@@ -21,6 +21,14 @@ pub view Guide() {
       </p>
     </div>
     <div>
+      <h2><Icon name={icons.scale}/>"Compare toys"</h2>
+      <p>
+        "Use " <b>"Compare"</b> ", under a child's column, to note that they like one toy more than "
+        "one or several others. The toy that's liked more is drawn first, and larger. Choose a "
+        "comparison to rub it out."
+      </p>
+    </div>
+    <div>
       <h2><Icon name={icons.play}/>"Replay a day"</h2>
       <p>
         "The boxes under the faces follow your notes, and stop at the first pick that you haven't "
@@ -30,6 +38,11 @@ pub view Guide() {
     <details>
       <summary>"Keyboard"</summary>
       <p>"In the grid, the arrow keys move from cell to cell. Each toy's key is its initial."</p>
+      <p>
+        "To compare toys, press M, then the key of the toy that's liked more, then those of the others, "
+        "and then Enter. A second press takes a toy back. To rub a comparison out, go to it with Tab "
+        "and press Enter."
+      </p>
       <shortcuts.Sheet commands={keys.examples}/>
     </details>
   </section>
