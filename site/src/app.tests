@@ -1,5 +1,5 @@
 import test_tabs { BrowserTab, css, open_blank_tab, open_tab }
-import ./playing { column, fill, put, select, solve }
+import ./playing { column, compare, compared, fill, put, select, solve }
 
 with test_tabs
 
@@ -127,6 +127,48 @@ test "what an earlier release saved is carried on from" {
   expect column(tab, "milo") == ["", "", "", ""]
   tab.click("Gentle 1, choose another puzzle")
   expect tab.is_visible("Tricky 5, solved")
+}
+
+test "a save from before there were comparisons opens with its notes and stars, and takes some" {
+  blanks = `,{"crossed":[]}`.repeat(6)
+  cells = `"ada":[{"placed":"ship","crossed":["car"]}`
+    + blanks
+    + `],"milo":[{"crossed":["bear","car","frog","kite","train"]}`
+    + blanks
+    + `],"zoe":[{"placed":"robot","crossed":[]}`
+    + blanks
+  tab = open_tab("/")
+  tab.store(
+    :unsent,
+    storage_key,
+    `{"last_opened":"fiendish-2","attempts":{"gentle-1":{"was_solved":true,"had_hints":false},`
+      + `"fiendish-2":{"notes":{"cells":{`
+      + cells
+      + `]}},"was_solved":false,"had_hints":false}}}`,
+  )
+
+  tab.visit("/")
+  expect tab.count(css(".comparison")) == 0
+  compare(tab, "milo", "car > train")
+  tab.reload()
+  expect ["ada", "milo", "zoe"].map(child => column(tab, child)[0])
+    == ["ship", "robot ship", "robot"]
+  expect compared(tab, "milo") == "car > train"
+  tab.click("Fiendish 2, choose another puzzle")
+  expect tab.is_visible("Gentle 1, solved without hints") and tab.is_visible("Fiendish 2, started")
+}
+
+test "two tabs share comparisons, and one that's writing keeps what the other wrote meanwhile" {
+  (one, other) = (open_tab("/"), open_tab("/"))
+  for target in ["Compare toys for Ada", css("#better-kite"), css("#worse-robot")] {
+    one.click(target)
+  }
+
+  compare(other, "ada", "robot > kite bear")
+  one.click("Write it down")
+  expect compared(other, "ada") == "kite > robot, robot > bear" and other.is_disabled("Undo")
+  choose(other, "Gentle 2")
+  expect compared(other, "ada") == ""
 }
 
 test "play goes on when the browser can't save" {

@@ -2,7 +2,9 @@
 import ./cursor
 import ./game
 import ./progress
+import ./rules/cast { Child }
 import ./rules/clue { Clue }
+import ./rules/comparison { Comparison }
 import ./rules/hint { Hint, next_hint }
 import ./rules/notes { Notes, Spot }
 import ./rules/shelf { PuzzleId }
@@ -65,6 +67,10 @@ pub fn follow() {
 }
 
 pub fn points_at(clue: Clue) -> Bool { @shown is some(:step(step)) and step.clue == clue }
+
+pub fn marks(child: Child, it: Comparison) -> Bool {
+  @is_explained and @shown == some(:wrong_comparison(child, it))
+}
 
 // The cells that the explanation is about.
 pub live spots: List<Spot> = if @shown is some(hint) and @is_explained { hint.spots() } else { [] }

@@ -39,6 +39,8 @@ li button {
 
 li button > :global(svg:not(.toy)) { flex: none; margin-inline: -0.1rem; stroke-width: 4 }
 
+li.hinted button { box-shadow: 0 0 0 3px var(--marker) }
+
 /* The toy that's liked more comes first, and is the larger. */
 .better { flex: none; width: 1.45rem }
 .worse { flex: none; width: 1.1rem }

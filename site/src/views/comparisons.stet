@@ -2,6 +2,7 @@
 import icons { Icon }
 import ../comparing
 import ../game
+import ../hints
 import ../rules/cast { Child }
 import ../rules/comparison { Comparison }
 import ../rules/words
@@ -26,7 +27,7 @@ pub view ComparisonList(child: Child) {
 }
 
 view Chip(child: Child, it: Comparison) {
-  <li id={comparing.element_id(child, it)} class="comparison">
+  <li id={comparing.element_id(child, it)} class="comparison" class.hinted={hints.marks(child, it)}>
     <span class="sr-only">{words.liking(child, it)}</span>
     <button
       class="plain"

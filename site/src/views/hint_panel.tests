@@ -1,5 +1,5 @@
 import test_tabs { BoundingBox, BrowserTab, css, open_tab }
-import ../playing { column, fill, put, select, solve }
+import ../playing { column, compare, compared, fill, put, select, solve }
 import ../rules/hint { next_hint }
 import ../rules/notes { Notes }
 import ../rules/setter { set_puzzle }
@@ -284,6 +284,103 @@ test "wrong crossings-out all go, even from under a toy, so the right one isn't 
   tab.click("Explain")
   tab.click("Rub it out")
   expect tab.is_visible("Ada's 1st: blank")
+}
+
+// Asks for a hint about a wrong note, rubs that out, and returns what the hint said.
+fn rub_out_next(tab: BrowserTab) -> List<Text> {
+  tab.click("Hint")
+  nudge = hint(tab)
+  expect tab.count(css(".hinted")) == 0
+  tab.click("Explain")
+  said = nudge + hint(tab) + tab.texts(css(".comparison.hinted .sr-only"))
+  tab.click("Rub it out")
+  said
+}
+
+test "hints take a circle of comparisons apart, one wrong one at a time" {
+  tab = open_tab("/")
+  compare(tab, "ada", "plane > bear, kite > plane, bear > kite")
+  expect compared(tab, "ada") == "bear > kite, kite > plane, plane > bear"
+  expect tab.texts(css(".problem"))
+    == ["No ranking fits your notes on Ada. Check the comparisons against each other and the grid."]
+
+  expect tab.count(css(".speech[data-child=ada][data-verdict=open]")) == 2
+  expect rub_out_next(tab) == [
+    "One of your notes on Ada is wrong.",
+    "Your note that Ada likes the bear more than the kite is wrong.",
+    "Ada likes the bear more than the kite",
+  ]
+
+  expect compared(tab, "ada") == "kite > plane, plane > bear" and tab.count(css(".problem")) == 0
+  expect rub_out_next(tab)[1] == "Your note that Ada likes the kite more than the plane is wrong."
+  expect compared(tab, "ada") == "plane > bear"
+  tab.click("Hint")
+  expect tab.count(css(".evidence .hinted")) == 1
+}
+
+test "a wrong cell is pointed out before a wrong comparison, and each goes alone" {
+  tab = open_tab("/")
+  for child in ["ada", "zoe"] { compare(tab, child, "robot > kite") }
+  put(tab, "zoe", 1, "Kite")
+  expect column(tab, "zoe")[0] == "kite"
+    and tab.texts(css(".problem")) == [
+      "No ranking fits your notes on Zoe. Check the comparisons against each other and the grid.",
+    ]
+
+  expect rub_out_next(tab)[1..] == ["Your note on Zoe's 1st is wrong."]
+  expect column(tab, "zoe")[0] == ""
+  expect compared(tab, "ada") == "robot > kite" and compared(tab, "zoe") == "robot > kite"
+  expect rub_out_next(tab)[1..] == [
+    "Your note that Ada likes the robot more than the kite is wrong.",
+    "Ada likes the robot more than the kite",
+  ]
+
+  expect compared(tab, "ada") == "" and compared(tab, "zoe") == "robot > kite"
+}
+
+// Follows hints to the finish, and returns their nudges and the remarks that they pointed at.
+fn follow_to_the_finish(tab: BrowserTab) -> List<Text> {
+  var seen = List<Text>()
+  while not tab.is_visible(css(".finish")) {
+    tab.click("Hint")
+    seen.append(hint(tab) + tab.texts(css(".speech.hinted")))
+    for button in ["Explain", "Write it in"] { tab.click(button) }
+  }
+
+  seen
+}
+
+test "no hint is about a child whose cells and comparisons leave one ranking" {
+  tab = open_tab("/")
+  put(tab, "ada", 1, "Plane")
+  put(tab, "ada", 4, "Bear")
+  compare(tab, "ada", "kite > robot")
+  expect column(tab, "ada") == ["plane", "kite", "robot", "bear"]
+  tab.click("Rub out “Ada likes the kite more than the robot”")
+  expect column(tab, "ada") == ["plane", "", "", "bear"]
+  tab.click("Undo")
+  seen = follow_to_the_finish(tab)
+  expect seen.any(line => line.contains("Milo")) and not seen.any(line => line.contains("Ada"))
+}
+
+test "no hint points at a remark that a comparison has ticked, or writes a comparison" {
+  set_time_limit(120s)
+  tab = open_tab("/?puzzle=fiendish-2")
+  compare(tab, "ada", "bear > car, frog > robot")
+  compare(tab, "milo", "car > train")
+  compare(tab, "zoe", "ship > car")
+  ticked = tab.texts(css(".speech[data-verdict=agrees]"))
+  expect ticked == [
+    "Ada: I like the bear more than the car.",
+    "Ada: I like the frog more than the robot.",
+    "Milo: I like the car more than the train.",
+    "Zoe: I like the ship more than the car.",
+  ]
+
+  seen = follow_to_the_finish(tab)
+  expect seen.has("Milo: The car is in my bottom two.") and not seen.any(line => ticked.has(line))
+  expect ["ada", "milo", "zoe"].map(child => compared(tab, child))
+    == ["bear > car, frog > robot", "car > train", "ship > car"]
 }
 
 test "an explanation gives way to the tray when a cell is chosen" {
