@@ -1,4 +1,5 @@
 // Which child the player is writing comparisons for.
+import ./cursor
 import ./game
 import ./rules/cast { Child, Toy }
 import ./rules/comparison { Comparison }
@@ -24,10 +25,17 @@ pub fn start(whom: Child) { @request = (game.id, whom) }
 
 pub fn stop() { @request = none }
 
-pub fn write(better: Toy, others: [Toy]) {
+// It waits a moment to show them, since the dialog puts the focus back where it was as it closes.
+pub action write(better: Toy, others: [Toy]) {
+  restart if running
+
   whom = @child else return
   stop()
   game.compare(whom, better, others)
+  await next_draw()
+  for worse in others {
+    cursor.bring_into_sight(element_id(whom, Comparison { better, worse }))
+  }
 }
 
 pub fn element_id(whom: Child, it: Comparison) -> HtmlName {

@@ -25,10 +25,13 @@ pub action focus(to: Spot) {
   select(to)
   await next_draw()
   Window.focus(element_id(to))
+  bring_into_sight(element_id(to))
+}
 
-  // The focus alone would leave a cell behind the tray.
+// Shows a part of the notebook. The focus alone would leave it behind the tray.
+pub fn bring_into_sight(id: Str) {
   Window.scroll_into_view("notebook")
-  Window.scroll_into_view(element_id(to))
+  Window.scroll_into_view(id)
 }
 
 // Stops at the grid's edges.

@@ -37,6 +37,7 @@ pub live possible =
 pub live is_filled = Child.all.all(child => @candidates.of(child).size == 1)
 pub live is_solved = @puzzle.is_solved_by(@candidates)
 pub live is_blank = @written == Notes.blank(@toys.size)
+pub live has_comparisons = Child.all.any(child => not @written.comparisons.of(child).all.is_empty())
 pub live can_undo = @has_history and @history.can_undo()
 pub live can_redo = @has_history and @history.can_redo()
 

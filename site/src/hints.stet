@@ -1,4 +1,5 @@
 // The hint that the player has asked for. It goes as soon as the notes or the puzzle change.
+import ./comparing
 import ./cursor
 import ./game
 import ./progress
@@ -35,6 +36,15 @@ task forget_old_hint {
 task bring_into_sight {
   run while @current is not none
   restart on @current
+
+  // Scrolling down a long list of comparisons can leave the grid far out of sight.
+  if game.has_comparisons and @spots.first() is some(spot) {
+    cursor.bring_into_sight(cursor.element_id(spot))
+  }
+
+  if @is_explained and @shown is some(:wrong_comparison(child, it)) {
+    cursor.bring_into_sight(comparing.element_id(child, it))
+  }
 
   day = game.puzzle.divisions.find_where(division => points_at(:division(division)))
   if day is some(index) { Window.scroll_into_view("division-{index}") }

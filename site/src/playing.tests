@@ -2,7 +2,11 @@
 //   Ada:  plane, kite, robot, bear
 //   Milo: plane, bear, kite, robot
 //   Zoe:  plane, robot, bear, kite
+import json
 import test_tabs { BrowserTab, css }
+import ./rules/cast { Child }
+import ./rules/helpers { toys_of }
+import ./rules/notes { Notes }
 
 // `rank` counts from 1, as it does on the page.
 pub fn select(tab: BrowserTab, child: Str, rank: Int) { tab.click(css("#cell-{child}-{rank - 1}")) }
@@ -57,4 +61,18 @@ pub fn compared(tab: BrowserTab, child: Str) -> Text {
   })
 
   pairs.join(", ")
+}
+
+// Gives each child in Fiendish 2 all 21 comparisons, as a save would, since clicks take too long.
+// They're right, except that Zoe has the kite over the train.
+pub fn compare_everything(tab: BrowserTab) {
+  var notes = Notes.blank(7)
+  for child in Child.all {
+    ranking = toys_of(["sbcktfr", "rsbfkct", "rbscfkt"][Int(child)])
+    for rank, toy in ranking { notes.compare(child, toy, ranking[rank + 1..]) }
+  }
+
+  saved = `{"attempts":{"fiendish-2":{"notes":` + json.encode(notes) + `}}}`
+  tab.store(:unsent, "everyone-took-their-favorite", saved)
+  expect tab.count(css(".comparison")) == 63
 }

@@ -30,6 +30,7 @@ ul {
 ul:empty { margin: 0 }
 
 li { position: relative }
+li, .compare { scroll-margin: 0.3rem }
 
 li button {
   border: 1px solid color-mix(in oklab, var(--child) 55%, transparent);
@@ -55,3 +56,8 @@ li.hinted button { box-shadow: 0 0 0 3px var(--marker) }
 }
 
 li button:enabled:hover { border-color: var(--wrong); background-image: var(--slash) }
+
+/* Like the cells, these scroll with the page on a phone, and have to clear the tallest tray. */
+@media (max-width: 46rem) {
+  li, .compare { scroll-margin-bottom: 17rem }
+}

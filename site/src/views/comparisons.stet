@@ -1,6 +1,7 @@
 // A child's comparisons, which go under their column.
 import icons { Icon }
 import ../comparing
+import ../cursor
 import ../game
 import ../hints
 import ../rules/cast { Child }
@@ -12,10 +13,12 @@ pub view ComparisonList(child: Child) {
   live listed = game.written.comparisons.of(child).listed()
 
   <button
+    id="compare-{child.name}"
     class="compare plain"
     aria-label="Compare toys for {child.label}"
     disabled={game.is_solved}
     on.click={comparing.start(child)}
+    on.keyup={show_after_tab(event, "compare-{child.name}")}
   >
     <Icon name={icons.plus}/>"Compare"
   </button>
@@ -35,6 +38,7 @@ view Chip(child: Child, it: Comparison) {
       data-tip="Rub out"
       disabled={game.is_solved}
       on.click={game.rub_out(child, it)}
+      on.keyup={show_after_tab(event, comparing.element_id(child, it))}
     >
       <ToyIcon toy={it.better} class="better"/>
       <Icon name={icons.chevron_right}/>
@@ -42,4 +46,9 @@ view Chip(child: Child, it: Comparison) {
       if not game.is_solved { <span class="rub"><Icon name={icons.x}/></span> }
     </button>
   </li>
+}
+
+// To scroll on every focus would move a button out from under the pointer that's pressing it.
+fn show_after_tab(key: KeyEvent, id: Str) {
+  if key.key == "Tab" { cursor.bring_into_sight(id) }
 }

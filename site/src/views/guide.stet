@@ -23,7 +23,9 @@ pub view Guide() {
     <div>
       <h2><Icon name={icons.scale}/>"Compare toys"</h2>
       <p>
-        "Use " <b>"Compare"</b> ", under a child's column, to note that they like one toy more than "
+        "Use "
+        <b>"Compare"</b>
+        ", under a child's column, to note that they like one toy more than "
         "one or several others. The toy that's liked more is drawn first, and larger. Choose a "
         "comparison to rub it out."
       </p>

@@ -1,5 +1,5 @@
 import test_tabs { BoundingBox, BrowserTab, css, open_tab }
-import ../playing { column, compare, compared, fill, put, select, solve }
+import ../playing { column, compare, compare_everything, compared, fill, put, select, solve }
 import ../rules/hint { next_hint }
 import ../rules/notes { Notes }
 import ../rules/setter { set_puzzle }
@@ -250,6 +250,100 @@ test "reasons that are too long for the window start at their top, and scroll to
   tab.scroll_by(css(".reasoning"), 0.0, 400.0)
   after = tab.bounding_box(css(".conclusions"))
   expect after.y + after.height <= room.y + room.height + 1.0
+}
+
+test "at 1280 by 800, the grid, each favorite's six comparisons and the tools are all in sight" {
+  set_time_limit(120s)
+  screen = open_screen("fiendish-2", 1280, 800)
+  tab = screen.tab
+  compare(tab, "ada", "ship > bear car frog kite robot train")
+  for child in ["milo", "zoe"] { compare(tab, child, "robot > bear car frog kite ship train") }
+  (room, dock) = (tab.bounding_box(css(".rankings")), tab.bounding_box(css(".dock")))
+  screen.expect_inside(dock)
+  boxes = tab.bounding_boxes(css(".child, .cell, .comparison"))
+  expect boxes.size == 3 + 21 + 18
+  for box in boxes {
+    expect max(0.0, room.y) <= box.y and box.y + box.height <= dock.y
+  }
+}
+
+test "among 63 comparisons, the wrong one comes into sight with its explanation" {
+  set_time_limit(120s)
+  (width, height) = each(roomy_windows)
+  screen = open_screen("fiendish-2", width, height)
+  tab = screen.tab
+  compare_everything(tab)
+  expect not tab.overflows_horizontally(css("html"))
+  expect not tab.overflows_horizontally(css(".notebook"))
+  tab.click("Hint")
+  screen.expect_nudge_in_sight()
+  tab.click("Explain")
+  expect hint(tab) == ["Your note that Zoe likes the kite more than the train is wrong."]
+  screen.expect_explanation_in_sight()
+  screen.expect_in_sight(css("#comparison-zoe-kite-train.hinted"))
+  for end in page_ends {
+    screen.ask_from(end)
+    screen.expect_explanation_in_sight()
+    screen.expect_in_sight(css(".comparison.hinted"))
+  }
+
+  tab.click("Rub it out")
+  expect tab.count(css(".comparison")) == 62
+  screen.expect_in_sight(css(".cell:focus"))
+}
+
+test "from the foot of a long list, a hint's clue or its wrong cell comes into sight" {
+  set_time_limit(120s)
+  (width, height) = each(roomy_windows)
+  screen = open_screen("fiendish-2", width, height)
+  tab = screen.tab
+  compare_everything(tab)
+  tab.click("Rub out “Zoe likes the kite more than the train”")
+  tab.press("c")
+  for _ in 0..2 { screen.ask_from("#comparison-ada-train-robot button") }
+  expect hint(tab) == ["Your note on Ada's 1st is wrong."]
+  screen.expect_explanation_in_sight()
+  screen.expect_in_sight(css(".cell.hinted"))
+  tab.press("enter")
+  screen.ask_from("#comparison-ada-train-robot button")
+  screen.expect_nudge_in_sight()
+  screen.expect_clue_in_sight()
+  screen.ask_from("#comparison-ada-train-robot button")
+  screen.expect_explanation_in_sight()
+  screen.expect_clue_in_sight()
+}
+
+test "Tab brings each of a child's 21 comparisons into sight, and an arrow brings back the cell" {
+  set_time_limit(120s)
+  (width, height) = each((340, 550), (1280, 560))
+  screen = open_screen("fiendish-2", width, height)
+  tab = screen.tab
+  compare_everything(tab)
+  tab.focus(css("#cell-ada-0"))
+
+  // The Compare buttons come before and after Ada's list.
+  for _ in 0..23 {
+    tab.press("tab")
+    screen.expect_in_sight(css("tfoot button:focus"))
+  }
+
+  expect tab.is_focused("Compare toys for Milo")
+  tab.press("shift+tab")
+  screen.expect_in_sight(css(".comparison button:focus"))
+  tab.press("down")
+  screen.expect_in_sight(css("#cell-ada-1:focus"))
+}
+
+test "in any window, a comparison can be written, and then is in sight" {
+  set_time_limit(120s)
+  (width, height) = each(roomy_windows)
+  screen = open_screen("fiendish-2", width, height)
+  tab = screen.tab
+  tab.press("m")
+  screen.expect_inside(tab.bounding_box(css("dialog")))
+  expect not tab.overflows_horizontally(css("dialog"))
+  for key in ["s", "t", "enter"] { tab.press(key) }
+  screen.expect_in_sight(css("#comparison-ada-ship-train"))
 }
 
 test "a hint finds a wrong note, and rubs out only that" {
