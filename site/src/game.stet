@@ -2,7 +2,7 @@
 import router
 import extra/undo
 import ./progress
-import ./rules/cast { Child, Toy, for_each_child }
+import ./rules/cast { Child, Toy }
 import ./rules/comparison { Comparison }
 import ./rules/grid
 import ./rules/notes { Mark, Notes, Spot }
@@ -31,8 +31,7 @@ live noted = @written.grid(@toys)
 // The rankings that fit each child's notes, and the toys that those leave for each cell.
 pub live candidates = @written.rankings(@toys)
 
-pub live possible =
-  for_each_child(child => grid.narrowed_to(@noted.of(child), @candidates.of(child)))
+pub live possible = grid.narrowed_grid(@noted, @candidates)
 
 pub live is_filled = Child.all.all(child => @candidates.of(child).size == 1)
 pub live is_solved = @puzzle.is_solved_by(@candidates)

@@ -6,6 +6,12 @@ import ./clue { Opinion }
 pub data Comparison { better: Toy, worse: Toy } where better != worse
 
 pub fn Comparison.is_true_of(self, ranking: [Toy]) -> Bool {
+  claim if ranking.all_distinct(toy => toy) {
+    result == any later in 0..ranking.size {
+      any earlier in 0..later { ranking[earlier] == @better and ranking[later] == @worse }
+    }
+  }
+
   Opinion.prefers(@better, @worse).is_true_of(ranking)
 }
 
@@ -18,10 +24,11 @@ pub fn Comparison.sort_key(self) -> (Int, Int) { (Int(@better), Int(@worse)) }
 
 // One child's comparisons. They may go in a circle, but two toys are never compared twice.
 pub type Comparisons { pub readonly all: List<Comparison> = [] }
-  claim @all.all_distinct(it => it)
   // allow(slow-guard): nine toys make at most 36 pairs.
-  claim every one in @all {
-    every other in @all { not one.reverses(other) }
+  claim every later in 0..@all.size {
+    every earlier in 0..later {
+      @all[later] != @all[earlier] and not @all[later].reverses(@all[earlier])
+    }
   }
 
 pub Comparisons is Json

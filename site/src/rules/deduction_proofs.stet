@@ -73,7 +73,7 @@ proof fn a_play_has_rankings(
   }
 }
 
-spec fn with_ranking(rankings: Rankings, child: Child, ranking: Ranking) -> Rankings {
+pub spec fn with_ranking(rankings: Rankings, child: Child, ranking: Ranking) -> Rankings {
   match child {
     :ada => Rankings { ..rankings, ada: ranking }
     :milo => Rankings { ..rankings, milo: ranking }

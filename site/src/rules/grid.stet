@@ -163,6 +163,23 @@ pub spec fn are_tight(grid: Grid) -> Bool {
   every child: Child { is_tight(grid.of(child)) }
 }
 
+// The toys that these rankings leave for each cell.
+pub fn narrowed_grid(grid: Grid, open: Candidates) -> Grid {
+  claim if are_all_in(open, grid) { are_all_in(open, result) and are_tight(result) }
+  claim every child: Child { is_narrowing(result.of(child), grid.of(child)) }
+  claim every child: Child {
+    every rank, toys in result.of(child) {
+      every toy: Toy {
+        toys.has(toy)
+          == (grid.of(child)[rank].has(toy)
+            and any ranking in open.of(child) { ranking.get(rank) == some(toy) })
+      }
+    }
+  }
+
+  for_each_child(child => narrowed_to(grid.of(child), open.of(child)))
+}
+
 test "a blank column fits every order once" {
   orders = orders_that_fit(blank_grid([:bear, :car, :duck, :frog]).ada)
   expect orders.size == 24 and Set.of(orders).size == 24

@@ -1,15 +1,16 @@
 // Finds the next thing that a player could work out, from one clue and the notes that they have.
-import ./cast { Child, Toy, for_each_child }
+import ./cast { Child, Toy }
 import ./clue { Clue }
 import ./comparison { Comparison }
-import ./deduction { are_possible, is_dead_end, narrow_among }
+import ./deduction { are_possible, is_dead_end, narrow_among, with_ranking }
 import ./grid {
   Candidates, Column, Grid, all_fit, are_all_in, are_among, are_tight, fits, has_only, is_narrowing,
-  is_within, narrowed_to,
+  is_within, narrowed_grid, narrowed_to,
 }
 import ./notes { Notes, Spot, the_grid_says_what_the_marks_say }
 import ./picking { Ranking, Rankings, is_ranking_of }
 import ./puzzle { Puzzle }
+import ./verdict { judge_division, judge_remark }
 
 part hint_proofs
 
@@ -129,23 +130,24 @@ pub fn next_hint(puzzle: Puzzle, notes: Notes) -> Hint? {
   require notes.has_ranks(puzzle.toys.size)
 
   spec cells = notes.grid(puzzle.toys)
-  spec left = notes.rankings(puzzle.toys)
 
   // A note is called a mistake only if it is one.
   claim if result is some(:mistake(spot)) {
-    not cells.of(spot.child)[spot.rank].has(puzzle.answer.of(spot.child)[spot.rank])
+    spot.rank < puzzle.toys.size
+      and not cells.of(spot.child)[spot.rank].has(puzzle.answer.of(spot.child)[spot.rank])
   }
 
   claim if result is some(:wrong_comparison(child, it)) { is_first_wrong(child, it, puzzle, notes) }
 
   // Wrong cells come first, and no step is built on a wrong note of either kind.
   claim (result is some(:mistake(_))) == not all_fit(puzzle.answer, cells)
-  claim (result is some(:mistake(_) | :wrong_comparison(..))) == not are_among(puzzle.answer, left)
+  claim (result is some(:mistake(_) | :wrong_comparison(..)))
+    == not notes.admit(puzzle.answer, puzzle.toys)
 
   // A step points at one of the puzzle's clues, and follows from that and the notes alone.
   claim if result is some(:step(step)) {
     puzzle.clues().has(step.clue) and step.clue.tells_of(step.child) and every guess: Rankings {
-      if are_among(guess, left) and step.clue.is_true_of(guess) {
+      if notes.admit(guess, puzzle.toys) and step.clue.is_true_of(guess) {
         keeps(step.findings, guess.of(step.child))
       }
     }
@@ -153,15 +155,13 @@ pub fn next_hint(puzzle: Puzzle, notes: Notes) -> Hint? {
 
   // There's a hint to give, from any notes at all, until they leave only the answer.
   claim if result is none {
-    every guess: Rankings { are_among(guess, left) == (guess == puzzle.answer) }
+    every guess: Rankings { notes.admit(guess, puzzle.toys) == (guess == puzzle.answer) }
   }
 
   // It always has something new to say, and each conclusion rules out a ranking that still fits.
   claim if result is some(:step(step)) { tells_more(step.findings, cells.of(step.child)) }
   claim if result is some(:step(step)) {
-    every finding in step.findings {
-      any ranking in left.of(step.child) { finding.rules_out(ranking) }
-    }
+    each_rules_out(step.findings, notes.rankings(puzzle.toys).of(step.child))
   }
 
   // Following a hint never rules out the answer.
@@ -174,16 +174,39 @@ pub fn next_hint(puzzle: Puzzle, notes: Notes) -> Hint? {
   }
 
   open = notes.rankings(puzzle.toys)
-  known = for_each_child(child => narrowed_to(noted.of(child), open.of(child)))
-  prove are_all_in(open, known)
-  prove are_among(puzzle.answer, open) and all_fit(puzzle.answer, known)
+  prove every guess: Rankings { are_among(guess, open) == notes.admit(guess, puzzle.toys) }
+  :step(try next_step(puzzle, noted, open))
+}
+
+// `open` has the rankings that fit the notes, which are all right, and `noted` their cells.
+fn next_step(puzzle: Puzzle, noted: Grid, open: Candidates) -> Step? {
+  proved require has_only(noted, puzzle.toys),
+    are_all_in(open, noted),
+    are_among(puzzle.answer, open)
+  claim if result is some(step) {
+    puzzle.clues().has(step.clue) and step.clue.tells_of(step.child) and every guess: Rankings {
+      if are_among(guess, open) and step.clue.is_true_of(guess) {
+        keeps(step.findings, guess.of(step.child))
+      }
+    }
+  }
+
+  claim if result is none {
+    every guess: Rankings { are_among(guess, open) == (guess == puzzle.answer) }
+  }
+
+  claim if result is some(step) { tells_more(step.findings, noted.of(step.child)) }
+  claim if result is some(step) { each_rules_out(step.findings, open.of(step.child)) }
+  claim if result is some(step) { keeps(step.findings, puzzle.answer.of(step.child)) }
+
+  known = narrowed_grid(noted, open)
+  prove all_fit(puzzle.answer, known)
   prove every clue in puzzle.clues() { clue.is_true_of(puzzle.answer) }
   prove every guess: Rankings {
     if are_among(guess, open) { all_fit(guess, known) }
   }
 
   prove has_only(known, puzzle.toys)
-  prove are_tight(known)
   lead = try best_lead(puzzle.clues(), known, open)
   found = findings(known.of(lead.child), lead.column, open.of(lead.child))
 
@@ -193,7 +216,7 @@ pub fn next_hint(puzzle: Puzzle, notes: Notes) -> Hint? {
     prove is_narrowing(known.of(lead.child), noted.of(lead.child))
   }
 
-  :step(Step { clue: lead.clue, child: lead.child, findings: found })
+  Step { clue: lead.clue, child: lead.child, findings: found }
 }
 
 // Whether this is one of the player's comparisons, and wrong, and no wrong one comes before it.
@@ -209,9 +232,15 @@ spec fn is_first_wrong(child: Child, it: Comparison, puzzle: Puzzle, notes: Note
     }
 }
 
-// Whether this ranking has, at the finding's rank, a toy that the finding rules out.
-spec fn Finding.rules_out(self, ranking: [Toy]) -> Bool {
-  ranking.get(@rank) is some(toy) and @dropped.has(toy) and not @kept.has(toy)
+// Whether, for each finding, one of these rankings has a toy at its rank that it rules out.
+spec fn each_rules_out(found: [Finding], rankings: [Ranking]) -> Bool {
+  every finding in found {
+    any ranking in rankings {
+      ranking.get(finding.rank) is some(toy)
+        and finding.dropped.has(toy)
+        and not finding.kept.has(toy)
+    }
+  }
 }
 
 // Whether these findings cross a toy out of the column, let none back in, and agree with each
@@ -240,6 +269,13 @@ pub fn keeps(found: [Finding], ranking: [Toy]) -> Bool {
 }
 
 fn first_mistake(puzzle: Puzzle, noted: Grid) -> Spot? {
+  proved require has_only(noted, puzzle.toys)
+  claim (result is none) == all_fit(puzzle.answer, noted)
+  claim if result is some(spot) {
+    spot.rank < puzzle.toys.size
+      and not noted.of(spot.child)[spot.rank].has(puzzle.answer.of(spot.child)[spot.rank])
+  }
+
   for child in Child.all {
     for rank, toy in puzzle.answer.of(child) {
       if not noted.of(child)[rank].has(toy) { return Spot { child, rank } }
@@ -250,6 +286,12 @@ fn first_mistake(puzzle: Puzzle, noted: Grid) -> Spot? {
 }
 
 fn first_wrong_comparison(puzzle: Puzzle, notes: Notes) -> (Child, Comparison)? {
+  claim (result is none) == every child: Child {
+    notes.comparisons.of(child).are_true_of(puzzle.answer.of(child))
+  }
+
+  claim if result is some((child, it)) { is_first_wrong(child, it, puzzle, notes) }
+
   for child in Child.all {
     listed = notes.comparisons.of(child).listed()
     if listed.first_where(it => not it.is_true_of(puzzle.answer.of(child))) is some(wrong) {

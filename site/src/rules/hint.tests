@@ -1,3 +1,4 @@
+import ./cast { for_each_child }
 import ./grid { blank_grid, orders_that_fit }
 import ./helpers { compare, compared, notes_of, toys_of }
 import ./setter { set_puzzle }

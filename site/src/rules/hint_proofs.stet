@@ -43,16 +43,35 @@ pub proof fn writing_a_step_in_is_progress(puzzle: Puzzle, notes: Notes, step: S
 
   // It crosses out only what the clue rules out, and so never the answer.
   claim every guess: Rankings {
-    if are_among(guess, notes.rankings(puzzle.toys)) and step.clue.is_true_of(guess) {
-      are_among(guess, written.rankings(puzzle.toys))
+    if notes.admit(guess, puzzle.toys) and step.clue.is_true_of(guess) {
+      written.admit(guess, puzzle.toys)
     }
   }
 
-  claim are_among(puzzle.answer, written.rankings(puzzle.toys))
+  claim written.admit(puzzle.answer, puzzle.toys)
 
   spec truth = puzzle.answer.of(step.child)
   the_grid_says_what_the_marks_say(notes, puzzle.toys, step.child, truth)
   findings_narrow_the_grid(step.findings, step.child, notes, written, puzzle.toys)
+  prove written.comparisons == notes.comparisons
+  prove step.clue.is_true_of(puzzle.answer)
+}
+
+// A tick says that the notes already agree with a clue, so a hint has nothing to find there.
+pub proof fn no_hint_points_at_a_ticked_clue(puzzle: Puzzle, notes: Notes, step: Step) {
+  require notes.has_ranks(puzzle.toys.size), next_hint(puzzle, notes) == some(:step(step))
+
+  spec open = notes.rankings(puzzle.toys)
+  claim if step.clue is :remark(remark) { judge_remark(remark, open) != :agrees }
+  claim if step.clue is :division(division) { judge_division(division, open) != :agrees }
+
+  prove are_among(puzzle.answer, open)
+  spec rival = open.of(step.child).first_where(ranking => not keeps(step.findings, ranking))
+  prove rival is not none
+  if rival is some(ranking) {
+    spec guess = with_ranking(puzzle.answer, step.child, ranking)
+    prove are_among(guess, open) and not step.clue.is_true_of(guess)
+  }
 }
 
 proof fn findings_narrow_the_grid(

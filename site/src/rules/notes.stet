@@ -2,8 +2,8 @@
 import json { Json }
 import ./cast { Child, Toy, Trio, for_each_child }
 import ./comparison { Comparison, Comparisons }
-import ./grid { Candidates, Grid, candidates, fits }
-import ./picking { Ranking, is_ranking_of }
+import ./grid { Candidates, Grid, all_fit, candidates, fits }
+import ./picking { Ranking, Rankings, is_ranking_of }
 
 pub data Spot { child: Child, rank: Size }
 
@@ -108,13 +108,17 @@ pub fn Notes.rankings(self, toys: [Toy]) -> Candidates {
   })
 }
 
+// Whether all three rankings fit the notes.
+pub spec fn Notes.admit(self, guess: Rankings, toys: [Toy]) -> Bool {
+  all_fit(guess, @grid(toys))
+    and every child: Child { @comparisons.of(child).are_true_of(guess.of(child)) }
+}
+
 // Whether this is a ranking of the toys that keeps the child's cells and all of their comparisons.
 pub spec fn Notes.are_kept_by(self, child: Child, ranking: [Toy], toys: [Toy]) -> Bool {
   is_ranking_of(ranking, toys)
     and @agree_with(child, ranking)
-    and every it in @comparisons.of(child).all {
-      any rank, toy in ranking { toy == it.better and ranking[rank + 1..].has(it.worse) }
-    }
+    and @comparisons.of(child).are_true_of(ranking)
 }
 
 pub proof fn the_rankings_are_those_that_keep_the_notes(
