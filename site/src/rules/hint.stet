@@ -200,11 +200,7 @@ fn next_step(puzzle: Puzzle, noted: Grid, open: Candidates) -> Step? {
   claim if result is some(step) { keeps(step.findings, puzzle.answer.of(step.child)) }
 
   known = narrowed_grid(noted, open)
-  prove all_fit(puzzle.answer, known)
   prove every clue in puzzle.clues() { clue.is_true_of(puzzle.answer) }
-  prove every guess: Rankings {
-    if are_among(guess, open) { all_fit(guess, known) }
-  }
 
   prove has_only(known, puzzle.toys)
   lead = try best_lead(puzzle.clues(), known, open)

@@ -53,8 +53,6 @@ pub proof fn writing_a_step_in_is_progress(puzzle: Puzzle, notes: Notes, step: S
   spec truth = puzzle.answer.of(step.child)
   the_grid_says_what_the_marks_say(notes, puzzle.toys, step.child, truth)
   findings_narrow_the_grid(step.findings, step.child, notes, written, puzzle.toys)
-  prove written.comparisons == notes.comparisons
-  prove step.clue.is_true_of(puzzle.answer)
 }
 
 // A tick says that the notes already agree with a clue, so a hint has nothing to find there.
