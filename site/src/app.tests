@@ -1,5 +1,5 @@
 import test_tabs { BrowserTab, css, open_blank_tab, open_tab }
-import ./playing { column, compare, compared, fill, put, select, solve }
+import ./playing { column, compare, compare_everything, compared, fill, put, select, solve }
 
 with test_tabs
 
@@ -85,6 +85,16 @@ test "saved notes that are damaged leave a blank grid" {
   )
   tab.visit("/?puzzle={each("gentle", "curious")}-1")
   expect column(tab, "ada").all(cell => cell == "") and tab.count(css(".cell")) >= 12
+}
+
+test "saved comparisons that repeat, reverse each other or name one toy twice are refused" {
+  tab = open_tab("/")
+  compare(tab, "ada", "kite > robot, plane > bear")
+  saved = tab.stored(:unsent, storage_key) else panic("nothing was saved")
+  (better, worse) = each(("kite", "robot"), ("robot", "kite"), ("bear", "bear"))
+  tab.store(:unsent, storage_key, saved.replace("bear", worse).replace("plane", better))
+  tab.reload()
+  expect compared(tab, "ada") == "" and tab.count(css(".cell")) == 12
 }
 
 test "notes and stars outlast a browser that's killed" {
@@ -216,6 +226,21 @@ test "in any window, the cell that the arrows reach is in sight, and so are the 
     expect max(0.0, tab.bounding_box(css(".rankings")).y) <= cell.y
     expect cell.y + cell.height <= dock.y
     expect dock.y + dock.height <= F64(height) + 1.0
+  }
+}
+
+test "on a small phone, each cell comes clear of the message about comparisons" {
+  set_time_limit(120s)
+  tab = open_tab("/?puzzle=fiendish-2")
+  tab.resize(340, 550)
+  compare_everything(tab)
+  tab.focus(css("#cell-ada-0"))
+  tab.press("c")
+  expect tab.has_text(css(".problem"), "Check the comparisons")
+  for key in List.filled(6, "down") + List.filled(6, "up") {
+    tab.press(key)
+    (cell, dock) = (tab.bounding_box(css(".cell:focus")), tab.bounding_box(css(".dock")))
+    expect 0.0 <= cell.y and cell.y + cell.height <= dock.y and dock.y + dock.height <= 551.0
   }
 }
 
