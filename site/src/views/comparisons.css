@@ -48,14 +48,19 @@ li.hinted button { box-shadow: 0 0 0 3px var(--marker) }
 
 .rub {
   position: absolute;
-  top: 0;
+  top: 0.05rem;
   right: 0.05rem;
   display: flex;
+  border-radius: 50%;
   color: var(--faint-ink);
-  font-size: 0.55rem;
+  font-size: 0.5rem;
 }
 
-li button:enabled:hover { border-color: var(--wrong); background-image: var(--slash) }
+.rub :global(svg) { stroke-width: 3.5 }
+
+li button:enabled { padding-right: 0.3rem }
+li button:enabled:hover { border-color: var(--child-ink) }
+li button:hover .rub { scale: 1.5; background: var(--wrong); color: var(--sheet) }
 
 /* Like the cells, these scroll with the page on a phone, and have to clear the tallest tray. */
 @media (max-width: 46rem) {

@@ -35,7 +35,6 @@ view Chip(child: Child, it: Comparison) {
     <button
       class="plain"
       aria-label="Rub out “{words.liking(child, it)}”"
-      data-tip="Rub out"
       disabled={game.is_solved}
       on.click={game.rub_out(child, it)}
       on.keyup={show_after_tab(event, comparing.element_id(child, it))}

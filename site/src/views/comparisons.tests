@@ -110,6 +110,15 @@ test "a comparison is rubbed out alone, in one step, and takes its faint toys wi
   expect column(tab, "ada") == ["plane", "kite", "robot", "bear"]
 }
 
+test "a double click rubs out just one" {
+  tab = open_tab("/")
+  compare(tab, "ada", "plane > bear kite robot")
+  place = tab.bounding_box(css("#comparison-ada-plane-bear"))
+  tab.double_click("Rub out “Ada likes the plane more than the bear”")
+  expect compared(tab, "ada") == "plane > kite, plane > robot"
+  expect tab.bounding_box(css("#comparison-ada-plane-kite")).overlaps(place)
+}
+
 test "placing, crossing out and erasing change no comparison" {
   tab = open_tab("/")
   compare(tab, "ada", "kite > robot")
