@@ -3,7 +3,7 @@
 A logic puzzle in HTML and SVG. Ada, Milo and Zoe have divided the same toys on several days, taking turns in a different order each day. You see the turns, the piles that came of them and a few remarks, and work out how each child ranks every toy. There are 96 puzzles, with four to seven toys.
 
 - Choose a cell of the grid, and then a toy. **Not** crosses a toy out, and **Or** lets another in.
-- **Compare**, under a child's column, notes that they like one toy more than one or several others.
+- **Compare**, under a child's column, notes that they like one toy more than one or several others. So does M, for the selected cell's child, followed by the toys' initials and Enter. Choosing a comparison rubs it out.
 - Each day's card follows your notes as far as they go, and **Replay** acts that out.
 - **Hint** points at a clue or at a wrong note, and explains itself if you ask. The page scrolls to show both the hint and its clue, in any window of at least 340 by 550. In a smaller one the hint comes first, and an explanation that doesn't fit scrolls by itself.
 - Notes are saved in the browser, and the address of a puzzle can be shared.
@@ -17,7 +17,7 @@ It's written in Stet, whose pages are experimental. It has only been tried in Ch
 
 ## The rules that it keeps
 
-These are proved, in site/src/rules. Rankings *fit the notes* if they have each toy that's placed, and none that's crossed out. Crossings-out under a placed toy don't count until it's lifted.
+These are proved, in site/src/rules. Rankings *fit the notes* if they have each toy that's placed and none that's crossed out, and keep all of that child's comparisons. Crossings-out under a placed toy don't count until it's lifted.
 
 | Rule | Where |
 |-|-|
@@ -26,16 +26,17 @@ These are proved, in site/src/rules. Rankings *fit the notes* if they have each 
 | The piles can't establish any remark: for each one, there are other rankings that give the same piles and make it false. | puzzle, division |
 | No rankings but the answer give the piles that are shown and agree with the remarks. | puzzle, division, deduction |
 | There's never a need to guess. When no single clue can cross anything more out, only the answer is left. | puzzle, deduction |
-| Placing, crossing out or erasing changes only that cell, except that a toy which is placed again moves. No toy is placed twice in one child's column. | notes |
-| Replays, ticks and hints start from just the rankings that fit the notes. | notes, grid |
+| Placing, crossing out or erasing changes only that cell, except that a toy which is placed again moves. It changes no comparison. No toy is placed twice in one child's column. | notes |
+| A writing adds just the comparisons that it names, and takes away just their reverses. A rubbing out takes away just one. Neither changes a cell, or another child's comparisons. No toy is compared with itself, and no two are compared twice. | notes, comparison |
+| Replays, ticks, faint toys and hints start from just the rankings that fit the notes. | notes, comparison, grid |
 | A puzzle counts as solved when the answer fits the notes and nothing else does, and at no other time. | puzzle |
 | A replay shows a pick only if every ranking that fits that child's notes would make it, and stops only at the first pick where that isn't so. | replay |
 | A remark is ticked just when all the speaker's rankings that fit make it true, and crossed just when all make it false. If none fits, it gets neither. | verdict |
 | A day is crossed just when its replay gives a toy to the wrong child, and ticked just when it reaches the end without that. Either is right for all the rankings that fit. | verdict |
 | In a full grid every clue has a tick or a cross, and there's a cross unless the grid is right. | verdict |
-| There's a hint to give from any notes, until they leave only the answer. If a note is wrong, the hint points at a wrong one. | hint |
-| Otherwise its conclusions follow from the notes and the one clue that it points at, and are true of the answer. | hint |
-| Writing a hint in crosses out something new, and only what that clue rules out. Rubbing out a wrong note leaves its cell right, and changes no other. The crossings-out under a wrong toy stay, unless one of them is wrong too. | hint, hint_proofs |
+| There's a hint to give from any notes, until they leave only the answer. If a note is wrong, the hint points at a wrong one: a cell if any is wrong, and otherwise the first wrong comparison. | hint |
+| Otherwise its conclusions follow from the notes and the one clue that it points at, and are true of the answer. Each rules out a ranking that still fits the notes, and the clue is never one that's ticked. | hint, hint_proofs |
+| Writing a hint in crosses out something new, and only what that clue and the notes rule out. It changes no comparison. Rubbing out a wrong comparison takes away only that. Rubbing out a wrong cell leaves it right, and changes no other note. The crossings-out under a wrong toy stay, unless one of them is wrong too. | hint, hint_proofs |
 | Each time that a hint says a child "must have taken" one of some toys "over" others, that's so for all the rankings that fit the notes and give that day's piles. | choices |
 | So is whatever it adds about what else was on offer, or about which toy was taken over which. | details |
 | What a hint says of a child's turns, with the notes on that child, is enough for each of its conclusions. No ranking that goes against one fits both, whatever the other children pick. | details |
@@ -50,12 +51,14 @@ These are proved, in site/src/rules. Rankings *fit the notes* if they have each 
 ### What's only tested
 
 - The setter finds all 96 puzzles, and they don't change. Each has at most five remarks, and needs every one. Its toys are in alphabetical order, so a pile gives away nothing about the picking.
-- Following hints reaches the finish without a panic, in every puzzle from a blank grid, and in generated ones from generated marks. A hint has at most three conclusions.
+- Following hints reaches the finish without a panic, in every puzzle from a blank grid, and in generated ones from generated marks and comparisons. A hint has at most three conclusions.
+- Without comparisons, the hints are word for word what they were before there were any. That's checked once through each puzzle, half of them from a blank grid and half from random marks.
+- That the order of comparisons is alphabetical, that a solved puzzle's can't be changed, and which message is given when no ranking fits.
 - The wording of hints. Every sentence on the way through all 96 puzzles is read back and compared with the real picks and ranks. That a hint names no more toys than it has to is tested only by examples.
-- That a hint's sentences, once they're in words, are still enough for its conclusions, and that each added one is needed. They're read back in all 96 puzzles from a blank grid, and from generated right notes. That the search for the added ones ends is tested there too. That they're the briefest is tested only by examples.
+- That a hint's sentences, once they're in words, are still enough for its conclusions, and that each added one is needed. They're read back in all 96 puzzles from a blank grid, and from generated right notes, with and without comparisons. That the search for the added ones ends is tested there too. That they're the briefest is tested only by examples.
 - The wording of remarks and replays, the names of ranks and days, the turn order of each scheme, and the cell that a stopped replay leads to.
 - That the page shows all of each puzzle's turns, piles and remarks, for all 96, and all of each hint, for one puzzle of each level.
-- That the selected cell is scrolled into sight, and so are a hint, its clue and its explanation, in a few puzzles and sizes of window.
+- That the selected cell is scrolled into sight, and so are a hint, its clue, its explanation and a comparison that's written, tabbed to or explained, in a few puzzles and sizes of window.
 - That progress outlasts a browser that's killed. The test only undoes the saves that such a browser would lose, and a real kill was tried by hand.
 - The rest of what the page draws, and its saving, undo and keys. Most of those tests play a four-toy puzzle.
 
@@ -83,11 +86,15 @@ A *comparison* is a note such as "Ada likes the kite more than the robot".
 - **A remark is judged as a whole,** so it may repeat part of what the piles show. "The kite is my least favorite" is said though the piles already put the kite below some toys.
 - **Each remark settles two neighbors in a ranking.** So two toys that are compared are always neighbors, "in my top two" always means exactly 2nd, and a child's remarks are listed from the top of their ranking down. No puzzle needs this, but a player who notices it has a short cut.
 - **A day's cross goes by its replay,** and the deducing is left to the player. In Gentle 1, the kite as Zoe's favorite can't give Monday's piles, but Monday stays unmarked until Milo's pick is settled.
+- **Hints don't teach comparisons.** They write only in cells, and "Put that with your notes" doesn't say which comparison was used.
+- **The page tells of one child at a time** whose notes fit no ranking, and that's the first, whether the cells or the comparisons are to blame.
+- **A long list of comparisons scrolls with the grid.** So where there are any, Explain also scrolls to the cell that it's about, before it scrolls to the clue. On a phone the clue wins.
+- **An earlier release would drop the comparisons** from a save, and keep the rest.
 - **Clear all doesn't ask first,** since Undo is beside it. Undo can't take it back after a reload, or a change in another puzzle or tab.
 - **An unreadable save starts the page afresh.** All 96 puzzles are saved as one value, and the old text is kept aside where no player sees it. Only an edit by hand, or a rollback from a later format, can cause that.
 
 ## The code
 
-site/src/rules has the rules, with no vars or views. The longer lemmas are in deduction_proofs and hint_proofs. The state is in site/src (game, cursor, hints, keys and progress), and the views are in site/src/views, each beside its styles and tests.
+site/src/rules has the rules, with no vars or views. The longer lemmas are in deduction_proofs and hint_proofs. The state is in site/src (game, cursor, comparing, hints, keys and progress), and the views are in site/src/views, each beside its styles and tests.
 
-It uses Stet's look, dialog, tooltips, shortcuts, icons and undo. It leaves two parts that might seem to fit. extra/data_table is for records to sort and filter, and this grid is a fixed board of buttons. extra/sortable keeps a complete order, and a player's notes have gaps and alternatives.
+It uses Stet's look, dialog, tooltips, shortcuts, icons and undo. It leaves three parts that might seem to fit. extra/data_table is for records to sort and filter, and this grid is a fixed board of buttons. extra/sortable keeps a complete order, and a player's notes have gaps and alternatives. The combobox's MultiSelect is for finding options by typing, and the Compare dialog has at most seven, which are all shown as pictures.
