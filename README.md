@@ -6,6 +6,7 @@ A logic puzzle in HTML and SVG. Ada, Milo and Zoe have divided the same toys on 
 - **Compare**, under a child's column, notes that they like one toy more than one or several others. So does M, for the selected cell's child, followed by the toys' initials and Enter. Choosing a comparison rubs it out.
 - Each day's card follows your notes as far as they go, and **Replay** acts that out.
 - **Hint** points at a clue or at a wrong note, and explains itself if you ask. The page scrolls to show both the hint and its clue, in any window of at least 340 by 550. In a smaller one the hint comes first, and an explanation that doesn't fit scrolls by itself.
+- The **light bulb** at the head of a child's column gives a hint about that child. So does Shift+H, for the selected cell's child.
 - Notes are saved in the browser, and the address of a puzzle can be shared.
 
 It's written in Stet, whose pages are experimental. It has only been tried in Chromium.
@@ -73,6 +74,16 @@ A *comparison* is a note such as "Ada likes the kite more than the robot".
 - A hint points at wrong cells first. Then come Ada's, Milo's and Zoe's wrong comparisons, in alphabetical order of the toy liked more, and then of the other.
 - With right notes, a hint takes them as known, and each of its conclusions rules out a ranking that still fits. It writes only in cells.
 - A writing or a rubbing out is one step for Undo. They're saved with their puzzle, and one is enough to make it "started".
+
+## Hints about one child
+
+- If a note on that child is wrong, the hint points at it: cells first, from the top, and then comparisons.
+- Otherwise it points at a clue that rules out something new in that child's column, and chooses among those as Hint does. So where Hint would be about that child, the two are the same.
+- Wrong notes on the other children are set aside, and aren't mentioned. It takes a wrong cell as blank and a wrong comparison as unwritten, and still uses their right notes. So it never builds on a wrong note.
+- If there's no such clue, it says "No single clue adds to Milo's column just now.", and below that gives what Hint would give.
+- Explain, Hint, H or asking about the same child again explains it. Asking about another child replaces it with one that isn't explained yet.
+- A hint counts as asked about the child whose bulb was chosen, even if it then tells of another. One that came from Hint counts as asked about the child that it tells of, so that child's bulb explains it.
+- Asking changes no note, and costs the puzzle's star as Hint does. Writing a hint in changes only the column of the child that it concludes about. On a solved puzzle the bulbs and Shift+H do nothing.
 
 ## Where the brief left it open
 
