@@ -56,6 +56,10 @@ pub fn Comparisons.are_true_of(self, ranking: [Toy]) -> Bool {
   @all.all(it => it.is_true_of(ranking))
 }
 
+pub fn Comparisons.only_true_of(self, ranking: [Toy]) -> Comparisons {
+  Comparisons { all: @all.filter(it => it.is_true_of(ranking)) }
+}
+
 // The order in which they're shown, and in which hints look at them.
 pub fn Comparisons.listed(self) -> List<Comparison> {
   claim is_permutation(result, @all)

@@ -261,6 +261,34 @@ pub fn Notes.rub_out(edit self, child: Child, gone: Comparison) {
   @comparisons.of(child).rub_out(gone)
 }
 
+// The notes that are true of these rankings. A wrong cell is left blank, since to let just the
+// right toy back in would give it away.
+pub fn Notes.without_mistakes(self, answer: Rankings) -> Notes {
+  claim every child: Child {
+    result.cells.of(child).size == @cells.of(child).size and every rank, cell in @cells.of(child) {
+      result.cells.of(child)[rank]
+        == if cell.allows(answer.of(child)[rank]) { cell } else { Cell {} }
+    }
+  }
+
+  claim every child: Child {
+    every it: Comparison {
+      result.comparisons.of(child).all.has(it)
+        == (@comparisons.of(child).all.has(it) and it.is_true_of(answer.of(child)))
+    }
+  }
+
+  cells = for_each_child(child => {
+    List.filled_by(@cells.of(child).size, rank => {
+      cell = @at(Spot { child, rank })
+      if cell.allows(answer.of(child)[rank]) { cell } else { Cell {} }
+    })
+  })
+
+  comparisons = for_each_child(child => @comparisons.of(child).only_true_of(answer.of(child)))
+  Notes { cells, comparisons }
+}
+
 // What a cell shows. A toy is `inferred` if the rest of its column leaves nothing else.
 pub type Mark = blank | placed(Toy) | inferred(Toy) | one_of(List<Toy>)
 

@@ -71,3 +71,16 @@ test "comparisons that go in a circle are kept, and fit no ranking" {
   compare(edit notes, :zoe, "b>c c>d d>b")
   expect compared(notes, :zoe) == "b>c c>d d>b" and notes.rankings(toys).zoe == []
 }
+
+test "without its mistakes, a wrong cell is blank and a wrong comparison has gone" {
+  var notes = Notes.blank(4)
+  notes.toggle(first, :duck, toys)
+  notes.place(first, :car)
+  for toy in toys_of("cf") { notes.toggle(second, toy, toys) }
+  notes.toggle(Spot { child: :milo, rank: 2 }, :bear, toys)
+  notes.place(Spot { child: :milo, rank: 3 }, :frog)
+  compare(edit notes, :milo, "d>bf")
+  right = notes.without_mistakes(for_each_child(_ => toys))
+  expect_milo(right, "? ? cdf f")
+  expect compared(right, :milo) == "d>f"
+}
