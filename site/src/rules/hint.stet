@@ -2,7 +2,7 @@
 import ./cast { Child, Toy }
 import ./clue { Clue }
 import ./comparison { Comparison }
-import ./deduction { are_possible, is_dead_end, narrow_among, with_ranking }
+import ./deduction { is_possible, narrow_among, with_ranking }
 import ./grid {
   Candidates, Column, Grid, all_fit, are_all_in, are_among, are_tight, fits, has_only, is_narrowing,
   is_within, narrowed_grid, narrowed_to,
@@ -23,6 +23,15 @@ pub data Finding { rank: Size, kept: List<Toy>, dropped: List<Toy> }
 pub data Step { clue: Clue, child: Child, findings: List<Finding> }
 
 pub type Hint = mistake(Spot) | wrong_comparison(Child, Comparison) | step(Step)
+
+// Whose column a hint is about.
+pub fn Hint.child(self) -> Child {
+  match self {
+    :mistake(spot) => spot.child
+    :wrong_comparison(child, _) => child
+    :step(step) => step.child
+  }
+}
 
 // The cells that a hint is about.
 pub fn Hint.spots(self) -> List<Spot> {
@@ -125,11 +134,15 @@ spec fn are_written(
     }
 }
 
-// It's none once the notes leave only the answer.
-pub fn next_hint(puzzle: Puzzle, notes: Notes) -> Hint? {
+// It's none once the notes leave only the answer, or if no clue adds to the column of the child
+// that it has to be `about`.
+pub fn next_hint(puzzle: Puzzle, notes: Notes, about: Child? = none) -> Hint? {
   require notes.has_ranks(puzzle.toys.size)
 
   spec cells = notes.grid(puzzle.toys)
+  spec trusted = notes.without_mistakes(puzzle.answer)
+
+  claim if result is some(hint) and about is some(child) { hint.child() == child }
 
   // A note is called a mistake only if it is one.
   claim if result is some(:mistake(spot)) {
@@ -137,25 +150,38 @@ pub fn next_hint(puzzle: Puzzle, notes: Notes) -> Hint? {
       and not cells.of(spot.child)[spot.rank].has(puzzle.answer.of(spot.child)[spot.rank])
   }
 
-  claim if result is some(:wrong_comparison(child, it)) { is_first_wrong(child, it, puzzle, notes) }
+  claim if result is some(:wrong_comparison(child, it)) {
+    is_first_wrong(child, it, puzzle, notes, about)
+  }
 
-  // Wrong cells come first, and no step is built on a wrong note of either kind.
-  claim (result is some(:mistake(_))) == not all_fit(puzzle.answer, cells)
-  claim (result is some(:mistake(_) | :wrong_comparison(..)))
-    == not notes.admit(puzzle.answer, puzzle.toys)
+  // Wrong cells come first, and there's no step while a note of either kind is wrong on a child who
+  // was asked about.
+  claim (result is some(:mistake(_))) == any child: Child {
+    is_asked(child, about) and not fits(puzzle.answer.of(child), cells.of(child))
+  }
 
-  // A step points at one of the puzzle's clues, and follows from that and the notes alone.
+  claim (result is some(:mistake(_) | :wrong_comparison(..))) == any child: Child {
+    is_asked(child, about) and not notes.are_kept_by(child, puzzle.answer.of(child), puzzle.toys)
+  }
+
+  // A step points at one of the puzzle's clues, and follows from that and the right notes alone.
   claim if result is some(:step(step)) {
     puzzle.clues().has(step.clue) and step.clue.tells_of(step.child) and every guess: Rankings {
-      if notes.admit(guess, puzzle.toys) and step.clue.is_true_of(guess) {
+      if trusted.admit(guess, puzzle.toys) and step.clue.is_true_of(guess) {
         keeps(step.findings, guess.of(step.child))
       }
     }
   }
 
   // There's a hint to give, from any notes at all, until they leave only the answer.
-  claim if result is none {
+  claim if result is none and about is none {
     every guess: Rankings { notes.admit(guess, puzzle.toys) == (guess == puzzle.answer) }
+  }
+
+  // There's none about a child only if each clue leaves every toy that their column could hold.
+  claim if result is none and about is some(child) {
+    spec known = narrowed_grid(trusted.grid(puzzle.toys), trusted.rankings(puzzle.toys))
+    every clue in puzzle.clues() { adds_nothing(clue, child, known) }
   }
 
   // It always has something new to say, and each conclusion rules out a ranking that still fits.
@@ -167,19 +193,23 @@ pub fn next_hint(puzzle: Puzzle, notes: Notes) -> Hint? {
   // Following a hint never rules out the answer.
   claim if result is some(:step(step)) { keeps(step.findings, puzzle.answer.of(step.child)) }
 
-  noted = notes.grid(puzzle.toys)
-  if first_mistake(puzzle, noted) is some(spot) { return :mistake(spot) }
-  if first_wrong_comparison(puzzle, notes) is some((child, wrong)) {
+  if first_mistake(puzzle, notes.grid(puzzle.toys), about) is some(spot) { return :mistake(spot) }
+  if first_wrong_comparison(puzzle, notes, about) is some((child, wrong)) {
     return :wrong_comparison(child, wrong)
   }
 
-  open = notes.rankings(puzzle.toys)
-  prove every guess: Rankings { are_among(guess, open) == notes.admit(guess, puzzle.toys) }
-  :step(try next_step(puzzle, noted, open))
+  // The notes on a child who wasn't asked about may still be wrong.
+  right = notes.without_mistakes(puzzle.answer)
+  open = right.rankings(puzzle.toys)
+  prove every guess: Rankings { are_among(guess, open) == right.admit(guess, puzzle.toys) }
+  :step(try next_step(puzzle, right.grid(puzzle.toys), open, about))
 }
 
+// To ask about nobody in particular is to ask about all three.
+fn is_asked(child: Child, about: Child?) -> Bool { about is none or about == child }
+
 // `open` has the rankings that fit the notes, which are all right, and `noted` their cells.
-fn next_step(puzzle: Puzzle, noted: Grid, open: Candidates) -> Step? {
+fn next_step(puzzle: Puzzle, noted: Grid, open: Candidates, about: Child?) -> Step? {
   proved require has_only(noted, puzzle.toys),
     are_all_in(open, noted),
     are_among(puzzle.answer, open)
@@ -191,8 +221,13 @@ fn next_step(puzzle: Puzzle, noted: Grid, open: Candidates) -> Step? {
     }
   }
 
-  claim if result is none {
+  claim if result is some(step) { is_asked(step.child, about) }
+  claim if result is none and about is none {
     every guess: Rankings { are_among(guess, open) == (guess == puzzle.answer) }
+  }
+
+  claim if result is none and about is some(child) {
+    every clue in puzzle.clues() { adds_nothing(clue, child, narrowed_grid(noted, open)) }
   }
 
   claim if result is some(step) { tells_more(step.findings, noted.of(step.child)) }
@@ -203,7 +238,7 @@ fn next_step(puzzle: Puzzle, noted: Grid, open: Candidates) -> Step? {
   prove every clue in puzzle.clues() { clue.is_true_of(puzzle.answer) }
 
   prove has_only(known, puzzle.toys)
-  lead = try best_lead(puzzle.clues(), known, open)
+  lead = try best_lead(puzzle.clues(), known, open, about)
   found = findings(known.of(lead.child), lead.column, open.of(lead.child))
 
   // Narrowing only crossed toys out, so what's news to `known` is news to the cells too.
@@ -216,16 +251,30 @@ fn next_step(puzzle: Puzzle, noted: Grid, open: Candidates) -> Step? {
 }
 
 // Whether this is one of the player's comparisons, and wrong, and no wrong one comes before it.
-spec fn is_first_wrong(child: Child, it: Comparison, puzzle: Puzzle, notes: Notes) -> Bool {
+spec fn is_first_wrong(
+  child: Child,
+  it: Comparison,
+  puzzle: Puzzle,
+  notes: Notes,
+  about: Child?,
+) -> Bool {
   notes.comparisons.of(child).all.has(it)
     and not it.is_true_of(puzzle.answer.of(child))
     and every whose: Child {
       every other in notes.comparisons.of(whose).all {
         other.is_true_of(puzzle.answer.of(whose))
+          or not is_asked(whose, about)
           or Int(child) < Int(whose)
           or (child == whose and it.sort_key() <= other.sort_key())
       }
     }
+}
+
+// Whether this clue, taken with the grid, rules no toy out of the child's column.
+spec fn adds_nothing(clue: Clue, child: Child, known: Grid) -> Bool {
+  every rank, toys in known.of(child) {
+    every toy in toys { is_possible(toy, child, rank, known, clue) }
+  }
 }
 
 // Whether, for each finding, one of these rankings has a toy at its rank that it rules out.
@@ -264,15 +313,20 @@ pub fn keeps(found: [Finding], ranking: [Toy]) -> Bool {
   })
 }
 
-fn first_mistake(puzzle: Puzzle, noted: Grid) -> Spot? {
+fn first_mistake(puzzle: Puzzle, noted: Grid, about: Child?) -> Spot? {
   proved require has_only(noted, puzzle.toys)
-  claim (result is none) == all_fit(puzzle.answer, noted)
+  claim (result is none) == every child: Child {
+    if is_asked(child, about) { fits(puzzle.answer.of(child), noted.of(child)) }
+  }
+
   claim if result is some(spot) {
-    spot.rank < puzzle.toys.size
+    is_asked(spot.child, about)
+      and spot.rank < puzzle.toys.size
       and not noted.of(spot.child)[spot.rank].has(puzzle.answer.of(spot.child)[spot.rank])
   }
 
   for child in Child.all {
+    if not is_asked(child, about) { continue }
     for rank, toy in puzzle.answer.of(child) {
       if not noted.of(child)[rank].has(toy) { return Spot { child, rank } }
     }
@@ -281,14 +335,19 @@ fn first_mistake(puzzle: Puzzle, noted: Grid) -> Spot? {
   none
 }
 
-fn first_wrong_comparison(puzzle: Puzzle, notes: Notes) -> (Child, Comparison)? {
+fn first_wrong_comparison(puzzle: Puzzle, notes: Notes, about: Child?) -> (Child, Comparison)? {
   claim (result is none) == every child: Child {
-    notes.comparisons.of(child).are_true_of(puzzle.answer.of(child))
+    if is_asked(child, about) {
+      notes.comparisons.of(child).are_true_of(puzzle.answer.of(child))
+    }
   }
 
-  claim if result is some((child, it)) { is_first_wrong(child, it, puzzle, notes) }
+  claim if result is some((child, it)) {
+    is_asked(child, about) and is_first_wrong(child, it, puzzle, notes, about)
+  }
 
   for child in Child.all {
+    if not is_asked(child, about) { continue }
     listed = notes.comparisons.of(child).listed()
     if listed.first_where(it => not it.is_true_of(puzzle.answer.of(child))) is some(wrong) {
       return (child, wrong)
@@ -314,19 +373,28 @@ spec fn follows(lead: Lead, known: Grid, open: Candidates) -> Bool {
 }
 
 // The best is the one that comes nearest to settling a cell.
-fn best_lead(clues: [Clue], known: Grid, open: Candidates) -> Lead? {
+fn best_lead(clues: [Clue], known: Grid, open: Candidates, about: Child?) -> Lead? {
   proved require are_all_in(open, known)
-  claim if result is some(lead) { clues.has(lead.clue) and follows(lead, known, open) }
+  claim if result is some(lead) {
+    clues.has(lead.clue) and is_asked(lead.child, about) and follows(lead, known, open)
+  }
+
   claim every truth: Rankings {
     if result is none
         and all_fit(truth, known)
         and clues.all(clue => clue.is_true_of(truth))
         and are_tight(known) {
-      is_dead_end(known, clues)
+      every child: Child {
+        if is_asked(child, about) {
+          every clue in clues { adds_nothing(clue, child, known) }
+        }
+      }
     }
   }
 
-  leads = clues.flat_map(clue => leads_from(clue, known, open))
+  leads = clues
+    .flat_map(clue => leads_from(clue, known, open))
+    .filter(lead => is_asked(lead.child, about))
   leads[try leads.find_min_by(lead => fewest_left(known.of(lead.child), lead.column))]
 }
 
@@ -334,8 +402,10 @@ fn leads_from(clue: Clue, known: Grid, open: Candidates) -> List<Lead> {
   proved require are_all_in(open, known)
   claim every lead in result { lead.clue == clue and follows(lead, known, open) }
   claim every truth: Rankings {
-    if result.is_empty() and all_fit(truth, known) and clue.is_true_of(truth) and are_tight(known) {
-      are_possible(known, known, clue)
+    if all_fit(truth, known) and clue.is_true_of(truth) and are_tight(known) {
+      every child: Child {
+        (any lead in result { lead.child == child }) or adds_nothing(clue, child, known)
+      }
     }
   }
 
