@@ -2,6 +2,7 @@
 // It shares no code with the hint's writer.
 import random
 import ./cast { Child, Toy }
+import ./helpers { scribbled_all_over }
 import ./hint { next_hint }
 import ./hint_words { conclusion, reasons }
 import ./notes { Notes, Spot }
@@ -77,13 +78,14 @@ fn fits_reasons(rankings: [List<Toy>], told: [Text], child: Child) -> List<Toy>?
   rankings.first_where(ranking => could_happen(reading.turns, reading.overs, ranking, []))
 }
 
-// Follows hints to the finish, and returns how many had more than a sentence for each turn.
-fn read_to_the_finish(puzzle: Puzzle, start: Notes) -> Int {
+// Follows hints until there are no more, and returns how many had more than a sentence for each
+// turn.
+fn read_to_the_finish(puzzle: Puzzle, start: Notes, about: Child? = none) -> Int {
   toys = puzzle.toys
   var written = copy start, longer = 0
-  while next_hint(puzzle, written) is some(hint) {
+  while next_hint(puzzle, written, about: about) is some(hint) {
     if hint is :step(step) and step.clue is :division(_) {
-      open = written.rankings(toys)
+      open = written.without_mistakes(puzzle.answer).rankings(toys)
       told = reasons(step, toys, open)
       expect fits_reasons([puzzle.answer.of(step.child)], told, step.child) is not none
 
@@ -158,4 +160,18 @@ test "with right comparisons too, the same holds" (id: PuzzleId, seed: u64) {
   }
 
   _ = read_to_the_finish(puzzle, written)
+}
+
+test "it holds of the hints about each child, from blank grids" {
+  set_time_limit(120s)
+  (level, child) = (each(Level.all), each(Child.all))
+  for id in level.puzzles() {
+    _ = read_to_the_finish(set_puzzle(id), Notes.blank(level.toy_count), about: child)
+  }
+}
+
+test "it holds of them from any notes, right or wrong" (id: PuzzleId, child: Child, seed: u64) {
+  set_time_limit(120s)
+  puzzle = set_puzzle(id)
+  _ = read_to_the_finish(puzzle, scribbled_all_over(puzzle, seed), about: child)
 }
