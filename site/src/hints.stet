@@ -10,8 +10,9 @@ import ./rules/hint { Hint, next_hint }
 import ./rules/notes { Notes, Spot }
 import ./rules/shelf { PuzzleId }
 
-// A hint first only says where to look, and explains itself if it's asked again.
-data Request { id: PuzzleId, notes: Notes, hint: Hint, times_asked: Int = 1 }
+// A hint first only says where to look, and explains itself if it's asked again. One that
+// wasn't asked `about` anyone counts as asked about the child that it tells of.
+data Request { id: PuzzleId, notes: Notes, hint: Hint, about: Child, times_asked: Int = 1 }
 
 var request: Request? = none
 
@@ -23,6 +24,13 @@ live current = if @request is some(asked) and asked.id == game.id and asked.note
 
 pub live shown = @current?.hint
 pub live is_explained = @current is some(asked) and asked.times_asked > 1
+
+// The child who was asked about, if no clue adds to their column, and the hint tells of another.
+pub live stuck_on = if @current is some(asked) and asked.hint.child() != asked.about {
+  asked.about
+} else {
+  none
+}
 
 // Without this, the hint would come back if the change that ended it were undone.
 task forget_old_hint {
@@ -56,7 +64,17 @@ task bring_into_sight {
 pub fn ask() {
   if @shown is not none { return explain() }
   hint = next_hint(game.puzzle, game.written) else return
-  @request = Request { id: game.id, notes: game.written, hint }
+  show(hint, hint.child())
+}
+
+pub fn ask_about(child: Child) {
+  if @current?.about == child { return explain() }
+  own = next_hint(game.puzzle, game.written, about: child)
+  show(own else (next_hint(game.puzzle, game.written) else return), child)
+}
+
+fn show(hint: Hint, about: Child) {
+  @request = Request { id: game.id, notes: game.written, hint, about }
   progress.record_hint(game.id)
 }
 

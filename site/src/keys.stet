@@ -6,7 +6,7 @@ import ./game
 import ./hints
 import ./rules/cast { Toy }
 
-pub type Order = place(Toy) | toggle(Toy) | erase | compare | undo | redo | hint
+pub type Order = place(Toy) | toggle(Toy) | erase | compare | undo | redo | hint | hint_about_child
 
 var listener = shortcuts.Listener()
 
@@ -27,6 +27,7 @@ fn tool_commands() -> List<Command<Order>> {
     Command { id: :erase, label: "Erase", keys: "backspace" },
     Command { id: :compare, label: "Compare toys for this child", keys: "m" },
     Command { id: :hint, label: "Hint", keys: "h" },
+    Command { id: :hint_about_child, label: "Hint about this child", keys: "shift+h" },
     Command { id: :undo, label: "Undo", keys: "mod+z" },
     Command { id: :redo, label: "Redo", keys: "mod+shift+z" },
   ]
@@ -42,6 +43,7 @@ pub fn press(key: KeyEvent) {
     // no more notes.
     _ if key.repeat or game.is_solved => return
     :hint => hints.ask()
+    :hint_about_child => hints.ask_about(cursor.spot.child)
     :place(toy) => game.place(cursor.spot, toy)
     :toggle(toy) => game.toggle(cursor.spot, toy)
     :erase => game.erase(cursor.spot)

@@ -36,6 +36,27 @@ test "holding H gives only a nudge" {
   expect tab.texts(css(".hint p")) == ["Look at what Ada said."]
 }
 
+test "Shift+H asks about the selected cell's child, and a second press explains" {
+  tab = open_tab("/")
+  tab.press("p")
+  select(tab, "milo", 3)
+  tab.press("shift+h")
+  expect tab.texts(css(".hint p")) == ["Look at Monday, and think about Milo."]
+  tab.press("shift+h")
+  expect tab.texts(css(".conclusions b")) == ["Milo's favorite is the plane."]
+  tab.press("enter")
+  expect column(tab, "milo") == ["plane", "", "", ""]
+}
+
+test "Shift+H says when no clue adds to the child's column" {
+  tab = open_tab("/")
+  select(tab, "milo", 1)
+  for _ in 0..3 { press_all(tab, "shift+h shift+h enter") }
+  tab.press("shift+h")
+  expect tab.texts(css(".hint p"))
+    == ["No single clue adds to Milo's column just now.", "Look at what Ada said."]
+}
+
 test "a key that's held does just what one press does, apart from Undo and Redo" {
   (pressed, held) = (open_tab("/"), open_tab("/", browser: "other"))
   for tab in [pressed, held] { press_all(tab, "shift+b r") }
@@ -98,7 +119,7 @@ test "a stray key doesn't spoil a solved grid" {
   tab = open_tab("/")
   solve(tab)
   select(tab, "ada", 1)
-  press_all(tab, "k shift+p backspace h m")
+  press_all(tab, "k shift+p backspace h shift+h m")
   expect tab.is_visible(css(".finish")) and not tab.is_visible(css("dialog"))
 }
 

@@ -29,6 +29,8 @@ header {
 
 p { flex: 1; margin: 0 }
 
+.stuck { flex: none }
+
 .reasoning {
   display: grid;
   gap: inherit;

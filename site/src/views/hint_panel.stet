@@ -15,6 +15,9 @@ pub view HintPanel(hint: Hint) {
 
   <div class="runway"></div>
   <div id="hint" class="hint">
+    if hints.stuck_on is some(child) {
+      <p class="stuck">"No single clue adds to {child.label}'s column just now."</p>
+    }
     <header>
       <Icon name={icons.lightbulb}/>
       <p>
@@ -45,7 +48,9 @@ pub view HintPanel(hint: Hint) {
 }
 
 view Reasoning(step: Step) {
-  live reasons = hint_words.reasons(step, game.toys, game.candidates)
+  // Like the step itself, its reasons mustn't build on another child's wrong notes.
+  live trusted = game.written.without_mistakes(game.puzzle.answer).rankings(game.toys)
+  live reasons = hint_words.reasons(step, game.toys, @trusted)
   live conclusions =
     step.findings.map(finding => hint_words.conclusion(finding, step.child, game.toys.size))
 
