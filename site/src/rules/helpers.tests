@@ -57,7 +57,8 @@ pub fn scribbled_all_over(puzzle: Puzzle, seed: u64) -> Notes {
       is_wrong = is_careless and rng.below(3) == 0
       match rng.below(5) {
         0 => notes.place(spot, truth[if is_wrong { other } else { rank }])
-        1 | 2 if rank < other or (is_wrong and rank != other) => notes.compare(child, truth[rank], [truth[other]])
+        1 | 2 if rank < other or (is_wrong and rank != other) =>
+          notes.compare(child, truth[rank], [truth[other]])
         else => if is_wrong or rank != other { notes.toggle(spot, truth[other], toys) }
       }
     }

@@ -37,6 +37,14 @@ pub view Guide() {
         "settled. A red slash means that the toy really went to someone else."
       </p>
     </div>
+    <div>
+      <h2><Icon name={icons.lightbulb}/>"Ask for a hint"</h2>
+      <p>
+        <b>"Hint"</b>
+        " says where to look next. For a hint about one child, choose the light bulb at the head of "
+        "their column. Either costs the puzzle its star."
+      </p>
+    </div>
     <details>
       <summary>"Keyboard"</summary>
       <p>"In the grid, the arrow keys move from cell to cell. Each toy's key is its initial."</p>
@@ -45,6 +53,7 @@ pub view Guide() {
         "and then Enter. A second press takes a toy back. To rub a comparison out, go to it with Tab "
         "and press Enter."
       </p>
+      <p>"Shift+H asks for a hint about the selected cell's child. A second press explains it."</p>
       <shortcuts.Sheet commands={keys.examples}/>
     </details>
   </section>

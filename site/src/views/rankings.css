@@ -43,16 +43,37 @@ tfoot td { vertical-align: top }
 }
 
 .child {
+  --head-height: 2.4rem;
+
   display: flex;
   justify-content: center;
   align-items: center;
-  gap: 0.4rem;
+  height: var(--head-height);
   color: var(--child-ink);
   font-size: 1rem;
   font-weight: 700;
 }
 
-.child :global(.face) { width: 2.4rem }
+/* In a narrow column the face shrinks, to leave room for the name and the bulb. */
+.child :global(.face) {
+  width: clamp(1rem, 100% - 3.8rem, var(--head-height));
+  margin-right: min(0.4rem, 3%);
+}
+
+.bulb {
+  display: grid;
+  flex: none;
+  place-items: center;
+  width: clamp(1.5rem, 25%, 2rem);
+  height: 1.9rem;
+  min-height: 0;
+  padding: 0;
+  border-radius: 0.5rem;
+  color: inherit;
+}
+
+.bulb :global(svg) { fill: color-mix(in srgb, var(--marker) 55%, transparent) }
+.bulb:enabled:hover { background: color-mix(in srgb, var(--marker) 35%, transparent) }
 
 .cell {
   display: grid;
@@ -126,6 +147,6 @@ tfoot td { vertical-align: top }
   /* Here the rows scroll with the page, and have to clear the tallest tray. */
   .cell { scroll-margin-bottom: 17rem }
 
-  .child :global(.face) { width: 1.9rem }
+  .child { --head-height: 1.9rem }
   .rank { width: 1.7rem }
 }

@@ -44,11 +44,21 @@ pub view RankingGrid() {
   </table>
 }
 
+// Without its own label, a screen reader would read the bulb's with every cell of the column.
 view ChildHeading(child: Child) {
-  <th scope="col" data-child={child.name}>
+  <th scope="col" aria-label={child.label} data-child={child.name}>
     <div class="child">
       <Face child={child} mood={if game.is_impossible(child) { :cross } else { :glad }}/>
       {child.label}
+      <button
+        class="bulb plain"
+        aria-label="Hint about {child.label}"
+        data-tip="Hint about {child.label}"
+        disabled={game.is_solved}
+        on.click={hints.ask_about(child)}
+      >
+        <Icon name={icons.lightbulb}/>
+      </button>
     </div>
   </th>
 }
