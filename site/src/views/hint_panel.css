@@ -29,7 +29,8 @@ header {
 
 p { flex: 1; margin: 0 }
 
-.stuck { flex: none }
+/* At this size it takes one line on a small phone, which leaves room for the clue. */
+.stuck { flex: none; font-size: 0.8rem }
 
 .reasoning {
   display: grid;

@@ -1,4 +1,4 @@
-import test_tabs { BoundingBox, BrowserTab, css, open_tab }
+import test_tabs { BoundingBox, BrowserTab, css, open_blank_tab, open_tab }
 import ../playing { column, compare, compare_everything, compared, fill, put, select, solve }
 import ../rules/hint { next_hint }
 import ../rules/notes { Notes }
@@ -344,6 +344,78 @@ test "in any window, a comparison can be written, and then is in sight" {
   expect not tab.overflows_horizontally(css("dialog"))
   for key in ["s", "t", "enter"] { tab.press(key) }
   screen.expect_in_sight(css("#comparison-ada-ship-train"))
+}
+
+test "on a small phone, each bulb can be tapped, and Ada's hint is in sight with its day" {
+  tab = open_blank_tab()
+  tab.add_touch_screen()
+  tab.resize(340, 550)
+  tab.visit("/?puzzle=fiendish-2")
+  screen = Screen { tab, width: 340, height: 550 }
+  for (name, day) in [("Zoe", "Thursday"), ("Milo", "Tuesday"), ("Ada", "Wednesday")] {
+    tab.tap("Hint about {name}")
+    expect hint(tab) == ["Look at {day}, and think about {name}."]
+    expect tab.has_text(css(".evidence .hinted"), day)
+    screen.expect_nudge_in_sight()
+    screen.expect_clue_in_sight()
+    expect not tab.overflows_horizontally(css("html"))
+  }
+
+  tab.tap("Explain")
+  expect tab.texts(css(".conclusions")) == ["Ada's favorite is the kite, ship or train."]
+  screen.expect_explanation_in_sight()
+}
+
+test "the bulbs fit their columns, whose heads are as tall as they were without them" {
+  (width, height) = each(roomy_windows)
+  tab = open_screen("fiendish-2", width, height).tab
+  for child in ["ada", "milo", "zoe"] {
+    head = tab.bounding_box(css("th[data-child={child}]"))
+    bulb = tab.bounding_box(css("th[data-child={child}] .bulb"))
+    expect head.height.round() == if width <= 736 { 30.0 } else { 38.0 }
+    expect bulb.width >= 24.0 and bulb.height >= 24.0
+    expect head.x <= tab.bounding_box(css("th[data-child={child}] .face")).x
+    expect bulb.x + bulb.width <= head.x + head.width
+  }
+}
+
+// Of the hints about one child from a blank grid, Fiendish 19 has the longest, and Tricky 5 the
+// longest that comes after "No single clue".
+test "the longest hints about a child are in sight with their clues, and so are their explanations" {
+  set_time_limit(120s)
+  (width, height) = each(roomy_windows)
+  (slug, name, nth) = each(("fiendish-19", "Zoe", 2), ("tricky-5", "Ada", 6))
+  screen = open_screen(slug, width, height)
+  tab = screen.tab
+  tab.set_reduced_motion(true)
+  for _ in 1..nth {
+    for button in ["Hint about {name}", "Explain", "Write it in"] { tab.click(button) }
+  }
+
+  tab.click("Hint about {name}")
+  screen.expect_nudge_in_sight()
+  screen.expect_clue_in_sight()
+  expect tab.is_visible(css(".stuck")) == (slug == "tricky-5")
+  if slug == "tricky-5" { screen.expect_in_sight(css(".stuck")) }
+  tab.click("Explain")
+  screen.expect_explanation_in_sight()
+  screen.expect_clue_in_sight()
+  if slug == "tricky-5" { screen.expect_in_sight(css(".stuck")) }
+}
+
+test "on a phone, cells and comparisons come clear of a hint that says no clue adds to a column" {
+  set_time_limit(120s)
+  screen = open_screen("fiendish-2", each(340, 375), 550)
+  tab = screen.tab
+  fill(tab, "milo", "Robot Ship Bear Frog Kite Car")
+  tab.click("Hint about Milo")
+  expect tab.is_visible(css(".stuck")) and tab.is_visible(css(".division.hinted"))
+  tab.focus(css("#cell-milo-5"))
+  for key in List.filled(5, "up") + List.filled(6, "down") + ["tab"] {
+    tab.press(key)
+    (reached, dock) = (tab.bounding_box(css("table :focus")), tab.bounding_box(css(".dock")))
+    expect 0.0 <= reached.y and reached.y + reached.height <= dock.y
+  }
 }
 
 test "a hint finds a wrong note, and rubs out only that" {
