@@ -7,7 +7,7 @@ import ./grid {
   Candidates, Column, Grid, all_fit, are_all_in, are_among, are_tight, fits, has_only, is_narrowing,
   is_within, narrowed_grid, narrowed_to,
 }
-import ./notes { Notes, Spot, the_grid_says_what_the_marks_say }
+import ./notes { Notes, Spot, the_grid_says_what_the_marks_say, what_is_left_without_mistakes }
 import ./picking { Ranking, Rankings, is_ranking_of }
 import ./puzzle { Puzzle }
 import ./verdict { judge_division, judge_remark }
@@ -52,6 +52,13 @@ pub fn Hint.spots(self) -> List<Spot> {
 }
 
 pub fn Hint.write_in(self, edit notes: Notes, puzzle: Puzzle) {
+  // Whatever the hint, the other children's columns stay as they are.
+  claim every other: Child {
+    other == @child()
+      or (notes.cells.of(other) == (old notes).cells.of(other)
+        and notes.comparisons.of(other) == (old notes).comparisons.of(other))
+  }
+
   // A wrong toy is lifted, the crossings-out under it stay if they're right, and no other cell is
   // touched.
   claim if self is :mistake(spot) {
@@ -161,13 +168,14 @@ pub fn next_hint(puzzle: Puzzle, notes: Notes, about: Child? = none) -> Hint? {
   }
 
   claim (result is some(:mistake(_) | :wrong_comparison(..))) == any child: Child {
-    is_asked(child, about) and not notes.are_kept_by(child, puzzle.answer.of(child), puzzle.toys)
+    is_asked(child, about) and not notes.admit_for(child, puzzle.answer.of(child), puzzle.toys)
   }
 
   // A step points at one of the puzzle's clues, and follows from that and the right notes alone.
   claim if result is some(:step(step)) {
     puzzle.clues().has(step.clue) and step.clue.tells_of(step.child) and every guess: Rankings {
-      if trusted.admit(guess, puzzle.toys) and step.clue.is_true_of(guess) {
+      if (notes.admit(guess, puzzle.toys) or trusted.admit(guess, puzzle.toys))
+          and step.clue.is_true_of(guess) {
         keeps(step.findings, guess.of(step.child))
       }
     }
@@ -186,8 +194,8 @@ pub fn next_hint(puzzle: Puzzle, notes: Notes, about: Child? = none) -> Hint? {
 
   // It always has something new to say, and each conclusion rules out a ranking that still fits.
   claim if result is some(:step(step)) { tells_more(step.findings, cells.of(step.child)) }
-  claim if result is some(:step(step)) {
-    each_rules_out(step.findings, notes.rankings(puzzle.toys).of(step.child))
+  claim if result is some(:step(step)) and notes.rankings(puzzle.toys) returns fitting {
+    each_rules_out(step.findings, fitting.of(step.child))
   }
 
   // Following a hint never rules out the answer.
@@ -201,8 +209,25 @@ pub fn next_hint(puzzle: Puzzle, notes: Notes, about: Child? = none) -> Hint? {
   // The notes on a child who wasn't asked about may still be wrong.
   right = notes.without_mistakes(puzzle.answer)
   open = right.rankings(puzzle.toys)
+  prove are_all_in(open, right.grid(puzzle.toys))
   prove every guess: Rankings { are_among(guess, open) == right.admit(guess, puzzle.toys) }
-  :step(try next_step(puzzle, right.grid(puzzle.toys), open, about))
+  proof what_is_left_without_mistakes(notes, puzzle.answer, puzzle.toys, :ada)
+  proof what_is_left_without_mistakes(notes, puzzle.answer, puzzle.toys, :milo)
+  proof what_is_left_without_mistakes(notes, puzzle.answer, puzzle.toys, :zoe)
+  prove every guess: Rankings {
+    if notes.admit(guess, puzzle.toys) { right.admit(guess, puzzle.toys) }
+  }
+
+  prove every child: Child {
+    if is_asked(child, about) {
+      right.grid(puzzle.toys).of(child) == cells.of(child)
+        and right.comparisons.of(child) == notes.comparisons.of(child)
+    }
+  }
+
+  step = try next_step(puzzle, right.grid(puzzle.toys), open, about)
+  proof the_same_notes_rule_out_the_same(step.findings, right, notes, step.child, puzzle.toys)
+  :step(step)
 }
 
 // To ask about nobody in particular is to ask about all three.
@@ -325,7 +350,11 @@ fn first_mistake(puzzle: Puzzle, noted: Grid, about: Child?) -> Spot? {
       and not noted.of(spot.child)[spot.rank].has(puzzle.answer.of(spot.child)[spot.rank])
   }
 
-  for child in Child.all {
+  for at, child in Child.all {
+    invariant every done in Child.all[..at] {
+      if is_asked(done, about) { fits(puzzle.answer.of(done), noted.of(done)) }
+    }
+
     if not is_asked(child, about) { continue }
     for rank, toy in puzzle.answer.of(child) {
       if not noted.of(child)[rank].has(toy) { return Spot { child, rank } }
@@ -392,25 +421,26 @@ fn best_lead(clues: [Clue], known: Grid, open: Candidates, about: Child?) -> Lea
     }
   }
 
-  leads = clues
-    .flat_map(clue => leads_from(clue, known, open))
-    .filter(lead => is_asked(lead.child, about))
+  leads = clues.flat_map(clue => leads_from(clue, known, open, about))
   leads[try leads.find_min_by(lead => fewest_left(known.of(lead.child), lead.column))]
 }
 
-fn leads_from(clue: Clue, known: Grid, open: Candidates) -> List<Lead> {
+fn leads_from(clue: Clue, known: Grid, open: Candidates, about: Child?) -> List<Lead> {
   proved require are_all_in(open, known)
-  claim every lead in result { lead.clue == clue and follows(lead, known, open) }
+  claim every lead in result {
+    lead.clue == clue and is_asked(lead.child, about) and follows(lead, known, open)
+  }
+
   claim every truth: Rankings {
-    if all_fit(truth, known) and clue.is_true_of(truth) and are_tight(known) {
+    if result.is_empty() and all_fit(truth, known) and clue.is_true_of(truth) and are_tight(known) {
       every child: Child {
-        (any lead in result { lead.child == child }) or adds_nothing(clue, child, known)
+        if is_asked(child, about) { adds_nothing(clue, child, known) }
       }
     }
   }
 
   after = narrow_among(known, open, clue)
-  changed = Child.all.filter(child => after.of(child) != known.of(child))
+  changed = Child.all.filter(child => is_asked(child, about) and after.of(child) != known.of(child))
   changed.map(child => Lead { clue, child, column: after.of(child) })
 }
 

@@ -9,9 +9,14 @@ fn written_in(hint: Hint, notes: Notes, puzzle: Puzzle) -> Notes {
 }
 
 // A cell has two notes, its toy and the crossings-out under it, and either may be wrong.
-pub proof fn rubbing_out_loses_no_right_note(puzzle: Puzzle, notes: Notes, spot: Spot) {
+pub proof fn rubbing_out_loses_no_right_note(
+  puzzle: Puzzle,
+  notes: Notes,
+  about: Child?,
+  spot: Spot,
+) {
   require notes.has_ranks(puzzle.toys.size)
-  require next_hint(puzzle, notes) == some(:mistake(spot))
+  require next_hint(puzzle, notes, about: about) == some(:mistake(spot))
 
   require written_in(:mistake(spot), notes, puzzle) returns _
 
@@ -28,9 +33,14 @@ pub proof fn rubbing_out_loses_no_right_note(puzzle: Puzzle, notes: Notes, spot:
 }
 
 // From the player's marks, through the hint, and back to their marks.
-pub proof fn writing_a_step_in_is_progress(puzzle: Puzzle, notes: Notes, step: Step) {
+pub proof fn writing_a_step_in_is_progress(
+  puzzle: Puzzle,
+  notes: Notes,
+  about: Child?,
+  step: Step,
+) {
   require notes.has_ranks(puzzle.toys.size)
-  require next_hint(puzzle, notes) == some(:step(step))
+  require next_hint(puzzle, notes, about: about) == some(:step(step))
 
   require written_in(:step(step), notes, puzzle) returns _
 
@@ -48,7 +58,8 @@ pub proof fn writing_a_step_in_is_progress(puzzle: Puzzle, notes: Notes, step: S
     }
   }
 
-  claim written.admit(puzzle.answer, puzzle.toys)
+  claim written.admit_for(step.child, puzzle.answer.of(step.child), puzzle.toys)
+  claim if about is none { written.admit(puzzle.answer, puzzle.toys) }
 
   spec truth = puzzle.answer.of(step.child)
   the_grid_says_what_the_marks_say(notes, puzzle.toys, step.child, truth)
@@ -56,19 +67,93 @@ pub proof fn writing_a_step_in_is_progress(puzzle: Puzzle, notes: Notes, step: S
 }
 
 // A tick says that the notes already agree with a clue, so a hint has nothing to find there.
-pub proof fn no_hint_points_at_a_ticked_clue(puzzle: Puzzle, notes: Notes, step: Step) {
-  require notes.has_ranks(puzzle.toys.size), next_hint(puzzle, notes) == some(:step(step))
+pub proof fn no_hint_points_at_a_ticked_clue(
+  puzzle: Puzzle,
+  notes: Notes,
+  about: Child?,
+  step: Step,
+) {
+  require notes.has_ranks(puzzle.toys.size),
+    next_hint(puzzle, notes, about: about) == some(:step(step))
+  require notes.rankings(puzzle.toys) returns _
 
   spec open = notes.rankings(puzzle.toys)
   claim if step.clue is :remark(remark) { judge_remark(remark, open) != :agrees }
-  claim if step.clue is :division(division) { judge_division(division, open) != :agrees }
 
-  prove are_among(puzzle.answer, open)
+  // Only a hint about one child can be a step while no ranking fits the notes on another.
+  spec all_have_one = every child: Child { open.of(child).size > 0 }
+  claim if about is none { all_have_one }
+  claim if step.clue is :division(division) and all_have_one {
+    judge_division(division, open) != :agrees
+  }
+
+  prove if about is none {
+    notes.admit_for(:ada, puzzle.answer.ada, puzzle.toys)
+      and notes.admit_for(:milo, puzzle.answer.milo, puzzle.toys)
+      and notes.admit_for(:zoe, puzzle.answer.zoe, puzzle.toys)
+  }
+
+  prove if about is none { are_among(puzzle.answer, open) }
   spec rival = open.of(step.child).first_where(ranking => not keeps(step.findings, ranking))
+  a_ranking_is_ruled_out(step.findings, open.of(step.child))
   prove rival is not none
   if rival is some(ranking) {
-    spec guess = with_ranking(puzzle.answer, step.child, ranking)
-    prove are_among(guess, open) and not step.clue.is_true_of(guess)
+    if all_have_one {
+      spec firsts = Rankings { ada: open.ada[0], milo: open.milo[0], zoe: open.zoe[0] }
+      spec guess = with_ranking(firsts, step.child, ranking)
+      prove are_among(guess, open)
+      among_means_admitted(notes, guess, puzzle.toys)
+      prove not step.clue.is_true_of(guess)
+    }
+
+    spec other = with_ranking(puzzle.answer, step.child, ranking)
+    one_open_ranking_is_trusted(puzzle, notes, step.child, ranking)
+    prove not step.clue.is_true_of(other)
+  }
+}
+
+proof fn a_ranking_is_ruled_out(found: [Finding], rankings: [Ranking]) {
+  require each_rules_out(found, rankings), found.size > 0
+  claim any ranking in rankings { not keeps(found, ranking) }
+}
+
+proof fn among_means_admitted(notes: Notes, guess: Rankings, toys: [Toy]) {
+  require are_among(guess, notes.rankings(toys))
+  claim notes.admit(guess, toys)
+}
+
+// With the others' true rankings, one that fits a child's notes fits all the notes that are right.
+proof fn one_open_ranking_is_trusted(puzzle: Puzzle, notes: Notes, child: Child, ranking: Ranking) {
+  require notes.has_ranks(puzzle.toys.size), notes.rankings(puzzle.toys).of(child).has(ranking)
+  require notes.without_mistakes(puzzle.answer) returns _
+
+  spec trusted = notes.without_mistakes(puzzle.answer)
+  spec guess = with_ranking(puzzle.answer, child, ranking)
+  claim trusted.admit(guess, puzzle.toys)
+
+  prove notes.admit_for(child, ranking, puzzle.toys)
+  prove every whose: Child { trusted.admit_for(whose, guess.of(whose), puzzle.toys) } by {
+    what_is_left_without_mistakes(notes, puzzle.answer, puzzle.toys, whose)
+    prove guess.of(whose) == if whose == child { ranking } else { puzzle.answer.of(whose) }
+  }
+}
+
+proof fn the_same_notes_rule_out_the_same(
+  found: [Finding],
+  one: Notes,
+  other: Notes,
+  child: Child,
+  toys: [Toy],
+) {
+  require one.grid(toys).of(child) == other.grid(toys).of(child)
+  require one.comparisons.of(child) == other.comparisons.of(child)
+  require each_rules_out(found, one.rankings(toys).of(child))
+  claim if other.rankings(toys) returns open { each_rules_out(found, open.of(child)) }
+
+  if other.rankings(toys) returns open {
+    prove every ranking: Ranking {
+      one.rankings(toys).of(child).has(ranking) == open.of(child).has(ranking)
+    }
   }
 }
 
@@ -88,6 +173,10 @@ proof fn findings_narrow_the_grid(
   claim not is_within(before, after)
   claim every guess: Rankings {
     if all_fit(guess, before) and keeps(found, guess.of(child)) { all_fit(guess, after) }
+  }
+
+  claim every ranking: Ranking {
+    if fits(ranking, before.of(child)) and keeps(found, ranking) { fits(ranking, after.of(child)) }
   }
 
   prove every finding in found {

@@ -114,6 +114,11 @@ pub spec fn Notes.admit(self, guess: Rankings, toys: [Toy]) -> Bool {
     and every child: Child { @comparisons.of(child).are_true_of(guess.of(child)) }
 }
 
+// The same, for one child's ranking.
+pub spec fn Notes.admit_for(self, child: Child, ranking: [Toy], toys: [Toy]) -> Bool {
+  fits(ranking, @grid(toys).of(child)) and @comparisons.of(child).are_true_of(ranking)
+}
+
 // Whether this is a ranking of the toys that keeps the child's cells and all of their comparisons.
 pub spec fn Notes.are_kept_by(self, child: Child, ranking: [Toy], toys: [Toy]) -> Bool {
   is_ranking_of(ranking, toys)
@@ -272,10 +277,8 @@ pub fn Notes.without_mistakes(self, answer: Rankings) -> Notes {
   }
 
   claim every child: Child {
-    every it: Comparison {
-      result.comparisons.of(child).all.has(it)
-        == (@comparisons.of(child).all.has(it) and it.is_true_of(answer.of(child)))
-    }
+    result.comparisons.of(child).all
+      == @comparisons.of(child).all.filter(it => it.is_true_of(answer.of(child)))
   }
 
   cells = for_each_child(child => {
@@ -287,6 +290,43 @@ pub fn Notes.without_mistakes(self, answer: Rankings) -> Notes {
 
   comparisons = for_each_child(child => @comparisons.of(child).only_true_of(answer.of(child)))
   Notes { cells, comparisons }
+}
+
+// The answer fits what's left, and so does all that fitted before. A right column isn't touched.
+pub proof fn what_is_left_without_mistakes(
+  notes: Notes,
+  answer: Rankings,
+  toys: [Toy],
+  child: Child,
+) {
+  require notes.has_ranks(toys.size), is_ranking_of(answer.of(child), toys)
+  require notes.without_mistakes(answer) returns _
+
+  spec right = notes.without_mistakes(answer)
+  claim right.admit_for(child, answer.of(child), toys)
+  claim every ranking: Ranking {
+    if notes.admit_for(child, ranking, toys) { right.admit_for(child, ranking, toys) }
+  }
+
+  claim if notes.admit_for(child, answer.of(child), toys) {
+    right.grid(toys).of(child) == notes.grid(toys).of(child)
+      and right.comparisons.of(child) == notes.comparisons.of(child)
+  }
+
+  prove if notes.admit_for(child, answer.of(child), toys) {
+    right.cells.of(child) == notes.cells.of(child)
+  }
+
+  prove every rank, allowed in notes.grid(toys).of(child) {
+    every toy in allowed { right.grid(toys).of(child)[rank].has(toy) }
+  }
+
+  prove every ranking: Ranking {
+    if fits(ranking, notes.grid(toys).of(child)) { fits(ranking, right.grid(toys).of(child)) }
+  }
+
+  prove right.agree_with(child, answer.of(child))
+  the_grid_says_what_the_marks_say(right, toys, child, answer.of(child))
 }
 
 // What a cell shows. A toy is `inferred` if the rest of its column leaves nothing else.
