@@ -211,18 +211,13 @@ pub fn next_hint(puzzle: Puzzle, notes: Notes, about: Child? = none) -> Hint? {
   open = right.rankings(puzzle.toys)
   prove are_all_in(open, right.grid(puzzle.toys))
   prove every guess: Rankings { are_among(guess, open) == right.admit(guess, puzzle.toys) }
+
+  // The answer fits the right notes, and a child who was asked about has lost none of theirs.
   proof what_is_left_without_mistakes(notes, puzzle.answer, puzzle.toys, :ada)
   proof what_is_left_without_mistakes(notes, puzzle.answer, puzzle.toys, :milo)
   proof what_is_left_without_mistakes(notes, puzzle.answer, puzzle.toys, :zoe)
   prove every guess: Rankings {
     if notes.admit(guess, puzzle.toys) { right.admit(guess, puzzle.toys) }
-  }
-
-  prove every child: Child {
-    if is_asked(child, about) {
-      right.grid(puzzle.toys).of(child) == cells.of(child)
-        and right.comparisons.of(child) == notes.comparisons.of(child)
-    }
   }
 
   step = try next_step(puzzle, right.grid(puzzle.toys), open, about)

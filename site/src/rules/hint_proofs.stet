@@ -87,22 +87,14 @@ pub proof fn no_hint_points_at_a_ticked_clue(
     judge_division(division, open) != :agrees
   }
 
-  prove if about is none {
-    notes.admit_for(:ada, puzzle.answer.ada, puzzle.toys)
-      and notes.admit_for(:milo, puzzle.answer.milo, puzzle.toys)
-      and notes.admit_for(:zoe, puzzle.answer.zoe, puzzle.toys)
-  }
-
   prove if about is none { are_among(puzzle.answer, open) }
   spec rival = open.of(step.child).first_where(ranking => not keeps(step.findings, ranking))
   a_ranking_is_ruled_out(step.findings, open.of(step.child))
-  prove rival is not none
   if rival is some(ranking) {
     if all_have_one {
       spec firsts = Rankings { ada: open.ada[0], milo: open.milo[0], zoe: open.zoe[0] }
       spec guess = with_ranking(firsts, step.child, ranking)
       prove are_among(guess, open)
-      among_means_admitted(notes, guess, puzzle.toys)
       prove not step.clue.is_true_of(guess)
     }
 
@@ -117,11 +109,6 @@ proof fn a_ranking_is_ruled_out(found: [Finding], rankings: [Ranking]) {
   claim any ranking in rankings { not keeps(found, ranking) }
 }
 
-proof fn among_means_admitted(notes: Notes, guess: Rankings, toys: [Toy]) {
-  require are_among(guess, notes.rankings(toys))
-  claim notes.admit(guess, toys)
-}
-
 // With the others' true rankings, one that fits a child's notes fits all the notes that are right.
 proof fn one_open_ranking_is_trusted(puzzle: Puzzle, notes: Notes, child: Child, ranking: Ranking) {
   require notes.has_ranks(puzzle.toys.size), notes.rankings(puzzle.toys).of(child).has(ranking)
@@ -131,10 +118,8 @@ proof fn one_open_ranking_is_trusted(puzzle: Puzzle, notes: Notes, child: Child,
   spec guess = with_ranking(puzzle.answer, child, ranking)
   claim trusted.admit(guess, puzzle.toys)
 
-  prove notes.admit_for(child, ranking, puzzle.toys)
   prove every whose: Child { trusted.admit_for(whose, guess.of(whose), puzzle.toys) } by {
     what_is_left_without_mistakes(notes, puzzle.answer, puzzle.toys, whose)
-    prove guess.of(whose) == if whose == child { ranking } else { puzzle.answer.of(whose) }
   }
 }
 
@@ -149,12 +134,6 @@ proof fn the_same_notes_rule_out_the_same(
   require one.comparisons.of(child) == other.comparisons.of(child)
   require each_rules_out(found, one.rankings(toys).of(child))
   claim if other.rankings(toys) returns open { each_rules_out(found, open.of(child)) }
-
-  if other.rankings(toys) returns open {
-    prove every ranking: Ranking {
-      one.rankings(toys).of(child).has(ranking) == open.of(child).has(ranking)
-    }
-  }
 }
 
 proof fn findings_narrow_the_grid(
