@@ -35,9 +35,11 @@ These are proved, in site/src/rules. Rankings *fit the notes* if they have each 
 | A remark is ticked just when all the speaker's rankings that fit make it true, and crossed just when all make it false. If none fits, it gets neither. | verdict |
 | A day is crossed just when its replay gives a toy to the wrong child, and ticked just when it reaches the end without that. Either is right for all the rankings that fit. | verdict |
 | In a full grid every clue has a tick or a cross, and there's a cross unless the grid is right. | verdict |
-| There's a hint to give from any notes, until they leave only the answer. If a note is wrong, the hint points at a wrong one: a cell if any is wrong, and otherwise the first wrong comparison. | hint |
-| Otherwise its conclusions follow from the notes and the one clue that it points at, and are true of the answer. Each rules out a ranking that still fits the notes, and the clue is never one that's ticked. | hint, hint_proofs |
-| Writing a hint in crosses out something new, and only what that clue and the notes rule out. It changes no comparison. Rubbing out a wrong comparison takes away only that. Rubbing out a wrong cell leaves it right, and changes no other note. The crossings-out under a wrong toy stay, unless one of them is wrong too. | hint, hint_proofs |
+| Hint has a hint to give from any notes, until they leave only the answer. If a note is wrong, it points at a wrong one: a cell if any is wrong, and otherwise the first wrong comparison. A hint about one child does the same with the notes on that child, and is never about another. | hint |
+| Otherwise a hint's conclusions follow from the right notes and the one clue that it points at, and are true of the answer, whatever is wrong in another child's column. Each rules out a ranking that still fits the notes. The clue is never a ticked remark, nor a ticked day so long as some ranking fits each child's notes. | hint, hint_proofs |
+| Setting the wrong notes aside blanks just the wrong cells, and drops just the wrong comparisons. | notes |
+| A child has no hint only if none of their notes is wrong, and no one clue rules a toy out of their column, given the toys that the right notes leave for each cell. | hint |
+| Writing a hint in changes only the column of the child that it's about. It crosses out something new, and only what that clue and the notes rule out. It changes no comparison. Rubbing out a wrong comparison takes away only that. Rubbing out a wrong cell leaves it right, and changes no other note. The crossings-out under a wrong toy stay, unless one of them is wrong too. | hint, hint_proofs |
 | Each time that a hint says a child "must have taken" one of some toys "over" others, that's so for all the rankings that fit the notes and give that day's piles. | choices |
 | So is whatever it adds about what else was on offer, or about which toy was taken over which. | details |
 | What a hint says of a child's turns, with the notes on that child, is enough for each of its conclusions. No ranking that goes against one fits both, whatever the other children pick. | details |
@@ -54,12 +56,15 @@ These are proved, in site/src/rules. Rankings *fit the notes* if they have each 
 - The setter finds all 96 puzzles, and they don't change. Each has at most five remarks, and needs every one. Its toys are in alphabetical order, so a pile gives away nothing about the picking.
 - Following hints reaches the finish without a panic, in every puzzle from a blank grid, and in generated ones from generated marks and comparisons. A hint has at most three conclusions.
 - Without comparisons, the hints are word for word what they were before there were any. That's checked once through each puzzle, half of them from a blank grid and half from random marks.
+- Which hint is chosen about a child, and that none is missed that needs a comparison as well as the cells. Both are compared with a slow model, on four-toy puzzles from generated notes. That it's Hint's own where Hint is about that child, and that it points at no ticked day while no ranking fits another child's notes, are tested on puzzles of every size.
+- That asking changes no note, when a hint is explained or replaced, and what follows "No single clue adds…".
 - That the order of comparisons is alphabetical, that a solved puzzle's can't be changed, and which message is given when no ranking fits.
 - The wording of hints. Every sentence on the way through all 96 puzzles is read back and compared with the real picks and ranks. That a hint names no more toys than it has to is tested only by examples.
-- That a hint's sentences, once they're in words, are still enough for its conclusions, and that each added one is needed. They're read back in all 96 puzzles from a blank grid, and from generated right notes, with and without comparisons. That the search for the added ones ends is tested there too. That they're the briefest is tested only by examples.
+- That a hint's sentences, once they're in words, are still enough for its conclusions, and that each added one is needed. They're read back in all 96 puzzles from a blank grid, and from generated right notes, with and without comparisons. So are those of the hints about each child, from blank grids and from generated notes, right or wrong. That the search for the added ones ends is tested there too. That they're the briefest is tested only by examples.
 - The wording of remarks and replays, the names of ranks and days, the turn order of each scheme, and the cell that a stopped replay leads to.
 - That the page shows all of each puzzle's turns, piles and remarks, for all 96, and all of each hint, for one puzzle of each level.
 - That the selected cell is scrolled into sight, and so are a hint, its clue, its explanation and a comparison that's written, tabbed to or explained, in a few puzzles and sizes of window.
+- That the bulbs fit their columns and add no height, in five sizes of window.
 - That progress outlasts a browser that's killed. The test only undoes the saves that such a browser would lose, and a real kill was tried by hand.
 - The rest of what the page draws, and its saving, undo and keys. Most of those tests play a four-toy puzzle.
 
@@ -99,6 +104,8 @@ A *comparison* is a note such as "Ada likes the kite more than the robot".
 - **A day's cross goes by its replay,** and the deducing is left to the player. In Gentle 1, the kite as Zoe's favorite can't give Monday's piles, but Monday stays unmarked until Milo's pick is settled.
 - **Hints don't teach comparisons.** They write only in cells, and "Put that with your notes" doesn't say which comparison was used.
 - **The page tells of one child at a time** whose notes fit no ranking, and that's the first, whether the cells or the comparisons are to blame.
+- **Explain selects the cell that it's about.** So once a hint that follows "No single clue adds…" is explained, the selected cell is another child's, and Shift+H asks about them.
+- **In a narrow column the child's face shrinks,** to make room for the bulb.
 - **A long list of comparisons scrolls with the grid.** So where there are any, Explain also scrolls to the cell that it's about, before it scrolls to the clue. On a phone the clue wins.
 - **An earlier release would drop the comparisons** from a save, and keep the rest.
 - **Clear all doesn't ask first,** since Undo is beside it. Undo can't take it back after a reload, or a change in another puzzle or tab.

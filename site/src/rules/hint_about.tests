@@ -10,6 +10,7 @@ import ./picking { Ranking, Rankings }
 import ./puzzle { Puzzle }
 import ./setter { set_puzzle }
 import ./shelf { Level, PuzzleId }
+import ./verdict { judge_division }
 
 // The rankings that keep each of the child's notes that's right.
 fn trusted(puzzle: Puzzle, notes: Notes, child: Child) -> List<Ranking> {
@@ -95,6 +96,24 @@ test "where Hint is about a child, so is theirs, word for word" (id: PuzzleId, s
   var written = scribbled_all_over(puzzle, seed)
   while next_hint(puzzle, written) is some(found) {
     expect next_hint(puzzle, written, about: found.child()) == found
+    found.write_in(edit written, puzzle)
+  }
+}
+
+test "whatever the other children's notes, a hint about a child points at no ticked day" (
+  id: PuzzleId,
+  child: Child,
+  seed: u64,
+) {
+  set_time_limit(120s)
+  puzzle = set_puzzle(id)
+  var written = scribbled_all_over(puzzle, seed)
+  while next_hint(puzzle, written, about: child) is some(found) {
+    expect found.child() == child
+    if found is :step(step) and step.clue is :division(division) {
+      expect judge_division(division, written.rankings(puzzle.toys)) != :agrees
+    }
+
     found.write_in(edit written, puzzle)
   }
 }
