@@ -18,7 +18,9 @@ It's written in Stet, whose pages are experimental. It has only been tried in Ch
 
 ## The rules that it keeps
 
-These are proved, in site/src/rules. Rankings *fit the notes* if they have each toy that's placed and none that's crossed out, and keep all of that child's comparisons. Crossings-out under a placed toy don't count until it's lifted.
+These are proved, in site/src/rules.
+
+### Puzzles
 
 | Rule | Where |
 |-|-|
@@ -27,29 +29,45 @@ These are proved, in site/src/rules. Rankings *fit the notes* if they have each 
 | The piles can't establish any remark: for each one, there are other rankings that give the same piles and make it false. | puzzle, division |
 | No rankings but the answer give the piles that are shown and agree with the remarks. | puzzle, division, deduction |
 | There's never a need to guess. When no single clue can cross anything more out, only the answer is left. | puzzle, deduction |
+| The points are as the page describes them, and the most even days are all those with the smallest gap between the luckiest child and the unluckiest. | fairness |
+
+### Notes, replays and ticks
+
+A ranking *fits the notes* if it has each toy that's placed and none that's crossed out, and keeps all of that child's comparisons. Crossings-out under a placed toy don't count until it's lifted.
+
+| Rule | Where |
+|-|-|
 | Placing, crossing out or erasing changes only that cell, except that a toy which is placed again moves. It changes no comparison. No toy is placed twice in one child's column. | notes |
-| A writing adds just the comparisons that it names, and takes away just their reverses. A rubbing out takes away just one. Neither changes a cell, or another child's comparisons. No toy is compared with itself, and no two are compared twice. | notes, comparison |
-| Replays, ticks, faint toys and hints start from just the rankings that fit the notes. | notes, comparison, grid |
+| Writing comparisons adds just those that are named, and takes away just their reverses. Rubbing one out takes away just that one. Neither changes a cell, or another child's comparisons. No toy is compared with itself, and no two are compared twice. | notes, comparison |
+| Every ranking that fits the notes is found, and none that doesn't. | notes, comparison, grid |
 | A puzzle counts as solved when the answer fits the notes and nothing else does, and at no other time. | puzzle |
 | A replay shows a pick only if every ranking that fits that child's notes would make it, and stops only at the first pick where that isn't so. | replay |
 | A remark is ticked just when all the speaker's rankings that fit make it true, and crossed just when all make it false. If none fits, it gets neither. | verdict |
 | A day is crossed just when its replay gives a toy to the wrong child, and ticked just when it reaches the end without that. Either is right for all the rankings that fit. | verdict |
 | In a full grid every clue has a tick or a cross, and there's a cross unless the grid is right. | verdict |
-| Hint has a hint to give from any notes, until they leave only the answer. If a note is wrong, it points at a wrong one: a cell if any is wrong, and otherwise the first wrong comparison. A hint about one child does the same with the notes on that child, and is never about another. | hint |
-| Otherwise a hint's conclusions follow from the right notes and the one clue that it points at, and are true of the answer, whatever is wrong in another child's column. Each rules out a ranking that still fits the notes. The clue is never a ticked remark, nor a ticked day so long as some ranking fits each child's notes. | hint, hint_proofs |
-| Setting the wrong notes aside blanks just the wrong cells, and drops just the wrong comparisons. | notes |
-| A child has no hint only if none of their notes is wrong, and no one clue rules a toy out of their column, given the toys that the right notes leave for each cell. | hint |
-| Writing a hint in changes only the column of the child that it's about. It crosses out something new, and only what that clue and the notes rule out. It changes no comparison. Rubbing out a wrong comparison takes away only that. Rubbing out a wrong cell leaves it right, and changes no other note. The crossings-out under a wrong toy stay, unless one of them is wrong too. | hint, hint_proofs |
-| Each time that a hint says a child "must have taken" one of some toys "over" others, that's so for all the rankings that fit the notes and give that day's piles. | choices |
-| So is whatever it adds about what else was on offer, or about which toy was taken over which. | details |
-| What a hint says of a child's turns, with the notes on that child, is enough for each of its conclusions. No ranking that goes against one fits both, whatever the other children pick. | details |
-| The points are as the page describes them, and the most even days are all those with the smallest gap between the luckiest child and the unluckiest. | fairness |
+
+### Hints
+
+A hint comes from the Hint button or from a child's light bulb. It either points at a wrong note, or draws conclusions from one clue and the *right notes*.
+
+| Rule | Where |
+|-|-|
+| The right notes are the player's, with each wrong cell taken as blank and each wrong comparison left out. | notes |
+| Hint always has a hint to give, until the notes leave only the answer. | hint |
+| If a note is wrong, Hint points at a wrong one: a cell if any is wrong, and otherwise the first wrong comparison. A bulb does the same with the notes on its child. No right note is called wrong. | hint |
+| A bulb's hint is about its child, unless it finds none and falls back on Hint's. It finds none only if the notes on that child are right, and no one clue rules out any more of the toys that the right notes leave in their cells. | hint |
+| A hint's conclusions are true of the answer, and follow from the right notes and the one clue that it points at. Each rules out a ranking that still fits the notes. | hint |
+| A hint never points at a ticked remark. Nor does it point at a ticked day, so long as some ranking fits each child's notes. | hint_proofs |
+| Writing a hint in changes only the column of the child that it concludes about, and no comparison. It crosses out something new, and only what the clue and the right notes rule out. | hint, hint_proofs |
+| Rubbing out the wrong note that a hint points at changes no other cell or comparison. A wrong cell is left right. The crossings-out under a wrong toy stay, unless one of them is wrong too. | hint, hint_proofs |
+| The reasons that a hint gives about a day are true of all the rankings that fit the right notes and give that day's piles. That covers what a child "must have taken", "over" which toys, and what else was on offer. | choices, details |
+| Those reasons and the notes on that child are enough for each conclusion, with no need to look at the piles or at the other children. | details |
 
 ### Where the proofs stop
 
-- The four rules about puzzles are checked at run time, whenever one is set. The setter proposes puzzles at random, and throws away any that fails. What's proved is that those checks are enough, and that a puzzle can't be made without them. It isn't proved that any puzzle passes.
+- The four rules under Puzzles that are proved in `puzzle` are checked at run time, whenever one is set. The setter proposes puzzles at random, and throws away any that fails. What's proved is that those checks are enough, and that a puzzle can't be made without them. It isn't proved that any puzzle passes.
 - Each claim is about calls that return. None says that a call ends, or that it doesn't panic.
-- The claims are about values, and end before those are put into words or drawn. None covers the state or the views, which pass the rules their puzzle and notes.
+- No claim covers the page itself: its words, its drawing, or what it hands to the rules. So it's only tested that replays, ticks, faint toys and the finish are worked out from the rankings that fit the notes, and a hint's reasons from the right notes alone.
 
 ### What's only tested
 
