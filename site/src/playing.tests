@@ -63,7 +63,13 @@ pub fn compared(tab: BrowserTab, child: Str) -> Text {
   pairs.join(", ")
 }
 
-// Gives each child in Fiendish 2 all 21 comparisons, as a save would, since clicks take too long.
+// Replaces a puzzle's notes as a save would, for when clicks would take too long.
+pub fn load_notes(tab: BrowserTab, slug: Str, notes: Notes) {
+  saved = `{"attempts":{"` + slug + `":{"notes":` + json.encode(notes) + `}}}`
+  tab.store(:unsent, "everyone-took-their-favorite", saved)
+}
+
+// Gives each child in Fiendish 2 all 21 comparisons.
 // They're right, except that Zoe has the kite over the train.
 pub fn compare_everything(tab: BrowserTab) {
   var notes = Notes.blank(7)
@@ -72,7 +78,6 @@ pub fn compare_everything(tab: BrowserTab) {
     for rank, toy in ranking { notes.compare(child, toy, ranking[rank + 1..]) }
   }
 
-  saved = `{"attempts":{"fiendish-2":{"notes":` + json.encode(notes) + `}}}`
-  tab.store(:unsent, "everyone-took-their-favorite", saved)
+  load_notes(tab, "fiendish-2", notes)
   expect tab.count(css(".comparison")) == 63
 }

@@ -1,9 +1,10 @@
-import test_tabs { BoundingBox, BrowserTab, css, open_blank_tab, open_tab }
+import test_tabs { BrowserTab, css, open_tab }
 import ../playing { column, compare, compare_everything, compared, fill, put, select, solve }
 import ../rules/hint { next_hint }
 import ../rules/notes { Notes }
 import ../rules/setter { set_puzzle }
 import ../rules/shelf { Level, PuzzleId }
+import ../screens { Screen, open_screen, open_touch_screen }
 
 with test_tabs
 
@@ -65,35 +66,10 @@ test "whichever clue a hint points at comes into sight" {
   expect remarks > 0 and days > 0
 }
 
-data Screen { tab: BrowserTab, width: Int, height: Int }
-
-fn open_screen(slug: Str, width: Int, height: Int) -> Screen {
-  tab = open_tab("/?puzzle={slug}")
-  tab.resize(width, height)
-  Screen { tab, width, height }
-}
-
-fn overlap(a: BoundingBox, b: BoundingBox) -> Bool {
-  a.x < b.x + b.width and b.x < a.x + a.width and a.y < b.y + b.height and b.y < a.y + a.height
-}
-
-fn Screen.expect_inside(self, box: BoundingBox) {
-  expect 0.0 <= box.x and box.x + box.width <= F64(@width)
-  expect 0.0 <= box.y and box.y + box.height <= F64(@height)
-}
-
-// Pointing fails if something is in the way, and moves the target if it has to be scrolled to.
-fn Screen.expect_in_sight(self, target: Str) {
-  box = @tab.bounding_box(target)
-  @expect_inside(box)
-  for y in [2.0, box.height - 2.0] { @tab.point_at(target, box.width / 2.0, y) }
-  expect @tab.bounding_box(target) == box
-}
-
 fn Screen.expect_clue_in_sight(self) {
   clue = @tab.bounding_box(css(".evidence .hinted"))
   @expect_inside(clue)
-  expect not @tab.bounding_boxes(css(".hint, .dock, .notebook")).any(box => overlap(box, clue))
+  expect not @tab.bounding_boxes(css(".hint, .dock, .notebook")).any(box => box.overlaps(clue))
 }
 
 fn Screen.expect_nudge_in_sight(self) {
@@ -347,11 +323,8 @@ test "in any window, a comparison can be written, and then is in sight" {
 }
 
 test "on a small phone, each bulb can be tapped, and Ada's hint is in sight with its day" {
-  tab = open_blank_tab()
-  tab.add_touch_screen()
-  tab.resize(340, 550)
-  tab.visit("/?puzzle=fiendish-2")
-  screen = Screen { tab, width: 340, height: 550 }
+  screen = open_touch_screen("fiendish-2", 340, 550)
+  tab = screen.tab
   for (name, day) in [("Zoe", "Thursday"), ("Milo", "Tuesday"), ("Ada", "Wednesday")] {
     tab.tap("Hint about {name}")
     expect hint(tab) == ["Look at {day}, and think about {name}."]
