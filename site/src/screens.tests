@@ -18,6 +18,14 @@ pub fn open_touch_screen(slug: Str, width: Int, height: Int) -> Screen {
   Screen { tab, width, height }
 }
 
+// Whether `inner` lies wholly inside `outer`, and at least `margin` from each of its edges.
+pub fn is_within(inner: BoundingBox, outer: BoundingBox, margin: F64 = 0.0) -> Bool {
+  outer.x + margin <= inner.x
+    and inner.x + inner.width <= outer.x + outer.width - margin
+    and outer.y + margin <= inner.y
+    and inner.y + inner.height <= outer.y + outer.height - margin
+}
+
 pub fn Screen.expect_inside(self, box: BoundingBox) {
   expect 0.0 <= box.x and box.x + box.width <= F64(@width)
   expect 0.0 <= box.y and box.y + box.height <= F64(@height)
