@@ -1,6 +1,10 @@
 // Where the grid draws its toys. Which toys it draws is tested in notebook.tests.
 import test_tabs { BoundingBox, BrowserTab, css }
-import ../playing { drawn, select }
+import ../playing { drawn, load_notes, select }
+import ../rules/cast { Toy }
+import ../rules/notes { Notes, Spot }
+import ../rules/setter { set_puzzle }
+import ../rules/shelf { Level, PuzzleId }
 import ../screens { is_within, open_screen }
 
 with test_tabs
@@ -74,5 +78,53 @@ test "three toys stay between the sides of a narrow cell" {
   for child in ["ada", "milo"] {
     cross_out(tab, child, 1, "bear")
     expect_holds(tab, "{child}-0", "kite plane robot")
+  }
+}
+
+// Ada's cells show every number of toys that a cell can, down to none. Milo's are placed, but for
+// a last that's inferred. Zoe's are all as full as can be, so that full cells meet.
+fn every_kind_of_cell(toys: [Toy]) -> Notes {
+  var notes = Notes.blank(toys.size)
+  for rank, toy in toys {
+    for crossed in toys[..rank + 1] { notes.toggle(Spot { child: :ada, rank }, crossed, toys) }
+    if rank < toys.size - 1 { notes.place(Spot { child: :milo, rank }, toy) }
+    notes.toggle(Spot { child: :zoe, rank }, toy, toys)
+  }
+
+  notes
+}
+
+// The first is what a scroll bar leaves of 340. The layout changes after 736 and after 1024.
+const widths = [325, 340, 360, 390, 480, 600, 736, 737, 844, 1024, 1025, 1100, 1280, 1920]
+
+// A row's height in each level, in a window that's over 736 wide. In a narrower one it's 48.
+const row_heights = [68.0, 64.0, 58.0, 52.0]
+
+test "at any width, whatever a cell shows is laid out inside it, and its row is no taller" {
+  set_time_limit(120s)
+  id = PuzzleId { level: each(Level.all), number: 2 }
+  toys = set_puzzle(id).toys
+  tab = open_screen(id.slug(), 1280, 800).tab
+  tab.set_reduced_motion(true)  // A toy that's placed drops in from outside its cell.
+  load_notes(tab, id.slug(), every_kind_of_cell(toys))
+  for rank, toy in toys {
+    for at, shown in toys.filter(other => other != toy) {
+      expect tab.attribute(css("#cell-zoe-{rank} .toy:nth-child({at + 1})"), "data-toy")
+        == shown.name
+    }
+  }
+
+  for width in widths {
+    tab.resize(width, 800)
+    boxes = tab.bounding_boxes(css(".cell .toy"))
+    var next = 0
+    for at, cell in tab.bounding_boxes(css(".cell")) {
+      count = [toys.size - 1 - at / 3, 1, toys.size - 1][at % 3]
+      expect_laid_out(cell, boxes[next..next + count])
+      expect cell.height.round() == if width <= 736 { 48.0 } else { row_heights[Int(id.level)] }
+      next += count
+    }
+
+    expect next == boxes.size
   }
 }
