@@ -2,7 +2,7 @@
 
 A logic puzzle in HTML and SVG. Ada, Milo and Zoe have divided the same toys on several days, taking turns in a different order each day. You see the turns, the piles that came of them and a few remarks, and work out how each child ranks every toy. There are 96 puzzles, with four to seven toys.
 
-- Choose a cell of the grid, and then a toy. **Not** crosses a toy out, and **Or** lets another in.
+- Choose a cell of the grid, and then a toy. **Not** crosses a toy out, and **Or** lets another in. In any window at least 340 wide, the toys that are left lie inside their cell, in order, clear of each other and at least 20 pixels wide.
 - **Compare**, under a child's column, notes that they like one toy more than one or several others. So does M, for the selected cell's child, followed by the toys' initials and Enter. Choosing a comparison rubs it out.
 - Each day's card follows your notes as far as they go, and **Replay** acts that out.
 - **Hint** points at a clue or at a wrong note, and explains itself if you ask. The page scrolls to show both the hint and its clue, in any window of at least 340 by 550. In a smaller one the hint comes first, and an explanation that doesn't fit scrolls by itself.
@@ -82,6 +82,7 @@ A hint comes from the Hint button or from a child's light bulb. It either points
 - The wording of remarks and replays, the names of ranks and days, the turn order of each scheme, and the cell that a stopped replay leads to.
 - That the page shows all of each puzzle's turns, piles and remarks, for all 96, and all of each hint, for one puzzle of each level.
 - That the selected cell is scrolled into sight, and so are a hint, its clue, its explanation and a comparison that's written, tabbed to or explained, in a few puzzles and sizes of window.
+- That a cell's toys lie inside it, for every number of toys at every level, in 14 widths of window. That's once they're at rest, since a toy drops in when it's placed, and hops at the finish.
 - That the bulbs fit their columns and add no height, in five sizes of window.
 - That progress outlasts a browser that's killed. The test only undoes the saves that such a browser would lose, and a real kill was tried by hand.
 - The rest of what the page draws, and its saving, undo and keys. Most of those tests play a four-toy puzzle.

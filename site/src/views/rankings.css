@@ -77,6 +77,7 @@ tfoot td { vertical-align: top }
 
 .cell {
   display: grid;
+  grid-template-columns: minmax(0, 1fr);
   place-items: center;
   width: 100%;
   height: var(--cell-height);
@@ -111,19 +112,20 @@ tfoot td { vertical-align: top }
 .placed { animation: drop-in 0.22s ease-out }
 .inferred { opacity: 0.5 }
 
+/* The toys shrink to share a narrow cell's width. */
 .maybes {
-  display: flex;
+  --toy-size: 1.9rem;
+
+  display: grid;
+  grid-template-columns: repeat(var(--columns), minmax(0, var(--toy-size)));
   justify-content: center;
-  align-items: center;
-  gap: 0 0.2rem;
+  gap: 0.125rem 0.2rem;
+  width: 100%;
   padding-inline: 0.2rem;
 }
 
-.maybes :global(.toy) { width: 1.9rem; min-width: 0 }
-
-.maybes.many { display: grid; grid-template-columns: repeat(3, auto) }
-.maybes.many:not(:has(> :nth-child(5))) { grid-template-columns: repeat(2, auto) }
-.maybes.many :global(.toy) { width: calc(var(--cell-height) / 2 - 0.25rem) }
+.maybes.two-rows { --toy-size: calc(var(--cell-height) / 2 - 0.25rem) }
+.maybes :global(.toy) { width: 100% }
 
 /* When the puzzle is solved, the toys hop in a wave. */
 .solved .cell { border-color: transparent; box-shadow: none }

@@ -87,7 +87,9 @@ view GridCell(spot: Spot) {
 }
 
 view Maybes(toys: [Toy]) {
-  <span class="maybes" class.many={toys.size > 3}>
+  live rows = if toys.size > 3 { 2 } else { 1 }
+
+  <span class="maybes" class.two-rows={@rows == 2} style.--columns={toys.size.ceil_div(@rows)}>
     for toy in toys { <ToyIcon toy={toy}/> }
   </span>
 }
