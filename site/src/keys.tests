@@ -1,5 +1,5 @@
 import test_tabs { BrowserTab, css, open_tab }
-import ./playing { column, compared, select, solve }
+import ./playing { column, compared, put, select, solve }
 
 with test_tabs
 
@@ -55,6 +55,59 @@ test "Shift+H says when no clue adds to the child's column" {
   tab.press("shift+h")
   expect tab.texts(css(".hint p"))
     == ["No single clue adds to Milo's column just now.", "Look at what Ada said."]
+}
+
+fn selected(tab: BrowserTab) -> Text? { tab.attribute(css(".cell[aria-pressed=true]"), "id") }
+
+const no_clue_for_milo = "No single clue adds to Milo's column just now."
+
+test "Shift+H stays with Milo through three hints about the others, and comes back to his column" {
+  tab = open_tab("/")
+  select(tab, "milo", 1)
+  for _ in 0..3 {
+    press_all(tab, "shift+h shift+h")
+    expect tab.has_text(css(".hint header"), "think about Milo.")
+    tab.press("enter")
+  }
+
+  expect selected(tab) == "cell-milo-2"
+  for (concluded, cell) in [
+    ("Ada's least favorite is the bear.", "cell-ada-3"),
+    ("Zoe's least favorite is the kite.", "cell-zoe-3"),
+    ("Ada's favorite is the plane.", "cell-ada-0"),
+  ] {
+    press_all(tab, "shift+h shift+h")
+    expect tab.texts(css(".stuck, .conclusions b")) == [no_clue_for_milo, concluded]
+    expect tab.attribute(css(".cell.hinted"), "id") == cell and selected(tab) == "cell-milo-2"
+    tab.press("enter")
+    expect selected(tab) == "cell-milo-2" and tab.is_focused(css("#cell-milo-2"))
+  }
+
+  press_all(tab, "shift+h shift+h")
+  expect tab.texts(css(".stuck, .hint header p, .conclusions b"))
+    == ["Look at Monday, and think about Milo.", "Milo's favorite is the plane."]
+  expect selected(tab) == "cell-milo-0"
+}
+
+test "rubbing out another child's wrong note, which Shift+H led to, leaves the selected cell" {
+  tab = open_tab("/")
+  select(tab, "milo", 1)
+  for _ in 0..3 { press_all(tab, "shift+h shift+h enter") }
+  put(tab, "zoe", 1, "Kite")
+  select(tab, "milo", 2)
+  press_all(tab, "shift+h shift+h")
+  expect tab.texts(css(".hint p")) == [no_clue_for_milo, "Your note on Zoe's 1st is wrong."]
+  tab.click("Rub it out")
+  expect tab.is_visible("Zoe's 1st: blank") and selected(tab) == "cell-milo-1"
+  tab.press("shift+h")
+  expect tab.texts(css(".hint p")) == [no_clue_for_milo, "Look at what Ada said."]
+}
+
+test "H selects the cell that its hint is about, whoever's was selected" {
+  tab = open_tab("/")
+  select(tab, "milo", 2)
+  press_all(tab, "h h")
+  expect selected(tab) == "cell-ada-3"
 }
 
 test "a key that's held does just what one press does, apart from Undo and Redo" {
