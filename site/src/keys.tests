@@ -1,5 +1,10 @@
+import random
 import test_tabs { BrowserTab, css, open_tab }
-import ./playing { column, compared, put, select, solve }
+import ./playing { column, compared, load_notes, put, select, solve }
+import ./rules/cast { Child }
+import ./rules/helpers { scribbled_all_over }
+import ./rules/setter { set_puzzle }
+import ./rules/shelf { Level, PuzzleId }
 
 with test_tabs
 
@@ -108,6 +113,36 @@ test "H selects the cell that its hint is about, whoever's was selected" {
   select(tab, "milo", 2)
   press_all(tab, "h h")
   expect selected(tab) == "cell-ada-3"
+}
+
+test "from random notes, following Shift+H to the finish never leaves the child who was chosen" {
+  set_time_limit(120s)
+  (id, child) = (PuzzleId { level: each(Level.all), number: 1 }, each(Child.all))
+  seed = u64(3 * Int(id.level) + Int(child))
+  var rng = random.new(seed)
+  tab = open_tab("/?puzzle={id.slug()}")
+  load_notes(tab, id.slug(), scribbled_all_over(set_puzzle(id), seed))
+  select(tab, child.name, 2)
+  while not tab.is_visible(css(".finish")) {
+    before = selected(tab)
+    tab.press("shift+h")
+    expect selected(tab) == before
+    stays = tab.is_visible(css(".stuck"))
+
+    // Every way of explaining it has to do the same.
+    way = ["shift+h", "h", "Explain", "Hint", "Hint about {child.label}"][rng.below(5)]
+    if way.ends_with("h") { tab.press(way) } else { tab.click(way) }
+    if stays or tab.count(css(".cell.hinted")) == 0 {
+      expect selected(tab) == before
+    } else {
+      expect tab.count(css(".cell.hinted[aria-pressed=true]")) == 1
+    }
+
+    explained = selected(tab)
+    tab.press("enter")
+    expect selected(tab) == explained
+    expect tab.count(css("[data-child={child.name}] .cell[aria-pressed=true]")) == 1
+  }
 }
 
 test "a key that's held does just what one press does, apart from Undo and Redo" {
