@@ -76,6 +76,7 @@ A hint comes from the Hint button or from a child's light bulb. It either points
 - Without comparisons, the hints are word for word what they were before there were any. That's checked once through each puzzle, half of them from a blank grid and half from random marks.
 - Which hint is chosen about a child, and that none is missed that needs a comparison as well as the cells. Both are compared with a slow model, on four-toy puzzles from generated notes. That it's Hint's own where Hint is about that child, and that it points at no ticked day while no ranking fits another child's notes, are tested on puzzles of every size.
 - That asking changes no note, when a hint is explained or replaced, and what follows "No single clue adds…".
+- That Shift+H stays with its child, all the way to the finish from random notes, right or wrong, for each child at each level.
 - That the order of comparisons is alphabetical, that a solved puzzle's can't be changed, and which message is given when no ranking fits.
 - The wording of hints. Every sentence on the way through all 96 puzzles is read back and compared with the real picks and ranks. That a hint names no more toys than it has to is tested only by examples.
 - That a hint's sentences, once they're in words, are still enough for its conclusions, and that each added one is needed. They're read back in all 96 puzzles from a blank grid, and from generated right notes, with and without comparisons. So are those of the hints about each child, from blank grids and from generated notes, right or wrong. That the search for the added ones ends is tested there too. That they're the briefest is tested only by examples.
@@ -106,6 +107,7 @@ A *comparison* is a note such as "Ada likes the kite more than the robot".
 - Wrong notes on the other children are set aside, and aren't mentioned. It takes a wrong cell as blank and a wrong comparison as unwritten, and still uses their right notes. So it never builds on a wrong note.
 - If there's no such clue, it says "No single clue adds to Milo's column just now.", and below that gives what Hint would give.
 - Explain, Hint, H or asking about the same child again explains it. Asking about another child replaces it with one that isn't explained yet.
+- Explaining a hint marks the cells that it's about, and selects the first. But one that begins "No single clue adds…" leaves the selected cell where it was, as it's explained, written in or rubbed out. So asking by Shift+H, and following what it gives, never moves the selection to another child.
 - A hint counts as asked about the child whose bulb was chosen, even if it then tells of another. One that came from Hint counts as asked about the child that it tells of, so that child's bulb explains it.
 - Asking changes no note, and costs the puzzle's star as Hint does. Writing a hint in changes only the column of the child that it concludes about. On a solved puzzle the bulbs and Shift+H do nothing.
 
@@ -123,7 +125,6 @@ A *comparison* is a note such as "Ada likes the kite more than the robot".
 - **A day's cross goes by its replay,** and the deducing is left to the player. In Gentle 1, the kite as Zoe's favorite can't give Monday's piles, but Monday stays unmarked until Milo's pick is settled.
 - **Hints don't teach comparisons.** They write only in cells, and "Put that with your notes" doesn't say which comparison was used.
 - **The page tells of one child at a time** whose notes fit no ranking, and that's the first, whether the cells or the comparisons are to blame.
-- **Explain selects the cell that it's about.** So once a hint that follows "No single clue adds…" is explained, the selected cell is another child's, and Shift+H asks about them.
 - **In a narrow column the child's face shrinks,** to make room for the bulb.
 - **A long list of comparisons scrolls with the grid.** So where there are any, Explain also scrolls to the cell that it's about, before it scrolls to the clue. On a phone the clue wins.
 - **An earlier release would drop the comparisons** from a save, and keep the rest.

@@ -81,8 +81,9 @@ fn show(hint: Hint, about: Child) {
 pub fn explain() {
   asked = @current else return
 
-  // The cell is chosen first, since that would dismiss an explanation.
-  if asked.hint.spots().first() is some(spot) { cursor.select(spot) }
+  // The cell is chosen first, since that would dismiss an explanation. Another child's isn't
+  // chosen at all, or Shift+H would go on to ask about them.
+  if @stuck_on is none and asked.hint.spots().first() is some(spot) { cursor.select(spot) }
   @request = Request { ..asked, times_asked: asked.times_asked + 1 }
 }
 
