@@ -1,5 +1,6 @@
 import test_tabs { BrowserTab, css, open_tab, wait }
 import ../playing { drawn, fill, put, select, solve }
+import ../screens { Screen, is_within, open_touch_screen }
 
 with test_tabs
 
@@ -120,4 +121,48 @@ test "a replay of seven toys stops at its open pick, and goes to the end once th
   expect stage(tab) == ["", "frog ship", "duck kite", "bear robot train"]
   expect caption(tab)
     == ["Zoe gets the train, the last toy left.", "Those are Monday's piles exactly."]
+}
+
+const replay_parts = "dialog :is(h2, .stage, .turns, .caption p, button)"
+
+// A part that has to be scrolled to lies outside the dialog's box, which has a border of 2 pixels.
+fn Screen.expect_replay_in_sight(self) {
+  sheet = @tab.bounding_box(css("dialog"))
+  @expect_inside(sheet)
+  parts = @tab.bounding_boxes(css(replay_parts))
+  expect parts.size >= 8
+  for at, part in parts {
+    expect is_within(part, sheet, margin: 2.0)
+    expect not parts[..at].any(other => other.overlaps(part))
+  }
+}
+
+test "on a phone held sideways, a replay can be paused, and says in sight why it stopped" {
+  screen = open_touch_screen("gentle-1", 844, 390)
+  tab = screen.tab
+  fill(tab, "milo", "Plane")
+  fill(tab, "zoe", "Plane Robot")
+  tab.tap("Replay Monday")
+  screen.expect_in_sight("Pause")
+  screen.expect_replay_in_sight()
+  wait(5s)
+  expect caption(tab) == [
+    "Zoe takes the robot.",
+    "The replay stops here. Your notes don't say whether Ada takes the bear or kite.",
+  ]
+
+  screen.expect_replay_in_sight()
+  for button in ["Close", "Previous pick", "Again", "Next pick", "Work on Ada"] {
+    screen.expect_in_sight(button)
+  }
+}
+
+test "on a small phone, either way up, a replay that stops at seven toys is all in sight" {
+  (width, height) = each((640, 360), (667, 375), (340, 550))
+  screen = open_touch_screen("fiendish-2", width, height)
+  screen.tab.tap("Replay Monday")
+  expect caption(screen.tab)[1]
+    == "The replay stops here. Your notes don't say whether Zoe takes the bear, car, frog, kite, robot, ship or train."
+  screen.expect_replay_in_sight()
+  screen.expect_in_sight("Work on Zoe")
 }
