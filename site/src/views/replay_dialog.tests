@@ -1,6 +1,7 @@
 import test_tabs { BrowserTab, css, open_tab, wait }
-import ../playing { drawn, fill, put, select, solve }
-import ../screens { Screen, is_within, open_touch_screen }
+import ../playing { drawn, fill, load_notes, put, select, solve }
+import ../rules/helpers { notes_of, toys_of }
+import ../screens { Screen, is_within, open_screen, open_touch_screen }
 
 with test_tabs
 
@@ -165,4 +166,44 @@ test "on a small phone, either way up, a replay that stops at seven toys is all 
     == "The replay stops here. Your notes don't say whether Zoe takes the bear, car, frog, kite, robot, ship or train."
   screen.expect_replay_in_sight()
   screen.expect_in_sight("Work on Zoe")
+}
+
+// The corners of the two sizes that are promised, and both sides of where the layout changes.
+const replay_windows = [
+  (340, 550), (639, 550), (640, 360), (640, 543), (640, 544), (844, 390), (1280, 360), (1280, 800),
+]
+
+// Wednesday has the longest name, and in Fiendish 2 its turns begin with Ada and then Milo.
+test "in any window that's promised, every step of a replay is in sight, whatever it ends with" {
+  set_time_limit(120s)
+  (ada, others, ending) = each(
+    ("? ? ? ? ? ? ?", "? ? ? ? ? ? ?", "whether Ada takes the bear, car, frog, kite, robot, ship"),
+    ("r ? ? ? ? ? ?", "? ? ? ? ? ? ?", "whether Milo takes the bear, car, frog, kite, ship or"),
+    ("r ? ? ? ? ? ?", "bc bc bc ? ? ? ?", "no ranking fits your notes on Milo"),
+    ("r f t k c b s", "t c k f b s r", "Those aren't Wednesday's piles"),
+  )
+
+  tab = if each(true, false) {
+    open_touch_screen("fiendish-2", 1280, 800).tab
+  } else {
+    open_screen("fiendish-2", 1280, 800).tab
+  }
+
+  tab.set_reduced_motion(true)
+  load_notes(tab, "fiendish-2", notes_of(toys_of("bcfkrst"), ada, others, others))
+  tab.click("Replay Wednesday")
+  loop {
+    for (width, height) in replay_windows {
+      tab.resize(width, height)
+      Screen { tab, width, height }.expect_replay_in_sight()
+
+      // The playroom may shrink to make room, but not so far that its toys are lost.
+      expect tab.bounding_boxes(css(".halo")).all(ring => ring.width >= 26.0)
+    }
+
+    if tab.is_disabled("Next pick") { break }
+    tab.click("Next pick")
+  }
+
+  expect tab.has_text(css(".ending"), ending)
 }
