@@ -4,7 +4,7 @@ A logic puzzle in HTML and SVG. Ada, Milo and Zoe have divided the same toys on 
 
 - Choose a cell of the grid, and then a toy. **Not** crosses a toy out, and **Or** lets another in. In any window at least 340 wide, the toys that are left lie inside their cell, in order, clear of each other and at least 20 pixels wide.
 - **Compare**, under a child's column, notes that they like one toy more than one or several others. So does M, for the selected cell's child, followed by the toys' initials and Enter. Choosing a comparison rubs it out.
-- Each day's card follows your notes as far as they go, and **Replay** acts that out.
+- Each day's card follows your notes as far as they go, and **Replay** acts that out. The playroom, the turns, the whole caption and every button are in sight together at each step, in any window of at least 340 by 550, or at least 640 by 360. In a smaller one the dialog may scroll.
 - **Hint** points at a clue or at a wrong note, and explains itself if you ask. The page scrolls to show both the hint and its clue, in any window of at least 340 by 550. In a smaller one the hint comes first, and an explanation that doesn't fit scrolls by itself.
 - The **light bulb** at the head of a child's column gives a hint about that child. So does Shift+H, for the selected cell's child.
 - Notes are saved in the browser, and the address of a puzzle can be shared.
@@ -84,6 +84,7 @@ A hint comes from the Hint button or from a child's light bulb. It either points
 - That the page shows all of each puzzle's turns, piles and remarks, for all 96, and all of each hint, for one puzzle of each level.
 - That the selected cell is scrolled into sight, and so are a hint, its clue, its explanation and a comparison that's written, tabbed to or explained, in a few puzzles and sizes of window.
 - That a cell's toys lie inside it, for every number of toys at every level, in 14 widths of window. That's once they're at rest, since a toy drops in when it's placed, and hops at the finish.
+- That all of a replay is in sight, at each step towards each kind of ending, on one day of one seven-toy puzzle in eight sizes of window.
 - That the bulbs fit their columns and add no height, in five sizes of window.
 - That progress outlasts a browser that's killed. The test only undoes the saves that such a browser would lose, and a real kill was tried by hand.
 - The rest of what the page draws, and its saving, undo and keys. Most of those tests play a four-toy puzzle.

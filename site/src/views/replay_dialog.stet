@@ -44,48 +44,50 @@ pub view ReplayDialog(day: Str, division: Division, on.close) {
     on.close()
   }
 
-  <Sheet title="{day}, by your notes" on.close={on.close()}>
-    <Stage toys={game.toys} division={division} picks={@picks} stuck={@stuck} choices={@choices}/>
-    <Turns division={division} picks={@picks} is_stopped={@is_over}/>
-    <div class="caption" role="status">
-      <p class="pick">{tell_pick(division, day, @picks)}</p>
-      if @is_over {
-        <p class="ending">{tell_ending(division, day, @picks, game.candidates)}</p>
-      }
-    </div>
-    <div class="controls">
-      <button
-        class="icon"
-        aria-label="Previous pick"
-        disabled={@picks.is_empty()}
-        on.click={go_to(@picks.size - 1, false)}
-      >
-        <Icon name={icons.step_back}/>
-      </button>
-      <button
-        class="play"
-        disabled={@settled.is_empty()}
-        on.click={if @is_over { go_to(0, true) } else { go_to(@step, not @is_playing) }}
-      >
+  <Sheet title="{day}, by your notes" is_fitted={true} on.close={on.close()}>
+    <div class="player">
+      <Stage toys={game.toys} division={division} picks={@picks} stuck={@stuck} choices={@choices}/>
+      <Turns division={division} picks={@picks} is_stopped={@is_over}/>
+      <div class="caption" role="status">
+        <p class="pick">{tell_pick(division, day, @picks)}</p>
         if @is_over {
-          <Icon name={icons.rotate_ccw}/>"Again"
-        } else if @is_playing {
-          <Icon name={icons.pause}/>"Pause"
-        } else {
-          <Icon name={icons.play}/>"Play"
+          <p class="ending">{tell_ending(division, day, @picks, game.candidates)}</p>
         }
-      </button>
-      <button
-        class="icon"
-        aria-label="Next pick"
-        disabled={@is_over}
-        on.click={go_to(@picks.size + 1, false)}
-      >
-        <Icon name={icons.step_forward}/>
-      </button>
-      if @stuck is some(child) {
-        <button class="primary" on.click={go_to_notes(child)}>"Work on {child.label}"</button>
-      }
+      </div>
+      <div class="controls">
+        <button
+          class="icon"
+          aria-label="Previous pick"
+          disabled={@picks.is_empty()}
+          on.click={go_to(@picks.size - 1, false)}
+        >
+          <Icon name={icons.step_back}/>
+        </button>
+        <button
+          class="play"
+          disabled={@settled.is_empty()}
+          on.click={if @is_over { go_to(0, true) } else { go_to(@step, not @is_playing) }}
+        >
+          if @is_over {
+            <Icon name={icons.rotate_ccw}/>"Again"
+          } else if @is_playing {
+            <Icon name={icons.pause}/>"Pause"
+          } else {
+            <Icon name={icons.play}/>"Play"
+          }
+        </button>
+        <button
+          class="icon"
+          aria-label="Next pick"
+          disabled={@is_over}
+          on.click={go_to(@picks.size + 1, false)}
+        >
+          <Icon name={icons.step_forward}/>
+        </button>
+        if @stuck is some(child) {
+          <button class="primary" on.click={go_to_notes(child)}>"Work on {child.label}"</button>
+        }
+      </div>
     </div>
   </Sheet>
 }

@@ -153,9 +153,12 @@ test "on a phone held sideways, a replay can be paused, and says in sight why it
   ]
 
   screen.expect_replay_in_sight()
-  for button in ["Close", "Previous pick", "Again", "Next pick", "Work on Ada"] {
+  for button in ["Close", "Previous pick", "Again", "Work on Ada"] {
     screen.expect_in_sight(button)
   }
+
+  // A test can't point at a button that's disabled.
+  screen.expect_inside(tab.bounding_box("Next pick"))
 }
 
 test "on a small phone, either way up, a replay that stops at seven toys is all in sight" {

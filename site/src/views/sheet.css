@@ -1,7 +1,9 @@
 .sheet {
   width: min(42rem, 100vw - 1rem);
   max-width: none;
-  padding: 1rem clamp(0.75rem, 3vw, 1.5rem) 1.25rem;
+
+  /* On a touch screen, the button to close it reaches 0.8rem into the padding. */
+  padding: 1rem clamp(0.8rem, 3vw, 1.5rem) 1.25rem;
   border: 2px solid var(--outline);
   border-radius: 1.25rem;
   background: var(--sheet);
@@ -12,6 +14,19 @@
   display: grid;
   grid-template-columns: minmax(0, 1fr);
   gap: 0.75rem;
+}
+
+.sheet.fitted {
+  display: flex;
+  flex-direction: column;
+  max-height: calc(100dvh - 1rem);
+  padding-block: 0.75rem;
+}
+
+.fitted .contents {
+  grid-template-rows: auto minmax(0, 1fr);
+  gap: 0.5rem;
+  min-height: 0;
 }
 
 header {

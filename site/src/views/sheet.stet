@@ -2,8 +2,9 @@
 import icons { Icon }
 import widgets/dialog
 
-pub view Sheet(title: Str, children: view(), on.close) {
-  <dialog.Dialog class="sheet" aria-label={title} on.close={on.close()}>
+// With `is_fitted`, it has one child, which is given only the height that the window can spare.
+pub view Sheet(title: Str, is_fitted: Bool = false, children: view(), on.close) {
+  <dialog.Dialog class="sheet" class.fitted={is_fitted} aria-label={title} on.close={on.close()}>
     <div class="contents">
       <header>
         <h2>{title}</h2>
