@@ -376,6 +376,31 @@ test "the longest hints about a child are in sight with their clues, and so are 
   if slug == "tricky-5" { screen.expect_in_sight(css(".stuck")) }
 }
 
+test "on a small phone, a long explanation leaves all of its day in sight" {
+  set_time_limit(120s)
+  screen = open_touch_screen("fiendish-3", 340, 550)
+  tab = screen.tab
+  compare(tab, "ada", "train > kite, car > ship")
+  compare(tab, "milo", "ship > bear")
+  put(tab, "ada", 4, "Bear")
+  select(tab, "ada", 6)
+  tab.click("Not the ship")
+  for button in ["Hint about Ada", "Explain"] { tab.tap(button) }
+  expect tab.attribute(css(".evidence .hinted"), "aria-label") == "Monday"
+  screen.expect_clue_in_sight()
+  for child in ["ada", "milo", "zoe"] {
+    screen.expect_in_sight(css(".division.hinted [data-child={child}] .crate"))
+  }
+
+  expect tab.texts(css(".conclusions b")) == [
+    "Ada's favorite is the car or train. Ada's 6th favorite isn't the car or train. "
+      + "Ada's least favorite isn't the kite.",
+  ]
+
+  screen.expect_in_sight(css(".conclusions"))
+  screen.expect_in_sight("Write it in")
+}
+
 test "on a phone, cells and comparisons come clear of a hint that says no clue adds to a column" {
   set_time_limit(120s)
   screen = open_screen("fiendish-2", each(340, 375), 550)
