@@ -1,5 +1,9 @@
-import test_tabs { BrowserTab, css, open_tab }
-import ../playing { column, compare, compare_everything, compared, fill, put, select, solve }
+import test_tabs { BrowserTab, css, open_tab, wait }
+import ../playing {
+  column, compare, compare_everything, compared, fill, load_notes, put, select, solve,
+}
+import ../rules/cast { Child }
+import ../rules/helpers
 import ../rules/hint { next_hint }
 import ../rules/notes { Notes }
 import ../rules/setter { set_puzzle }
@@ -399,6 +403,67 @@ test "on a small phone, a long explanation leaves all of its day in sight" {
 
   screen.expect_in_sight(css(".conclusions"))
   screen.expect_in_sight("Write it in")
+}
+
+// The longest explanations that a search of right notes found. Each has a puzzle's number, the
+// child to ask about, and each child's cells and comparisons.
+const longest: List<(Int, Child, List<Text>)> = [
+  (3, :ada, ["? ? ? b ? bckprt ? / t>k c>s", "? ? ? ? ? ? ? / s>b", "? ? ? ? ? ? ? /"]),
+  (
+    7,
+    :milo,
+    ["? ? ? f ? ? ? / c>t", "? ? ? ? bcfprt ? bcfprt / b>f c>f d>bc", "? ? ? ? ? bcdfpt p /"],
+  ),
+  (4, :zoe, ["? ? ? bcdfkp ? ? ? /", "? ? ? ? ? ? bcdfkp /", "? ? ? ? ? bdkps s / d>k"]),
+]
+
+fn Screen.load_fiendish(self, number: Int, columns: [Text]) {
+  id = PuzzleId { level: :fiendish, number }
+  cells = columns.map(it => Text(it.cut('/').0))
+  var notes = helpers.notes_of(set_puzzle(id).toys, cells[0], cells[1], cells[2])
+  for at, it in columns {
+    helpers.compare(edit notes, Child.all[at], it.cut('/').1 else "")
+  }
+
+  load_notes(@tab, id.slug(), notes)
+}
+
+// The reasons start at their top. If their end is cut off, the hint says so until it's scrolled to.
+fn Screen.expect_reasons_can_be_read(self) {
+  (heading, reasons) = (@tab.bounding_box(css(".hint header")), @tab.bounding_box(css(".reasons")))
+  foot = @tab.bounding_box(css(".conclusions")).y
+  expect heading.y + heading.height <= reasons.y and reasons.y + 50.0 <= foot
+  is_cut_off = reasons.y + reasons.height > foot
+  expect @tab.is_visible("Scroll for more") == is_cut_off
+  if not is_cut_off { return }
+
+  // They may only scroll where the window has no more than a margin to spare.
+  expect @tab.bounding_box(css(".evidence .hinted")).y < 16.0
+  @tab.finger_down(css(".reasons"), 100.0, 90.0)
+  @tab.finger_move(css(".reasons"), 100.0, -60.0)
+  @tab.finger_up()
+  expect @tab.bounding_box(css(".reasons")).y + reasons.height <= foot
+  expect not @tab.is_visible("Scroll for more")
+}
+
+test "from above or below, the longest explanations cover none of their clues" {
+  set_time_limit(120s)
+  (number, child, columns) = each(longest)
+  (width, height) = each((340, 550), (340, 600), (375, 553), (736, 550), (737, 550))
+  screen = open_touch_screen("fiendish-{number}", width, height)
+  tab = screen.tab
+  tab.set_reduced_motion(true)
+  screen.load_fiendish(number, columns)
+  for end in [".masthead button", "tfoot [data-child=zoe] .compare"] {
+    tab.tap("Hint about {child.label}")
+    screen.ask_from(end)
+    screen.expect_clue_in_sight()
+    for part in [".hint header p", ".conclusions", ".follow"] { screen.expect_in_sight(css(part)) }
+    screen.expect_reasons_can_be_read()
+    screen.expect_clue_in_sight()
+    tab.tap("Dismiss the hint")
+    wait(1s)  // A bulb may be in the same place, and a quick second tap there would be ignored.
+  }
 }
 
 test "on a phone, cells and comparisons come clear of a hint that says no clue adds to a column" {
