@@ -5,7 +5,7 @@ A logic puzzle in HTML and SVG. Ada, Milo and Zoe have divided the same toys on 
 - Choose a cell of the grid, and then a toy. **Not** crosses a toy out, and **Or** lets another in. In any window at least 340 wide, the toys that are left lie inside their cell, in order, clear of each other and at least 20 pixels wide.
 - **Compare**, under a child's column, notes that they like one toy more than one or several others. So does M, for the selected cell's child, followed by the toys' initials and Enter. Choosing a comparison rubs it out.
 - Each day's card follows your notes as far as they go, and **Replay** acts that out. The playroom, the turns, the whole caption and every button are in sight together at each step, in any window of at least 340 by 550, or at least 640 by 360. In a smaller one the dialog may scroll.
-- **Hint** points at a clue or at a wrong note, and explains itself if you ask. The page scrolls to show both the hint and its clue, in any window of at least 340 by 550. In a smaller one the hint comes first, and an explanation that doesn't fit scrolls by itself.
+- **Hint** points at a clue or at a wrong note, and explains itself if you ask. The page scrolls to show both the hint and its clue, in any window of at least 340 by 550, and the hint covers no part of the clue. Where there isn't room for both, the reasons scroll within the hint and say "Scroll for more", while the conclusions and Write it in stay in sight. In a smaller window the hint comes first, and an explanation that doesn't fit scrolls by itself.
 - The **light bulb** at the head of a child's column gives a hint about that child. So does Shift+H, for the selected cell's child.
 - Notes are saved in the browser, and the address of a puzzle can be shared.
 
@@ -83,6 +83,7 @@ A hint comes from the Hint button or from a child's light bulb. It either points
 - The wording of remarks and replays, the names of ranks and days, the turn order of each scheme, and the cell that a stopped replay leads to.
 - That the page shows all of each puzzle's turns, piles and remarks, for all 96, and all of each hint, for one puzzle of each level.
 - That the selected cell is scrolled into sight, and so are a hint, its clue, its explanation and a comparison that's written, tabbed to or explained, in a few puzzles and sizes of window.
+- That the longest explanations that are known cover none of their clues, and that their reasons can be read to the end, in five sizes of window.
 - That a cell's toys lie inside it, for every number of toys at every level, in 14 widths of window. That's once they're at rest, since a toy drops in when it's placed, and hops at the finish.
 - That all of a replay is in sight, at each step towards each kind of ending, on one day of one seven-toy puzzle in eight sizes of window.
 - That the bulbs fit their columns and add no height, in five sizes of window.
@@ -126,6 +127,7 @@ A *comparison* is a note such as "Ada likes the kite more than the robot".
 - **A day's cross goes by its replay,** and the deducing is left to the player. In Gentle 1, the kite as Zoe's favorite can't give Monday's piles, but Monday stays unmarked until Milo's pick is settled.
 - **Hints don't teach comparisons.** They write only in cells, and "Put that with your notes" doesn't say which comparison was used.
 - **The page tells of one child at a time** whose notes fit no ranking, and that's the first, whether the cells or the comparisons are to blame.
+- **"Scroll for more" needs a recent Chromium,** which can tell the styles that the reasons are cut off. Other browsers are given a shadow at the reasons' foot. While the reasons have the focus, the up and down arrows scroll them.
 - **In a narrow column the child's face shrinks,** to make room for the bulb.
 - **A long list of comparisons scrolls with the grid.** So where there are any, Explain also scrolls to the cell that it's about, before it scrolls to the clue. On a phone the clue wins.
 - **An earlier release would drop the comparisons** from a save, and keep the rest.

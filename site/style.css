@@ -20,6 +20,10 @@
   --wrong: light-dark(#c0262d, #ff9a94);
   --marker: light-dark(#f5b301, #ffcf4d);
   --slash: linear-gradient(-45deg, transparent 45%, var(--wrong) 46% 54%, transparent 55%);
+
+  /* On a phone, the foot of the window that a clue leaves for its hint. It's enough for a long
+     explanation, or for as much of one as the tallest day's card allows. */
+  --hint-room: min(25rem, 100dvh - 13.5rem);
 }
 
 :root:has(:modal) { overflow: hidden }

@@ -190,9 +190,8 @@ ul {
     scroll-snap-align: center;
   }
 
-  /* A hint may wait at the foot of the window, so its clue leaves room for a long explanation, or
-     for as much of one as a day's card can. */
-  .clue.hinted, .speech.hinted { scroll-margin-bottom: min(25rem, 100dvh - 14rem) }
+  /* A hint may wait at the foot of the window, so its clue leaves room for it. */
+  .clue.hinted, .speech.hinted { scroll-margin-bottom: var(--hint-room) }
 
   /* A day that was scrolled only as far as the edge could snap back out of sight. */
   .division.hinted { scroll-margin-inline: max(0px, 50vw - 12rem) }

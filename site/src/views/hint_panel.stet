@@ -55,7 +55,17 @@ view Reasoning(step: Step) {
     step.findings.map(finding => hint_words.conclusion(finding, step.child, game.toys.size))
 
   <div class="reasoning">
-    <p class="reasons">{@reasons.join(" ")}</p>
+    // If this has the focus, the arrows scroll it, and don't choose a cell.
+    <div
+      class="scroller"
+      on.keydown.up={event.stop_propagation()}
+      on.keydown.down={event.stop_propagation()}
+    >
+      <p class="reasons">{@reasons.join(" ")}</p>
+      <div class="end" aria-hidden="true">
+        <span class="more">"Scroll for more"<Icon name={icons.chevron_down}/></span>
+      </div>
+    </div>
     <p class="conclusions">
       if not game.is_blank { "Put that with your notes: " }
       <b>{@conclusions.join(" ")}</b>

@@ -1,4 +1,4 @@
-import test_tabs { BrowserTab, css, open_tab, wait }
+import test_tabs { BrowserTab, becomes_true, css, open_tab, wait }
 import ../playing {
   column, compare, compare_everything, compared, fill, load_notes, put, select, solve,
 }
@@ -464,6 +464,19 @@ test "from above or below, the longest explanations cover none of their clues" {
     tab.tap("Dismiss the hint")
     wait(1s)  // A bulb may be in the same place, and a quick second tap there would be ignored.
   }
+}
+
+test "the arrows scroll reasons that have the focus, and don't dismiss them" {
+  screen = open_screen("fiendish-3", 340, 550)
+  tab = screen.tab
+  screen.load_fiendish(3, longest[0].2)
+  for key in ["shift+h", "shift+h", "shift+tab"] { tab.press(key) }
+  expect tab.is_visible("Scroll for more")
+  for _ in 0..3 { tab.press("down") }
+  expect becomes_true(2s, () => not tab.is_visible("Scroll for more"))
+  tab.press("up")
+  expect becomes_true(2s, () => tab.is_visible("Scroll for more"))
+  screen.expect_in_sight("Write it in")
 }
 
 test "on a phone, cells and comparisons come clear of a hint that says no clue adds to a column" {
