@@ -26,6 +26,23 @@ test "each puzzle has its own address and notes, and Back returns to the one bef
   expect column(tab, "ada") == ["kite", "", "", ""]
 }
 
+test "Undo outlasts a visit to another puzzle, but not a change there" {
+  tab = open_tab("/")
+  put(tab, "ada", 1, "Plane")
+  tab.click("Clear all")
+  choose(tab, "Gentle 2")
+  tab.back()
+  tab.click("Undo")
+  expect column(tab, "ada")[0] == "plane"
+  tab.click("Clear all")
+  tab.forward()
+  expect open_puzzle(tab) == "Gentle 2"
+  tab.click(css(".tray li:first-child .put"))
+  tab.back()
+  expect open_puzzle(tab) == "Gentle 1"
+  expect tab.is_visible("Ada's 1st: blank") and tab.is_disabled("Undo")
+}
+
 test "the page comes back to the last puzzle, with its notes" {
   tab = open_tab("/?puzzle=tricky-5")
   tab.click(css(".tray li:first-child .put"))

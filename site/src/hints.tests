@@ -177,6 +177,20 @@ test "another child's wrong note changes nothing that a hint says, until the clu
     == ["No single clue adds to Milo's column just now.", "One of your notes on Ada is wrong."]
 }
 
+test "a hint about Milo neither builds on Ada's wrong note nor rubs it out" {
+  tab = open_tab("/")
+  put(tab, "ada", 1, "Bear")
+  for button in ["Hint about Milo", "Explain"] { tab.click(button) }
+  expect said(tab) == [
+    "Look at Monday, and think about Milo.",
+    "With every toy to choose from, Milo must have taken the bear or plane.",
+    "Put that with your notes: Milo's favorite is the bear or plane.",
+  ]
+
+  tab.click("Write it in")
+  expect column(tab, "milo")[0] == "bear plane" and column(tab, "ada")[0] == "bear"
+}
+
 test "once a hint about a child has gone, Hint gives its own" {
   tab = open_tab("/")
   for button in ["Hint about Milo", "Explain", "Dismiss the hint"] { tab.click(button) }

@@ -218,6 +218,21 @@ test "the arrows reach the last cell of the largest grid, and stop there" {
   expect tab.is_focused("Zoe's 7th: blank")
 }
 
+test "an arrow moves no selection with Ctrl or Alt, or from outside the notebook" {
+  tab = open_tab("/")
+  select(tab, "milo", 2)
+  for key in ["ctrl+down", "alt+down", "ctrl+right"] {
+    tab.press(key)
+    expect selected(tab) == "cell-milo-1"
+  }
+
+  tab.focus("Replay Monday")
+  tab.press("down")
+  expect selected(tab) == "cell-milo-1"
+  tab.press("b")
+  expect column(tab, "milo") == ["", "bear", "", ""]
+}
+
 test "a key can't make a mark that wouldn't be seen" {
   tab = open_tab("/")
   tab.press("k")

@@ -84,3 +84,26 @@ test "a grid is full only when each child has one ranking, and a wrong one earns
   tab.click("Gentle 1, choose another puzzle")
   expect tab.is_visible("Gentle 1, started")
 }
+
+test "a level's last puzzle leads on to the next level's first" {
+  tab = open_tab("/?puzzle=gentle-24")
+  fill(tab, "ada", "Duck Bear Car Plane")
+  fill(tab, "milo", "Bear Duck Plane Car")
+  fill(tab, "zoe", "Duck Car Plane")
+  expect tab.texts(css(".finish b")) == ["Tuesday"]
+  tab.click("On to Curious 1")
+  expect tab.address().ends_with("?puzzle=curious-1") and column(tab, "ada") == ["", "", "", "", ""]
+  expect tab.title() == "Curious 1 · Everyone Took Their Favorite"
+}
+
+test "the last puzzle of all says so, and offers no next one" {
+  set_time_limit(120s)
+  tab = open_tab("/?puzzle=fiendish-24")
+  while not tab.is_visible(css(".finish")) {
+    for button in ["Hint", "Explain", "Write it in"] { tab.click(button) }
+  }
+
+  expect tab.texts(css(".finish b")) == ["Thursday"]
+  expect tab.is_visible("That was the last puzzle on the shelf.")
+  expect tab.count(css(".finish a")) == 0
+}

@@ -675,6 +675,18 @@ test "a hint doesn't follow the player to another puzzle" {
   expect hint(tab) == [] and tab.count(css(".hinted")) == 0
 }
 
+test "a hint goes for good when another tab changes the notes" {
+  (one, other) = (open_tab("/"), open_tab("/"))
+  for button in ["Hint", "Explain"] { one.click(button) }
+  expect one.count(css(".hinted")) == 2 and not one.is_visible(css(".tray"))
+  put(other, "ada", 1, "Plane")
+  expect hint(one) == [] and one.count(css(".hinted")) == 0 and one.is_visible(css(".tray"))
+  other.click("Undo")
+  for tab in [one, other] {
+    expect tab.is_visible("Ada's 1st: blank") and hint(tab) == []
+  }
+}
+
 test "a hint costs the puzzle its star, unless it's already been solved" {
   tab = open_tab("/")
   is_early = each(true, false)

@@ -1,5 +1,5 @@
 import test_tabs { css, open_tab }
-import ../playing { column, drawn, fill, put, select }
+import ../playing { column, compare, drawn, fill, put, select }
 
 with test_tabs
 
@@ -91,4 +91,21 @@ test "a cell draws every toy that's left in it, and the tray strikes out the res
   tab.click("Not the kite")
   expect column(tab, "ada")[0] == "bear duck frog robot ship train"
   expect drawn(tab, ".tray .crossed") == "kite"
+}
+
+test "each child whose notes fit no ranking is striped, and the message is about the first" {
+  tab = open_tab("/")
+  striped = ["ada", "milo", "zoe"].map(child => css("[data-child={child}] .cell.impossible"))
+  select(tab, "zoe", 1)
+  for toy in ["bear", "kite", "plane", "robot"] { tab.click("Not the {toy}") }
+  compare(tab, "milo", "bear > kite, kite > plane, plane > bear")
+  expect striped.map(cells => tab.count(cells)) == [0, 4, 4]
+  expect tab.texts(css(".problem")) == [
+    "No ranking fits your notes on Milo. Check the comparisons against each other and the grid.",
+  ]
+
+  tab.click("Rub out “Milo likes the kite more than the plane”")
+  expect striped.map(cells => tab.count(cells)) == [0, 0, 4]
+  expect tab.texts(css(".problem"))
+    == ["No ranking fits your notes on Zoe. Each toy needs a place of its own."]
 }

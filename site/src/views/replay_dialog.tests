@@ -124,6 +124,23 @@ test "a replay of seven toys stops at its open pick, and goes to the end once th
     == ["Zoe gets the train, the last toy left.", "Those are Monday's piles exactly."]
 }
 
+test "a replay stays open, and goes back to its start, when another tab clears the notes" {
+  (one, other) = (open_tab("/"), open_tab("/"))
+  fill(one, "milo", "Plane")
+  fill(one, "zoe", "Plane Robot")
+  one.click("Replay Monday")
+  wait(1m)
+  expect caption(one)[0] == "Zoe takes the robot."
+  other.click("Clear all")
+  expect stage(one) == ["bear kite plane robot", "", "", ""]
+  expect caption(one) == [
+    "Milo goes first.",
+    "The replay stops here. Your notes don't say whether Milo takes the bear, kite, plane or robot.",
+  ]
+
+  expect one.is_visible("Work on Milo")
+}
+
 const replay_parts = "dialog :is(h2, .stage, .turns, .caption p, button)"
 
 // A part that has to be scrolled to lies outside the dialog's box, which has a border of 2 pixels.
