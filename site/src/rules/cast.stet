@@ -19,6 +19,9 @@ pub table Child | label: Str | their: Str {
   zoe           | "Zoe"      | "her"
 }
 
+// To ask about nobody in particular is to ask about all three.
+pub fn is_asked(child: Child, about: Child?) -> Bool { about is none or about == child }
+
 // One value for each child.
 pub data Trio<T> { ada: T, milo: T, zoe: T }
 

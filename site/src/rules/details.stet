@@ -4,8 +4,8 @@ import ./choices { Choice, a_toy_that_is_left_is_liked_less }
 import ./clue { Opinion }
 import ./deduction { possible_plays }
 import ./division { Division }
+import ./finding { Finding, keeps }
 import ./grid { Candidates, orders_that_fit }
-import ./hint { Finding, keeps }
 import ./picking { Rankings, are_rankings_of, every_toy_is_taken, is_ranking_of, play }
 
 // At this turn the child took one toy, and left the other.

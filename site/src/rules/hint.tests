@@ -1,6 +1,5 @@
 import ./cast { for_each_child }
-import ./grid { blank_grid, orders_that_fit }
-import ./helpers { compare, compared, notes_of, toys_of }
+import ./helpers { compare, compared, notes_of }
 import ./setter { set_puzzle }
 import ./shelf { Level, PuzzleId }
 
@@ -60,12 +59,6 @@ test "a wrong note comes before any other hint, even if it's only a crossing-out
   expect next_hint(puzzle, noted) == Hint.mistake(Spot { child: :milo, rank: 2 })
 }
 
-test "a hint doesn't spell out what its own first finding implies" {
-  before = blank_grid(toys_of("bcd")).ada
-  expect findings(before, [[:car], [:bear, :duck], [:bear, :duck]], orders_that_fit(before))
-    == [Finding { rank: 0, kept: [:car], dropped: [:bear, :duck] }]
-}
-
 test "wrong cells come first, and then each child's wrong comparisons in alphabetical order" {
   puzzle = first_puzzle()
   var written = notes_of(puzzle.toys, "? ? ? ?", "? ? ? ?", "? ? ? b")
@@ -85,12 +78,4 @@ test "wrong cells come first, and then each child's wrong comparisons in alphabe
 
   expect named == ["zoe 3", "ada r>k", "milo k>b", "milo r>k", "milo r>p", "zoe b>p"]
   expect Child.all.map(child => compared(written, child)) == ["r>b", "b>r", ""]
-}
-
-test "a hint doesn't spell out what its first finding implies together with a comparison" {
-  before: Column = [[:bear, :car], [:bear, :car, :duck], [:bear, :duck]]
-
-  // The car is liked more than the duck, so with the bear first the rest is settled.
-  expect findings(before, [[:bear], [:car], [:duck]], ["bcd", "cbd", "cdb"].map(toys_of))
-    == [Finding { rank: 0, kept: [:bear], dropped: [:car] }]
 }

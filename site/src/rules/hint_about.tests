@@ -1,10 +1,12 @@
 // Hints about one child, beside a slow model that's written from the ticket's words.
 import random
+import ./best_clue { Step }
 import ./cast { Child, Toy, for_each_child }
 import ./clue { Clue }
+import ./finding { Finding }
 import ./grid { Candidates, Column, candidates }
 import ./helpers { compare, notes_of, scribbled_all_over }
-import ./hint { Finding, Hint, next_hint }
+import ./hint { Hint, next_hint }
 import ./notes { Notes, Spot }
 import ./picking { Ranking, Rankings }
 import ./puzzle { Puzzle }
@@ -57,7 +59,7 @@ fn model(puzzle: Puzzle, notes: Notes, child: Child) -> Hint? {
 
   open = for_each_child(whose => trusted(puzzle, notes, whose))
   before = cells_of(open.of(child), puzzle.toys)
-  var best: hint.Step? = none
+  var best: Step? = none
   for clue in puzzle.clues() {
     for rank, kept in cells_of(left_by(clue, child, open), puzzle.toys) {
       dropped = before[rank].filter(toy => not kept.has(toy))
@@ -65,7 +67,7 @@ fn model(puzzle: Puzzle, notes: Notes, child: Child) -> Hint? {
         continue
       }
 
-      best = hint.Step { clue, child, findings: [Finding { rank, kept, dropped }] }
+      best = Step { clue, child, findings: [Finding { rank, kept, dropped }] }
     }
   }
 
@@ -74,7 +76,7 @@ fn model(puzzle: Puzzle, notes: Notes, child: Child) -> Hint? {
 
 fn first_finding_only(found: Hint?) -> Hint? {
   some(:step(step)) = found else return found
-  :step(hint.Step { ..step, findings: step.findings[..1].list() })
+  :step(Step { ..step, findings: step.findings[..1].list() })
 }
 
 test "from any notes on four toys, a hint about a child is the model's" (seed: u64) {

@@ -1,10 +1,11 @@
 // Puts a hint into English: where to look, what's to be seen there, and what follows.
+import ./best_clue { Step }
 import ./cast { Child, Toy }
 import ./choices { Choice, choices }
 import ./details { details }
 import ./division { Division }
+import ./finding { Finding }
 import ./grid { Candidates }
-import ./hint { Finding, Step }
 import ./puzzle { Puzzle }
 import ./words { the_toys }
 

@@ -3,7 +3,8 @@ import icons { Icon }
 import ../cursor
 import ../game
 import ../hints
-import ../rules/hint { Hint, Step }
+import ../rules/best_clue { Step }
+import ../rules/hint { Hint }
 import ../rules/hint_words
 import ../rules/words
 

@@ -1,0 +1,124 @@
+// Finds the clue that tells a player the most, and what they could work out from it.
+import ./cast { Child, is_asked }
+import ./clue { Clue }
+import ./deduction { is_possible, narrow_among }
+import ./finding { Finding, each_rules_out, findings, keeps, sharpest_change, tells_more }
+import ./grid {
+  Candidates, Column, Grid, all_fit, are_all_in, are_among, are_tight, fits, has_only, is_narrowing,
+  narrowed_grid,
+}
+import ./picking { Rankings }
+import ./puzzle { Puzzle }
+
+pub data Step { clue: Clue, child: Child, findings: List<Finding> }
+
+// `open` has the rankings that fit the notes, which are all right, and `noted` their cells.
+pub fn next_step(puzzle: Puzzle, noted: Grid, open: Candidates, about: Child?) -> Step? {
+  proved require has_only(noted, puzzle.toys),
+    are_all_in(open, noted),
+    are_among(puzzle.answer, open)
+  claim if result is some(step) {
+    puzzle.clues().has(step.clue) and step.clue.tells_of(step.child) and every guess: Rankings {
+      if are_among(guess, open) and step.clue.is_true_of(guess) {
+        keeps(step.findings, guess.of(step.child))
+      }
+    }
+  }
+
+  claim if result is some(step) { is_asked(step.child, about) }
+  claim if result is none and about is none {
+    every guess: Rankings { are_among(guess, open) == (guess == puzzle.answer) }
+  }
+
+  claim if result is none and about is some(child) {
+    every clue in puzzle.clues() { adds_nothing(clue, child, narrowed_grid(noted, open)) }
+  }
+
+  claim if result is some(step) { tells_more(step.findings, noted.of(step.child)) }
+  claim if result is some(step) { each_rules_out(step.findings, open.of(step.child)) }
+  claim if result is some(step) { keeps(step.findings, puzzle.answer.of(step.child)) }
+
+  known = narrowed_grid(noted, open)
+  prove every clue in puzzle.clues() { clue.is_true_of(puzzle.answer) }
+
+  prove has_only(known, puzzle.toys)
+  lead = try best_lead(puzzle.clues(), known, open, about)
+  found = findings(known.of(lead.child), lead.column, open.of(lead.child))
+
+  // Narrowing only crossed toys out, so what's news to `known` is news to the cells too.
+  prove tells_more(found, noted.of(lead.child)) by {
+    prove tells_more(found, known.of(lead.child))
+    prove is_narrowing(known.of(lead.child), noted.of(lead.child))
+  }
+
+  Step { clue: lead.clue, child: lead.child, findings: found }
+}
+
+// What one clue leaves of one child's column.
+data Lead { clue: Clue, child: Child, column: Column }
+
+// The best is the one that comes nearest to settling a cell.
+fn best_lead(clues: [Clue], known: Grid, open: Candidates, about: Child?) -> Lead? {
+  proved require are_all_in(open, known)
+  claim if result is some(lead) {
+    clues.has(lead.clue) and is_asked(lead.child, about) and follows(lead, known, open)
+  }
+
+  claim every truth: Rankings {
+    if result is none
+        and all_fit(truth, known)
+        and clues.all(clue => clue.is_true_of(truth))
+        and are_tight(known) {
+      every child: Child {
+        if is_asked(child, about) {
+          every clue in clues { adds_nothing(clue, child, known) }
+        }
+      }
+    }
+  }
+
+  leads = clues.flat_map(clue => leads_from(clue, known, open, about))
+  leads[try leads.find_min_by(lead => fewest_left(known.of(lead.child), lead.column))]
+}
+
+fn leads_from(clue: Clue, known: Grid, open: Candidates, about: Child?) -> List<Lead> {
+  proved require are_all_in(open, known)
+  claim every lead in result {
+    lead.clue == clue and is_asked(lead.child, about) and follows(lead, known, open)
+  }
+
+  claim every truth: Rankings {
+    if result.is_empty() and all_fit(truth, known) and clue.is_true_of(truth) and are_tight(known) {
+      every child: Child {
+        if is_asked(child, about) { adds_nothing(clue, child, known) }
+      }
+    }
+  }
+
+  after = narrow_among(known, open, clue)
+  changed = Child.all.filter(child => is_asked(child, about) and after.of(child) != known.of(child))
+  changed.map(child => Lead { clue, child, column: after.of(child) })
+}
+
+fn fewest_left(before: Column, after: Column) -> Int {
+  after[sharpest_change(before, after) else panic("a lead changes something")].size
+}
+
+// Whether a lead crosses something out, and only what its own clue rules out.
+spec fn follows(lead: Lead, known: Grid, open: Candidates) -> Bool {
+  lead.clue.tells_of(lead.child)
+    and lead.column != known.of(lead.child)
+    and is_narrowing(lead.column, known.of(lead.child))
+    and every guess: Rankings {
+      if are_among(guess, open) and lead.clue.is_true_of(guess) {
+        fits(guess.of(lead.child), lead.column)
+      }
+    }
+}
+
+// Whether this clue, taken with the grid, rules no toy out of the child's column.
+pub spec fn adds_nothing(clue: Clue, child: Child, known: Grid) -> Bool {
+  every rank, toys in known.of(child) {
+    every toy in toys { is_possible(toy, child, rank, known, clue) }
+  }
+}
