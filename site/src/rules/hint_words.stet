@@ -6,8 +6,24 @@ import ./details { details }
 import ./division { Division }
 import ./finding { Finding }
 import ./grid { Candidates }
+import ./hint { Hint }
 import ./puzzle { Puzzle }
-import ./words { the_toys }
+import ./words { liking, spot_name, the_toys }
+
+// This comes first if the player asked about one child, and the hint has to tell of another.
+pub fn no_clue_for(child: Child) -> Text {
+  "No single clue adds to {child.label}'s column just now."
+}
+
+// Which note is wrong is kept back until the hint is explained.
+pub fn heading(hint: Hint, puzzle: Puzzle, is_explained: Bool) -> Text {
+  match hint {
+    :step(step) => nudge(step, puzzle)
+    _ if not is_explained => "One of your notes on {hint.child().label} is wrong."
+    :mistake(spot) => "Your note on {spot_name(spot)} is wrong."
+    :wrong_comparison(child, it) => "Your note that {liking(child, it)} is wrong."
+  }
+}
 
 pub fn nudge(step: Step, puzzle: Puzzle) -> Text {
   match step.clue {
@@ -75,6 +91,9 @@ fn tell_pairs(pairs: [(Toy, Toy)], child: Child) -> Text {
   ways = pairs.map(((taken, left)) => "the {taken.name} over the {left.name}").sorted()
   "At some point, {child.label} must have taken {ways.join(", or ")}."
 }
+
+// This comes before the conclusions, unless the player has no notes yet.
+pub const lead_in = "Put that with your notes: "
 
 // Names the toys that are kept, or those that are dropped if that's shorter.
 pub fn conclusion(finding: Finding, child: Child, toy_count: Size) -> Text {

@@ -6,7 +6,6 @@ import ../hints
 import ../rules/best_clue { Step }
 import ../rules/hint { Hint }
 import ../rules/hint_words
-import ../rules/words
 
 pub view HintPanel(hint: Hint) {
   fn follow() {
@@ -17,20 +16,11 @@ pub view HintPanel(hint: Hint) {
   <div class="runway"></div>
   <div id="hint" class="hint">
     if hints.stuck_on is some(child) {
-      <p class="stuck">"No single clue adds to {child.label}'s column just now."</p>
+      <p class="stuck">{hint_words.no_clue_for(child)}</p>
     }
     <header>
       <Icon name={icons.lightbulb}/>
-      <p>
-        match hint {
-          :mistake(spot) if hints.is_explained => "Your note on {words.spot_name(spot)} is wrong."
-          :mistake(spot) => "One of your notes on {spot.child.label} is wrong."
-          :wrong_comparison(child, it)
-            if hints.is_explained => "Your note that {words.liking(child, it)} is wrong."
-          :wrong_comparison(child, _) => "One of your notes on {child.label} is wrong."
-          :step(step) => "{hint_words.nudge(step, game.puzzle)}"
-        }
-      </p>
+      <p>{hint_words.heading(hint, game.puzzle, hints.is_explained)}</p>
       if hints.is_explained {
         <button class="ghost icon small" aria-label="Dismiss the hint" on.click={hints.dismiss()}>
           <Icon name={icons.x}/>
@@ -68,7 +58,7 @@ view Reasoning(step: Step) {
       </div>
     </div>
     <p class="conclusions">
-      if not game.is_blank { "Put that with your notes: " }
+      if not game.is_blank { "{hint_words.lead_in}" }
       <b>{@conclusions.join(" ")}</b>
     </p>
   </div>
