@@ -7,38 +7,55 @@ import ./grid {
   Candidates, Column, Grid, all_fit, are_all_in, are_among, are_tight, fits, has_only, is_narrowing,
   narrowed_grid,
 }
+import ./notes { Notes }
 import ./picking { Rankings }
 import ./puzzle { Puzzle }
 
-pub data Step { clue: Clue, child: Child, findings: List<Finding> }
+// The findings follow from the clue and `right_notes`, so those are all that its reasons may use.
+pub data Step { clue: Clue, child: Child, findings: List<Finding>, right_notes: Notes }
 
-// `open` has the rankings that fit the notes, which are all right, and `noted` their cells.
-pub fn next_step(puzzle: Puzzle, noted: Grid, open: Candidates, about: Child?) -> Step? {
-  proved require has_only(noted, puzzle.toys),
-    are_all_in(open, noted),
-    are_among(puzzle.answer, open)
+pub fn next_step(puzzle: Puzzle, right_notes: Notes, about: Child?) -> Step? {
+  proved require right_notes.has_ranks(puzzle.toys.size),
+    right_notes.admit(puzzle.answer, puzzle.toys)
+
+  spec cells = right_notes.grid(puzzle.toys)
   claim if result is some(step) {
     puzzle.clues().has(step.clue) and step.clue.tells_of(step.child) and every guess: Rankings {
-      if are_among(guess, open) and step.clue.is_true_of(guess) {
+      if right_notes.admit(guess, puzzle.toys) and step.clue.is_true_of(guess) {
         keeps(step.findings, guess.of(step.child))
       }
     }
   }
 
-  claim if result is some(step) { is_asked(step.child, about) }
+  claim if result is some(step) {
+    is_asked(step.child, about) and step.right_notes == right_notes
+  }
+
   claim if result is none and about is none {
-    every guess: Rankings { are_among(guess, open) == (guess == puzzle.answer) }
+    every guess: Rankings {
+      right_notes.admit(guess, puzzle.toys) == (guess == puzzle.answer)
+    }
   }
 
   claim if result is none and about is some(child) {
-    every clue in puzzle.clues() { adds_nothing(clue, child, narrowed_grid(noted, open)) }
+    spec left = narrowed_grid(cells, right_notes.rankings(puzzle.toys))
+    every clue in puzzle.clues() { adds_nothing(clue, child, left) }
   }
 
-  claim if result is some(step) { tells_more(step.findings, noted.of(step.child)) }
-  claim if result is some(step) { each_rules_out(step.findings, open.of(step.child)) }
+  claim if result is some(step) { tells_more(step.findings, cells.of(step.child)) }
+  claim if result is some(step) {
+    each_rules_out(step.findings, right_notes.rankings(puzzle.toys).of(step.child))
+  }
+
   claim if result is some(step) { keeps(step.findings, puzzle.answer.of(step.child)) }
 
-  known = narrowed_grid(noted, open)
+  open = right_notes.rankings(puzzle.toys)
+  prove are_all_in(open, cells)
+  prove every guess: Rankings {
+    are_among(guess, open) == right_notes.admit(guess, puzzle.toys)
+  }
+
+  known = narrowed_grid(right_notes.grid(puzzle.toys), open)
   prove every clue in puzzle.clues() { clue.is_true_of(puzzle.answer) }
 
   prove has_only(known, puzzle.toys)
@@ -46,12 +63,12 @@ pub fn next_step(puzzle: Puzzle, noted: Grid, open: Candidates, about: Child?) -
   found = findings(known.of(lead.child), lead.column, open.of(lead.child))
 
   // Narrowing only crossed toys out, so what's news to `known` is news to the cells too.
-  prove tells_more(found, noted.of(lead.child)) by {
+  prove tells_more(found, cells.of(lead.child)) by {
     prove tells_more(found, known.of(lead.child))
-    prove is_narrowing(known.of(lead.child), noted.of(lead.child))
+    prove is_narrowing(known.of(lead.child), cells.of(lead.child))
   }
 
-  Step { clue: lead.clue, child: lead.child, findings: found }
+  Step { clue: lead.clue, child: lead.child, findings: found, right_notes }
 }
 
 // What one clue leaves of one child's column.

@@ -11,7 +11,7 @@ test "hints alone solve every puzzle" {
     puzzle = set_puzzle(id)
     var written = Notes.blank(puzzle.toys.size)
     while next_hint(puzzle, written) is some(hint) {
-      :step(step) = hint else panic("a hint led to a mistake")
+      :step(step) = hint else panic("a hint led to a wrong note")
       expect 1 <= step.findings.size <= 3 and step.findings.all(finding => finding.dropped.size > 0)
       hint.write_in(edit written, puzzle)
     }
@@ -56,7 +56,7 @@ test "hints solve a puzzle from any marks, right or wrong" (id: PuzzleId, scribb
 test "a wrong note comes before any other hint, even if it's only a crossing-out" {
   puzzle = first_puzzle()
   noted = notes_of(puzzle.toys, "p ? ? ?", "? ? bpr ?", "? ? ? ?")
-  expect next_hint(puzzle, noted) == Hint.mistake(Spot { child: :milo, rank: 2 })
+  expect next_hint(puzzle, noted) == Hint.wrong_cell(Spot { child: :milo, rank: 2 })
 }
 
 test "wrong cells come first, and then each child's wrong comparisons in alphabetical order" {
@@ -68,7 +68,7 @@ test "wrong cells come first, and then each child's wrong comparisons in alphabe
   var named = List<Text>()
   while next_hint(puzzle, written) is some(hint) {
     named.push(match hint {
-      :mistake(spot) => "{spot.child.name} {spot.rank}"
+      :wrong_cell(spot) => "{spot.child.name} {spot.rank}"
       :wrong_comparison(child, it) => "{child.name} {it.better.initial}>{it.worse.initial}"
       :step(_) => break
     })

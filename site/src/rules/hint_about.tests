@@ -1,8 +1,8 @@
 // Hints about one child, beside a slow model that's written from the ticket's words.
 import random
-import ./best_clue { Step }
 import ./cast { Child, Toy, for_each_child }
 import ./clue { Clue }
+import ./comparison { Comparison }
 import ./finding { Finding }
 import ./grid { Candidates, Column, candidates }
 import ./helpers { compare, notes_of, scribbled_all_over }
@@ -15,7 +15,7 @@ import ./shelf { Level, PuzzleId }
 import ./verdict { judge_division }
 
 // The rankings that keep each of the child's notes that's right.
-fn trusted(puzzle: Puzzle, notes: Notes, child: Child) -> List<Ranking> {
+fn kept_by_right_notes(puzzle: Puzzle, notes: Notes, child: Child) -> List<Ranking> {
   truth = puzzle.answer.of(child)
   candidates(grid.blank_grid(puzzle.toys)).of(child).filter(ranking => {
     (every rank, cell in notes.cells.of(child) {
@@ -45,11 +45,21 @@ fn cells_of(rankings: [Ranking], toys: [Toy]) -> Column {
   List.filled_by(toys.size, rank => toys.filter(toy => rankings.any(it => it[rank] == toy)))
 }
 
-// Only a step's first finding is given.
-fn model(puzzle: Puzzle, notes: Notes, child: Child) -> Hint? {
+// As much of a hint as the model works out. Of a step's findings, that's only the first.
+type Gist = wrong_cell(Spot) | wrong_comparison(Child, Comparison) | step(Clue, Child, Finding)
+
+fn gist(hint: Hint?) -> Gist? {
+  match try hint {
+    :wrong_cell(spot) => :wrong_cell(spot)
+    :wrong_comparison(child, it) => :wrong_comparison(child, it)
+    :step(step) => :step(step.clue, step.child, step.findings[0])
+  }
+}
+
+fn model(puzzle: Puzzle, notes: Notes, child: Child) -> Gist? {
   truth = puzzle.answer.of(child)
   for rank, cell in notes.cells.of(child) {
-    if not cell.allows(truth[rank]) { return :mistake(Spot { child, rank }) }
+    if not cell.allows(truth[rank]) { return :wrong_cell(Spot { child, rank }) }
   }
 
   wrong = notes.comparisons.of(child).all.filter(it => not it.is_true_of(truth))
@@ -57,26 +67,21 @@ fn model(puzzle: Puzzle, notes: Notes, child: Child) -> Hint? {
     return :wrong_comparison(child, first)
   }
 
-  open = for_each_child(whose => trusted(puzzle, notes, whose))
+  open = for_each_child(whose => kept_by_right_notes(puzzle, notes, whose))
   before = cells_of(open.of(child), puzzle.toys)
-  var best: Step? = none
+  var best: Gist? = none
   for clue in puzzle.clues() {
     for rank, kept in cells_of(left_by(clue, child, open), puzzle.toys) {
       dropped = before[rank].filter(toy => not kept.has(toy))
-      if dropped.is_empty() or (best is some(it) and it.findings[0].kept.size <= kept.size) {
+      if dropped.is_empty() or (best is some(:step(_, _, it)) and it.kept.size <= kept.size) {
         continue
       }
 
-      best = Step { clue, child, findings: [Finding { rank, kept, dropped }] }
+      best = :step(clue, child, Finding { rank, kept, dropped })
     }
   }
 
-  :step(try best)
-}
-
-fn first_finding_only(found: Hint?) -> Hint? {
-  some(:step(step)) = found else return found
-  :step(Step { ..step, findings: step.findings[..1].list() })
+  best
 }
 
 test "from any notes on four toys, a hint about a child is the model's" (seed: u64) {
@@ -87,7 +92,7 @@ test "from any notes on four toys, a hint about a child is the model's" (seed: u
   for _ in 0..4 {
     child = Child.all[rng.below(3)]
     found = next_hint(puzzle, written, about: child)
-    expect first_finding_only(found) == model(puzzle, written, child)
+    expect gist(found) == model(puzzle, written, child)
     if found is some(it) { it.write_in(edit written, puzzle) }
   }
 }
@@ -124,7 +129,8 @@ test "a hint about a child uses the right notes on another, and not the wrong on
   puzzle = set_puzzle(PuzzleId { level: :gentle, number: 1 })
   blank = Notes.blank(4)
   right = notes_of(puzzle.toys, "p ? ? ?", "? ? ? ?", "? ? ? ?")
-  expect next_hint(puzzle, right, about: :milo) != next_hint(puzzle, blank, about: :milo)
+  expect gist(next_hint(puzzle, right, about: :milo))
+    != gist(next_hint(puzzle, blank, about: :milo))
 
   // Ada's favorite is the plane. If it were the kite, Monday would settle Milo's wrongly.
   var wrong = notes_of(puzzle.toys, each("k ? ? ?", "b ? ? ?", "r ? ? ?"), "? ? ? ?", "? ? ? ?")

@@ -30,10 +30,10 @@ fn transcript(puzzle: Puzzle, start: Notes) -> Text {
   toys = puzzle.toys
   var written = copy start, lines = List<Text>()
   while next_hint(puzzle, written) is some(hint) {
-    if hint is :mistake(spot) { lines.push(spot_name(spot)) }
+    if hint is :wrong_cell(spot) { lines.push(spot_name(spot)) }
     if hint is :step(step) {
       lines.push(nudge(step, puzzle))
-      lines.append(reasons(step, toys, written.rankings(toys)))
+      lines.append(reasons(step, toys))
       lines.append(step.findings.map(finding => conclusion(finding, step.child, toys.size)))
     }
 

@@ -16,11 +16,11 @@ pub proof fn rubbing_out_loses_no_right_note(
   spot: Spot,
 ) {
   require notes.has_ranks(puzzle.toys.size)
-  require next_hint(puzzle, notes, about: about) == some(:mistake(spot))
+  require next_hint(puzzle, notes, about: about) == some(:wrong_cell(spot))
 
-  require written_in(:mistake(spot), notes, puzzle) returns _
+  require written_in(:wrong_cell(spot), notes, puzzle) returns _
 
-  spec after = written_in(:mistake(spot), notes, puzzle)
+  spec after = written_in(:wrong_cell(spot), notes, puzzle)
   claim after.at(spot).allows(puzzle.answer.of(spot.child)[spot.rank])
   claim every child: Child {
     every rank, right in puzzle.answer.of(child) {
@@ -99,7 +99,7 @@ pub proof fn no_hint_points_at_a_ticked_clue(
     }
 
     spec other = with_ranking(puzzle.answer, step.child, ranking)
-    one_open_ranking_is_trusted(puzzle, notes, step.child, ranking)
+    a_ranking_fits_the_right_notes(puzzle, notes, step.child, ranking)
     prove not step.clue.is_true_of(other)
   }
 }
@@ -109,17 +109,37 @@ proof fn a_ranking_is_ruled_out(found: [Finding], rankings: [Ranking]) {
   claim any ranking in rankings { not keeps(found, ranking) }
 }
 
+// The answer fits the right notes, and so does every guess that fits the player's.
+proof fn the_right_notes_lose_no_guess(puzzle: Puzzle, notes: Notes) {
+  require notes.has_ranks(puzzle.toys.size), notes.only_right(puzzle.answer) returns _
+
+  spec right = notes.only_right(puzzle.answer)
+  claim right.admit(puzzle.answer, puzzle.toys)
+  claim every guess: Rankings {
+    if notes.admit(guess, puzzle.toys) { right.admit(guess, puzzle.toys) }
+  }
+
+  what_the_right_notes_leave(notes, puzzle.answer, puzzle.toys, :ada)
+  what_the_right_notes_leave(notes, puzzle.answer, puzzle.toys, :milo)
+  what_the_right_notes_leave(notes, puzzle.answer, puzzle.toys, :zoe)
+}
+
 // With the others' true rankings, one that fits a child's notes fits all the notes that are right.
-proof fn one_open_ranking_is_trusted(puzzle: Puzzle, notes: Notes, child: Child, ranking: Ranking) {
+proof fn a_ranking_fits_the_right_notes(
+  puzzle: Puzzle,
+  notes: Notes,
+  child: Child,
+  ranking: Ranking,
+) {
   require notes.has_ranks(puzzle.toys.size), notes.rankings(puzzle.toys).of(child).has(ranking)
-  require notes.without_mistakes(puzzle.answer) returns _
+  require notes.only_right(puzzle.answer) returns _
 
-  spec trusted = notes.without_mistakes(puzzle.answer)
+  spec right = notes.only_right(puzzle.answer)
   spec guess = with_ranking(puzzle.answer, child, ranking)
-  claim trusted.admit(guess, puzzle.toys)
+  claim right.admit(guess, puzzle.toys)
 
-  prove every whose: Child { trusted.admit_for(whose, guess.of(whose), puzzle.toys) } by {
-    what_is_left_without_mistakes(notes, puzzle.answer, puzzle.toys, whose)
+  prove every whose: Child { right.admit_for(whose, guess.of(whose), puzzle.toys) } by {
+    what_the_right_notes_leave(notes, puzzle.answer, puzzle.toys, whose)
   }
 }
 

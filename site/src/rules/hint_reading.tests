@@ -85,8 +85,8 @@ fn read_to_the_finish(puzzle: Puzzle, start: Notes, about: Child? = none) -> Int
   var written = copy start, longer = 0
   while next_hint(puzzle, written, about: about) is some(hint) {
     if hint is :step(step) and step.clue is :division(_) {
-      open = written.without_mistakes(puzzle.answer).rankings(toys)
-      told = reasons(step, toys, open)
+      open = written.only_right(puzzle.answer).rankings(toys)
+      told = reasons(step, toys)
       expect fits_reasons([puzzle.answer.of(step.child)], told, step.child) is not none
 
       // These fit the notes, and go against something that the hint concludes.

@@ -20,7 +20,7 @@ pub fn heading(hint: Hint, puzzle: Puzzle, is_explained: Bool) -> Text {
   match hint {
     :step(step) => nudge(step, puzzle)
     _ if not is_explained => "One of your notes on {hint.child().label} is wrong."
-    :mistake(spot) => "Your note on {spot_name(spot)} is wrong."
+    :wrong_cell(spot) => "Your note on {spot_name(spot)} is wrong."
     :wrong_comparison(child, it) => "Your note that {liking(child, it)} is wrong."
   }
 }
@@ -37,12 +37,13 @@ pub fn nudge(step: Step, puzzle: Puzzle) -> Text {
   }
 }
 
-pub fn reasons(step: Step, toys: [Toy], open: Candidates) -> List<Text> {
+pub fn reasons(step: Step, toys: [Toy]) -> List<Text> {
   match step.clue {
     :remark(remark) => [
       "{step.child.label} said, “{words.plain(words.say(remark.opinion, toys.size))}”",
     ]
-    :division(division) => tell_turns(division, step.child, step.findings, toys, open)
+    :division(division) =>
+      tell_turns(division, step.child, step.findings, toys, step.right_notes.rankings(toys))
   }
 }
 

@@ -33,7 +33,7 @@ test "a toy is said to be passed over only if it is in every possible play" {
 fn explanation(puzzle: Puzzle, noted: Notes) -> (List<Text>, Text) {
   some(:step(step)) = next_hint(puzzle, noted) else panic("the notes are wrong, or finished")
   conclusions = step.findings.map(finding => conclusion(finding, step.child, puzzle.toys.size))
-  (reasons(step, puzzle.toys, noted.rankings(puzzle.toys)), conclusions.join(" "))
+  (reasons(step, puzzle.toys), conclusions.join(" "))
 }
 
 // The hint that comes after `nth` - 1 have been written in, from a blank grid.
@@ -167,9 +167,9 @@ test "all that the hints say, on the way through every puzzle, really happened" 
     toys = puzzle.toys
     var written = Notes.blank(toys.size)
     while next_hint(puzzle, written) is some(hint) {
-      :step(step) = hint else panic("a hint led to a mistake")
+      :step(step) = hint else panic("a hint led to a wrong note")
       name = step.child.label
-      told = reasons(step, toys, written.rankings(toys))
+      told = reasons(step, toys)
       match step.clue {
         :division(division) => {
           day = days.find_where(

@@ -11,7 +11,7 @@ pub fn Hint.write_in(self, edit notes: Notes, puzzle: Puzzle) {
 
   // A wrong toy is lifted, the crossings-out under it stay if they're right, and no other cell is
   // touched.
-  claim if self is :mistake(spot) {
+  claim if self is :wrong_cell(spot) {
     spec was = (old notes).at(spot)
     spec right = puzzle.answer.of(spot.child)[spot.rank]
     notes.at(spot).placed is none
@@ -41,7 +41,7 @@ pub fn Hint.write_in(self, edit notes: Notes, puzzle: Puzzle) {
   }
 
   match self {
-    :mistake(spot) => {
+    :wrong_cell(spot) => {
       // Wrong crossings-out go together, since letting only one toy back in would give it away.
       right = puzzle.answer.of(spot.child)[spot.rank]
       notes.erase(spot)

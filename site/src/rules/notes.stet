@@ -266,9 +266,9 @@ pub fn Notes.rub_out(edit self, child: Child, gone: Comparison) {
   @comparisons.of(child).rub_out(gone)
 }
 
-// The notes that are true of these rankings. A wrong cell is left blank, since to let just the
-// right toy back in would give it away.
-pub fn Notes.without_mistakes(self, answer: Rankings) -> Notes {
+// The right notes, which are those that are true of the answer. A wrong cell is left blank, since
+// to let just the right toy back in would give it away.
+pub fn Notes.only_right(self, answer: Rankings) -> Notes {
   claim every child: Child {
     result.cells.of(child).size == @cells.of(child).size and every rank, cell in @cells.of(child) {
       result.cells.of(child)[rank]
@@ -293,16 +293,11 @@ pub fn Notes.without_mistakes(self, answer: Rankings) -> Notes {
 }
 
 // The answer fits what's left, and so does all that fitted before. A right column isn't touched.
-pub proof fn what_is_left_without_mistakes(
-  notes: Notes,
-  answer: Rankings,
-  toys: [Toy],
-  child: Child,
-) {
+pub proof fn what_the_right_notes_leave(notes: Notes, answer: Rankings, toys: [Toy], child: Child) {
   require notes.has_ranks(toys.size), is_ranking_of(answer.of(child), toys)
-  require notes.without_mistakes(answer) returns _
+  require notes.only_right(answer) returns _
 
-  spec right = notes.without_mistakes(answer)
+  spec right = notes.only_right(answer)
   claim right.admit_for(child, answer.of(child), toys)
   claim every ranking: Ranking {
     if notes.admit_for(child, ranking, toys) { right.admit_for(child, ranking, toys) }

@@ -72,7 +72,7 @@ test "comparisons that go in a circle are kept, and fit no ranking" {
   expect compared(notes, :zoe) == "b>c c>d d>b" and notes.rankings(toys).zoe == []
 }
 
-test "without its mistakes, a wrong cell is blank and a wrong comparison has gone" {
+test "in the right notes, a wrong cell is blank and a wrong comparison has gone" {
   var notes = Notes.blank(4)
   notes.toggle(first, :duck, toys)
   notes.place(first, :car)
@@ -80,7 +80,7 @@ test "without its mistakes, a wrong cell is blank and a wrong comparison has gon
   notes.toggle(Spot { child: :milo, rank: 2 }, :bear, toys)
   notes.place(Spot { child: :milo, rank: 3 }, :frog)
   compare(edit notes, :milo, "d>bf")
-  right = notes.without_mistakes(for_each_child(_ => toys))
+  right = notes.only_right(for_each_child(_ => toys))
   expect_milo(right, "? ? cdf f")
   expect compared(right, :milo) == "d>f"
 }

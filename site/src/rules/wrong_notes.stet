@@ -5,7 +5,7 @@ import ./grid { Grid, fits, has_only }
 import ./notes { Notes, Spot }
 import ./puzzle { Puzzle }
 
-pub fn first_mistake(puzzle: Puzzle, noted: Grid, about: Child?) -> Spot? {
+pub fn first_wrong_cell(puzzle: Puzzle, noted: Grid, about: Child?) -> Spot? {
   proved require has_only(noted, puzzle.toys)
   claim (result is none) == every child: Child {
     if is_asked(child, about) { fits(puzzle.answer.of(child), noted.of(child)) }

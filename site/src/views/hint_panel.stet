@@ -39,9 +39,7 @@ pub view HintPanel(hint: Hint) {
 }
 
 view Reasoning(step: Step) {
-  // Like the step itself, its reasons mustn't build on another child's wrong notes.
-  live trusted = game.written.without_mistakes(game.puzzle.answer).rankings(game.toys)
-  live reasons = hint_words.reasons(step, game.toys, @trusted)
+  live reasons = hint_words.reasons(step, game.toys)
   live conclusions =
     step.findings.map(finding => hint_words.conclusion(finding, step.child, game.toys.size))
 

@@ -739,7 +739,7 @@ test "the page shows all of each hint, from a blank grid to the finish" {
       step.findings.map(finding => hint_words.conclusion(finding, step.child, toys.size))
     expect hint(tab) == [
       hint_words.nudge(step, puzzle),
-      hint_words.reasons(step, toys, written.rankings(toys)).join(" "),
+      hint_words.reasons(step, toys).join(" "),
       lead_in + conclusions.join(" "),
     ]
 
