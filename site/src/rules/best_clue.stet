@@ -16,12 +16,12 @@ pub data Step { clue: Clue, child: Child, findings: List<Finding>, right_notes: 
 
 pub fn next_step(puzzle: Puzzle, right_notes: Notes, about: Child?) -> Step? {
   proved require right_notes.has_ranks(puzzle.toys.size),
-    right_notes.admit(puzzle.answer, puzzle.toys)
+    right_notes.fit_all(puzzle.answer, puzzle.toys)
 
   spec cells = right_notes.grid(puzzle.toys)
   claim if result is some(step) {
     puzzle.clues().has(step.clue) and step.clue.tells_of(step.child) and every guess: Rankings {
-      if right_notes.admit(guess, puzzle.toys) and step.clue.is_true_of(guess) {
+      if right_notes.fit_all(guess, puzzle.toys) and step.clue.is_true_of(guess) {
         keeps(step.findings, guess.of(step.child))
       }
     }
@@ -33,7 +33,7 @@ pub fn next_step(puzzle: Puzzle, right_notes: Notes, about: Child?) -> Step? {
 
   claim if result is none and about is none {
     every guess: Rankings {
-      right_notes.admit(guess, puzzle.toys) == (guess == puzzle.answer)
+      right_notes.fit_all(guess, puzzle.toys) == (guess == puzzle.answer)
     }
   }
 
@@ -49,18 +49,18 @@ pub fn next_step(puzzle: Puzzle, right_notes: Notes, about: Child?) -> Step? {
 
   claim if result is some(step) { keeps(step.findings, puzzle.answer.of(step.child)) }
 
-  open = right_notes.rankings(puzzle.toys)
-  prove are_all_in(open, cells)
+  fitting = right_notes.rankings(puzzle.toys)
+  prove are_all_in(fitting, cells)
   prove every guess: Rankings {
-    are_among(guess, open) == right_notes.admit(guess, puzzle.toys)
+    are_among(guess, fitting) == right_notes.fit_all(guess, puzzle.toys)
   }
 
-  known = narrowed_grid(right_notes.grid(puzzle.toys), open)
+  known = narrowed_grid(right_notes.grid(puzzle.toys), fitting)
   prove every clue in puzzle.clues() { clue.is_true_of(puzzle.answer) }
 
   prove has_only(known, puzzle.toys)
-  lead = try best_lead(puzzle.clues(), known, open, about)
-  found = findings(known.of(lead.child), lead.column, open.of(lead.child))
+  lead = try best_lead(puzzle.clues(), known, fitting, about)
+  found = findings(known.of(lead.child), lead.column, fitting.of(lead.child))
 
   // Narrowing only crossed toys out, so what's news to `known` is news to the cells too.
   prove tells_more(found, cells.of(lead.child)) by {
@@ -75,10 +75,10 @@ pub fn next_step(puzzle: Puzzle, right_notes: Notes, about: Child?) -> Step? {
 data Lead { clue: Clue, child: Child, column: Column }
 
 // The best is the one that comes nearest to settling a cell.
-fn best_lead(clues: [Clue], known: Grid, open: Candidates, about: Child?) -> Lead? {
-  proved require are_all_in(open, known)
+fn best_lead(clues: [Clue], known: Grid, fitting: Candidates, about: Child?) -> Lead? {
+  proved require are_all_in(fitting, known)
   claim if result is some(lead) {
-    clues.has(lead.clue) and is_asked(lead.child, about) and follows(lead, known, open)
+    clues.has(lead.clue) and is_asked(lead.child, about) and follows(lead, known, fitting)
   }
 
   claim every truth: Rankings {
@@ -94,14 +94,14 @@ fn best_lead(clues: [Clue], known: Grid, open: Candidates, about: Child?) -> Lea
     }
   }
 
-  leads = clues.flat_map(clue => leads_from(clue, known, open, about))
+  leads = clues.flat_map(clue => leads_from(clue, known, fitting, about))
   leads[try leads.find_min_by(lead => fewest_left(known.of(lead.child), lead.column))]
 }
 
-fn leads_from(clue: Clue, known: Grid, open: Candidates, about: Child?) -> List<Lead> {
-  proved require are_all_in(open, known)
+fn leads_from(clue: Clue, known: Grid, fitting: Candidates, about: Child?) -> List<Lead> {
+  proved require are_all_in(fitting, known)
   claim every lead in result {
-    lead.clue == clue and is_asked(lead.child, about) and follows(lead, known, open)
+    lead.clue == clue and is_asked(lead.child, about) and follows(lead, known, fitting)
   }
 
   claim every truth: Rankings {
@@ -112,7 +112,7 @@ fn leads_from(clue: Clue, known: Grid, open: Candidates, about: Child?) -> List<
     }
   }
 
-  after = narrow_among(known, open, clue)
+  after = narrow_among(known, fitting, clue)
   changed = Child.all.filter(child => is_asked(child, about) and after.of(child) != known.of(child))
   changed.map(child => Lead { clue, child, column: after.of(child) })
 }
@@ -122,12 +122,12 @@ fn fewest_left(before: Column, after: Column) -> Int {
 }
 
 // Whether a lead crosses something out, and only what its own clue rules out.
-spec fn follows(lead: Lead, known: Grid, open: Candidates) -> Bool {
+spec fn follows(lead: Lead, known: Grid, fitting: Candidates) -> Bool {
   lead.clue.tells_of(lead.child)
     and lead.column != known.of(lead.child)
     and is_narrowing(lead.column, known.of(lead.child))
     and every guess: Rankings {
-      if are_among(guess, open) and lead.clue.is_true_of(guess) {
+      if are_among(guess, fitting) and lead.clue.is_true_of(guess) {
         fits(guess.of(lead.child), lead.column)
       }
     }

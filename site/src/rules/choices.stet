@@ -3,14 +3,14 @@ import ./cast { Child, Toy }
 import ./clue { Opinion }
 import ./deduction { possible_plays }
 import ./division { Division }
-import ./grid { Candidates }
+import ./grid { Candidates, are_among }
 import ./picking { Rankings, are_rankings_of, every_toy_is_taken, is_ranking_of, play }
 
 // At this turn the child took one of `taken`, and left all of `passed`.
 pub data Choice { turn: Size, taken: List<Toy>, passed: List<Toy> }
 
 // The last turn of all is left out, since it offers no choice.
-pub fn choices(division: Division, child: Child, toys: [Toy], open: Candidates) -> List<Choice> {
+pub fn choices(division: Division, child: Child, toys: [Toy], fitting: Candidates) -> List<Choice> {
   claim every choice in result {
     choice.turn < toys.size - 1 and division.turns.get(choice.turn) == child
   }
@@ -26,12 +26,12 @@ pub fn choices(division: Division, child: Child, toys: [Toy], open: Candidates) 
     if are_rankings_of(guess, toys)
         and division.turns.size == toys.size
         and division.comes_from(guess)
-        and every other: Child { open.of(other).has(guess.of(other)) } {
+        and are_among(guess, fitting) {
       every choice in result { choice.happens_in(play(guess, division.turns)) }
     }
   }
 
-  plays = possible_plays(division, open)
+  plays = possible_plays(division, fitting)
   var found = List<Choice>()
   for turn in 0..toys.size - 1 {
     invariant every picks in plays {

@@ -40,45 +40,47 @@ pub spec fn is_dead_end(grid: Grid, clues: [Clue]) -> Bool {
 }
 
 // Whether these picks end in the division's piles, and each child has a ranking that makes theirs.
-spec fn is_a_play(picks: [Toy], division: Division, open: Candidates) -> Bool {
+spec fn is_a_play(picks: [Toy], division: Division, fitting: Candidates) -> Bool {
   picks.size == division.turns.size
     and (every turn, toy in picks { division.piles.of(division.turns[turn]).has(toy) })
     and every child: Child {
-      any ranking in open.of(child) { would_pick(picks, division.turns, child, ranking) }
+      any ranking in fitting.of(child) { would_pick(picks, division.turns, child, ranking) }
     }
 }
 
 // The orders in which the toys could have been picked, to end up in the division's piles.
-pub fn possible_plays(division: Division, open: Candidates) -> List<List<Toy>> {
+pub fn possible_plays(division: Division, fitting: Candidates) -> List<List<Toy>> {
   claim every truth: Rankings {
-    if division.comes_from(truth) and every child: Child { open.of(child).has(truth.of(child)) } {
+    if division.comes_from(truth) and are_among(truth, fitting) {
       result.has(play(truth, division.turns))
     }
   }
 
-  claim every picks in result { is_a_play(picks, division, open) }
+  claim every picks in result { is_a_play(picks, division, fitting) }
 
   turns = division.turns
   orders_that_fit(turns.map(child => division.piles.of(child))).filter(picks => {
-    Child.all.all(child => open.of(child).any(ranking => would_pick(picks, turns, child, ranking)))
+    Child.all.all(
+      child => fitting.of(child).any(ranking => would_pick(picks, turns, child, ranking))
+    )
   })
 }
 
-fn narrow_by_division(grid: Grid, open: Candidates, division: Division) -> Grid {
-  proved require are_all_in(open, grid)
+fn narrow_by_division(grid: Grid, fitting: Candidates, division: Division) -> Grid {
+  proved require are_all_in(fitting, grid)
   claim every truth: Rankings {
-    if are_among(truth, open) and division.comes_from(truth) { all_fit(truth, result) }
+    if are_among(truth, fitting) and division.comes_from(truth) { all_fit(truth, result) }
   }
 
   claim every child: Child { is_narrowing(result.of(child), grid.of(child)) }
   claim are_possible(result, grid, :division(division))
 
-  plays = possible_plays(division, open)
+  plays = possible_plays(division, fitting)
   narrower = for_each_child(child => {
-    narrowed_to(grid.of(child), rankings_behind(plays, division.turns, child, open.of(child)))
+    narrowed_to(grid.of(child), rankings_behind(plays, division.turns, child, fitting.of(child)))
   })
 
-  proof a_division_leaves_rankings(narrower, grid, division, open, plays)
+  proof a_division_leaves_rankings(narrower, grid, division, fitting, plays)
   narrower
 }
 
@@ -87,27 +89,27 @@ fn rankings_behind(
   plays: [List<Toy>],
   turns: [Child],
   child: Child,
-  open: [Ranking],
+  fitting: [Ranking],
 ) -> List<Ranking> {
   claim every truth: Rankings {
     spec picks = play(truth, turns)
-    if picks.size == turns.size and plays.has(picks) and open.has(truth.of(child)) {
+    if picks.size == turns.size and plays.has(picks) and fitting.has(truth.of(child)) {
       result.has(truth.of(child))
     }
   }
 
   claim every ranking in result {
-    open.has(ranking) and any picks in plays { would_pick(picks, turns, child, ranking) }
+    fitting.has(ranking) and any picks in plays { would_pick(picks, turns, child, ranking) }
   }
 
-  open.filter(ranking => plays.any(picks => would_pick(picks, turns, child, ranking)))
+  fitting.filter(ranking => plays.any(picks => would_pick(picks, turns, child, ranking)))
 }
 
-// `open` has the rankings that the speaker could have.
-fn narrow_by_remark(grid: Grid, open: [Ranking], remark: Remark) -> Grid {
-  proved require every ranking in open { fits(ranking, grid.of(remark.speaker)) }
+// `fitting` has the rankings that the speaker could have.
+fn narrow_by_remark(grid: Grid, fitting: [Ranking], remark: Remark) -> Grid {
+  proved require every ranking in fitting { fits(ranking, grid.of(remark.speaker)) }
   claim every truth: Rankings {
-    if all_fit(truth, grid) and open.has(truth.of(remark.speaker)) and remark.is_true_of(truth) {
+    if all_fit(truth, grid) and fitting.has(truth.of(remark.speaker)) and remark.is_true_of(truth) {
       all_fit(truth, result)
     }
   }
@@ -124,7 +126,7 @@ fn narrow_by_remark(grid: Grid, open: [Ranking], remark: Remark) -> Grid {
   }
 
   column = grid.of(remark.speaker)
-  kept = open.filter(ranking => remark.opinion.is_true_of(ranking))
+  kept = fitting.filter(ranking => remark.opinion.is_true_of(ranking))
   var narrower = copy grid
   narrower.of(remark.speaker) = narrowed_to(column, kept)
 
@@ -167,10 +169,10 @@ pub fn narrow(grid: Grid, clue: Clue) -> Grid {
 }
 
 // Does the same for a player who knows more than the grid says, and has only these rankings left.
-pub fn narrow_among(grid: Grid, open: Candidates, clue: Clue) -> Grid {
-  proved require are_all_in(open, grid)
+pub fn narrow_among(grid: Grid, fitting: Candidates, clue: Clue) -> Grid {
+  proved require are_all_in(fitting, grid)
   claim every truth: Rankings {
-    if are_among(truth, open) and clue.is_true_of(truth) { all_fit(truth, result) }
+    if are_among(truth, fitting) and clue.is_true_of(truth) { all_fit(truth, result) }
   }
 
   claim every child: Child {
@@ -186,8 +188,8 @@ pub fn narrow_among(grid: Grid, open: Candidates, clue: Clue) -> Grid {
   }
 
   match clue {
-    :division(division) => narrow_by_division(grid, open, division)
-    :remark(remark) => narrow_by_remark(grid, open.of(remark.speaker), remark)
+    :division(division) => narrow_by_division(grid, fitting, division)
+    :remark(remark) => narrow_by_remark(grid, fitting.of(remark.speaker), remark)
   }
 }
 

@@ -13,8 +13,8 @@ fn rotation() -> Division {
 }
 
 test "a pile doesn't say which of its toys was picked first" {
-  open = candidates(blank_grid(toys))
-  expect possible_plays(rotation(), open) == [toys_of("bcdf"), toys_of("fcdb")]
+  fitting = candidates(blank_grid(toys))
+  expect possible_plays(rotation(), fitting) == [toys_of("bcdf"), toys_of("fcdb")]
 }
 
 test "a division crosses out what its piles rule out" {

@@ -5,18 +5,15 @@ proof fn a_division_leaves_rankings(
   narrower: Grid,
   grid: Grid,
   division: Division,
-  open: Candidates,
+  fitting: Candidates,
   plays: [List<Toy>],
 ) {
-  require every child: Child {
-    every order in open.of(child) { fits(order, grid.of(child)) }
-  }
-
-  require every picks in plays { is_a_play(picks, division, open) }
+  require are_all_in(fitting, grid)
+  require every picks in plays { is_a_play(picks, division, fitting) }
   require every child: Child {
     every rank, toys in narrower.of(child) {
       every toy in toys {
-        any ranking in open.of(child) {
+        any ranking in fitting.of(child) {
           ranking.get(rank) == some(toy)
             and any picks in plays { would_pick(picks, division.turns, child, ranking) }
         }
@@ -31,7 +28,7 @@ proof fn a_division_leaves_rankings(
       every toy in toys { is_possible(toy, child, rank, grid, :division(division)) }
     }
   } by {
-    spec behind = open.of(child).first_where(it => {
+    spec behind = fitting.of(child).first_where(it => {
       it.get(rank) == some(toy)
         and any picks in plays { would_pick(picks, division.turns, child, it) }
     })
@@ -39,7 +36,7 @@ proof fn a_division_leaves_rankings(
     prove behind is not none
     if behind is some(ranking)
         and plays.first_where(it => would_pick(it, division.turns, child, ranking)) is some(picks) {
-      a_play_has_rankings(picks, division, grid, open, child, ranking, rank, toy)
+      a_play_has_rankings(picks, division, grid, fitting, child, ranking, rank, toy)
     }
   }
 }
@@ -49,25 +46,24 @@ proof fn a_play_has_rankings(
   picks: [Toy],
   division: Division,
   grid: Grid,
-  open: Candidates,
+  fitting: Candidates,
   child: Child,
   ranking: Ranking,
   rank: Int,
   toy: Toy,
 ) {
-  require every other: Child {
-    every order in open.of(other) { fits(order, grid.of(other)) }
-  }
-
-  require is_a_play(picks, division, open)
-  require open.of(child).has(ranking), would_pick(picks, division.turns, child, ranking)
+  require are_all_in(fitting, grid)
+  require is_a_play(picks, division, fitting)
+  require fitting.of(child).has(ranking), would_pick(picks, division.turns, child, ranking)
   require ranking.get(rank) == some(toy)
   claim is_possible(toy, child, rank, grid, :division(division))
 
   spec turns = division.turns
-  if open.of(:ada).first_where(order => would_pick(picks, turns, :ada, order)) is some(ada)
-      and open.of(:milo).first_where(order => would_pick(picks, turns, :milo, order)) is some(milo)
-      and open.of(:zoe).first_where(order => would_pick(picks, turns, :zoe, order)) is some(zoe) {
+  if fitting.of(:ada).first_where(order => would_pick(picks, turns, :ada, order)) is some(ada)
+      and fitting.of(:milo).first_where(order => would_pick(picks, turns, :milo, order))
+        is some(milo)
+      and fitting.of(:zoe).first_where(order => would_pick(picks, turns, :zoe, order))
+        is some(zoe) {
     spec guess = with_ranking(Rankings { ada, milo, zoe }, child, ranking)
     picks_are_the_play(picks, turns, guess)
   }

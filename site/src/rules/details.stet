@@ -5,7 +5,7 @@ import ./clue { Opinion }
 import ./deduction { possible_plays }
 import ./division { Division }
 import ./finding { Finding, keeps }
-import ./grid { Candidates, orders_that_fit }
+import ./grid { Candidates, are_among, orders_that_fit }
 import ./picking { Rankings, are_rankings_of, every_toy_is_taken, is_ranking_of, play }
 
 // At this turn the child took one toy, and left the other.
@@ -42,11 +42,11 @@ pub fn details(
   told: [Choice],
   found: [Finding],
   toys: [Toy],
-  open: Candidates,
+  fitting: Candidates,
 ) -> List<Detail> {
   // They're true of all the rankings that fit the notes and give the day's piles.
   claim every guess: Rankings {
-    if division.comes_from(guess) and every other: Child { open.of(other).has(guess.of(other)) } {
+    if division.comes_from(guess) and are_among(guess, fitting) {
       spec story = story_of(play(guess, division.turns), division.turns, child, toys)
       every detail in result { detail.is_true_of(story) }
     }
@@ -56,7 +56,7 @@ pub fn details(
   claim every guess: Rankings {
     if are_rankings_of(guess, toys)
         and division.turns.size == toys.size
-        and open.of(child).has(guess.of(child)) {
+        and fitting.of(child).has(guess.of(child)) {
       spec picks = play(guess, division.turns)
       spec story = story_of(picks, division.turns, child, toys)
       if (every choice in told { choice.happens_in(picks) })
@@ -67,7 +67,7 @@ pub fn details(
   }
 
   turns = division.turns
-  rivals = open.of(child).filter(ranking => not keeps(found, ranking))
+  rivals = fitting.of(child).filter(ranking => not keeps(found, ranking))
   imagined =
     Set.of(plays_that_fit(told, toys).map(picks => story_of(picks, turns, child, toys))).into_list()
   misleading = imagined.filter(story => rivals.any(ranking => is_story_of(ranking, story)))
@@ -90,7 +90,7 @@ pub fn details(
 
   // This ends, since no rival goes with a real story. So each real story has a preference that a
   // misleading one lacks, and `taken_over` can list those.
-  real = possible_plays(division, open).map(picks => story_of(picks, turns, child, toys))
+  real = possible_plays(division, fitting).map(picks => story_of(picks, turns, child, toys))
   var words = 0
   loop {
     if rule_out(misleading, real, words) is some(enough) { return enough }

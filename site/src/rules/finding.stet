@@ -17,9 +17,9 @@ pub fn keeps(found: [Finding], ranking: [Toy]) -> Bool {
   })
 }
 
-// Leaves out whatever follows from an earlier finding, as that a favorite isn't also second. `open`
-// has the rankings that fit the notes.
-pub fn findings(before: Column, after: Column, open: [Ranking]) -> List<Finding> {
+// Leaves out whatever follows from an earlier finding, as that a favorite isn't also second.
+// `fitting` has the rankings that fit the notes.
+pub fn findings(before: Column, after: Column, fitting: [Ranking]) -> List<Finding> {
   claim every finding in result { after.get(finding.rank) == finding.kept }
   claim every finding in result { finding.dropped.all(toy => not finding.kept.has(toy)) }
   claim every finding in result {
@@ -28,7 +28,7 @@ pub fn findings(before: Column, after: Column, open: [Ranking]) -> List<Finding>
 
   claim if is_narrowing(after, before) and after != before { tells_more(result, before) }
 
-  var found = List<Finding>(), column = copy before, left = open.list()
+  var found = List<Finding>(), column = copy before, left = fitting.list()
   while found.size < max_findings and sharpest_change(column, after) is some(rank) {
     dropped = column[rank].filter(toy => not after[rank].has(toy))
     found.push(Finding { rank, kept: after[rank], dropped })

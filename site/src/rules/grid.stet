@@ -7,7 +7,7 @@ pub type Column = List<List<Toy>>
 
 pub type Grid = Trio<Column>
 
-// The rankings that each child could have.
+// The rankings that each child could have. Those that fit the notes are usually called `fitting`.
 pub type Candidates = Trio<List<Ranking>>
 
 pub fn blank_grid(toys: [Toy]) -> Grid { for_each_child(_ => List.filled(toys.size, toys.list())) }
@@ -32,13 +32,13 @@ pub fn all_fit(rankings: Rankings, grid: Grid) -> Bool {
 }
 
 // Whether each child's ranking is one of their candidates.
-pub spec fn are_among(rankings: Rankings, open: Candidates) -> Bool {
-  every child: Child { open.of(child).has(rankings.of(child)) }
+pub spec fn are_among(rankings: Rankings, fitting: Candidates) -> Bool {
+  every child: Child { fitting.of(child).has(rankings.of(child)) }
 }
 
-pub spec fn are_all_in(open: Candidates, grid: Grid) -> Bool {
+pub spec fn are_all_in(fitting: Candidates, grid: Grid) -> Bool {
   every child: Child {
-    every ranking in open.of(child) { fits(ranking, grid.of(child)) }
+    every ranking in fitting.of(child) { fits(ranking, grid.of(child)) }
   }
 }
 
@@ -164,20 +164,20 @@ pub spec fn are_tight(grid: Grid) -> Bool {
 }
 
 // The toys that these rankings leave for each cell.
-pub fn narrowed_grid(grid: Grid, open: Candidates) -> Grid {
-  claim if are_all_in(open, grid) { are_all_in(open, result) and are_tight(result) }
+pub fn narrowed_grid(grid: Grid, fitting: Candidates) -> Grid {
+  claim if are_all_in(fitting, grid) { are_all_in(fitting, result) and are_tight(result) }
   claim every child: Child { is_narrowing(result.of(child), grid.of(child)) }
   claim every child: Child {
     every rank, toys in result.of(child) {
       every toy: Toy {
         toys.has(toy)
           == (grid.of(child)[rank].has(toy)
-            and any ranking in open.of(child) { ranking.get(rank) == some(toy) })
+            and any ranking in fitting.of(child) { ranking.get(rank) == some(toy) })
       }
     }
   }
 
-  for_each_child(child => narrowed_to(grid.of(child), open.of(child)))
+  for_each_child(child => narrowed_to(grid.of(child), fitting.of(child)))
 }
 
 test "a blank column fits every order once" {

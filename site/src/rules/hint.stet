@@ -6,7 +6,7 @@ import ./comparison { Comparison }
 import ./deduction { with_ranking }
 import ./finding { Finding, agree, each_rules_out, keeps, tells_more }
 import ./grid { all_fit, are_among, fits, is_within, narrowed_grid }
-import ./notes { Notes, Spot, the_grid_says_what_the_marks_say, what_the_right_notes_leave }
+import ./notes { Notes, Spot, the_grid_says_what_the_cells_say, what_the_right_notes_leave }
 import ./picking { Ranking, Rankings, is_ranking_of }
 import ./puzzle { Puzzle }
 import ./verdict { judge_division, judge_remark }
@@ -69,14 +69,14 @@ pub fn next_hint(puzzle: Puzzle, notes: Notes, about: Child? = none) -> Hint? {
   }
 
   claim (result is some(:wrong_cell(_) | :wrong_comparison(..))) == any child: Child {
-    is_asked(child, about) and not notes.admit_for(child, puzzle.answer.of(child), puzzle.toys)
+    is_asked(child, about) and not notes.fit_one(child, puzzle.answer.of(child), puzzle.toys)
   }
 
   // A step points at one of the puzzle's clues, and follows from that and the right notes alone.
   claim if result is some(:step(step)) { step.right_notes == notes.only_right(puzzle.answer) }
   claim if result is some(:step(step)) {
     puzzle.clues().has(step.clue) and step.clue.tells_of(step.child) and every guess: Rankings {
-      if (notes.admit(guess, puzzle.toys) or step.right_notes.admit(guess, puzzle.toys))
+      if (notes.fit_all(guess, puzzle.toys) or step.right_notes.fit_all(guess, puzzle.toys))
           and step.clue.is_true_of(guess) {
         keeps(step.findings, guess.of(step.child))
       }
@@ -85,7 +85,9 @@ pub fn next_hint(puzzle: Puzzle, notes: Notes, about: Child? = none) -> Hint? {
 
   // There's a hint to give, from any notes at all, until they leave only the answer.
   claim if result is none and about is none {
-    every guess: Rankings { notes.admit(guess, puzzle.toys) == (guess == puzzle.answer) }
+    every guess: Rankings {
+      notes.fit_all(guess, puzzle.toys) == (guess == puzzle.answer)
+    }
   }
 
   // There's none about a child only if each clue leaves every toy that their column could hold.

@@ -27,11 +27,11 @@ fn kept_by_right_notes(puzzle: Puzzle, notes: Notes, child: Child) -> List<Ranki
 }
 
 // The rankings that the clue leaves for the child, by trying all three children's together.
-fn left_by(clue: Clue, child: Child, open: Candidates) -> List<Ranking> {
+fn left_by(clue: Clue, child: Child, fitting: Candidates) -> List<Ranking> {
   var left = Set<Ranking>()
-  for ada in open.ada {
-    for milo in open.milo {
-      for zoe in open.zoe {
+  for ada in fitting.ada {
+    for milo in fitting.milo {
+      for zoe in fitting.zoe {
         guess = Rankings { ada, milo, zoe }
         if clue.is_true_of(guess) { left.add(guess.of(child)) }
       }
@@ -67,11 +67,11 @@ fn model(puzzle: Puzzle, notes: Notes, child: Child) -> Gist? {
     return :wrong_comparison(child, first)
   }
 
-  open = for_each_child(whose => kept_by_right_notes(puzzle, notes, whose))
-  before = cells_of(open.of(child), puzzle.toys)
+  fitting = for_each_child(whose => kept_by_right_notes(puzzle, notes, whose))
+  before = cells_of(fitting.of(child), puzzle.toys)
   var best: Gist? = none
   for clue in puzzle.clues() {
-    for rank, kept in cells_of(left_by(clue, child, open), puzzle.toys) {
+    for rank, kept in cells_of(left_by(clue, child, fitting), puzzle.toys) {
       dropped = before[rank].filter(toy => not kept.has(toy))
       if dropped.is_empty() or (best is some(:step(_, _, it)) and it.kept.size <= kept.size) {
         continue

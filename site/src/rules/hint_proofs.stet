@@ -1,4 +1,4 @@
-// What's proved of a hint and the player's marks together.
+// What's proved of a hint and the player's notes together.
 part of hint
 
 // A claim can't call what edits its argument.
@@ -32,7 +32,7 @@ pub proof fn rubbing_out_loses_no_right_note(
   }
 }
 
-// From the player's marks, through the hint, and back to their marks.
+// From the player's notes, through the hint, and back to their notes.
 pub proof fn writing_a_step_in_is_progress(
   puzzle: Puzzle,
   notes: Notes,
@@ -53,16 +53,16 @@ pub proof fn writing_a_step_in_is_progress(
 
   // It crosses out only what the clue rules out, and so never the answer.
   claim every guess: Rankings {
-    if notes.admit(guess, puzzle.toys) and step.clue.is_true_of(guess) {
-      written.admit(guess, puzzle.toys)
+    if notes.fit_all(guess, puzzle.toys) and step.clue.is_true_of(guess) {
+      written.fit_all(guess, puzzle.toys)
     }
   }
 
-  claim written.admit_for(step.child, puzzle.answer.of(step.child), puzzle.toys)
-  claim if about is none { written.admit(puzzle.answer, puzzle.toys) }
+  claim written.fit_one(step.child, puzzle.answer.of(step.child), puzzle.toys)
+  claim if about is none { written.fit_all(puzzle.answer, puzzle.toys) }
 
   spec truth = puzzle.answer.of(step.child)
-  the_grid_says_what_the_marks_say(notes, puzzle.toys, step.child, truth)
+  the_grid_says_what_the_cells_say(notes, puzzle.toys, step.child, truth)
   findings_narrow_the_grid(step.findings, step.child, notes, written, puzzle.toys)
 }
 
@@ -77,24 +77,24 @@ pub proof fn no_hint_points_at_a_ticked_clue(
     next_hint(puzzle, notes, about: about) == some(:step(step))
   require notes.rankings(puzzle.toys) returns _
 
-  spec open = notes.rankings(puzzle.toys)
-  claim if step.clue is :remark(remark) { judge_remark(remark, open) != :agrees }
+  spec fitting = notes.rankings(puzzle.toys)
+  claim if step.clue is :remark(remark) { judge_remark(remark, fitting) != :agrees }
 
   // Only a hint about one child can be a step while no ranking fits the notes on another.
-  spec all_have_one = every child: Child { open.of(child).size > 0 }
+  spec all_have_one = every child: Child { fitting.of(child).size > 0 }
   claim if about is none { all_have_one }
   claim if step.clue is :division(division) and all_have_one {
-    judge_division(division, open) != :agrees
+    judge_division(division, fitting) != :agrees
   }
 
-  prove if about is none { are_among(puzzle.answer, open) }
-  spec rival = open.of(step.child).first_where(ranking => not keeps(step.findings, ranking))
-  a_ranking_is_ruled_out(step.findings, open.of(step.child))
+  prove if about is none { are_among(puzzle.answer, fitting) }
+  spec rival = fitting.of(step.child).first_where(ranking => not keeps(step.findings, ranking))
+  a_ranking_is_ruled_out(step.findings, fitting.of(step.child))
   if rival is some(ranking) {
     if all_have_one {
-      spec firsts = Rankings { ada: open.ada[0], milo: open.milo[0], zoe: open.zoe[0] }
+      spec firsts = Rankings { ada: fitting.ada[0], milo: fitting.milo[0], zoe: fitting.zoe[0] }
       spec guess = with_ranking(firsts, step.child, ranking)
-      prove are_among(guess, open)
+      prove are_among(guess, fitting)
       prove not step.clue.is_true_of(guess)
     }
 
@@ -114,9 +114,9 @@ proof fn the_right_notes_lose_no_guess(puzzle: Puzzle, notes: Notes) {
   require notes.has_ranks(puzzle.toys.size), notes.only_right(puzzle.answer) returns _
 
   spec right = notes.only_right(puzzle.answer)
-  claim right.admit(puzzle.answer, puzzle.toys)
+  claim right.fit_all(puzzle.answer, puzzle.toys)
   claim every guess: Rankings {
-    if notes.admit(guess, puzzle.toys) { right.admit(guess, puzzle.toys) }
+    if notes.fit_all(guess, puzzle.toys) { right.fit_all(guess, puzzle.toys) }
   }
 
   what_the_right_notes_leave(notes, puzzle.answer, puzzle.toys, :ada)
@@ -136,9 +136,9 @@ proof fn a_ranking_fits_the_right_notes(
 
   spec right = notes.only_right(puzzle.answer)
   spec guess = with_ranking(puzzle.answer, child, ranking)
-  claim right.admit(guess, puzzle.toys)
+  claim right.fit_all(guess, puzzle.toys)
 
-  prove every whose: Child { right.admit_for(whose, guess.of(whose), puzzle.toys) } by {
+  prove every whose: Child { right.fit_one(whose, guess.of(whose), puzzle.toys) } by {
     what_the_right_notes_leave(notes, puzzle.answer, puzzle.toys, whose)
   }
 }
@@ -153,7 +153,7 @@ proof fn the_same_notes_rule_out_the_same(
   require one.grid(toys).of(child) == other.grid(toys).of(child)
   require one.comparisons.of(child) == other.comparisons.of(child)
   require each_rules_out(found, one.rankings(toys).of(child))
-  claim if other.rankings(toys) returns open { each_rules_out(found, open.of(child)) }
+  claim if other.rankings(toys) returns fitting { each_rules_out(found, fitting.of(child)) }
 }
 
 proof fn findings_narrow_the_grid(

@@ -85,7 +85,7 @@ fn read_to_the_finish(puzzle: Puzzle, start: Notes, about: Child? = none) -> Int
   var written = copy start, longer = 0
   while next_hint(puzzle, written, about: about) is some(hint) {
     if hint is :step(step) and step.clue is :division(_) {
-      open = written.only_right(puzzle.answer).rankings(toys)
+      fitting = written.only_right(puzzle.answer).rankings(toys)
       told = reasons(step, toys)
       expect fits_reasons([puzzle.answer.of(step.child)], told, step.child) is not none
 
@@ -94,7 +94,7 @@ fn read_to_the_finish(puzzle: Puzzle, start: Notes, about: Child? = none) -> Int
         said = conclusion(finding, step.child, toys.size)
         (named, is_denial) = (toys_named(said), said.contains(" isn't "))
         against =
-          open.of(step.child).filter(ranking => named.has(ranking[finding.rank]) == is_denial)
+          fitting.of(step.child).filter(ranking => named.has(ranking[finding.rank]) == is_denial)
         expect not against.is_empty()
         against
       })

@@ -52,10 +52,10 @@ fn tell_turns(
   child: Child,
   found: [Finding],
   toys: [Toy],
-  open: Candidates,
+  fitting: Candidates,
 ) -> List<Text> {
-  told = choices(division, child, toys, open)
-  extra = details(division, child, told, found, toys, open)
+  told = choices(division, child, toys, fitting)
+  extra = details(division, child, told, found, toys, fitting)
   var lines = List<Text>()
   for choice in told {
     lines.push(tell_choice(choice, child, toys.size))

@@ -22,10 +22,10 @@ test "a toy is said to be passed over only if it is in every possible play" {
   }
 
   // These leave two plays: bear, car, duck, frog, and frog, car, duck, bear.
-  open = candidates(blank_grid(toys_of("bcdf")))
-  expect tell_turns(division, :ada, [], toys_of("bcdf"), open)
+  fitting = candidates(blank_grid(toys_of("bcdf")))
+  expect tell_turns(division, :ada, [], toys_of("bcdf"), fitting)
     == ["With every toy to choose from, Ada must have taken the bear or frog."]
-  expect tell_turns(division, :milo, [], toys_of("bcdf"), open)
+  expect tell_turns(division, :milo, [], toys_of("bcdf"), fitting)
     == ["With three toys to choose from, Milo must have taken the car, over the duck."]
 }
 

@@ -51,7 +51,7 @@ pub fn Hint.write_in(self, edit notes: Notes, puzzle: Puzzle) {
     :step(step) => for at, finding in step.findings {
       invariant every truth: Ranking {
         if is_in_keeping(step, old notes, truth, puzzle.toys) {
-          notes.agree_with(step.child, truth)
+          notes.cells_fit_as_written(step.child, truth)
             and are_written(step.findings[..at], step.child, old notes, notes, puzzle.toys)
         }
       }
@@ -63,7 +63,7 @@ pub fn Hint.write_in(self, edit notes: Notes, puzzle: Puzzle) {
 
 spec fn is_in_keeping(step: Step, notes: Notes, truth: [Toy], toys: [Toy]) -> Bool {
   is_ranking_of(truth, toys)
-    and notes.agree_with(step.child, truth)
+    and notes.cells_fit_as_written(step.child, truth)
     and keeps(step.findings, truth)
     and agree(step.findings)
 }

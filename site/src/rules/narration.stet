@@ -24,13 +24,13 @@ pub fn tell_pick(division: Division, day: Str, picks: [Toy]) -> Text {
 }
 
 // Tells why a replay goes no further than these picks.
-pub fn tell_ending(division: Division, day: Str, picks: [Toy], open: Candidates) -> Text {
+pub fn tell_ending(division: Division, day: Str, picks: [Toy], fitting: Candidates) -> Text {
   if first_stray(division, picks) is not none and picks.size == division.turns.size {
     return "Those aren't {day}'s piles, so something in your notes is wrong."
   }
 
   child = division.turns.get(picks.size) else return "Those are {day}'s piles exactly."
-  choices = possible_picks(open.of(child), picks)
+  choices = possible_picks(fitting.of(child), picks)
   if choices.is_empty() {
     return "The replay stops here, since no ranking fits your notes on {child.label}."
   }

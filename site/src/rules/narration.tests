@@ -22,8 +22,8 @@ test pick_told {
 }
 
 fn ending_told(picks: Str, milo: Str) -> Text {
-  open = candidates(grid_of(toys_of("bcdfk"), "? ? ? ? ?", milo, "? ? ? ? ?"))
-  tell_ending(monday(), "Monday", toys_of(picks), open)
+  fitting = candidates(grid_of(toys_of("bcdfk"), "? ? ? ? ?", milo, "? ? ? ? ?"))
+  tell_ending(monday(), "Monday", toys_of(picks), fitting)
 }
 
 test "a replay that stops names every toy that's still in question, even after a stray pick" {

@@ -2,7 +2,7 @@
 import json { Json }
 import ./cast { Child, Toy, Trio, for_each_child }
 import ./comparison { Comparison, Comparisons }
-import ./grid { Candidates, Grid, all_fit, candidates, fits }
+import ./grid { Candidates, Grid, candidates, fits }
 import ./picking { Ranking, Rankings, is_ranking_of }
 
 pub data Spot { child: Child, rank: Size }
@@ -65,30 +65,6 @@ pub fn Notes.grid(self, toys: [Toy]) -> Grid {
   for_each_child(child => @cells.of(child).map(cell => toys.filter(toy => cell.allows(toy))))
 }
 
-// Whether a ranking has each toy that's placed in the child's column, and none that's crossed out.
-pub spec fn Notes.agree_with(self, child: Child, ranking: [Toy]) -> Bool {
-  ranking.size == @cells.of(child).size and every rank, cell in @cells.of(child) {
-    match cell.placed {
-      some(toy) => ranking[rank] == toy
-      none => not cell.crossed.has(ranking[rank])
-    }
-  }
-}
-
-// The rankings that fit the grid are just those that agree with the player's marks.
-pub proof fn the_grid_says_what_the_marks_say(
-  notes: Notes,
-  toys: [Toy],
-  child: Child,
-  ranking: [Toy],
-) {
-  require notes.has_ranks(toys.size)
-  claim fits(ranking, notes.grid(toys).of(child))
-    == (is_ranking_of(ranking, toys) and notes.agree_with(child, ranking))
-
-  if fits(ranking, notes.grid(toys).of(child)) { pigeonhole(ranking, toy => toy, toys) }
-}
-
 // The rankings that fit the notes. Replays, ticks, hints and the finish all start from these.
 pub fn Notes.rankings(self, toys: [Toy]) -> Candidates {
   claim every child: Child {
@@ -108,34 +84,59 @@ pub fn Notes.rankings(self, toys: [Toy]) -> Candidates {
   })
 }
 
-// Whether all three rankings fit the notes.
-pub spec fn Notes.admit(self, guess: Rankings, toys: [Toy]) -> Bool {
-  all_fit(guess, @grid(toys))
-    and every child: Child { @comparisons.of(child).are_true_of(guess.of(child)) }
-}
+// Claims say that a ranking "fits the notes" in two ways. `fit_one` and `fit_all` go by `grid`, as
+// the code does. Those that are `as_written` go straight to the cells, so that a slip in `grid`
+// would show. The two lemmas below them prove that both ways agree.
 
-// The same, for one child's ranking.
-pub spec fn Notes.admit_for(self, child: Child, ranking: [Toy], toys: [Toy]) -> Bool {
+pub spec fn Notes.fit_one(self, child: Child, ranking: [Toy], toys: [Toy]) -> Bool {
   fits(ranking, @grid(toys).of(child)) and @comparisons.of(child).are_true_of(ranking)
 }
 
-// Whether this is a ranking of the toys that keeps the child's cells and all of their comparisons.
-pub spec fn Notes.are_kept_by(self, child: Child, ranking: [Toy], toys: [Toy]) -> Bool {
+pub spec fn Notes.fit_all(self, guess: Rankings, toys: [Toy]) -> Bool {
+  every child: Child { @fit_one(child, guess.of(child), toys) }
+}
+
+pub spec fn Notes.fit_one_as_written(self, child: Child, ranking: [Toy], toys: [Toy]) -> Bool {
   is_ranking_of(ranking, toys)
-    and @agree_with(child, ranking)
+    and @cells_fit_as_written(child, ranking)
     and @comparisons.of(child).are_true_of(ranking)
 }
 
-pub proof fn the_rankings_are_those_that_keep_the_notes(
+// Whether a ranking has each toy that's placed in the child's column, and none that's crossed out.
+pub spec fn Notes.cells_fit_as_written(self, child: Child, ranking: [Toy]) -> Bool {
+  ranking.size == @cells.of(child).size and every rank, cell in @cells.of(child) {
+    match cell.placed {
+      some(toy) => ranking[rank] == toy
+      none => not cell.crossed.has(ranking[rank])
+    }
+  }
+}
+
+// The rankings that fit the grid are just those that fit the cells as they're written.
+pub proof fn the_grid_says_what_the_cells_say(
+  notes: Notes,
+  toys: [Toy],
+  child: Child,
+  ranking: [Toy],
+) {
+  require notes.has_ranks(toys.size)
+  claim fits(ranking, notes.grid(toys).of(child))
+    == (is_ranking_of(ranking, toys) and notes.cells_fit_as_written(child, ranking))
+
+  if fits(ranking, notes.grid(toys).of(child)) { pigeonhole(ranking, toy => toy, toys) }
+}
+
+pub proof fn the_rankings_are_those_that_fit_as_written(
   notes: Notes,
   toys: [Toy],
   child: Child,
   ranking: Ranking,
 ) {
   require notes.has_ranks(toys.size)
-  claim notes.rankings(toys).of(child).has(ranking) == notes.are_kept_by(child, ranking, toys)
+  claim notes.rankings(toys).of(child).has(ranking)
+    == notes.fit_one_as_written(child, ranking, toys)
 
-  the_grid_says_what_the_marks_say(notes, toys, child, ranking)
+  the_grid_says_what_the_cells_say(notes, toys, child, ranking)
 }
 
 // Whether every comparison, and every cell but this one, is as it was, except that a toy may have
@@ -298,17 +299,17 @@ pub proof fn what_the_right_notes_leave(notes: Notes, answer: Rankings, toys: [T
   require notes.only_right(answer) returns _
 
   spec right = notes.only_right(answer)
-  claim right.admit_for(child, answer.of(child), toys)
+  claim right.fit_one(child, answer.of(child), toys)
   claim every ranking: Ranking {
-    if notes.admit_for(child, ranking, toys) { right.admit_for(child, ranking, toys) }
+    if notes.fit_one(child, ranking, toys) { right.fit_one(child, ranking, toys) }
   }
 
-  claim if notes.admit_for(child, answer.of(child), toys) {
+  claim if notes.fit_one(child, answer.of(child), toys) {
     right.grid(toys).of(child) == notes.grid(toys).of(child)
       and right.comparisons.of(child) == notes.comparisons.of(child)
   }
 
-  prove if notes.admit_for(child, answer.of(child), toys) {
+  prove if notes.fit_one(child, answer.of(child), toys) {
     right.cells.of(child) == notes.cells.of(child)
   }
 
@@ -320,8 +321,8 @@ pub proof fn what_the_right_notes_leave(notes: Notes, answer: Rankings, toys: [T
     if fits(ranking, notes.grid(toys).of(child)) { fits(ranking, right.grid(toys).of(child)) }
   }
 
-  prove right.agree_with(child, answer.of(child))
-  the_grid_says_what_the_marks_say(right, toys, child, answer.of(child))
+  prove right.cells_fit_as_written(child, answer.of(child))
+  the_grid_says_what_the_cells_say(right, toys, child, answer.of(child))
 }
 
 // What a cell shows. A toy is `inferred` if the rest of its column leaves nothing else.

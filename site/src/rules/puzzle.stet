@@ -6,7 +6,7 @@ import ./division { Division, comes_from_means_same_piles, divide }
 import ./grid {
   Candidates, Grid, all_fit, blank_grid, fits, has_only, fits_what_it_is_within, is_within,
 }
-import ./notes { Notes, the_rankings_are_those_that_keep_the_notes }
+import ./notes { Notes, the_rankings_are_those_that_fit_as_written }
 import ./picking { Ranking, Rankings, are_rankings_of, every_toy_is_taken, is_ranking_of }
 
 pub type Puzzle {
@@ -126,34 +126,34 @@ pub fn Puzzle.checked(
 }
 
 // Whether the answer is all that the player's notes leave.
-pub fn Puzzle.is_solved_by(self, open: Candidates) -> Bool {
-  Child.all.all(child => open.of(child) == [@answer.of(child)])
+pub fn Puzzle.is_solved_by(self, fitting: Candidates) -> Bool {
+  Child.all.all(child => fitting.of(child) == [@answer.of(child)])
 }
 
 // Whether the answer's is the one ranking that keeps this child's cells and comparisons.
 spec fn leave_only_the_answer(notes: Notes, puzzle: Puzzle, child: Child) -> Bool {
   every ranking: Ranking {
-    notes.are_kept_by(child, ranking, puzzle.toys) == (ranking == puzzle.answer.of(child))
+    notes.fit_one_as_written(child, ranking, puzzle.toys) == (ranking == puzzle.answer.of(child))
   }
 }
 
 // Right notes always finish the puzzle, and wrong or unfinished ones never do.
-pub proof fn solved_just_when_the_marks_leave_the_answer(puzzle: Puzzle, notes: Notes) {
+pub proof fn solved_just_when_the_notes_leave_the_answer(puzzle: Puzzle, notes: Notes) {
   require notes.has_ranks(puzzle.toys.size)
   claim puzzle.is_solved_by(notes.rankings(puzzle.toys))
     == every child: Child { leave_only_the_answer(notes, puzzle, child) }
 
-  spec open = notes.rankings(puzzle.toys)
+  spec fitting = notes.rankings(puzzle.toys)
   prove is_ranking_of(puzzle.answer.of(:ada), puzzle.toys)
   pigeonhole(puzzle.answer.of(:ada), toy => toy, puzzle.toys)
   prove every child: Child {
-    (open.of(child) == [puzzle.answer.of(child)]) == leave_only_the_answer(notes, puzzle, child)
+    (fitting.of(child) == [puzzle.answer.of(child)]) == leave_only_the_answer(notes, puzzle, child)
   } by {
-    spec left = open.of(child)
+    spec left = fitting.of(child)
     prove every ranking: Ranking {
-      left.has(ranking) == notes.are_kept_by(child, ranking, puzzle.toys)
+      left.has(ranking) == notes.fit_one_as_written(child, ranking, puzzle.toys)
     } by {
-      the_rankings_are_those_that_keep_the_notes(notes, puzzle.toys, child, ranking)
+      the_rankings_are_those_that_fit_as_written(notes, puzzle.toys, child, ranking)
     }
 
     if leave_only_the_answer(notes, puzzle, child) {

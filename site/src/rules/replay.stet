@@ -1,7 +1,7 @@
 // Replays a division as far as the player's notes determine it. It never looks at the piles or at
 // the answer, so it can't give either away.
 import ./cast { Child, Toy }
-import ./grid { Candidates }
+import ./grid { Candidates, are_among }
 import ./picking { Ranking, Rankings, favorite, play }
 
 // Whether a child takes `toy` next, whichever of these rankings is theirs.
@@ -15,32 +15,26 @@ fn settled_pick(rankings: [Ranking], taken: [Toy]) -> Toy? {
 }
 
 // The picks up to the first one that isn't settled.
-pub fn replay(candidates: Candidates, turns: [Child]) -> List<Toy> {
+pub fn replay(fitting: Candidates, turns: [Child]) -> List<Toy> {
   claim result.size <= turns.size
-  claim every turn, toy in result { is_settled(toy, candidates.of(turns[turn]), result[..turn]) }
+  claim every turn, toy in result { is_settled(toy, fitting.of(turns[turn]), result[..turn]) }
   claim if result.size < turns.size {
-    every toy: Toy {
-      not is_settled(toy, candidates.of(turns[result.size]), result)
-    }
+    every toy: Toy { not is_settled(toy, fitting.of(turns[result.size]), result) }
   }
 
   // A player whose notes are right so far is never shown a pick that didn't happen.
   claim every truth: Rankings {
-    if every child: Child { candidates.of(child).has(truth.of(child)) } {
-      play(truth, turns).starts_with(result)
-    }
+    if are_among(truth, fitting) { play(truth, turns).starts_with(result) }
   }
 
   var picks = List<Toy>()
   for child in turns {
-    picks.push(settled_pick(candidates.of(child), picks) else break)
+    picks.push(settled_pick(fitting.of(child), picks) else break)
   }
 
   // Both the replay and the real division are runs of favorites.
   prove every truth: Rankings {
-    if every child: Child { candidates.of(child).has(truth.of(child)) } {
-      play(truth, turns).starts_with(picks)
-    }
+    if are_among(truth, fitting) { play(truth, turns).starts_with(picks) }
   }
 
   picks

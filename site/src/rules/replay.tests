@@ -107,9 +107,9 @@ test "after any edits, a replay goes just as far as all that the notes allow agr
     expected.push(wanted[0])
   }
 
-  open = written.rankings(toys)
-  expect replay(open, turns) == expected
+  fitting = written.rankings(toys)
+  expect replay(fitting, turns) == expected
   for child in Child.all {
-    expect Set.of(open.of(child)) == Set.of(allowed_by(written, likings, child))
+    expect Set.of(fitting.of(child)) == Set.of(allowed_by(written, likings, child))
   }
 }

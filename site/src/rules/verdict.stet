@@ -2,28 +2,28 @@
 import ./cast { Child, Toy }
 import ./clue { Remark }
 import ./division { Division }
-import ./grid { Candidates }
+import ./grid { Candidates, are_among }
 import ./picking { Rankings, are_rankings_of, every_toy_is_taken }
 import ./puzzle { Puzzle }
 import ./replay { replay }
 
 pub type Verdict = open | agrees | clashes
 
-pub fn judge_division(division: Division, open: Candidates) -> Verdict {
+pub fn judge_division(division: Division, fitting: Candidates) -> Verdict {
   // A tick or a cross is right for all the rankings that fit the notes.
   claim every guess: Rankings {
-    if result != :open and every child: Child { open.of(child).has(guess.of(child)) } {
+    if result != :open and are_among(guess, fitting) {
       division.comes_from(guess) == (result == :agrees)
     }
   }
 
   // A day is crossed as soon as its replay strays, and ticked if it gets to the end without that.
-  spec shown = replay(open, division.turns)
+  spec shown = replay(fitting, division.turns)
   spec strays = any turn, toy in shown { not division.piles.of(division.turns[turn]).has(toy) }
   claim (result == :clashes) == strays
   claim (result == :agrees) == (not strays and shown.size == division.turns.size)
 
-  picks = replay(open, division.turns)
+  picks = replay(fitting, division.turns)
   if first_stray(division, picks) is not none { return :clashes }
   if picks.size == division.turns.size { :agrees } else { :open }
 }
@@ -41,23 +41,26 @@ pub fn first_stray(division: Division, picks: [Toy]) -> Int? {
   none
 }
 
-pub fn judge_remark(remark: Remark, open: Candidates) -> Verdict {
+pub fn judge_remark(remark: Remark, fitting: Candidates) -> Verdict {
   claim every guess: Rankings {
-    if result != :open and open.of(remark.speaker).has(guess.of(remark.speaker)) {
+    if result != :open and fitting.of(remark.speaker).has(guess.of(remark.speaker)) {
       remark.is_true_of(guess) == (result == :agrees)
     }
   }
 
   // It's open if the notes allow both answers, or fit no ranking and so allow neither.
-  spec may_be_true = any ranking in open.of(remark.speaker) { remark.opinion.is_true_of(ranking) }
-  spec may_be_false = any ranking in open.of(remark.speaker) {
+  spec may_be_true = any ranking in fitting.of(remark.speaker) {
+    remark.opinion.is_true_of(ranking)
+  }
+
+  spec may_be_false = any ranking in fitting.of(remark.speaker) {
     not remark.opinion.is_true_of(ranking)
   }
 
   claim (result == :agrees) == (may_be_true and not may_be_false)
   claim (result == :clashes) == (may_be_false and not may_be_true)
 
-  rankings = open.of(remark.speaker)
+  rankings = fitting.of(remark.speaker)
   if rankings.is_empty() { return :open }
   if rankings.all(ranking => remark.opinion.is_true_of(ranking)) { return :agrees }
   if rankings.any(ranking => remark.opinion.is_true_of(ranking)) { :open } else { :clashes }
@@ -67,21 +70,21 @@ pub fn judge_remark(remark: Remark, open: Candidates) -> Verdict {
 // a full grid that's right has only ticks.
 pub proof fn a_full_grid_has_a_cross_unless_it_is_right(
   puzzle: Puzzle,
-  open: Candidates,
+  fitting: Candidates,
   guess: Rankings,
 ) {
   require are_rankings_of(guess, puzzle.toys),
-    every child: Child { open.of(child) == [guess.of(child)] }
-  claim every division in puzzle.divisions { judge_division(division, open) != :open }
-  claim every remark in puzzle.remarks { judge_remark(remark, open) != :open }
+    every child: Child { fitting.of(child) == [guess.of(child)] }
+  claim every division in puzzle.divisions { judge_division(division, fitting) != :open }
+  claim every remark in puzzle.remarks { judge_remark(remark, fitting) != :open }
   claim (guess != puzzle.answer)
-    == ((any division in puzzle.divisions { judge_division(division, open) == :clashes })
-      or (any remark in puzzle.remarks { judge_remark(remark, open) == :clashes }))
+    == ((any division in puzzle.divisions { judge_division(division, fitting) == :clashes })
+      or (any remark in puzzle.remarks { judge_remark(remark, fitting) == :clashes }))
 
-  prove every child: Child { open.of(child).has(guess.of(child)) }
-  prove every division in puzzle.divisions { judge_division(division, open) != :open } by {
+  prove are_among(guess, fitting)
+  prove every division in puzzle.divisions { judge_division(division, fitting) != :open } by {
     every_toy_is_taken(puzzle.toys, guess, division.turns)
-    spec shown = replay(open, division.turns)
+    spec shown = replay(fitting, division.turns)
     spec picks = picking.play(guess, division.turns)
     prove picks.starts_with(shown)
     if shown.size < division.turns.size {
