@@ -1,7 +1,7 @@
 // Finds the clue that tells a player the most, and what they could work out from it.
 import ./cast { Child, is_asked }
 import ./clue { Clue }
-import ./deduction { is_possible, narrow_among }
+import ./deduction { is_possible, narrow }
 import ./finding { Finding, each_rules_out, findings, keeps, sharpest_change, tells_more }
 import ./grid {
   Candidates, Column, Grid, all_fit, are_all_in, are_among, are_tight, fits, has_only, is_narrowing,
@@ -112,7 +112,7 @@ fn leads_from(clue: Clue, known: Grid, fitting: Candidates, about: Child?) -> Li
     }
   }
 
-  after = narrow_among(known, fitting, clue)
+  after = narrow(known, fitting, clue)
   changed = Child.all.filter(child => is_asked(child, about) and after.of(child) != known.of(child))
   changed.map(child => Lead { clue, child, column: after.of(child) })
 }

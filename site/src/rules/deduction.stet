@@ -141,11 +141,18 @@ fn narrow_by_remark(grid: Grid, fitting: [Ranking], remark: Remark) -> Grid {
   narrower
 }
 
-// Crosses out what this one clue rules out.
-pub fn narrow(grid: Grid, clue: Clue) -> Grid {
+// Crosses out what this one clue rules out. `fitting` has the rankings that are left for each child
+// whom the clue tells of, and comparisons may have made those fewer than the grid allows.
+pub fn narrow(grid: Grid, fitting: Candidates, clue: Clue) -> Grid {
+  proved require are_all_in(fitting, grid)
+
   // It never crosses out anything that could be true.
   claim every truth: Rankings {
-    if all_fit(truth, grid) and clue.is_true_of(truth) { all_fit(truth, result) }
+    spec is_left = every child: Child {
+      if clue.tells_of(child) { fitting.of(child).has(truth.of(child)) }
+    }
+
+    if is_left and all_fit(truth, grid) and clue.is_true_of(truth) { all_fit(truth, result) }
   }
 
   // It adds nothing, and a remark tells only of its speaker.
@@ -163,34 +170,26 @@ pub fn narrow(grid: Grid, clue: Clue) -> Grid {
   }
 
   match clue {
-    :division(division) => narrow_by_division(grid, candidates(grid), division)
-    :remark(remark) => narrow_by_remark(grid, orders_that_fit(grid.of(remark.speaker)), remark)
-  }
-}
-
-// Does the same for a player who knows more than the grid says, and has only these rankings left.
-pub fn narrow_among(grid: Grid, fitting: Candidates, clue: Clue) -> Grid {
-  proved require are_all_in(fitting, grid)
-  claim every truth: Rankings {
-    if are_among(truth, fitting) and clue.is_true_of(truth) { all_fit(truth, result) }
-  }
-
-  claim every child: Child {
-    if result.of(child) != grid.of(child) {
-      is_narrowing(result.of(child), grid.of(child)) and clue.tells_of(child)
-    }
-  }
-
-  claim every truth: Rankings {
-    if all_fit(truth, grid) and clue.is_true_of(truth) and are_tight(grid) {
-      are_possible(result, grid, clue)
-    }
-  }
-
-  match clue {
     :division(division) => narrow_by_division(grid, fitting, division)
     :remark(remark) => narrow_by_remark(grid, fitting.of(remark.speaker), remark)
   }
+}
+
+// The rankings that fit the grid, for just the children whom the clue tells of. Listing them is
+// slow, and a remark needs only its speaker's.
+fn candidates_for(clue: Clue, grid: Grid) -> Candidates {
+  claim every child: Child {
+    every ranking: Ranking {
+      result.of(child).has(ranking) == (clue.tells_of(child) and fits(ranking, grid.of(child)))
+    }
+  }
+
+  :remark(remark) = clue else return candidates(grid)
+  for_each_child(child => if child == remark.speaker {
+    orders_that_fit(grid.of(child))
+  } else {
+    []
+  })
 }
 
 // Goes round the clues until none of them rules out anything more.
@@ -211,7 +210,7 @@ pub fn deduce(start: Grid, clues: [Clue]) -> Grid {
     before = copy grid
     for clue in clues {
       spec wider = grid
-      grid = narrow(grid, clue)
+      grid = narrow(grid, candidates_for(clue, grid), clue)
 
       // Each toy in a dead end has rankings behind it, and `narrow` keeps those.
       prove every stuck: Grid {

@@ -17,21 +17,23 @@ test "a pile doesn't say which of its toys was picked first" {
   expect possible_plays(rotation(), fitting) == [toys_of("bcdf"), toys_of("fcdb")]
 }
 
+fn narrowed(grid: Grid, clue: Clue) -> Grid { narrow(grid, candidates_for(clue, grid), clue) }
+
 test "a division crosses out what its piles rule out" {
   // Ada's favorite is in her pile. Milo took the car over two toys, and Zoe the duck over one.
-  expect narrow(blank_grid(toys), :division(rotation()))
+  expect narrowed(blank_grid(toys), :division(rotation()))
     == grid_of(toys, "bf ? ? ?", "bcf ? bdf bdf", "? ? ? bcf")
 }
 
 test "a note on one child tells more about the others" {
   // Ada took the bear first, so the frog was still there for Milo and Zoe to pass over.
-  expect narrow(grid_of(toys, "b ? ? ?", "? ? ? ?", "? ? ? ?"), :division(rotation()))
+  expect narrowed(grid_of(toys, "b ? ? ?", "? ? ? ?", "? ? ? ?"), :division(rotation()))
     == grid_of(toys, "b cdf cdf cdf", "bc ? bdf bdf", "bcd ? ? bcf")
 }
 
 test "a remark tells only of its speaker" {
   remark = Remark { speaker: :milo, opinion: :prefers(:duck, :car) }
-  expect narrow(blank_grid(toys), :remark(remark))
+  expect narrowed(blank_grid(toys), :remark(remark))
     == grid_of(toys, "? ? ? ?", "bdf ? ? bcf", "? ? ? ?")
 }
 
