@@ -21,9 +21,14 @@
   --marker: light-dark(#f5b301, #ffcf4d);
   --slash: linear-gradient(-45deg, transparent 45%, var(--wrong) 46% 54%, transparent 55%);
 
-  /* On a phone, the foot of the window that a clue leaves for its hint. It's enough for a long
-     explanation, or for as much of one as the tallest day's card allows. */
+  /* On a phone, the foot of the window that a clue leaves for its hint. 25rem is enough for a long
+     explanation. A short window has to keep 13.5rem for the clue, which is the tallest day's card
+     (about 12.6rem) and the 0.75rem that it's scrolled clear of the top, rounded up. */
   --hint-room: min(25rem, 100dvh - 13.5rem);
+
+  /* On a phone, the foot of the window that a cell or a comparison is scrolled clear of. The tray,
+     a three-line message and the tools come to about 16.5rem in a window that's 340 wide. */
+  --dock-room: 17rem;
 }
 
 :root:has(:modal) { overflow: hidden }

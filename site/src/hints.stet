@@ -12,9 +12,13 @@ import ./rules/shelf { PuzzleId }
 
 // A hint first only says where to look, and explains itself if it's asked again. One that
 // wasn't asked `about` anyone counts as asked about the child that it tells of.
-data Request { id: PuzzleId, notes: Notes, hint: Hint, about: Child, times_asked: Int = 1 }
+data Request { id: PuzzleId, notes: Notes, hint: Hint, about: Child, is_explained: Bool = false }
 
 var request: Request? = none
+
+// Asking about a hint that's already explained changes nothing else, so this counts up to restart
+// the scrolling. Its value means nothing.
+var scroll_again = 0
 
 live current = if @request is some(asked) and asked.id == game.id and asked.notes == game.written {
   asked
@@ -23,7 +27,7 @@ live current = if @request is some(asked) and asked.id == game.id and asked.note
 }
 
 pub live shown = @current?.hint
-pub live is_explained = @current is some(asked) and asked.times_asked > 1
+pub live is_explained = @current is some(asked) and asked.is_explained
 
 // The child who was asked about, if no clue adds to their column, and the hint tells of another.
 pub live stuck_on = if @current is some(asked) and asked.hint.child() != asked.about {
@@ -43,7 +47,7 @@ task forget_old_hint {
 // be seen if there isn't room for its clue too.
 task bring_into_sight {
   run while @current is not none
-  restart on @current
+  restart on @current, @scroll_again
 
   // Scrolling down a long list of comparisons can leave the grid far out of sight.
   if game.has_comparisons and @spots.first() is some(spot) {
@@ -55,9 +59,9 @@ task bring_into_sight {
   }
 
   day = game.puzzle.divisions.find_where(division => points_at(:division(division)))
-  if day is some(index) { Window.scroll_into_view("division-{index}") }
+  if day is some(index) { Window.scroll_into_view(division_id(index)) }
   said = game.puzzle.remarks.find_where(remark => points_at(:remark(remark)))
-  if said is some(index) { Window.scroll_into_view("remark-{index}") }
+  if said is some(index) { Window.scroll_into_view(remark_id(index)) }
   Window.scroll_into_view("hint")
 }
 
@@ -84,7 +88,8 @@ pub fn explain() {
   // The cell is chosen first, since that would dismiss an explanation. Another child's isn't
   // chosen at all, or Shift+H would go on to ask about them.
   if @stuck_on is none and asked.hint.spots().first() is some(spot) { cursor.select(spot) }
-  @request = Request { ..asked, times_asked: asked.times_asked + 1 }
+  @request = Request { ..asked, is_explained: true }
+  @scroll_again += 1
 }
 
 pub fn dismiss() { @request = none }
@@ -97,9 +102,15 @@ pub fn follow() {
 
 pub fn points_at(clue: Clue) -> Bool { @shown is some(:step(step)) and step.clue == clue }
 
-pub fn marks(child: Child, it: Comparison) -> Bool {
+// Whether this is the comparison that the explanation calls wrong.
+pub fn highlights(child: Child, it: Comparison) -> Bool {
   @is_explained and @shown == some(:wrong_comparison(child, it))
 }
 
 // The cells that the explanation is about.
 pub live spots: List<Spot> = if @shown is some(hint) and @is_explained { hint.spots() } else { [] }
+
+// The ids of the clues on the page, by which a hint scrolls to them.
+pub fn division_id(index: Int) -> HtmlName { "division-{index}" }
+
+pub fn remark_id(index: Int) -> HtmlName { "remark-{index}" }

@@ -1,4 +1,5 @@
-// Hints about one child, beside a slow model that's written from the ticket's words.
+// Hints about one child, beside a slow model that's written from the rules under
+// "Hints" in README.md.
 import random
 import ./cast { Child, Toy, for_each_child }
 import ./clue { Clue }

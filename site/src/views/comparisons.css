@@ -62,7 +62,7 @@ li button:enabled { padding-right: 0.3rem }
 li button:enabled:hover { border-color: var(--child-ink) }
 li button:hover .rub { scale: 1.5; background: var(--wrong); color: var(--sheet) }
 
-/* Like the cells, these scroll with the page on a phone, and have to clear the tallest tray. */
+/* Like the cells, these scroll with the page on a phone, and have to clear the tray. */
 @media (max-width: 46rem) {
-  li, .compare { scroll-margin-bottom: 17rem }
+  li, .compare { scroll-margin-bottom: var(--dock-room) }
 }

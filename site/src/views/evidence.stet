@@ -49,7 +49,7 @@ view DivisionCard(index: Int, division: Division) {
   <article
     class="clue division"
     class.hinted={hints.points_at(:division(division))}
-    id="division-{index}"
+    id={hints.division_id(index)}
     aria-label={words.day(index)}
     data-verdict={@verdict.name}
   >
@@ -106,7 +106,7 @@ view Speech(index: Int, remark: Remark) {
   <li
     class="speech"
     class.hinted={hints.points_at(:remark(remark))}
-    id="remark-{index}"
+    id={hints.remark_id(index)}
     data-child={remark.speaker.name}
     data-verdict={@verdict.name}
   >

@@ -70,7 +70,9 @@ p { flex: 1; margin: 0 }
   margin: 0 0.25rem 0.3rem;
 }
 
-/* Only the reasons scroll, unless the window is so small that the conclusions have to as well. */
+/* Only the reasons scroll, unless the window is so small that the conclusions have to as well.
+   21rem by 34rem, here and below, is 336 by 544 pixels. Those are the last whole rems under
+   340 by 550, the smallest window in which README.md promises to show a hint with its clue. */
 @media (width >= 21rem) and (height >= 34rem) {
   .reasoning { grid-template-rows: minmax(0, auto) auto }
   .scroller { overflow-y: auto }
@@ -86,7 +88,8 @@ p { flex: 1; margin: 0 }
   }
 }
 
-/* On a phone, a hint keeps to the room below its clue, less the gap under it and the two rings. */
+/* On a phone, a hint keeps to the room below its clue, less the gap under it and the two rings.
+   46rem is where the page changes to its layout for phones. */
 @media (21rem <= width <= 46rem) and (height >= 34rem) {
   .hint { max-height: calc(var(--hint-room) - 0.8rem) }
 }

@@ -146,8 +146,8 @@ tfoot td { vertical-align: top }
 @media (max-width: 46rem) {
   table[data-toys] { --cell-height: 3rem }
 
-  /* Here the rows scroll with the page, and have to clear the tallest tray. */
-  .cell { scroll-margin-bottom: 17rem }
+  /* Here the rows scroll with the page, and have to clear the tray. */
+  .cell { scroll-margin-bottom: var(--dock-room) }
 
   .child { --head-height: 1.9rem }
   .rank { width: 1.7rem }
