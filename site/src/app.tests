@@ -1,5 +1,7 @@
 import test_tabs { BrowserTab, css, open_blank_tab, open_tab }
-import ./playing { column, compare, compare_everything, compared, fill, put, select, solve }
+import ./playing {
+  blank_column, cell_at, column, compare, compare_everything, compared, fill, put, select, solve,
+}
 
 with test_tabs
 
@@ -151,7 +153,7 @@ test "what an earlier release saved is carried on from" {
   expect column(tab, "zoe") == ["kite plane robot", "", "", ""]
   tab.click("Clear all")
   tab.reload()
-  expect column(tab, "milo") == ["", "", "", ""]
+  expect column(tab, "milo") == blank_column
   tab.click("Gentle 1, choose another puzzle")
   expect tab.is_visible("Tricky 5, solved")
 }
@@ -251,7 +253,7 @@ test "on a small phone, each cell comes clear of the message about comparisons" 
   tab = open_tab("/?puzzle=fiendish-2")
   tab.resize(340, 550)
   compare_everything(tab)
-  tab.focus(css("#cell-ada-0"))
+  tab.focus(css(cell_at("ada", 1)))
   tab.press("c")
   expect tab.has_text(css(".problem"), "Check the comparisons")
   for key in List.filled(6, "down") + List.filled(6, "up") {

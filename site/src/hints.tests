@@ -1,21 +1,19 @@
 // Hints about one child. How they fit the window is tested in views/hint_panel.tests.
 import test_tabs { BrowserTab, css, open_tab }
-import ./playing { column, compare, compared, fill, put, select, solve }
+import ./playing {
+  blank_column, column, compare, compared, concluded, explain_hint, fill, put, said, select, solve,
+}
 
 with test_tabs
-
-const blank: List<Text> = ["", "", "", ""]
-
-fn said(tab: BrowserTab) -> List<Text> { tab.texts(css(".hint p")) }
 
 // Asks about a child and writes the hint in. Returns its nudge, and then its conclusions.
 fn follow_about(tab: BrowserTab, name: Str) -> List<Text> {
   tab.click("Hint about {name}")
   nudge = said(tab)
   tab.click("Explain")
-  concluded = tab.texts(css(".conclusions b"))
+  conclusions = concluded(tab)
   tab.click("Write it in")
-  nudge + concluded
+  nudge + conclusions
 }
 
 test "three hints about Zoe leave the other columns blank" {
@@ -26,7 +24,7 @@ test "three hints about Zoe leave the other columns blank" {
   expect follow_about(tab, "Zoe")
     == ["Look at Monday, and think about Zoe.", "Zoe's 2nd favorite is the robot."]
   expect column(tab, "zoe") == ["plane", "robot", "bear", "kite"]
-  expect column(tab, "ada") == blank and column(tab, "milo") == blank
+  expect column(tab, "ada") == blank_column and column(tab, "milo") == blank_column
 }
 
 test "when the clues run out for Milo, the hint says so, and gives what Hint would" {
@@ -58,16 +56,16 @@ test "asking about another child replaces a hint with one that isn't explained" 
   expect said(tab) == ["Look at Monday, and think about Milo."]
   if each(true, false) {
     tab.press("shift+h")
-    expect tab.texts(css(".conclusions b")) == ["Milo's favorite is the plane."]
+    expect concluded(tab) == ["Milo's favorite is the plane."]
   }
 
   tab.click("Hint about Zoe")
   expect said(tab) == ["Look at what Zoe said."] and tab.count(css(".cell.hinted")) == 0
   expect tab.texts(css(".evidence .hinted")) == ["Zoe: The kite is my least favorite."]
   expect column(tab, "ada") == ["plane", "", "", ""]
-  expect column(tab, "milo") == blank and column(tab, "zoe") == blank
+  expect column(tab, "milo") == blank_column and column(tab, "zoe") == blank_column
   tab.press("h")
-  expect tab.texts(css(".conclusions b")) == ["Zoe's least favorite is the kite."]
+  expect concluded(tab) == ["Zoe's least favorite is the kite."]
 }
 
 test "a hint about Zoe finds her wrong cell and then her wrong comparison, whatever Ada's notes" {
@@ -132,7 +130,7 @@ test "Explain, Hint, H and the same bulb each explain a hint, even one that tell
   way = each("Explain", "Hint", "h", "Hint about Zoe")
   if way == "h" { tab.press(way) } else { tab.click(way) }
   expect tab.is_visible("No single clue adds to Zoe's column just now.") == is_stuck
-  expect tab.texts(css(".conclusions b")) == [
+  expect concluded(tab) == [
     if is_stuck {
       "Ada's least favorite is the bear."
     } else {
@@ -163,10 +161,7 @@ test "another child's wrong note changes nothing that a hint says, until the clu
   }
 
   for _ in 0..3 {
-    for it in [tab, clean] {
-      for button in ["Hint about Milo", "Explain"] { it.click(button) }
-    }
-
+    for it in [tab, clean] { explain_hint(it, button: "Hint about Milo") }
     expect tab.texts(css(".hint header p, .reasons, .conclusions b"))
       == clean.texts(css(".hint header p, .reasons, .conclusions b"))
     for it in [tab, clean] { it.click("Write it in") }
@@ -180,7 +175,7 @@ test "another child's wrong note changes nothing that a hint says, until the clu
 test "a hint about Milo neither builds on Ada's wrong note nor rubs it out" {
   tab = open_tab("/")
   put(tab, "ada", 1, "Bear")
-  for button in ["Hint about Milo", "Explain"] { tab.click(button) }
+  explain_hint(tab, button: "Hint about Milo")
   expect said(tab) == [
     "Look at Monday, and think about Milo.",
     "With every toy to choose from, Milo must have taken the bear or plane.",
@@ -193,7 +188,8 @@ test "a hint about Milo neither builds on Ada's wrong note nor rubs it out" {
 
 test "once a hint about a child has gone, Hint gives its own" {
   tab = open_tab("/")
-  for button in ["Hint about Milo", "Explain", "Dismiss the hint"] { tab.click(button) }
+  explain_hint(tab, button: "Hint about Milo")
+  tab.click("Dismiss the hint")
   expect tab.is_disabled("Undo")
   tab.click("Hint")
   expect said(tab) == ["Look at what Ada said."]

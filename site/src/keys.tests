@@ -1,6 +1,9 @@
 import random
 import test_tabs { BrowserTab, css, open_tab }
-import ./playing { column, compared, load_notes, put, select, solve }
+import ./playing {
+  cell_at, column, compared, concluded, is_hinted, is_selected, load_notes, put, said, select,
+  solve,
+}
 import ./rules/cast { Child }
 import ./rules/helpers { scribbled_all_over }
 import ./rules/setter { set_puzzle }
@@ -38,7 +41,7 @@ test "holding H gives only a nudge" {
   tab.key_down("h")
   tab.key_repeat("h")
   tab.key_up("h")
-  expect tab.texts(css(".hint p")) == ["Look at what Ada said."]
+  expect said(tab) == ["Look at what Ada said."]
 }
 
 test "Shift+H asks about the selected cell's child, and a second press explains" {
@@ -46,9 +49,9 @@ test "Shift+H asks about the selected cell's child, and a second press explains"
   tab.press("p")
   select(tab, "milo", 3)
   tab.press("shift+h")
-  expect tab.texts(css(".hint p")) == ["Look at Monday, and think about Milo."]
+  expect said(tab) == ["Look at Monday, and think about Milo."]
   tab.press("shift+h")
-  expect tab.texts(css(".conclusions b")) == ["Milo's favorite is the plane."]
+  expect concluded(tab) == ["Milo's favorite is the plane."]
   tab.press("enter")
   expect column(tab, "milo") == ["plane", "", "", ""]
 }
@@ -58,8 +61,7 @@ test "Shift+H says when no clue adds to the child's column" {
   select(tab, "milo", 1)
   for _ in 0..3 { press_all(tab, "shift+h shift+h enter") }
   tab.press("shift+h")
-  expect tab.texts(css(".hint p"))
-    == ["No single clue adds to Milo's column just now.", "Look at what Ada said."]
+  expect said(tab) == ["No single clue adds to Milo's column just now.", "Look at what Ada said."]
 }
 
 fn selected(tab: BrowserTab) -> Text? { tab.attribute(css(".cell[aria-pressed=true]"), "id") }
@@ -75,23 +77,23 @@ test "Shift+H stays with Milo through three hints about the others, and comes ba
     tab.press("enter")
   }
 
-  expect selected(tab) == "cell-milo-2"
-  for (concluded, cell) in [
-    ("Ada's least favorite is the bear.", "cell-ada-3"),
-    ("Zoe's least favorite is the kite.", "cell-zoe-3"),
-    ("Ada's favorite is the plane.", "cell-ada-0"),
+  expect is_selected(tab, "milo", 3)
+  for (conclusion, child, rank) in [
+    ("Ada's least favorite is the bear.", "ada", 4),
+    ("Zoe's least favorite is the kite.", "zoe", 4),
+    ("Ada's favorite is the plane.", "ada", 1),
   ] {
     press_all(tab, "shift+h shift+h")
-    expect tab.texts(css(".stuck, .conclusions b")) == [no_clue_for_milo, concluded]
-    expect tab.attribute(css(".cell.hinted"), "id") == cell and selected(tab) == "cell-milo-2"
+    expect tab.texts(css(".stuck, .conclusions b")) == [no_clue_for_milo, conclusion]
+    expect is_hinted(tab, child, rank) and is_selected(tab, "milo", 3)
     tab.press("enter")
-    expect selected(tab) == "cell-milo-2" and tab.is_focused(css("#cell-milo-2"))
+    expect is_selected(tab, "milo", 3) and tab.is_focused(css(cell_at("milo", 3)))
   }
 
   press_all(tab, "shift+h shift+h")
   expect tab.texts(css(".stuck, .hint header p, .conclusions b"))
     == ["Look at Monday, and think about Milo.", "Milo's favorite is the plane."]
-  expect selected(tab) == "cell-milo-0"
+  expect is_selected(tab, "milo", 1)
 }
 
 test "rubbing out another child's wrong note, which Shift+H led to, leaves the selected cell" {
@@ -101,18 +103,18 @@ test "rubbing out another child's wrong note, which Shift+H led to, leaves the s
   put(tab, "zoe", 1, "Kite")
   select(tab, "milo", 2)
   press_all(tab, "shift+h shift+h")
-  expect tab.texts(css(".hint p")) == [no_clue_for_milo, "Your note on Zoe's 1st is wrong."]
+  expect said(tab) == [no_clue_for_milo, "Your note on Zoe's 1st is wrong."]
   tab.click("Rub it out")
-  expect tab.is_visible("Zoe's 1st: blank") and selected(tab) == "cell-milo-1"
+  expect tab.is_visible("Zoe's 1st: blank") and is_selected(tab, "milo", 2)
   tab.press("shift+h")
-  expect tab.texts(css(".hint p")) == [no_clue_for_milo, "Look at what Ada said."]
+  expect said(tab) == [no_clue_for_milo, "Look at what Ada said."]
 }
 
 test "H selects the cell that its hint is about, whoever's was selected" {
   tab = open_tab("/")
   select(tab, "milo", 2)
   press_all(tab, "h h")
-  expect selected(tab) == "cell-ada-3"
+  expect is_selected(tab, "ada", 4)
 }
 
 test "from random notes, following Shift+H to the finish never leaves the child who was chosen" {
@@ -223,12 +225,12 @@ test "an arrow moves no selection with Ctrl or Alt, or from outside the notebook
   select(tab, "milo", 2)
   for key in ["ctrl+down", "alt+down", "ctrl+right"] {
     tab.press(key)
-    expect selected(tab) == "cell-milo-1"
+    expect is_selected(tab, "milo", 2)
   }
 
   tab.focus("Replay Monday")
   tab.press("down")
-  expect selected(tab) == "cell-milo-1"
+  expect is_selected(tab, "milo", 2)
   tab.press("b")
   expect column(tab, "milo") == ["", "bear", "", ""]
 }

@@ -8,8 +8,26 @@ import ./rules/cast { Child }
 import ./rules/helpers { toys_of }
 import ./rules/notes { Notes }
 
-// `rank` counts from 1, as it does on the page.
-pub fn select(tab: BrowserTab, child: Str, rank: Int) { tab.click(css("#cell-{child}-{rank - 1}")) }
+pub const blank_column: List<Text> = ["", "", "", ""]
+
+// A cell's selector. In all of the page's tests a rank counts from 1, as it does on the page.
+pub fn cell_at(child: Str, rank: Int) -> Text { "#cell-{child}-{rank - 1}" }
+
+pub fn select(tab: BrowserTab, child: Str, rank: Int) { tab.click(css(cell_at(child, rank))) }
+
+// Whether this is the one cell that's selected.
+pub fn is_selected(tab: BrowserTab, child: Str, rank: Int) -> Bool {
+  is_only_cell(tab, "[aria-pressed=true]", child, rank)
+}
+
+// Whether this is the one cell that an explanation marks.
+pub fn is_hinted(tab: BrowserTab, child: Str, rank: Int) -> Bool {
+  is_only_cell(tab, ".hinted", child, rank)
+}
+
+fn is_only_cell(tab: BrowserTab, state: Str, child: Str, rank: Int) -> Bool {
+  tab.attribute(css(".cell{state}"), "id") is some(id) and "#{id}" == cell_at(child, rank)
+}
 
 pub fn put(tab: BrowserTab, child: Str, rank: Int, toy: Str) {
   select(tab, child, rank)
@@ -32,13 +50,42 @@ pub fn drawn(tab: BrowserTab, selector: Str) -> Text {
 
 // What's drawn in each cell of a child's column.
 pub fn column(tab: BrowserTab, child: Str) -> List<Text> {
-  List.filled_by(tab.count(css("tbody tr")), rank => drawn(tab, "#cell-{child}-{rank}"))
+  List.filled_by(tab.count(css("tbody tr")), at => drawn(tab, cell_at(child, at + 1)))
 }
 
 pub fn solve(tab: BrowserTab) {
   fill(tab, "ada", "Plane Kite Robot")
   fill(tab, "milo", "Plane Bear Kite")
   fill(tab, "zoe", "Plane Robot Bear")
+}
+
+// A day's turns, as its card replays them. Monday is 0.
+pub fn turns(tab: BrowserTab, day: Int) -> List<Text> {
+  tab.texts(css("#division-{day} .turns li"))
+}
+
+// The verdicts on each "division", or on each "remark", in the order that they're shown.
+pub fn verdicts(tab: BrowserTab, kind: Str) -> List<Text> {
+  List.filled_by(tab.count(css("[id^={kind}-]")), at => {
+    tab.attribute(css("#{kind}-{at}:nth-child({at + 1})"), "data-verdict") else ""
+  })
+}
+
+// The paragraphs of the hint that's shown.
+pub fn said(tab: BrowserTab) -> List<Text> { tab.texts(css(".hint p")) }
+
+// What the hint that's explained concludes, without its lead-in.
+pub fn concluded(tab: BrowserTab) -> List<Text> { tab.texts(css(".conclusions b")) }
+
+// `button` is Hint, or a bulb such as "Hint about Ada".
+pub fn explain_hint(tab: BrowserTab, button: Str = "Hint") {
+  tab.click(button)
+  tab.click("Explain")
+}
+
+pub fn follow_hint(tab: BrowserTab, button: Str = "Hint") {
+  explain_hint(tab, button: button)
+  tab.click("Write it in")
 }
 
 // Makes some writings, from a list such as "kite > robot, plane > bear kite".

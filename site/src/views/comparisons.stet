@@ -30,7 +30,11 @@ pub view ComparisonList(child: Child) {
 }
 
 view Chip(child: Child, it: Comparison) {
-  <li id={comparing.element_id(child, it)} class="comparison" class.hinted={hints.highlights(child, it)}>
+  <li
+    id={comparing.element_id(child, it)}
+    class="comparison"
+    class.hinted={hints.highlights(child, it)}
+  >
     <span class="sr-only">{words.liking(child, it)}</span>
     <button
       class="plain"

@@ -1,17 +1,13 @@
 import test_tabs { BrowserTab, css, open_blank_tab, open_tab }
-import ../playing { column, compare, compared, drawn, fill, put, select }
+import ../playing {
+  blank_column, cell_at, column, compare, compared, drawn, fill, put, select, turns, verdicts,
+}
 
 with test_tabs
-
-const blank: List<Text> = ["", "", "", ""]
 
 fn all_compared(tab: BrowserTab) -> List<Text> {
   ["ada", "milo", "zoe"].map(child => compared(tab, child))
 }
-
-fn verdict(tab: BrowserTab, clue: Str) -> Text? { tab.attribute(css("#{clue}"), "data-verdict") }
-
-fn monday(tab: BrowserTab) -> List<Text> { tab.texts(css("#division-0 .turns li")) }
 
 fn is_on_shelf_as(tab: BrowserTab, standing: Str) -> Bool {
   tab.click(css("nav button"))
@@ -23,14 +19,14 @@ fn is_on_shelf_as(tab: BrowserTab, standing: Str) -> Bool {
 test "a comparison is written once, is replaced by its reverse, and is undone and saved" {
   tab = open_tab("/")
   compare(tab, "ada", "kite > robot")
-  expect verdict(tab, "remark-0") == "agrees" and is_on_shelf_as(tab, "Gentle 1, started")
-  for child in ["ada", "milo", "zoe"] { expect column(tab, child) == blank }
+  expect verdicts(tab, "remark")[0] == "agrees" and is_on_shelf_as(tab, "Gentle 1, started")
+  for child in ["ada", "milo", "zoe"] { expect column(tab, child) == blank_column }
   compare(tab, "ada", "kite > robot")
   expect all_compared(tab) == ["kite > robot", "", ""]
   compare(tab, "ada", "robot > kite")
-  expect compared(tab, "ada") == "robot > kite" and verdict(tab, "remark-0") == "clashes"
+  expect compared(tab, "ada") == "robot > kite" and verdicts(tab, "remark")[0] == "clashes"
   tab.click("Undo")
-  expect compared(tab, "ada") == "kite > robot" and verdict(tab, "remark-0") == "agrees"
+  expect compared(tab, "ada") == "kite > robot" and verdicts(tab, "remark")[0] == "agrees"
   tab.click("Undo")
   expect compared(tab, "ada") == "" and is_on_shelf_as(tab, "Gentle 1, untouched")
   tab.click("Redo")
@@ -49,29 +45,29 @@ test "comparisons settle a replay's picks, and those that follow from them aren'
   tab = open_tab("/")
   compare(tab, "milo", "plane > bear kite robot")
   expect tab.is_visible("Milo's 1st: the plane, by elimination")
-  expect monday(tab) == ["Milo takes the plane", "Zoe ?", "Ada", "Milo"]
+  expect turns(tab, 0) == ["Milo takes the plane", "Zoe ?", "Ada", "Milo"]
   tab.click("Undo")
   expect compared(tab, "milo") == ""
   tab.click("Redo")
   expect compared(tab, "milo") == "plane > bear, plane > kite, plane > robot"
   compare(tab, "zoe", "robot > bear")
-  expect monday(tab) == ["Milo takes the plane", "Zoe ?", "Ada", "Milo"]
+  expect turns(tab, 0) == ["Milo takes the plane", "Zoe ?", "Ada", "Milo"]
   compare(tab, "zoe", "bear > kite")
-  expect monday(tab) == ["Milo takes the plane", "Zoe takes the robot", "Ada ?", "Milo"]
-  expect column(tab, "zoe") == blank and compared(tab, "zoe") == "bear > kite, robot > bear"
+  expect turns(tab, 0) == ["Milo takes the plane", "Zoe takes the robot", "Ada ?", "Milo"]
+  expect column(tab, "zoe") == blank_column and compared(tab, "zoe") == "bear > kite, robot > bear"
   compare(tab, "ada", "kite > bear")
-  expect monday(tab)
+  expect turns(tab, 0)
     == ["Milo takes the plane", "Zoe takes the robot", "Ada takes the kite", "Milo takes the bear"]
-  expect verdict(tab, "division-0") == "agrees"
+  expect verdicts(tab, "division")[0] == "agrees"
   compare(tab, "ada", "bear > kite")
-  expect monday(tab) == [
+  expect turns(tab, 0) == [
     "Milo takes the plane",
     "Zoe takes the robot",
     "Ada takes the bear, wrongly",
     "Milo takes the kite, wrongly",
   ]
 
-  expect verdict(tab, "division-0") == "clashes" and verdict(tab, "remark-1") == "clashes"
+  expect verdicts(tab, "division")[0] == "clashes" and verdicts(tab, "remark")[1] == "clashes"
 }
 
 test "comparisons alone solve a puzzle, and then only Undo and Clear all change them" {
@@ -101,8 +97,8 @@ test "a comparison is rubbed out alone, in one step, and takes its faint toys wi
   put(tab, "ada", 4, "Bear")
   compare(tab, "ada", "kite > robot bear")
   compare(tab, "zoe", "kite > robot")
-  expect drawn(tab, "#cell-ada-1 .inferred") == "kite"
-    and drawn(tab, "#cell-ada-2 .inferred") == "robot"
+  expect drawn(tab, "{cell_at("ada", 2)} .inferred") == "kite"
+    and drawn(tab, "{cell_at("ada", 3)} .inferred") == "robot"
   tab.click("Rub out “Ada likes the kite more than the robot”")
   expect column(tab, "ada") == ["plane", "", "", "bear"]
   expect all_compared(tab) == ["kite > bear", "", "kite > robot"]

@@ -1,5 +1,5 @@
 import test_tabs { BrowserTab, css, open_tab }
-import ../playing { drawn, fill, put, select }
+import ../playing { drawn, fill, put, select, turns, verdicts }
 import ../rules/setter { set_puzzle }
 import ../rules/shelf { all_puzzles }
 
@@ -24,15 +24,6 @@ test "the page shows each day's turns and piles, and the remarks" {
   ]
 }
 
-fn turns(tab: BrowserTab, day: Int) -> List<Text> { tab.texts(css("#division-{day} .turns li")) }
-
-fn verdicts(tab: BrowserTab, selector: Str, count: Int) -> List<Text> {
-  List.filled_by(
-    count,
-    at => tab.attribute(css("{selector}:nth-child({at + 1})"), "data-verdict") else "",
-  )
-}
-
 test "each card replays its day as far as the notes go" {
   tab = open_tab("/")
   put(tab, "ada", 1, "Plane")
@@ -43,7 +34,7 @@ test "each card replays its day as far as the notes go" {
   expect turns(tab, 0) == ["Milo takes the plane", "Zoe ?", "Ada", "Milo"]
   expect turns(tab, 2) == ["Zoe takes the plane", "Milo takes the bear", "Milo ?", "Ada"]
   expect drawn(tab, "#division-2 .turns li:nth-child(2)") == "bear"
-  expect verdicts(tab, ".division", 3) == ["open", "open", "open"]
+  expect verdicts(tab, "division") == ["open", "open", "open"]
 }
 
 test "a day is ticked when it replays to its piles, and crossed when a pick strays" {
@@ -51,17 +42,17 @@ test "a day is ticked when it replays to its piles, and crossed when a pick stra
   fill(tab, "zoe", "Plane Kite")
   fill(tab, "milo", "Plane Bear Kite")
   expect turns(tab, 0) == ["Milo takes the plane", "Zoe takes the kite, wrongly", "Ada ?", "Milo"]
-  expect verdicts(tab, ".division", 3) == ["clashes", "open", "agrees"]
+  expect verdicts(tab, "division") == ["clashes", "open", "agrees"]
   expect tab.attribute(css("#division-0 .verdict"), "aria-label") == "Your notes disagree"
   expect tab.attribute(css("#division-2 .verdict"), "aria-label") == "Your notes agree"
 }
 
 test "a remark is ticked or crossed once the notes decide it" {
   tab = open_tab("/")
-  expect verdicts(tab, ".speech", 3) == ["open", "open", "open"]
+  expect verdicts(tab, "remark") == ["open", "open", "open"]
   put(tab, "ada", 1, "Kite")
   put(tab, "zoe", 2, "Kite")
-  expect verdicts(tab, ".speech", 3) == ["agrees", "open", "clashes"]
+  expect verdicts(tab, "remark") == ["agrees", "open", "clashes"]
 }
 
 test "pointing at a toy picks it out in every pile" {
@@ -126,8 +117,8 @@ test "the page shows every turn, pile and remark of every puzzle" {
 test "a speaker whose notes fit no ranking gets no ticks or crosses" {
   tab = open_tab("/")
   fill(tab, "ada", "Plane Kite Robot")
-  expect verdicts(tab, ".speech", 3) == ["agrees", "agrees", "open"]
+  expect verdicts(tab, "remark") == ["agrees", "agrees", "open"]
   select(tab, "ada", 4)
   tab.click("Not the bear")
-  expect verdicts(tab, ".speech", 3) == ["open", "open", "open"] and tab.count(css(".verdict")) == 0
+  expect verdicts(tab, "remark") == ["open", "open", "open"] and tab.count(css(".verdict")) == 0
 }

@@ -1,5 +1,5 @@
 import test_tabs { css, open_tab }
-import ../playing { column, fill, put, select, solve }
+import ../playing { blank_column, column, fill, follow_hint, put, select, solve }
 
 with test_tabs
 
@@ -16,7 +16,7 @@ test "the right rankings finish the puzzle, and show how fair each day was" {
     "Count 4 points for a favorite, down to 1 for a least favorite, and the piles came out most even on Tuesday.",
   ]
   tab.click("On to Gentle 2")
-  expect column(tab, "ada") == ["", "", "", ""] and not tab.is_visible(css(".finish"))
+  expect column(tab, "ada") == blank_column and not tab.is_visible(css(".finish"))
 }
 
 test "the most even day goes by the luckiest and the unluckiest child" {
@@ -99,10 +99,7 @@ test "a level's last puzzle leads on to the next level's first" {
 test "the last puzzle of all says so, and offers no next one" {
   set_time_limit(120s)
   tab = open_tab("/?puzzle=fiendish-24")
-  while not tab.is_visible(css(".finish")) {
-    for button in ["Hint", "Explain", "Write it in"] { tab.click(button) }
-  }
-
+  while not tab.is_visible(css(".finish")) { follow_hint(tab) }
   expect tab.texts(css(".finish b")) == ["Thursday"]
   expect tab.is_visible("That was the last puzzle on the shelf.")
   expect tab.count(css(".finish a")) == 0

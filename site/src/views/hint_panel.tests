@@ -1,6 +1,7 @@
 import test_tabs { BrowserTab, becomes_true, css, open_tab, wait }
 import ../playing {
-  column, compare, compare_everything, compared, fill, load_notes, put, select, solve,
+  cell_at, column, compare, compare_everything, compared, concluded, explain_hint, fill,
+  follow_hint, is_hinted, load_notes, put, said, select, solve,
 }
 import ../rules/cast { Child }
 import ../rules/helpers
@@ -12,27 +13,25 @@ import ../screens { Screen, open_screen, open_touch_screen }
 
 with test_tabs
 
-fn hint(tab: BrowserTab) -> List<Text> { tab.texts(css(".hint p")) }
-
 test "a hint points at a clue, then explains it, and then can be written in" {
   tab = open_tab("/")
   fill(tab, "ada", "Plane Kite Robot")
   fill(tab, "zoe", "Plane Robot Bear")
   put(tab, "milo", 1, "Plane")
   tab.click("Hint")
-  expect hint(tab) == ["Look at Tuesday, and think about Milo."]
+  expect said(tab) == ["Look at Tuesday, and think about Milo."]
   expect tab.attribute(css(".clue.hinted"), "id") == "division-1"
   expect tab.count(css(".cell.hinted")) == 0
   tab.click("Explain")
-  expect hint(tab)[1..] == [
+  expect said(tab)[1..] == [
     "With three toys to choose from, Milo must have taken the bear, over the kite and robot.",
     "Put that with your notes: Milo's 2nd favorite is the bear.",
   ]
-  expect tab.attribute(css(".cell.hinted"), "id") == "cell-milo-1"
+  expect is_hinted(tab, "milo", 2)
   tab.click("Write it in")
-  expect column(tab, "milo") == ["plane", "bear", "", ""] and hint(tab) == []
+  expect column(tab, "milo") == ["plane", "bear", "", ""] and said(tab) == []
   tab.click("Undo")
-  expect column(tab, "milo") == ["plane", "", "", ""] and hint(tab) == []
+  expect column(tab, "milo") == ["plane", "", "", ""] and said(tab) == []
 }
 
 test "a hint can point at a remark" {
@@ -93,7 +92,7 @@ fn Screen.expect_explanation_in_sight(self) {
 
 test "on a small phone, a hint is in sight with its remark, and then its explanation is" {
   set_time_limit(120s)
-  (slug, width, height, nth, remark, concluded) = each(
+  (slug, width, height, nth, remark, conclusion) = each(
     (
       "gentle-1",
       375,
@@ -107,17 +106,14 @@ test "on a small phone, a hint is in sight with its remark, and then its explana
 
   screen = open_screen(slug, width, height)
   tab = screen.tab
-  for _ in 1..nth {
-    for button in ["Hint", "Explain", "Write it in"] { tab.click(button) }
-  }
-
+  for _ in 1..nth { follow_hint(tab) }
   tab.click("Hint")
-  expect hint(tab) == ["Look at what Ada said."]
+  expect said(tab) == ["Look at what Ada said."]
   expect tab.texts(css(".speech.hinted")) == ["Ada: {remark}"]
   screen.expect_nudge_in_sight()
   screen.expect_clue_in_sight()
   tab.click("Explain")
-  expect tab.has_text(css(".conclusions"), concluded)
+  expect tab.has_text(css(".conclusions"), conclusion)
   screen.expect_explanation_in_sight()
 }
 
@@ -187,7 +183,7 @@ test "in any window, a hint about a wrong note is in sight, however often it's a
   screen.tab.press("c")
   end = each(page_ends)
   screen.ask_from(end)
-  expect hint(screen.tab) == ["One of your notes on Ada is wrong."]
+  expect said(screen.tab) == ["One of your notes on Ada is wrong."]
   screen.expect_nudge_in_sight()
   for _ in 0..2 {
     screen.ask_from(end)
@@ -258,7 +254,7 @@ test "among 63 comparisons, the wrong one comes into sight with its explanation"
   tab.click("Hint")
   screen.expect_nudge_in_sight()
   tab.click("Explain")
-  expect hint(tab) == ["Your note that Zoe likes the kite more than the train is wrong."]
+  expect said(tab) == ["Your note that Zoe likes the kite more than the train is wrong."]
   screen.expect_explanation_in_sight()
   screen.expect_in_sight(css("#comparison-zoe-kite-train.hinted"))
   for end in page_ends {
@@ -281,7 +277,7 @@ test "from the foot of a long list, a hint's clue or its wrong cell comes into s
   tab.click("Rub out “Zoe likes the kite more than the train”")
   tab.press("c")
   for _ in 0..2 { screen.ask_from("#comparison-ada-train-robot button") }
-  expect hint(tab) == ["Your note on Ada's 1st is wrong."]
+  expect said(tab) == ["Your note on Ada's 1st is wrong."]
   screen.expect_explanation_in_sight()
   screen.expect_in_sight(css(".cell.hinted"))
   tab.press("enter")
@@ -299,7 +295,7 @@ test "Tab brings each of a child's 21 comparisons into sight, and an arrow bring
   screen = open_screen("fiendish-2", width, height)
   tab = screen.tab
   compare_everything(tab)
-  tab.focus(css("#cell-ada-0"))
+  tab.focus(css(cell_at("ada", 1)))
 
   // The Compare buttons come before and after Ada's list.
   for _ in 0..23 {
@@ -311,7 +307,7 @@ test "Tab brings each of a child's 21 comparisons into sight, and an arrow bring
   tab.press("shift+tab")
   screen.expect_in_sight(css(".comparison button:focus"))
   tab.press("down")
-  screen.expect_in_sight(css("#cell-ada-1:focus"))
+  screen.expect_in_sight(css("{cell_at("ada", 2)}:focus"))
 }
 
 test "in any window, a comparison can be written, and then is in sight" {
@@ -331,7 +327,7 @@ test "on a small phone, each bulb can be tapped, and Ada's hint is in sight with
   tab = screen.tab
   for (name, day) in [("Zoe", "Thursday"), ("Milo", "Tuesday"), ("Ada", "Wednesday")] {
     tab.tap("Hint about {name}")
-    expect hint(tab) == ["Look at {day}, and think about {name}."]
+    expect said(tab) == ["Look at {day}, and think about {name}."]
     expect tab.has_text(css(".evidence .hinted"), day)
     screen.expect_nudge_in_sight()
     screen.expect_clue_in_sight()
@@ -365,10 +361,7 @@ test "the longest hints about a child are in sight with their clues, and so are 
   screen = open_screen(slug, width, height)
   tab = screen.tab
   tab.set_reduced_motion(true)
-  for _ in 1..nth {
-    for button in ["Hint about {name}", "Explain", "Write it in"] { tab.click(button) }
-  }
-
+  for _ in 1..nth { follow_hint(tab, button: "Hint about {name}") }
   tab.click("Hint about {name}")
   screen.expect_nudge_in_sight()
   screen.expect_clue_in_sight()
@@ -396,7 +389,7 @@ test "on a small phone, a long explanation leaves all of its day in sight" {
     screen.expect_in_sight(css(".division.hinted [data-child={child}] .crate"))
   }
 
-  expect tab.texts(css(".conclusions b")) == [
+  expect concluded(tab) == [
     "Ada's favorite is the car or train. Ada's 6th favorite isn't the car or train. "
       + "Ada's least favorite isn't the kite.",
   ]
@@ -486,7 +479,7 @@ test "on a phone, cells and comparisons come clear of a hint that says no clue a
   fill(tab, "milo", "Robot Ship Bear Frog Kite Car")
   tab.click("Hint about Milo")
   expect tab.is_visible(css(".stuck")) and tab.is_visible(css(".division.hinted"))
-  tab.focus(css("#cell-milo-5"))
+  tab.focus(css(cell_at("milo", 6)))
   for key in List.filled(5, "up") + List.filled(6, "down") + ["tab"] {
     tab.press(key)
     (reached, dock) = (tab.bounding_box(css("table :focus")), tab.bounding_box(css(".dock")))
@@ -498,10 +491,10 @@ test "a hint finds a wrong note, and rubs out only that" {
   tab = open_tab("/")
   fill(tab, "milo", "Plane Kite")
   tab.click("Hint")
-  expect hint(tab) == ["One of your notes on Milo is wrong."]
+  expect said(tab) == ["One of your notes on Milo is wrong."]
   tab.click("Explain")
-  expect hint(tab) == ["Your note on Milo's 2nd is wrong."]
-  expect tab.attribute(css(".cell.hinted"), "id") == "cell-milo-1"
+  expect said(tab) == ["Your note on Milo's 2nd is wrong."]
+  expect is_hinted(tab, "milo", 2)
   tab.click("Rub it out")
   expect column(tab, "milo") == ["plane", "", "", ""]
 }
@@ -511,8 +504,7 @@ test "rubbing out a wrong toy uncovers the right crossings-out under it" {
   tab.click("Not the bear")
   tab.click("Not the robot")
   tab.click("Kite")
-  tab.click("Hint")
-  tab.click("Explain")
+  explain_hint(tab)
   tab.click("Rub it out")
   expect column(tab, "ada") == ["kite plane", "", "", ""]
 }
@@ -522,8 +514,7 @@ test "wrong crossings-out all go, even from under a toy, so the right one isn't 
   tab.click("Not the bear")
   tab.click("Not the plane")
   if each(false, true) { tab.click("Kite") }
-  tab.click("Hint")
-  tab.click("Explain")
+  explain_hint(tab)
   tab.click("Rub it out")
   expect tab.is_visible("Ada's 1st: blank")
 }
@@ -531,12 +522,12 @@ test "wrong crossings-out all go, even from under a toy, so the right one isn't 
 // Asks for a hint about a wrong note, rubs that out, and returns what the hint said.
 fn rub_out_next(tab: BrowserTab) -> List<Text> {
   tab.click("Hint")
-  nudge = hint(tab)
+  nudge = said(tab)
   expect tab.count(css(".hinted")) == 0
   tab.click("Explain")
-  said = nudge + hint(tab) + tab.texts(css(".comparison.hinted .sr-only"))
+  told = nudge + said(tab) + tab.texts(css(".comparison.hinted .sr-only"))
   tab.click("Rub it out")
-  said
+  told
 }
 
 test "hints take a circle of comparisons apart, one wrong one at a time" {
@@ -585,7 +576,7 @@ fn follow_to_the_finish(tab: BrowserTab) -> List<Text> {
   var seen = List<Text>()
   while not tab.is_visible(css(".finish")) {
     tab.click("Hint")
-    seen.append(hint(tab) + tab.texts(css(".speech.hinted")))
+    seen.append(said(tab) + tab.texts(css(".speech.hinted")))
     for button in ["Explain", "Write it in"] { tab.click(button) }
   }
 
@@ -629,20 +620,19 @@ test "an explanation gives way to the tray when a cell is chosen" {
   tab = open_tab("/")
   tab.click("Hint")
   select(tab, "zoe", 1)
-  expect hint(tab).size == 1 and tab.is_visible("Kite")
+  expect said(tab).size == 1 and tab.is_visible("Kite")
   tab.click("Explain")
   expect not tab.is_visible("Kite")
   select(tab, "zoe", 2)
-  expect hint(tab) == [] and tab.is_visible("Kite")
+  expect said(tab) == [] and tab.is_visible("Kite")
 }
 
 test "a stopped replay leads to the tray, even if an explanation had covered it" {
   tab = open_tab("/")
-  tab.click("Hint")
-  tab.click("Explain")
+  explain_hint(tab)
   tab.click("Replay Monday")
   tab.click("Work on Milo")
-  expect hint(tab) == [] and tab.texts(css("#tray-title")) == ["Milo's favorite is the…"]
+  expect said(tab) == [] and tab.texts(css("#tray-title")) == ["Milo's favorite is the…"]
 }
 
 test "however a cell is chosen, a nudge stays and an explanation makes way for the tray" {
@@ -663,27 +653,26 @@ test "however a cell is chosen, a nudge stays and an explanation makes way for t
   }
 
   expect tab.is_visible(css(".tray"))
-  expect hint(tab) == if is_explained { [] } else { ["Look at what Ada said."] }
+  expect said(tab) == if is_explained { [] } else { ["Look at what Ada said."] }
 }
 
 test "a hint doesn't follow the player to another puzzle" {
   tab = open_tab("/")
-  tab.click("Hint")
-  tab.click("Explain")
+  explain_hint(tab)
   tab.click("Gentle 1, choose another puzzle")
   tab.click("Gentle 2, untouched")
-  expect hint(tab) == [] and tab.count(css(".hinted")) == 0
+  expect said(tab) == [] and tab.count(css(".hinted")) == 0
 }
 
 test "a hint goes for good when another tab changes the notes" {
   (one, other) = (open_tab("/"), open_tab("/"))
-  for button in ["Hint", "Explain"] { one.click(button) }
+  explain_hint(one)
   expect one.count(css(".hinted")) == 2 and not one.is_visible(css(".tray"))
   put(other, "ada", 1, "Plane")
-  expect hint(one) == [] and one.count(css(".hinted")) == 0 and one.is_visible(css(".tray"))
+  expect said(one) == [] and one.count(css(".hinted")) == 0 and one.is_visible(css(".tray"))
   other.click("Undo")
   for tab in [one, other] {
-    expect tab.is_visible("Ada's 1st: blank") and hint(tab) == []
+    expect tab.is_visible("Ada's 1st: blank") and said(tab) == []
   }
 }
 
@@ -704,18 +693,17 @@ test "asking twice explains the same hint, and dismissing it changes no notes" {
   tab = open_tab("/")
   tab.click("Hint")
   tab.click("Hint")
-  expect hint(tab).last() == "Ada's least favorite is the bear." and tab.is_focused("Write it in")
+  expect said(tab).last() == "Ada's least favorite is the bear." and tab.is_focused("Write it in")
   tab.click("Dismiss the hint")
-  expect hint(tab) == [] and tab.is_disabled("Undo")
+  expect said(tab) == [] and tab.is_disabled("Undo")
 }
 
 test "the first hint of Tricky 2 leaves open the toy that Zoe really took" {
   tab = open_tab("/?puzzle=tricky-2")
-  tab.click("Hint")
-  tab.click("Explain")
+  explain_hint(tab)
 
   // Her pile is the frog and the kite, and she took the kite first.
-  expect hint(tab) == [
+  expect said(tab) == [
     "Look at Monday, and think about Zoe.",
     "With every toy to choose from, Zoe must have taken the frog or kite. "
       + "With three toys to choose from, Zoe must have taken the frog or kite.",
@@ -733,11 +721,10 @@ test "the page shows all of each hint, from a blank grid to the finish" {
   var written = Notes.blank(toys.size), lead_in = ""
   while next_hint(puzzle, written) is some(:step(step)) {
     expect not tab.is_visible(css(".finish"))
-    tab.click("Hint")
-    tab.click("Explain")
+    explain_hint(tab)
     conclusions =
       step.findings.map(finding => hint_words.conclusion(finding, step.child, toys.size))
-    expect hint(tab) == [
+    expect said(tab) == [
       hint_words.nudge(step, puzzle),
       hint_words.reasons(step, toys).join(" "),
       lead_in + conclusions.join(" "),
@@ -745,7 +732,7 @@ test "the page shows all of each hint, from a blank grid to the finish" {
 
     expect tab.count(css(".cell.hinted")) == step.findings.size
     for finding in step.findings {
-      expect tab.is_visible(css("#cell-{step.child.name}-{finding.rank}.hinted"))
+      expect tab.is_visible(css("{cell_at(step.child.name, finding.rank + 1)}.hinted"))
     }
 
     tab.click("Write it in")

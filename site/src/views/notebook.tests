@@ -1,5 +1,5 @@
 import test_tabs { css, open_tab }
-import ../playing { column, compare, drawn, fill, put, select }
+import ../playing { blank_column, column, compare, drawn, fill, put, select }
 
 with test_tabs
 
@@ -10,9 +10,9 @@ test "a toy goes in the cell that's selected, and moves if it's placed again" {
   expect column(tab, "milo") == ["", "kite", "", ""]
   put(tab, "milo", 4, "Kite")
   expect column(tab, "milo") == ["", "", "", "kite"]
-  expect column(tab, "ada") == ["", "", "", ""]
+  expect column(tab, "ada") == blank_column
   tab.click("Kite")
-  expect column(tab, "milo") == ["", "", "", ""]
+  expect column(tab, "milo") == blank_column
 }
 
 test "Not and Or leave a cell with several toys" {
@@ -50,7 +50,7 @@ test "Undo and Redo go through each change, including Clear all" {
   expect tab.is_disabled("Undo") and tab.is_disabled("Clear all") and tab.is_disabled("Erase")
   fill(tab, "ada", "Kite Bear")
   tab.click("Clear all")
-  expect column(tab, "ada") == ["", "", "", ""]
+  expect column(tab, "ada") == blank_column
   tab.click("Undo")
   expect column(tab, "ada") == ["kite", "bear", "", ""]
   tab.click("Undo")

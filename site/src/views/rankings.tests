@@ -1,6 +1,6 @@
 // Where the grid draws its toys. Which toys it draws is tested in notebook.tests.
 import test_tabs { BoundingBox, BrowserTab, css }
-import ../playing { drawn, load_notes, select }
+import ../playing { cell_at, drawn, follow_hint, load_notes, select }
 import ../rules/cast { Toy }
 import ../rules/notes { Notes, Spot }
 import ../rules/setter { set_puzzle }
@@ -25,12 +25,12 @@ fn expect_laid_out(cell: BoundingBox, toys: [BoundingBox]) {
   }
 }
 
-// `cell` is an id such as "ada-0", whose rank counts from 0.
-fn expect_holds(tab: BrowserTab, cell: Str, toys: Str) {
-  expect drawn(tab, "#cell-{cell}") == toys
+fn expect_holds(tab: BrowserTab, child: Str, rank: Int, toys: Str) {
+  cell = cell_at(child, rank)
+  expect drawn(tab, cell) == toys
   expect_laid_out(
-    tab.bounding_box(css("#cell-{cell}")),
-    toys.words().list().map(toy => tab.bounding_box(css("#cell-{cell} [data-toy={toy}]"))),
+    tab.bounding_box(css(cell)),
+    toys.words().list().map(toy => tab.bounding_box(css("{cell} [data-toy={toy}]"))),
   )
 }
 
@@ -45,10 +45,10 @@ test "six toys stay in their cell, and a click anywhere in the cell below select
   tab = open_screen("fiendish-2", width, height).tab
   cross_out(tab, "ada", 1, "bear")
   cross_out(tab, "ada", 2, "bear car ship train")
-  expect_holds(tab, "ada-0", "car frog kite robot ship train")
-  expect_holds(tab, "ada-1", "frog kite robot")
+  expect_holds(tab, "ada", 1, "car frog kite robot ship train")
+  expect_holds(tab, "ada", 2, "frog kite robot")
 
-  second = css("#cell-ada-1")
+  second = css(cell_at("ada", 2))
   box = tab.bounding_box(second)
   for (across, down) in [(0.3, 0.1), (0.7, 0.1), (0.1, 0.5), (0.9, 0.9)] {
     select(tab, "ada", 1)
@@ -60,8 +60,8 @@ test "six toys stay in their cell, and a click anywhere in the cell below select
 
 test "five toys in the last row stay off Compare" {
   tab = open_screen("fiendish-2", 1280, 800).tab
-  for button in ["Hint", "Explain", "Write it in"] { tab.click(button) }
-  expect_holds(tab, "zoe-6", "bear car frog kite ship")
+  follow_hint(tab)
+  expect_holds(tab, "zoe", 7, "bear car frog kite ship")
   button = tab.bounding_box("Compare toys for Zoe")
   expect not tab.bounding_boxes(css(".cell .toy")).any(toy => toy.overlaps(button))
 }
@@ -69,7 +69,7 @@ test "five toys in the last row stay off Compare" {
 test "five toys stay in a cell of a six-toy puzzle" {
   tab = open_screen("tricky-2", 1280, 800).tab
   cross_out(tab, "milo", 2, "car")
-  expect_holds(tab, "milo-1", "frog kite robot ship train")
+  expect_holds(tab, "milo", 2, "frog kite robot ship train")
 }
 
 test "three toys stay between the sides of a narrow cell" {
@@ -77,7 +77,7 @@ test "three toys stay between the sides of a narrow cell" {
   tab = open_screen("gentle-1", width, height).tab
   for child in ["ada", "milo"] {
     cross_out(tab, child, 1, "bear")
-    expect_holds(tab, "{child}-0", "kite plane robot")
+    expect_holds(tab, child, 1, "kite plane robot")
   }
 }
 
@@ -109,7 +109,7 @@ test "at any width, whatever a cell shows is laid out inside it, and its row is 
   load_notes(tab, id.slug(), every_kind_of_cell(toys))
   for rank, toy in toys {
     for at, shown in toys.filter(other => other != toy) {
-      expect tab.attribute(css("#cell-zoe-{rank} .toy:nth-child({at + 1})"), "data-toy")
+      expect tab.attribute(css("{cell_at("zoe", rank + 1)} .toy:nth-child({at + 1})"), "data-toy")
         == shown.name
     }
   }
