@@ -5,7 +5,7 @@
 import json
 import test_tabs { BrowserTab, css }
 import ./rules/cast { Child }
-import ./rules/helpers { toys_of }
+import ./rules/helpers { toys_of, writings_of }
 import ./rules/notes { Notes }
 
 pub const blank_column: List<Text> = ["", "", "", ""]
@@ -88,13 +88,12 @@ pub fn follow_hint(tab: BrowserTab, button: Str = "Hint") {
   tab.click("Write it in")
 }
 
-// Makes some writings, from a list such as "kite > robot, plane > bear kite".
+// Does by the Compare dialog what `write_comparisons` does to notes.
 pub fn compare(tab: BrowserTab, child: Str, writings: Str) {
-  for writing in writings.split(',') {
-    toys = writing.words().list()
+  for (better, others) in writings_of(writings) {
     tab.click(css("tfoot [data-child={child}] .compare"))
-    tab.click(css("#better-{toys[0]}"))
-    for toy in toys[2..] { tab.click(css("#worse-{toy}")) }
+    tab.click(css("#better-{better.name}"))
+    for toy in others { tab.click(css("#worse-{toy.name}")) }
     tab.click("Write it down")
   }
 }

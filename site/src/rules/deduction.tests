@@ -1,33 +1,24 @@
-import ./division { Piles }
 import ./grid { blank_grid }
-import ./helpers { grid_of, toys_of }
+import ./helpers { four_toy_day, grid_of, toys_of }
 
 const toys: List<Toy> = [:bear, :car, :duck, :frog]
 
-fn rotation() -> Division {
-  Division {
-    scheme: :rotation,
-    turns: [:ada, :milo, :zoe, :ada],
-    piles: Piles { ada: toys_of("bf"), milo: toys_of("c"), zoe: toys_of("d") },
-  }
-}
-
 test "a pile doesn't say which of its toys was picked first" {
   fitting = candidates(blank_grid(toys))
-  expect possible_plays(rotation(), fitting) == [toys_of("bcdf"), toys_of("fcdb")]
+  expect possible_plays(four_toy_day(), fitting) == [toys_of("bcdf"), toys_of("fcdb")]
 }
 
 fn narrowed(grid: Grid, clue: Clue) -> Grid { narrow(grid, candidates_for(clue, grid), clue) }
 
 test "a division crosses out what its piles rule out" {
   // Ada's favorite is in her pile. Milo took the car over two toys, and Zoe the duck over one.
-  expect narrowed(blank_grid(toys), :division(rotation()))
+  expect narrowed(blank_grid(toys), :division(four_toy_day()))
     == grid_of(toys, "bf ? ? ?", "bcf ? bdf bdf", "? ? ? bcf")
 }
 
 test "a note on one child tells more about the others" {
   // Ada took the bear first, so the frog was still there for Milo and Zoe to pass over.
-  expect narrowed(grid_of(toys, "b ? ? ?", "? ? ? ?", "? ? ? ?"), :division(rotation()))
+  expect narrowed(grid_of(toys, "b ? ? ?", "? ? ? ?", "? ? ? ?"), :division(four_toy_day()))
     == grid_of(toys, "b cdf cdf cdf", "bc ? bdf bdf", "bcd ? ? bcf")
 }
 

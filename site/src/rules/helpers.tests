@@ -1,6 +1,7 @@
-// Short ways to write toys and notes in tests.
+// Short ways to write toys, notes and a day in tests.
 import random
 import ./cast { Child, Toy }
+import ./division { Division, Piles }
 import ./grid { Column, Grid }
 import ./notes { Notes, Spot }
 import ./puzzle { Puzzle }
@@ -32,16 +33,36 @@ pub fn notes_of(toys: [Toy], ada: Str, milo: Str, zoe: Str) -> Notes {
   notes
 }
 
-// Makes some writings, as in "k>r p>bk" for the kite over the robot, and the plane over two toys.
-pub fn compare(edit notes: Notes, child: Child, writings: Str) {
-  for writing in writings.words() {
-    notes.compare(child, toys_of(writing[..1])[0], toys_of(writing[2..]))
-  }
+// All tests write comparisons in one way, as in "kite > robot, plane > bear kite". That's two
+// writings, and the second puts the plane over two toys.
+pub fn writings_of(text: Str) -> List<(Toy, List<Toy>)> {
+  text.split(',').list().filter(writing => not writing.is_blank()).map(writing => {
+    (better, some(others)) = writing.cut('>') else panic("a writing has no >")
+    (toy_named(better.trim()), others.words().list().map(name => toy_named(name)))
+  })
 }
 
-// A child's comparisons, one by one, as in "k>r p>b p>k".
-pub fn compared(notes: Notes, child: Child) -> Text {
-  notes.comparisons.of(child).listed().map(it => "{it.better.initial}>{it.worse.initial}").join(" ")
+fn toy_named(name: Str) -> Toy { Toy.from_name(name) else panic("no such toy") }
+
+pub fn write_comparisons(edit notes: Notes, child: Child, writings: Str) {
+  for (better, others) in writings_of(writings) { notes.compare(child, better, others) }
+}
+
+// A child's comparisons, one by one, as in "kite > robot, plane > bear".
+pub fn comparisons_of(notes: Notes, child: Child) -> Text {
+  notes.comparisons.of(child).listed().map(it => "{it.better.name} > {it.worse.name}").join(", ")
+}
+
+// The toys that a sentence names.
+pub fn toys_named(text: Str) -> List<Toy> { Toy.all.filter(toy => text.contains(toy.name)) }
+
+// Ada takes the bear and the frog, in either order, Milo the car and Zoe the duck.
+pub fn four_toy_day() -> Division {
+  Division {
+    scheme: :rotation,
+    turns: [:ada, :milo, :zoe, :ada],
+    piles: Piles { ada: toys_of("bf"), milo: toys_of("c"), zoe: toys_of("d") },
+  }
 }
 
 // Places, crosses out and compares toys at random. About half of the children get some wrong notes.

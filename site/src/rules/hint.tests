@@ -1,7 +1,8 @@
 import ./cast { for_each_child }
-import ./helpers { compare, compared, notes_of }
+import ./helpers { comparisons_of, notes_of, write_comparisons }
 import ./setter { set_puzzle }
 import ./shelf { Level, PuzzleId }
+import ./words
 
 fn first_puzzle() -> Puzzle { set_puzzle(PuzzleId { level: :gentle, number: 1 }) }
 
@@ -62,20 +63,32 @@ test "a wrong note comes before any other hint, even if it's only a crossing-out
 test "wrong cells come first, and then each child's wrong comparisons in alphabetical order" {
   puzzle = first_puzzle()
   var written = notes_of(puzzle.toys, "? ? ? ?", "? ? ? ?", "? ? ? b")
-  compare(edit written, :zoe, "b>p")
-  compare(edit written, :milo, "r>pk b>k k>b b>r")
-  compare(edit written, :ada, "r>bk")
+  write_comparisons(edit written, :zoe, "bear > plane")
+  write_comparisons(
+    edit written,
+    :milo,
+    "robot > plane kite, bear > kite, kite > bear, bear > robot",
+  )
+  write_comparisons(edit written, :ada, "robot > bear kite")
   var named = List<Text>()
   while next_hint(puzzle, written) is some(hint) {
     named.push(match hint {
-      :wrong_cell(spot) => "{spot.child.name} {spot.rank}"
-      :wrong_comparison(child, it) => "{child.name} {it.better.initial}>{it.worse.initial}"
+      :wrong_cell(spot) => words.spot_name(spot)
+      :wrong_comparison(child, it) => "{child.name}: {it.better.name} > {it.worse.name}"
       :step(_) => break
     })
 
     hint.write_in(edit written, puzzle)
   }
 
-  expect named == ["zoe 3", "ada r>k", "milo k>b", "milo r>k", "milo r>p", "zoe b>p"]
-  expect Child.all.map(child => compared(written, child)) == ["r>b", "b>r", ""]
+  expect named == [
+    "Zoe's 4th",
+    "ada: robot > kite",
+    "milo: kite > bear",
+    "milo: robot > kite",
+    "milo: robot > plane",
+    "zoe: bear > plane",
+  ]
+  expect Child.all.map(child => comparisons_of(written, child))
+    == ["robot > bear", "bear > robot", ""]
 }

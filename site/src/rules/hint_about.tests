@@ -6,7 +6,7 @@ import ./clue { Clue }
 import ./comparison { Comparison }
 import ./finding { Finding }
 import ./grid { Candidates, Column, candidates }
-import ./helpers { compare, notes_of, scribbled_all_over }
+import ./helpers { notes_of, scribbled_all_over, write_comparisons }
 import ./hint { Hint, next_hint }
 import ./notes { Notes, Spot }
 import ./picking { Ranking, Rankings }
@@ -135,7 +135,7 @@ test "a hint about a child uses the right notes on another, and not the wrong on
 
   // Ada's favorite is the plane. If it were the kite, Monday would settle Milo's wrongly.
   var wrong = notes_of(puzzle.toys, each("k ? ? ?", "b ? ? ?", "r ? ? ?"), "? ? ? ?", "? ? ? ?")
-  compare(edit wrong, :zoe, "k>bpr")
+  write_comparisons(edit wrong, :zoe, "kite > bear plane robot")
   expect next_hint(puzzle, wrong, about: :milo) == next_hint(puzzle, blank, about: :milo)
   mixed = notes_of(puzzle.toys, "p b ? ?", "? ? ? ?", "? ? ? ?")
   expect next_hint(puzzle, mixed, about: :milo) == next_hint(puzzle, right, about: :milo)

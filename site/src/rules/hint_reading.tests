@@ -2,7 +2,7 @@
 // It shares no code with the hint's writer.
 import random
 import ./cast { Child, Toy }
-import ./helpers { scribbled_all_over }
+import ./helpers { scribbled_all_over, toys_named }
 import ./hint { next_hint }
 import ./hint_words { conclusion, reasons }
 import ./notes { Notes, Spot }
@@ -18,8 +18,6 @@ type Pair = (Toy, Toy)
 
 // One pair from each list in `overs` happened, at some turn.
 data Reading { turns: List<Turn> = [], overs: List<List<Pair>> = [] }
-
-fn toys_named(text: Str) -> List<Toy> { Toy.all.filter(toy => text.contains(toy.name)) }
 
 fn read_reasons(told: [Text], child: Child, toy_count: Size) -> Reading {
   offers = ["two toys", "three toys", "four toys", "five toys", "six toys"]
@@ -124,30 +122,17 @@ test "from blank grids, each hint's reasons are enough for its conclusions, and 
   })
 }
 
-test "from any right notes, the same holds" (id: PuzzleId, seed: u64) {
-  set_time_limit(120s)
-  puzzle = set_puzzle(id)
+// For each child, crosses out a random share of the wrong toys, and writes a random share of the
+// right comparisons. The shares are percentages below these, so by default nothing is compared.
+fn random_right_notes(
+  puzzle: Puzzle,
+  seed: u64,
+  crossed_below: Int,
+  compared_below: Int = 1,
+) -> Notes {
   var written = Notes.blank(puzzle.toys.size), rng = random.new(seed)
   for child in Child.all {
-    percent = rng.below(60)
-    for rank, right in puzzle.answer.of(child) {
-      for toy in puzzle.toys {
-        if toy != right and rng.below(100) < percent {
-          written.toggle(Spot { child, rank }, toy, puzzle.toys)
-        }
-      }
-    }
-  }
-
-  _ = read_to_the_finish(puzzle, written)
-}
-
-test "with right comparisons too, the same holds" (id: PuzzleId, seed: u64) {
-  set_time_limit(120s)
-  puzzle = set_puzzle(id)
-  var written = Notes.blank(puzzle.toys.size), rng = random.new(seed)
-  for child in Child.all {
-    (compared, crossed) = (rng.below(50), rng.below(20))
+    (compared, crossed) = (rng.below(compared_below), rng.below(crossed_below))
     ranking = puzzle.answer.of(child)
     for rank, right in ranking {
       written.compare(child, right, ranking[rank + 1..].filter(_ => rng.below(100) < compared))
@@ -159,6 +144,19 @@ test "with right comparisons too, the same holds" (id: PuzzleId, seed: u64) {
     }
   }
 
+  written
+}
+
+test "from any right notes, the same holds" (id: PuzzleId, seed: u64) {
+  set_time_limit(120s)
+  puzzle = set_puzzle(id)
+  _ = read_to_the_finish(puzzle, random_right_notes(puzzle, seed, crossed_below: 60))
+}
+
+test "with right comparisons too, the same holds" (id: PuzzleId, seed: u64) {
+  set_time_limit(120s)
+  puzzle = set_puzzle(id)
+  written = random_right_notes(puzzle, seed, crossed_below: 20, compared_below: 50)
   _ = read_to_the_finish(puzzle, written)
 }
 

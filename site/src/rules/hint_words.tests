@@ -1,7 +1,6 @@
 import ./details { Detail }
-import ./division { Piles }
 import ./grid { blank_grid, candidates }
-import ./helpers { notes_of, toys_of }
+import ./helpers { four_toy_day, notes_of, toys_named, toys_of }
 import ./hint { next_hint }
 import ./notes { Notes }
 import ./setter { set_puzzle }
@@ -15,17 +14,11 @@ test "a conclusion names what's kept or what's dropped, whichever is shorter" {
 }
 
 test "a toy is said to be passed over only if it is in every possible play" {
-  division = Division {
-    scheme: :rotation,
-    turns: [:ada, :milo, :zoe, :ada],
-    piles: Piles { ada: toys_of("bf"), milo: toys_of("c"), zoe: toys_of("d") },
-  }
-
-  // These leave two plays: bear, car, duck, frog, and frog, car, duck, bear.
+  // The day leaves two plays: bear, car, duck, frog, and frog, car, duck, bear.
   fitting = candidates(blank_grid(toys_of("bcdf")))
-  expect tell_turns(division, :ada, [], toys_of("bcdf"), fitting)
+  expect tell_turns(four_toy_day(), :ada, [], toys_of("bcdf"), fitting)
     == ["With every toy to choose from, Ada must have taken the bear or frog."]
-  expect tell_turns(division, :milo, [], toys_of("bcdf"), fitting)
+  expect tell_turns(four_toy_day(), :milo, [], toys_of("bcdf"), fitting)
     == ["With three toys to choose from, Milo must have taken the car, over the duck."]
 }
 
@@ -125,8 +118,6 @@ test "the search for the briefest details counts their words rightly" {
 }
 
 // What follows reads a hint's sentences as a player would, and shares no code with their writer.
-
-fn toys_named(text: Str) -> List<Toy> { Toy.all.filter(toy => text.contains(toy.name)) }
 
 fn expect_true_turns(told: [Text], puzzle: Puzzle, division: Division, child: Child) {
   offers = ["two toys", "three toys", "four toys", "five toys", "six toys"]

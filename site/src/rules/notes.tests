@@ -1,4 +1,4 @@
-import ./helpers { column_of, compare, compared, toys_of }
+import ./helpers { column_of, comparisons_of, toys_of, write_comparisons }
 
 const toys: List<Toy> = [:bear, :car, :duck, :frog]
 const first = Spot { child: :milo, rank: 0 }
@@ -45,31 +45,34 @@ test "a cell's marks leave out a toy that's placed at another rank" {
 
 test "a comparison is written once, replaces its reverse, and is listed alphabetically" {
   var notes = Notes.blank(4)
-  compare(edit notes, :milo, "f>db c>d")
-  expect compared(notes, :milo) == "c>d f>b f>d" and compared(notes, :ada) == ""
+  write_comparisons(edit notes, :milo, "frog > duck bear, car > duck")
+  expect comparisons_of(notes, :milo) == "car > duck, frog > bear, frog > duck"
+    and comparisons_of(notes, :ada) == ""
   before = copy notes
-  compare(edit notes, :milo, "f>bd")
+  write_comparisons(edit notes, :milo, "frog > bear duck")
   expect notes == before
-  compare(edit notes, :milo, "d>bf")
-  expect compared(notes, :milo) == "c>d d>b d>f f>b"
+  write_comparisons(edit notes, :milo, "duck > bear frog")
+  expect comparisons_of(notes, :milo) == "car > duck, duck > bear, duck > frog, frog > bear"
   notes.rub_out(:milo, Comparison { better: :duck, worse: :bear })
-  expect compared(notes, :milo) == "c>d d>f f>b"
+  expect comparisons_of(notes, :milo) == "car > duck, duck > frog, frog > bear"
 }
 
 test "cells and comparisons narrow the rankings together, and neither changes the other" {
   var notes = Notes.blank(4)
-  compare(edit notes, :milo, "f>c c>b")
+  write_comparisons(edit notes, :milo, "frog > car, car > bear")
   notes.place(second, :duck)
   expect notes.rankings(toys).milo == [toys_of("fdcb")] and notes.rankings(toys).ada.size == 24
   expect_milo(notes, "? d ? ?")
   notes.place(first, :bear)
-  expect notes.rankings(toys).milo == [] and compared(notes, :milo) == "c>b f>c"
+  expect notes.rankings(toys).milo == []
+    and comparisons_of(notes, :milo) == "car > bear, frog > car"
 }
 
 test "comparisons that go in a circle are kept, and fit no ranking" {
   var notes = Notes.blank(4)
-  compare(edit notes, :zoe, "b>c c>d d>b")
-  expect compared(notes, :zoe) == "b>c c>d d>b" and notes.rankings(toys).zoe == []
+  write_comparisons(edit notes, :zoe, "bear > car, car > duck, duck > bear")
+  expect comparisons_of(notes, :zoe) == "bear > car, car > duck, duck > bear"
+    and notes.rankings(toys).zoe == []
 }
 
 test "in the right notes, a wrong cell is blank and a wrong comparison has gone" {
@@ -79,8 +82,8 @@ test "in the right notes, a wrong cell is blank and a wrong comparison has gone"
   for toy in toys_of("cf") { notes.toggle(second, toy, toys) }
   notes.toggle(Spot { child: :milo, rank: 2 }, :bear, toys)
   notes.place(Spot { child: :milo, rank: 3 }, :frog)
-  compare(edit notes, :milo, "d>bf")
+  write_comparisons(edit notes, :milo, "duck > bear frog")
   right = notes.only_right(for_each_child(_ => toys))
   expect_milo(right, "? ? cdf f")
-  expect compared(right, :milo) == "d>f"
+  expect comparisons_of(right, :milo) == "duck > frog"
 }

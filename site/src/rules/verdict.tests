@@ -1,6 +1,5 @@
-import ./division { Piles }
 import ./grid { candidates }
-import ./helpers { grid_of, toys_of }
+import ./helpers { four_toy_day, grid_of }
 
 const toys: List<Toy> = [:bear, :car, :duck, :frog]
 
@@ -21,13 +20,7 @@ test on_remark {
 }
 
 fn on_day(ada: Str, milo: Str, zoe: Str) -> Verdict {
-  division = Division {
-    scheme: :rotation,
-    turns: [:ada, :milo, :zoe, :ada],
-    piles: Piles { ada: toys_of("bf"), milo: toys_of("c"), zoe: toys_of("d") },
-  }
-
-  judge_division(division, candidates(grid_of(toys, ada, milo, zoe)))
+  judge_division(four_toy_day(), candidates(grid_of(toys, ada, milo, zoe)))
 }
 
 test on_day {

@@ -4,7 +4,7 @@ import ../playing {
   follow_hint, is_hinted, load_notes, put, said, select, solve,
 }
 import ../rules/cast { Child }
-import ../rules/helpers
+import ../rules/helpers { notes_of, write_comparisons }
 import ../rules/hint { next_hint }
 import ../rules/notes { Notes }
 import ../rules/setter { set_puzzle }
@@ -398,27 +398,36 @@ test "on a small phone, a long explanation leaves all of its day in sight" {
   screen.expect_in_sight("Write it in")
 }
 
-// The longest explanations that a search of right notes found. Each has a puzzle's number, the
-// child to ask about, and each child's cells and comparisons.
-const longest: List<(Int, Child, List<Text>)> = [
-  (3, :ada, ["? ? ? b ? bckprt ? / t>k c>s", "? ? ? ? ? ? ? / s>b", "? ? ? ? ? ? ? /"]),
-  (
-    7,
-    :milo,
-    ["? ? ? f ? ? ? / c>t", "? ? ? ? bcfprt ? bcfprt / b>f c>f d>bc", "? ? ? ? ? bcdfpt p /"],
-  ),
-  (4, :zoe, ["? ? ? bcdfkp ? ? ? /", "? ? ? ? ? ? bcdfkp /", "? ? ? ? ? bdkps s / d>k"]),
+// Notes on a fiendish puzzle, and the child to ask about. The lists go Ada, Milo, Zoe.
+data LongHint { number: Int, about: Child, cells: List<Text>, comparisons: List<Text> }
+
+// The longest explanations that a search of right notes found.
+const longest: List<LongHint> = [
+  LongHint {
+    number: 3,
+    about: :ada,
+    cells: ["? ? ? b ? bckprt ?", "? ? ? ? ? ? ?", "? ? ? ? ? ? ?"],
+    comparisons: ["train > kite, car > ship", "ship > bear", ""],
+  },
+  LongHint {
+    number: 7,
+    about: :milo,
+    cells: ["? ? ? f ? ? ?", "? ? ? ? bcfprt ? bcfprt", "? ? ? ? ? bcdfpt p"],
+    comparisons: ["car > train", "bear > frog, car > frog, duck > bear car", ""],
+  },
+  LongHint {
+    number: 4,
+    about: :zoe,
+    cells: ["? ? ? bcdfkp ? ? ?", "? ? ? ? ? ? bcdfkp", "? ? ? ? ? bdkps s"],
+    comparisons: ["", "", "duck > kite"],
+  },
 ]
 
-fn Screen.load_fiendish(self, number: Int, columns: [Text]) {
-  id = PuzzleId { level: :fiendish, number }
-  cells = columns.map(it => Text(it.cut('/').0))
-  var notes = helpers.notes_of(set_puzzle(id).toys, cells[0], cells[1], cells[2])
-  for at, it in columns {
-    helpers.compare(edit notes, Child.all[at], it.cut('/').1 else "")
-  }
-
-  load_notes(@tab, id.slug(), notes)
+fn LongHint.load(self, tab: BrowserTab) {
+  id = PuzzleId { level: :fiendish, number: @number }
+  var notes = notes_of(set_puzzle(id).toys, @cells[0], @cells[1], @cells[2])
+  for at, child in Child.all { write_comparisons(edit notes, child, @comparisons[at]) }
+  load_notes(tab, id.slug(), notes)
 }
 
 // The reasons start at their top. If their end is cut off, the hint says so until it's scrolled to.
@@ -441,14 +450,14 @@ fn Screen.expect_reasons_can_be_read(self) {
 
 test "from above or below, the longest explanations cover none of their clues" {
   set_time_limit(120s)
-  (number, child, columns) = each(longest)
+  long = each(longest)
   (width, height) = each((340, 550), (340, 600), (375, 553), (736, 550), (737, 550))
-  screen = open_touch_screen("fiendish-{number}", width, height)
+  screen = open_touch_screen("fiendish-{long.number}", width, height)
   tab = screen.tab
   tab.set_reduced_motion(true)
-  screen.load_fiendish(number, columns)
+  long.load(tab)
   for end in [".masthead button", "tfoot [data-child=zoe] .compare"] {
-    tab.tap("Hint about {child.label}")
+    tab.tap("Hint about {long.about.label}")
     screen.ask_from(end)
     screen.expect_clue_in_sight()
     for part in [".hint header p", ".conclusions", ".follow"] { screen.expect_in_sight(css(part)) }
@@ -462,7 +471,7 @@ test "from above or below, the longest explanations cover none of their clues" {
 test "the arrows scroll reasons that have the focus, and don't dismiss them" {
   screen = open_screen("fiendish-3", 340, 550)
   tab = screen.tab
-  screen.load_fiendish(3, longest[0].2)
+  longest[0].load(tab)
   for key in ["shift+h", "shift+h", "shift+tab"] { tab.press(key) }
   expect tab.is_visible("Scroll for more")
   for _ in 0..3 { tab.press("down") }
