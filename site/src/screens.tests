@@ -3,6 +3,11 @@ import test_tabs { BoundingBox, BrowserTab, open_blank_tab, open_tab }
 
 pub data Screen { tab: BrowserTab, width: Int, height: Int }
 
+// These have the narrowest and the widest of each layout, at the least height that's promised.
+pub const roomy_windows: List<(Int, Int)> = [
+  (340, 550), (736, 550), (737, 550), (1025, 550), (412, 915),
+]
+
 pub fn open_screen(slug: Str, width: Int, height: Int) -> Screen {
   tab = open_tab("/?puzzle={slug}")
   tab.resize(width, height)

@@ -1,5 +1,6 @@
 import test_tabs { css, open_tab }
 import ../playing { compared, solve }
+import ../screens { open_screen, roomy_windows }
 
 with test_tabs
 
@@ -47,4 +48,16 @@ test "the dialog doesn't follow the player back to another puzzle" {
   expect not tab.is_visible(css("dialog"))
   tab.forward()
   expect not tab.is_visible(css("dialog"))
+}
+
+test "in any window, a comparison can be written, and then is in sight" {
+  set_time_limit(120s)
+  (width, height) = each(roomy_windows)
+  screen = open_screen("fiendish-2", width, height)
+  tab = screen.tab
+  tab.press("m")
+  screen.expect_inside(tab.bounding_box(css("dialog")))
+  expect not tab.overflows_horizontally(css("dialog"))
+  for key in ["s", "t", "enter"] { tab.press(key) }
+  screen.expect_in_sight(css("#comparison-ada-ship-train"))
 }

@@ -1,7 +1,9 @@
 import test_tabs { BrowserTab, css, open_blank_tab, open_tab }
 import ../playing {
-  blank_column, cell_at, column, compare, compared, drawn, fill, put, select, turns, verdicts,
+  blank_column, cell_at, column, compare, compare_everything, compared, drawn, fill, put, select,
+  turns, verdicts,
 }
+import ../screens { open_screen }
 
 with test_tabs
 
@@ -152,4 +154,25 @@ test "comparisons can be written and rubbed out by touch" {
   tab.tap("Write it down")
   tab.tap("Rub out “Zoe likes the kite more than the bear”")
   expect all_compared(tab) == ["", "", "kite > robot"]
+}
+
+test "Tab brings each of a child's 21 comparisons into sight, and an arrow brings back the cell" {
+  set_time_limit(120s)
+  (width, height) = each((340, 550), (1280, 560))
+  screen = open_screen("fiendish-2", width, height)
+  tab = screen.tab
+  compare_everything(tab)
+  tab.focus(css(cell_at("ada", 1)))
+
+  // The Compare buttons come before and after Ada's list.
+  for _ in 0..23 {
+    tab.press("tab")
+    screen.expect_in_sight(css("tfoot button:focus"))
+  }
+
+  expect tab.is_focused("Compare toys for Milo")
+  tab.press("shift+tab")
+  screen.expect_in_sight(css(".comparison button:focus"))
+  tab.press("down")
+  screen.expect_in_sight(css("{cell_at("ada", 2)}:focus"))
 }

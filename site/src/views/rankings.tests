@@ -1,11 +1,11 @@
-// Where the grid draws its toys. Which toys it draws is tested in notebook.tests.
+// How the grid is laid out. Which toys it draws is tested in notebook.tests.
 import test_tabs { BoundingBox, BrowserTab, css }
-import ../playing { cell_at, drawn, follow_hint, load_notes, select }
+import ../playing { cell_at, compare, drawn, follow_hint, load_notes, select }
 import ../rules/cast { Toy }
 import ../rules/notes { Notes, Spot }
 import ../rules/setter { set_puzzle }
 import ../rules/shelf { Level, PuzzleId }
-import ../screens { is_within, open_screen }
+import ../screens { is_within, open_screen, roomy_windows }
 
 with test_tabs
 
@@ -126,5 +126,33 @@ test "at any width, whatever a cell shows is laid out inside it, and its row is 
     }
 
     expect next == boxes.size
+  }
+}
+
+test "at 1280 by 800, the grid, each favorite's six comparisons and the tools are all in sight" {
+  set_time_limit(120s)
+  screen = open_screen("fiendish-2", 1280, 800)
+  tab = screen.tab
+  compare(tab, "ada", "ship > bear car frog kite robot train")
+  for child in ["milo", "zoe"] { compare(tab, child, "robot > bear car frog kite ship train") }
+  (room, dock) = (tab.bounding_box(css(".rankings")), tab.bounding_box(css(".dock")))
+  screen.expect_inside(dock)
+  boxes = tab.bounding_boxes(css(".child, .cell, .comparison"))
+  expect boxes.size == 3 + 21 + 18
+  for box in boxes {
+    expect max(0.0, room.y) <= box.y and box.y + box.height <= dock.y
+  }
+}
+
+test "the bulbs fit their columns, whose heads are as tall as they were without them" {
+  (width, height) = each(roomy_windows)
+  tab = open_screen("fiendish-2", width, height).tab
+  for child in ["ada", "milo", "zoe"] {
+    head = tab.bounding_box(css("th[data-child={child}]"))
+    bulb = tab.bounding_box(css("th[data-child={child}] .bulb"))
+    expect head.height.round() == if width <= 736 { 30.0 } else { 38.0 }
+    expect bulb.width >= 24.0 and bulb.height >= 24.0
+    expect head.x <= tab.bounding_box(css("th[data-child={child}] .face")).x
+    expect bulb.x + bulb.width <= head.x + head.width
   }
 }
