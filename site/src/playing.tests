@@ -10,6 +10,20 @@ import ./rules/notes { Notes }
 
 pub const blank_column: List<Text> = ["", "", "", ""]
 
+// This is written out again here, so that the tests fail if the page ever saves under another key.
+pub const storage_key = "everyone-took-their-favorite"
+
+// Opens a puzzle, such as "Gentle 2", from the shelf.
+pub fn choose(tab: BrowserTab, puzzle: Str) {
+  tab.click(css("nav button[aria-label*=choose]"))
+  tab.click(css("dialog a[aria-label^='{puzzle},']"))
+}
+
+// The title of the puzzle that's open.
+pub fn puzzle_shown(tab: BrowserTab) -> Text {
+  tab.texts(css("nav button[aria-label*=choose]")).join("")
+}
+
 // A cell's selector. In all of the page's tests a rank counts from 1, as it does on the page.
 pub fn cell_at(child: Str, rank: Int) -> Text { "#cell-{child}-{rank - 1}" }
 
@@ -112,7 +126,7 @@ pub fn compared(tab: BrowserTab, child: Str) -> Text {
 // Replaces a puzzle's notes as a save would, for when clicks would take too long.
 pub fn load_notes(tab: BrowserTab, slug: Str, notes: Notes) {
   saved = `{"attempts":{"` + slug + `":{"notes":` + json.encode(notes) + `}}}`
-  tab.store(:unsent, "everyone-took-their-favorite", saved)
+  tab.store(:unsent, storage_key, saved)
 }
 
 // Gives each child in Fiendish 2 all 21 comparisons.

@@ -1,5 +1,5 @@
 // What the tests of layout share: a window of a known size, and checks of what's in sight in it.
-import test_tabs { BoundingBox, BrowserTab, open_blank_tab, open_tab }
+import test_tabs { BoundingBox, BrowserTab, css, open_blank_tab, open_tab }
 
 pub data Screen { tab: BrowserTab, width: Int, height: Int }
 
@@ -31,9 +31,28 @@ pub fn is_within(inner: BoundingBox, outer: BoundingBox, margin: F64 = 0.0) -> B
     and inner.y + inner.height <= outer.y + outer.height - margin
 }
 
-pub fn Screen.expect_inside(self, box: BoundingBox) {
-  expect 0.0 <= box.x and box.x + box.width <= F64(@width)
-  expect 0.0 <= box.y and box.y + box.height <= F64(@height)
+pub fn is_above(one: BoundingBox, other: BoundingBox) -> Bool { one.y + one.height <= other.y }
+
+fn Screen.window(self) -> BoundingBox {
+  BoundingBox { x: 0.0, y: 0.0, width: F64(@width), height: F64(@height) }
+}
+
+pub fn Screen.expect_inside(self, box: BoundingBox) { expect is_within(box, @window()) }
+
+// The dock has the tray and the tools. Its foot may be a fraction of a pixel below the window's.
+pub fn Screen.expect_dock_in_sight(self) {
+  expect is_within(@tab.bounding_box(css(".dock")), @window(), margin: -1.0)
+}
+
+// Whatever this names in the grid is neither scrolled off the grid's top nor under the dock.
+pub fn Screen.expect_clear_of_dock(self, target: Str) {
+  (grid, dock) = (@tab.bounding_box(css(".rankings")), @tab.bounding_box(css(".dock")))
+  boxes = @tab.bounding_boxes(target)
+  expect not boxes.is_empty()
+  for box in boxes {
+    @expect_inside(box)
+    expect grid.y <= box.y and is_above(box, dock)
+  }
 }
 
 // Pointing fails if something is in the way, and moves the target if it has to be scrolled to.

@@ -8,7 +8,7 @@ import ../rules/cast { Child }
 import ../rules/helpers { notes_of, write_comparisons }
 import ../rules/setter { set_puzzle }
 import ../rules/shelf { PuzzleId }
-import ../screens { Screen, open_screen, open_touch_screen, roomy_windows }
+import ../screens { Screen, is_above, open_screen, open_touch_screen, roomy_windows }
 
 with test_tabs
 
@@ -22,16 +22,13 @@ test "on a phone, the remark that a hint points at comes into sight" {
 
 test "whichever clue a hint points at comes into sight" {
   set_time_limit(120s)
-  tab = open_tab("/?puzzle=tricky-2")
   (width, height) = each((375, 667), (1280, 560))
-  tab.resize(width, height)
+  screen = open_screen("tricky-2", width, height)
+  tab = screen.tab
   var remarks = 0, days = 0
   while not tab.is_visible(css(".finish")) {
-    tab.focus(css(".guide summary"))
-    tab.press("h")
-    clue = tab.bounding_box(css(".evidence .hinted"))
-    expect 0.0 <= clue.x and clue.x + clue.width <= F64(width)
-    expect 0.0 <= clue.y and clue.y + clue.height <= F64(height)
+    screen.ask_from(".guide summary")
+    screen.expect_inside(tab.bounding_box(css(".evidence .hinted")))
     remarks += tab.count(css(".speech.hinted"))
     days += tab.count(css(".division.hinted"))
     tab.press("h")
@@ -169,13 +166,12 @@ test "in a cramped window, a hint's words and buttons come first, and its reason
     screen.ask_from(page_ends[asked / 2 % 2])
     screen.expect_in_sight(css(".hint header p"))
     screen.expect_in_sight("Write it in")
-    heading = tab.bounding_box(css(".hint header"))
-    expect heading.y + heading.height <= tab.bounding_box(css(".reasons")).y
+    expect is_above(tab.bounding_box(css(".hint header")), tab.bounding_box(css(".reasons")))
 
     tab.hover(css(".conclusions"))
     (last, button) = (tab.bounding_box(css(".conclusions")), tab.bounding_box("Write it in"))
     screen.expect_inside(last)
-    expect last.y + last.height <= button.y
+    expect is_above(last, button)
     tab.click("Write it in")
   }
 }
@@ -340,7 +336,7 @@ fn LongHint.load(self, tab: BrowserTab) {
 fn Screen.expect_reasons_can_be_read(self) {
   (heading, reasons) = (@tab.bounding_box(css(".hint header")), @tab.bounding_box(css(".reasons")))
   foot = @tab.bounding_box(css(".conclusions")).y
-  expect heading.y + heading.height <= reasons.y and reasons.y + 50.0 <= foot
+  expect is_above(heading, reasons) and reasons.y + 50.0 <= foot
   is_cut_off = reasons.y + reasons.height > foot
   expect @tab.is_visible("Scroll for more") == is_cut_off
   if not is_cut_off { return }
@@ -397,7 +393,6 @@ test "on a phone, cells and comparisons come clear of a hint that says no clue a
   tab.focus(css(cell_at("milo", 6)))
   for key in List.filled(5, "up") + List.filled(6, "down") + ["tab"] {
     tab.press(key)
-    (reached, dock) = (tab.bounding_box(css("table :focus")), tab.bounding_box(css(".dock")))
-    expect 0.0 <= reached.y and reached.y + reached.height <= dock.y
+    screen.expect_clear_of_dock(css("table :focus"))
   }
 }

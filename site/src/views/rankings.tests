@@ -5,7 +5,7 @@ import ../rules/cast { Toy }
 import ../rules/notes { Notes, Spot }
 import ../rules/setter { set_puzzle }
 import ../rules/shelf { Level, PuzzleId }
-import ../screens { is_within, open_screen, roomy_windows }
+import ../screens { is_above, is_within, open_screen, roomy_windows }
 
 with test_tabs
 
@@ -13,7 +13,7 @@ const least_toy_width = 20.0
 const cell_border = 2.0
 
 fn comes_before(one: BoundingBox, other: BoundingBox) -> Bool {
-  (one.y == other.y and one.x + one.width < other.x) or one.y + one.height <= other.y
+  (one.y == other.y and one.x + one.width < other.x) or is_above(one, other)
 }
 
 // The toys are inside the cell's borders, clear of each other, and in the order of reading.
@@ -135,13 +135,10 @@ test "at 1280 by 800, the grid, each favorite's six comparisons and the tools ar
   tab = screen.tab
   compare(tab, "ada", "ship > bear car frog kite robot train")
   for child in ["milo", "zoe"] { compare(tab, child, "robot > bear car frog kite ship train") }
-  (room, dock) = (tab.bounding_box(css(".rankings")), tab.bounding_box(css(".dock")))
-  screen.expect_inside(dock)
-  boxes = tab.bounding_boxes(css(".child, .cell, .comparison"))
-  expect boxes.size == 3 + 21 + 18
-  for box in boxes {
-    expect max(0.0, room.y) <= box.y and box.y + box.height <= dock.y
-  }
+  screen.expect_inside(tab.bounding_box(css(".dock")))
+  parts = css(".child, .cell, .comparison")
+  expect tab.bounding_boxes(parts).size == 3 + 21 + 18
+  screen.expect_clear_of_dock(parts)
 }
 
 test "the bulbs fit their columns, whose heads are as tall as they were without them" {
