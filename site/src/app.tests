@@ -1,8 +1,36 @@
 // The page as a whole: its addresses and its shelf. See saving.tests and layout.tests for the rest.
-import test_tabs { css, open_tab }
-import ./playing { choose, column, put, puzzle_shown, select }
+import test_tabs { css, open_tab, wait }
+import ./playing {
+  cell_at, choose, column, compare, drawn, explain_hint, put, puzzle_shown, said, select, turns,
+}
 
 with test_tabs
+
+test "the example in README.md runs as shown" {
+  tab = open_tab("/")
+  expect puzzle_shown(tab) == "Gentle 1"
+  expect tab.texts(css("#division-1 .pile[data-child=ada]")) == ["Ada got the plane"]
+  put(tab, "ada", 1, "Plane")
+  expect turns(tab, 1)[0] == "Ada takes the plane"
+
+  put(tab, "ada", 4, "Bear")
+  expect tab.texts(css(".speech[data-verdict=agrees]")) == ["Ada: The bear is my least favorite."]
+
+  compare(tab, "ada", "kite > robot")
+  expect [2, 3].map(rank => drawn(tab, "{cell_at("ada", rank)} .inferred")) == ["kite", "robot"]
+
+  explain_hint(tab, button: "Hint about Zoe")
+  expect said(tab)[0] == "Look at what Zoe said."
+  tab.click("Write it in")
+  expect column(tab, "zoe") == ["", "", "", "kite"]
+
+  tab.click("Replay Tuesday")
+  wait(1m)
+  expect tab.texts(css(".caption p")) == [
+    "Ada takes the plane.",
+    "The replay stops here. Your notes don't say whether Milo takes the bear, kite or robot.",
+  ]
+}
 
 test "each puzzle has its own address and notes, and Back returns to the one before" {
   tab = open_tab("/")
