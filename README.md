@@ -119,6 +119,7 @@ All of these are only tested, the layout in a sample of puzzles and windows:
 - Each remark settles two neighbors in a ranking, and a child's remarks are listed from the top down. So "in my top two" always means 2nd, which is a short cut for a player who notices.
 - A day gets no cross until its replay strays, even if the notes already can't give its piles.
 - Hints don't teach comparisons, and don't say which one they used.
+- On a touch screen 340 wide, a tall hint can raise the tray over the foot of a cell that the arrow keys reach.
 - "Scroll for more" needs a recent Chromium. Other browsers show a shadow at the reasons' foot.
 
 ## The code
