@@ -149,7 +149,6 @@ proof fn a_dead_end_survives(stuck: Grid, wider: Grid, narrower: Grid, clue: Clu
       }
     } by {
       fits_what_it_is_within(guess, stuck, wider)
-      prove fits(guess.of(child), narrower.of(child))
     }
   }
 }

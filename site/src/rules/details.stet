@@ -136,6 +136,7 @@ proof fn a_play_tells_a_true_story(toys: [Toy], rankings: Rankings, turns: [Chil
   prove every it in story {
     Opinion.prefers(it.taken, it.left).is_true_of(rankings.of(child))
   } by {
+    // A story has only toys that were taken over others that were left.
     a_toy_that_is_left_is_liked_less(toys, rankings, turns, it.turn, it.left)
   }
 }

@@ -86,7 +86,6 @@ pub proof fn a_full_grid_has_a_cross_unless_it_is_right(
     every_toy_is_taken(puzzle.toys, guess, division.turns)
     spec shown = replay(fitting, division.turns)
     spec picks = picking.play(guess, division.turns)
-    prove picks.starts_with(shown)
     if shown.size < division.turns.size {
       prove picks[..shown.size] == shown
       prove picking.favorite(guess.of(division.turns[shown.size]), shown) == some(picks[shown.size])
